@@ -1,0 +1,22 @@
+# Notes
+
+## Open questions
+- **Is there a group with no items?** A textbook concept lattice ends in a concept that has every
+  trait, even when no item has them all. It's left out here: it's no category in a catalog, it would
+  be reported as vanishing and appearing each time that a new trait came into use, and a search that
+  matched nothing would answer with every trait there is. So every group has an item, an empty
+  collection has no groups, and a lookup that matches nothing returns none.
+- **What does inserting a key that's already there do?** It replaces that item's traits, in one
+  edit. The limit applies to the groups that there would be afterward.
+
+## Rules that must always hold
+1. A group holds exactly the items that have all its traits, and exactly the traits that those
+   items all have.
+2. Every such group is there, once, and no other is. So the groups depend only on what the
+   collection holds now, and never on the edits that led to it.
+3. An edit reports exactly the groups that appeared and vanished.
+4. There are never more groups than the limit. An insertion is refused only if it would pass the
+   limit, and then it changes nothing.
+5. A lookup gives exactly the matching items, the further traits that they all have, and the nearest
+   broader and narrower groups.
+6. An edit leaves every other item as it was.
