@@ -1,0 +1,39 @@
+import ./trait_sets
+
+type Small = Int where 0 <= it < 5
+type Step = put(Small, List<Small>) | remove(Small)
+
+// Takes the steps in a catalog, and in a plain Map beside it.
+fn after(steps: [Step]) -> (Catalog<Int, Int>, Map<Int, List<Int>>) {
+  var catalog = Catalog<Int, Int>.new(), plain = Map<Int, List<Int>>()
+  for step in steps {
+    match step {
+      :put(key, traits) => {
+        catalog.put(key, set_of(traits))
+        plain[key] = set_of(traits)
+      }
+      :remove(key) => {
+        catalog.remove(key)
+        plain.swap_remove(key)
+      }
+    }
+  }
+
+  (catalog, plain)
+}
+
+fn set_of(traits: [Small]) -> List<Int> { trait_sets.of(traits.map(each => Int(each))) }
+
+test "the index finds what a scan of the items does" (steps: List<Step>, wanted: List<Small>) {
+  (catalog, plain) = after(steps)
+  expect catalog.items == plain
+
+  found = catalog.rows_with(set_of(wanted)).map(row => catalog.items.key_at(row))
+  scanned = plain.filter((_, traits) => wanted.all(each => traits.has(each))).keys()
+  expect found.sorted() == scanned.sorted()
+}
+
+test "a trait that's no longer used takes no memory" (steps: List<Step>) {
+  (catalog, plain) = after(steps)
+  expect Set.of(catalog.holders.keys()) == Set.of(plain.values().flat_map(traits => traits))
+}
