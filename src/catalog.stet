@@ -1,7 +1,8 @@
 // The items and their traits, with an index from each trait to the items that have it. It knows
 // nothing of groups. Every list of traits here is a set, as trait_sets makes them.
 
-import ./trait_sets { includes }
+import ./partition { Partition }
+import ./trait_sets { common, includes }
 
 pub type Catalog<K: Key + Copy + Owned, T: Key + Ordered + Copy + Owned> {
   // An item's position in this map is called its row.
@@ -57,4 +58,33 @@ fn Catalog.candidates(self, traits: [T]) -> List<Int> {
 
   rows = @holders.get(rarest) else return []
   rows.keys()
+}
+
+// Returns true if some items have all these traits, and those items share no others. The item with
+// the key `ignored` doesn't count.
+pub fn Catalog.forms_group(self, traits: [T], ignored: K) -> Bool {
+  ignored_row = @items.position(ignored)
+  var so_far: List<T>? = none
+  for row in @candidates(traits) {
+    item = @items.value_at(row)
+    if row == ignored_row or not includes(item, traits) { continue }
+    shared_traits = common(so_far else item, item)
+    if includes(traits, shared_traits) { return true }
+    so_far = shared_traits
+  }
+
+  false
+}
+
+// Returns each distinct part of these traits that an item has, in no particular order. The item
+// with the key `ignored` doesn't count.
+pub fn Catalog.overlaps(self, traits: [T], ignored: K? = none) -> List<List<T>> {
+  // Many items have the same overlap. The index finds out which, so that it's only worked out once.
+  var classes = Partition.new(@items.size)
+  for each in traits {
+    if @holders.get(each) is some(rows) { classes.split(rows) }
+  }
+
+  ignored_row = if ignored is some(key) { @items.position(key) } else { none }
+  classes.representatives(ignored_row).map(row => common(traits, @items.value_at(row)))
 }

@@ -37,3 +37,24 @@ test "a trait that's no longer used takes no memory" (steps: List<Step>) {
   (catalog, plain) = after(steps)
   expect Set.of(catalog.holders.keys()) == Set.of(plain.values().flat_map(traits => traits))
 }
+
+test "each overlap is found once" (steps: List<Step>, wanted: List<Small>, ignored: Small?) {
+  (catalog, plain) = after(steps)
+  traits = set_of(wanted)
+  var expected = Set<List<Int>>()
+  for key, item in plain {
+    if ignored != key { expected.add(traits.filter(each => item.has(each))) }
+  }
+
+  expect catalog.overlaps(traits, ignored).sorted() == expected.keys().sorted()
+}
+
+test "traits form a group when they're all that their items share" {
+  (catalog, _) = after([:put(0, [0, 1, 2]), :put(1, [0, 1, 3])])
+  expect catalog.forms_group([0, 1], ignored: 4)
+  expect not catalog.forms_group([0], ignored: 4)
+  expect not catalog.forms_group([2, 3], ignored: 4)
+  expect not catalog.forms_group([0, 1], ignored: 1)
+  expect catalog.forms_group([0, 1, 2], ignored: 1)
+  expect not catalog.forms_group([0, 1, 2], ignored: 0)
+}
