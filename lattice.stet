@@ -1,4 +1,84 @@
 // A collection of keyed items and their traits that maintains every natural group: a set of items
 // together with exactly the traits that they all share.
+//
+// A group is named by its traits, in ascending order. Every list of groups runs from general to
+// specific: those with fewer traits come first, and ties are in ascending order.
 
 pub module
+
+import ./src/catalog { Catalog }
+import ./src/trait_sets { common, includes }
+
+// K is the type of the items' keys, and T is the type of their traits.
+pub type Lattice<K: Key + Ordered + Copy + Owned, T: Key + Ordered + Copy + Owned> {
+  catalog: Catalog<K, T>,
+  // Each group's traits. Its items aren't stored, since the catalog's index can find them.
+  group_traits: Set<List<T>>,
+}
+
+pub fn Lattice.new() -> Lattice<K, T> { Lattice { catalog: Catalog.new(), group_traits: Set() } }
+
+pub fn Lattice.item_count(self) -> Size { @catalog.items.size }
+
+pub fn Lattice.group_count(self) -> Size { @group_traits.size }
+
+// Returns an item's traits in ascending order, or none if no item has this key.
+pub fn Lattice.traits_of(self, key: K) -> read List<T>? { @catalog.items.get(key) }
+
+// Returns every group, from general to specific.
+pub fn Lattice.groups(self) -> List<List<T>> { general_first(@group_traits.keys()) }
+
+// Adds an item, or replaces the traits of the one that has this key. The traits may be in any
+// order, and may repeat.
+pub fn Lattice.insert(edit self, key: K, traits: [T]) {
+  set = trait_sets.of(traits)
+  lost = @groups_that_need(key)
+  gained = @groups_added_by(key, set)
+  @group_traits.remove_all(lost)
+  @group_traits.add_all(gained)
+  @catalog.put(key, set)
+}
+
+// Removes an item, if there's one with this key.
+pub fn Lattice.remove(edit self, key: K) {
+  @group_traits.remove_all(@groups_that_need(key))
+  @catalog.remove(key)
+}
+
+// Returns the groups that wouldn't exist without this item.
+fn Lattice.groups_that_need(self, key: K) -> Set<List<T>> {
+  traits = @traits_of(key) else return Set()
+  @groups_added_by(key, traits)
+}
+
+// Returns the groups that an item with this key and these traits adds to those of the other items.
+//
+// Each of them is what the item has in common with some of the others, so they're found by
+// intersecting its overlaps with those. Whatever is found below a group that the others already
+// form is one of theirs too, so the search stops there, and visits few groups that it won't return.
+fn Lattice.groups_added_by(self, key: K, traits: [T]) -> Set<List<T>> {
+  var added = Set<List<T>>()
+  if @others_form(key, traits) { return added }
+  added.add(traits)
+  for overlap in @catalog.overlaps(traits, ignored: key) {
+    if added.has(overlap) or @others_form(key, overlap) { continue }
+    for at in 0..added.size {
+      group = common(added.key_at(at), overlap)
+      if not added.has(group) and not @others_form(key, group) { added.put(group) }
+    }
+  }
+
+  added
+}
+
+// Returns true if the items other than this one form a group with these traits.
+fn Lattice.others_form(self, key: K, traits: [T]) -> Bool {
+  if not @group_traits.has(traits) { return false }
+  is_member = @traits_of(key) is some(own) and includes(own, traits)
+  not is_member or @catalog.forms_group(traits, ignored: key)
+}
+
+fn general_first<T: Ordered + Owned>(take groups: List<List<T>>) -> List<List<T>> {
+  groups.sort_with((a, b) => a.size < b.size or (a.size == b.size and a < b))
+  groups
+}

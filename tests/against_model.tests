@@ -1,0 +1,43 @@
+import lattice { Lattice }
+import ./model { Model }
+
+type ItemKey = Int where 0 <= it < 7
+
+// An item has the traits whose bits are set, which makes every set of five traits likely.
+type Bits = Int where 0 <= it < 32
+type Step = insert(ItemKey, Bits) | remove(ItemKey)
+
+fn traits_in(bits: Int) -> List<Int> { [3, 0, 4, 1, 2].filter(each => (bits >> each) & 1 == 1) }
+
+// Takes a step in both, and compares them.
+fn take_step(edit actual: Lattice<Int, Int>, edit model: Model, step: Step) {
+  match step {
+    :insert(key, bits) => {
+      actual.insert(key, traits_in(bits))
+      model.items[key] = Set.of(traits_in(bits))
+    }
+    :remove(key) => {
+      actual.remove(key)
+      model.items.swap_remove(key)
+    }
+  }
+
+  groups = model.groups()
+  expect actual.groups() == groups and actual.group_count() == groups.size
+  expect actual.item_count() == model.items.size
+  for key, traits in model.items { expect actual.traits_of(key) == traits.keys().sorted() }
+}
+
+test "every edit agrees with the model" (steps: List<Step>) {
+  var actual = Lattice<Int, Int>.new(), model = Model {}
+  for step in steps { take_step(edit actual, edit model, step) }
+}
+
+test "the groups depend only on the contents" (steps: List<Step>) {
+  var edited = Lattice<Int, Int>.new(), model = Model {}
+  for step in steps { take_step(edit edited, edit model, step) }
+
+  var fresh = Lattice<Int, Int>.new()
+  for key in reverse model.items.keys() { fresh.insert(key, model.items[key].keys()) }
+  expect fresh.groups() == edited.groups()
+}
