@@ -16,6 +16,9 @@ pub type Lattice<K: Key + Ordered + Copy + Owned, T: Key + Ordered + Copy + Owne
   group_traits: Set<List<T>>,
 }
 
+// The groups that an edit made and ended. A group that only gained or lost an item is in neither.
+pub data Changes<T: Owned> { appeared: List<List<T>> = [], vanished: List<List<T>> = [] }
+
 pub fn Lattice.new() -> Lattice<K, T> { Lattice { catalog: Catalog.new(), group_traits: Set() } }
 
 pub fn Lattice.item_count(self) -> Size { @catalog.items.size }
@@ -30,19 +33,35 @@ pub fn Lattice.groups(self) -> List<List<T>> { general_first(@group_traits.keys(
 
 // Adds an item, or replaces the traits of the one that has this key. The traits may be in any
 // order, and may repeat.
-pub fn Lattice.insert(edit self, key: K, traits: [T]) {
+pub fn Lattice.insert(edit self, key: K, traits: [T]) -> ignorable Changes<T> {
   set = trait_sets.of(traits)
   lost = @groups_that_need(key)
   gained = @groups_added_by(key, set)
-  @group_traits.remove_all(lost)
-  @group_traits.add_all(gained)
   @catalog.put(key, set)
+  regroup(edit @group_traits, lost, gained)
 }
 
-// Removes an item, if there's one with this key.
-pub fn Lattice.remove(edit self, key: K) {
-  @group_traits.remove_all(@groups_that_need(key))
+// Removes an item, or returns none if no item has this key.
+pub fn Lattice.remove(edit self, key: K) -> ignorable Changes<T>? {
+  if not @catalog.items.has(key) { return none }
+  lost = @groups_that_need(key)
   @catalog.remove(key)
+  regroup(edit @group_traits, lost, Set())
+}
+
+// Replaces the groups that an item used to add with those that it adds now, and reports the
+// difference.
+fn regroup<T: Key + Ordered + Copy + Owned>(
+  edit groups: Set<List<T>>,
+  lost: Set<List<T>>,
+  gained: Set<List<T>>,
+) -> Changes<T> {
+  groups.remove_all(lost)
+  groups.add_all(gained)
+  Changes {
+    appeared: general_first(gained.difference(lost).into_list()),
+    vanished: general_first(lost.difference(gained).into_list()),
+  }
 }
 
 // Returns the groups that wouldn't exist without this item.

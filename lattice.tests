@@ -32,3 +32,25 @@ test "the order of an item's traits and any repeats don't matter" {
   expect animals.traits_of("goose") == ["feathers", "flies", "swims"]
   expect animals.groups() == birds().groups()
 }
+
+test "an edit reports the groups that appeared or vanished" {
+  var animals = birds()
+  groups: List<List<Text>> = [[], ["flies"], ["flies", "fur"]]
+  expect animals.insert("bat", ["fur", "flies"]) == Changes { appeared: groups }
+  expect animals.remove("bat") == Changes { vanished: groups }
+  expect animals.remove("bat") is none
+}
+
+test "a group that only gains or loses an item isn't reported" {
+  var animals = birds()
+  expect animals.insert("ostrich", ["feathers"]) == Changes {}
+  expect animals.remove("ostrich") == Changes {}
+}
+
+test "replacing an item's traits reports only the difference" {
+  var animals = birds()
+  animals.insert("bat", ["flies", "fur"])
+  expect animals.insert("bat", ["flies", "fur"]) == Changes {}
+  expect animals.insert("bat", ["flies", "sonar"])
+    == Changes { appeared: [["flies", "sonar"]], vanished: [["flies", "fur"]] }
+}

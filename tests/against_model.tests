@@ -1,4 +1,4 @@
-import lattice { Lattice }
+import lattice { Changes, Lattice }
 import ./model { Model }
 
 type ItemKey = Int where 0 <= it < 7
@@ -9,16 +9,24 @@ type Step = insert(ItemKey, Bits) | remove(ItemKey)
 
 fn traits_in(bits: Int) -> List<Int> { [3, 0, 4, 1, 2].filter(each => (bits >> each) & 1 == 1) }
 
+fn changes_between(before: [List<Int>], after: [List<Int>]) -> Changes<Int> {
+  Changes {
+    appeared: after.filter(group => not before.has(group)),
+    vanished: before.filter(group => not after.has(group)),
+  }
+}
+
 // Takes a step in both, and compares them.
 fn take_step(edit actual: Lattice<Int, Int>, edit model: Model, step: Step) {
+  before = model.groups()
   match step {
     :insert(key, bits) => {
-      actual.insert(key, traits_in(bits))
       model.items[key] = Set.of(traits_in(bits))
+      expect actual.insert(key, traits_in(bits)) == changes_between(before, model.groups())
     }
     :remove(key) => {
-      actual.remove(key)
-      model.items.swap_remove(key)
+      removed = model.items.swap_remove(key)
+      expect actual.remove(key) == removed.map(_ => changes_between(before, model.groups()))
     }
   }
 
