@@ -11,6 +11,7 @@ import ./src/trait_sets { common, includes }
 
 // K is the type of the items' keys, and T is the type of their traits.
 pub type Lattice<K: Key + Ordered + Copy + Owned, T: Key + Ordered + Copy + Owned> {
+  pub readonly group_limit: Size,
   catalog: Catalog<K, T>,
   // Each group's traits. Its items aren't stored, since the catalog's index can find them.
   group_traits: Set<List<T>>,
@@ -19,7 +20,18 @@ pub type Lattice<K: Key + Ordered + Copy + Owned, T: Key + Ordered + Copy + Owne
 // The groups that an edit made and ended. A group that only gained or lost an item is in neither.
 pub data Changes<T: Owned> { appeared: List<List<T>> = [], vanished: List<List<T>> = [] }
 
-pub fn Lattice.new() -> Lattice<K, T> { Lattice { catalog: Catalog.new(), group_traits: Set() } }
+// An insertion was refused, because there would have been more groups than the limit.
+pub data TooManyGroups { limit: Size }
+
+TooManyGroups is Shown {
+  fn text(self) -> Text { "the insertion would pass the group limit of {@limit}" }
+}
+
+// Returns an empty collection that will never have more groups than the limit. Each new item can
+// double their number, so a few dozen items could otherwise fill the memory.
+pub fn Lattice.new(group_limit: Size) -> Lattice<K, T> {
+  Lattice { group_limit, catalog: Catalog.new(), group_traits: Set() }
+}
 
 pub fn Lattice.item_count(self) -> Size { @catalog.items.size }
 
@@ -32,11 +44,14 @@ pub fn Lattice.traits_of(self, key: K) -> read List<T>? { @catalog.items.get(key
 pub fn Lattice.groups(self) -> List<List<T>> { general_first(@group_traits.keys()) }
 
 // Adds an item, or replaces the traits of the one that has this key. The traits may be in any
-// order, and may repeat.
-pub fn Lattice.insert(edit self, key: K, traits: [T]) -> ignorable Changes<T> {
+// order, and may repeat. If that would leave more groups than the limit, it fails and changes
+// nothing.
+pub fn Lattice.insert(edit self, key: K, traits: [T]) -> ignorable Changes<T> fails TooManyGroups {
   set = trait_sets.of(traits)
   lost = @groups_that_need(key)
-  gained = @groups_added_by(key, set)
+  room = @group_limit - (@group_traits.size - lost.size)
+  gained = @groups_added_by(key, set, room)
+  if gained.size > room { fail TooManyGroups { limit: @group_limit } }
   @catalog.put(key, set)
   regroup(edit @group_traits, lost, gained)
 }
@@ -67,21 +82,23 @@ fn regroup<T: Key + Ordered + Copy + Owned>(
 // Returns the groups that wouldn't exist without this item.
 fn Lattice.groups_that_need(self, key: K) -> Set<List<T>> {
   traits = @traits_of(key) else return Set()
-  @groups_added_by(key, traits)
+  @groups_added_by(key, traits, room: Int.max_value())
 }
 
 // Returns the groups that an item with this key and these traits adds to those of the other items.
+// It stops early once it has found more than `room`.
 //
 // Each of them is what the item has in common with some of the others, so they're found by
 // intersecting its overlaps with those. Whatever is found below a group that the others already
 // form is one of theirs too, so the search stops there, and visits few groups that it won't return.
-fn Lattice.groups_added_by(self, key: K, traits: [T]) -> Set<List<T>> {
+fn Lattice.groups_added_by(self, key: K, traits: [T], room: Int) -> Set<List<T>> {
   var added = Set<List<T>>()
   if @others_form(key, traits) { return added }
   added.add(traits)
   for overlap in @catalog.overlaps(traits, ignored: key) {
     if added.has(overlap) or @others_form(key, overlap) { continue }
     for at in 0..added.size {
+      if added.size > room { return added }
       group = common(added.key_at(at), overlap)
       if not added.has(group) and not @others_form(key, group) { added.put(group) }
     }

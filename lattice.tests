@@ -1,5 +1,5 @@
 fn birds() -> Lattice<Text, Text> {
-  var birds = Lattice<Text, Text>.new()
+  var birds = Lattice<Text, Text>.new(group_limit: 100)
   birds.insert("duck", ["swims", "flies", "feathers"])
   birds.insert("penguin", ["swims", "feathers"])
   birds.insert("swift", ["flies", "feathers"])
@@ -12,7 +12,7 @@ test "the groups run from general to specific" {
 }
 
 test "an empty collection has no groups" {
-  var animals = Lattice<Text, Text>.new()
+  var animals = Lattice<Text, Text>.new(group_limit: 100)
   expect animals.groups() == []
   animals.insert("cod", ["swims"])
   animals.remove("cod")
@@ -20,7 +20,7 @@ test "an empty collection has no groups" {
 }
 
 test "items that share nothing form a group with no traits" {
-  var animals = Lattice<Text, Text>.new()
+  var animals = Lattice<Text, Text>.new(group_limit: 100)
   animals.insert("cod", ["swims"])
   animals.insert("bat", ["flies"])
   expect animals.groups() == [[], ["flies"], ["swims"]]
@@ -54,3 +54,40 @@ test "replacing an item's traits reports only the difference" {
   expect animals.insert("bat", ["flies", "sonar"])
     == Changes { appeared: [["flies", "sonar"]], vanished: [["flies", "fur"]] }
 }
+
+// Each item lacks one trait of its own, so n of them form 2^n - 1 groups.
+fn all_but(missing: Int) -> List<Int> { List.filled_by(40, i => i).filter(i => i != missing) }
+
+test "runaway growth stops at the limit, and the refusal changes nothing" {
+  var items = Lattice<Int, Int>.new(group_limit: 1023)
+  for key in 0..10 { items.insert(key, all_but(key)) }
+  expect items.group_count() == 1023
+
+  before = copy items
+  expect items.insert(10, all_but(10)) fails TooManyGroups { limit: 1023 }
+  expect items == before
+}
+
+test "a full collection takes any insertion that leaves no more groups" {
+  var items = Lattice<Int, Int>.new(group_limit: 7)
+  for key in 0..3 { items.insert(key, all_but(key)) }
+  expect items.insert(0, all_but(9)).appeared.size == 4
+  expect items.insert(3, all_but(1)) == Changes {}
+  expect items.group_count() == 7
+}
+
+test "a refused replacement keeps the item's traits" {
+  var items = Lattice<Text, Text>.new(group_limit: 1)
+  items.insert("cod", ["swims"])
+  items.insert("eel", ["swims"])
+  expect items.insert("eel", ["slithers"]) fails TooManyGroups { limit: 1 }
+  expect items.traits_of("eel") == ["swims"] and items.groups() == [["swims"]]
+}
+
+test "a limit of zero refuses every item" {
+  var items = Lattice<Text, Text>.new(group_limit: 0)
+  expect items.insert("stone", []) fails TooManyGroups { limit: 0 }
+  expect items.item_count() == 0
+}
+
+expect "{TooManyGroups { limit: 7 }}" == "the insertion would pass the group limit of 7"

@@ -1,6 +1,10 @@
-import lattice { Changes, Lattice }
+import lattice { Changes, Lattice, TooManyGroups }
 import ./model { Model }
 
+// Five traits can form this many groups.
+const every_group = 32
+
+type Limit = Int where 0 <= it <= 16
 type ItemKey = Int where 0 <= it < 7
 
 // An item has the traits whose bits are set, which makes every set of five traits likely.
@@ -21,8 +25,14 @@ fn take_step(edit actual: Lattice<Int, Int>, edit model: Model, step: Step) {
   before = model.groups()
   match step {
     :insert(key, bits) => {
-      model.items[key] = Set.of(traits_in(bits))
-      expect actual.insert(key, traits_in(bits)) == changes_between(before, model.groups())
+      var next = copy model
+      next.items[key] = Set.of(traits_in(bits))
+      if next.groups().size > actual.group_limit {
+        expect actual.insert(key, traits_in(bits)) fails TooManyGroups { .. }
+      } else {
+        expect actual.insert(key, traits_in(bits)) == changes_between(before, next.groups())
+        model = next
+      }
     }
     :remove(key) => {
       removed = model.items.swap_remove(key)
@@ -37,15 +47,20 @@ fn take_step(edit actual: Lattice<Int, Int>, edit model: Model, step: Step) {
 }
 
 test "every edit agrees with the model" (steps: List<Step>) {
-  var actual = Lattice<Int, Int>.new(), model = Model {}
+  var actual = Lattice<Int, Int>.new(every_group), model = Model {}
+  for step in steps { take_step(edit actual, edit model, step) }
+}
+
+test "an insertion is refused just when it would pass the limit" (limit: Limit, steps: List<Step>) {
+  var actual = Lattice<Int, Int>.new(limit), model = Model {}
   for step in steps { take_step(edit actual, edit model, step) }
 }
 
 test "the groups depend only on the contents" (steps: List<Step>) {
-  var edited = Lattice<Int, Int>.new(), model = Model {}
+  var edited = Lattice<Int, Int>.new(every_group), model = Model {}
   for step in steps { take_step(edit edited, edit model, step) }
 
-  var fresh = Lattice<Int, Int>.new()
+  var fresh = Lattice<Int, Int>.new(every_group)
   for key in reverse model.items.keys() { fresh.insert(key, model.items[key].keys()) }
   expect fresh.groups() == edited.groups()
 }
