@@ -20,6 +20,16 @@ pub type Lattice<K: Key + Ordered + Copy + Owned, T: Key + Ordered + Copy + Owne
 // The groups that an edit made and ended. A group that only gained or lost an item is in neither.
 pub data Changes<T: Owned> { appeared: List<List<T>> = [], vanished: List<List<T>> = [] }
 
+// The group of the items that have some traits.
+pub data Lookup<K: Owned, T: Owned> {
+  // The keys of the matching items, in ascending order.
+  items: List<K>,
+  // All the traits that those items share, which name the group.
+  traits: List<T>,
+  // The ones among those that weren't asked for.
+  further_traits: List<T>,
+}
+
 // An insertion was refused, because there would have been more groups than the limit.
 pub data TooManyGroups { limit: Size }
 
@@ -42,6 +52,32 @@ pub fn Lattice.traits_of(self, key: K) -> read List<T>? { @catalog.items.get(key
 
 // Returns every group, from general to specific.
 pub fn Lattice.groups(self) -> List<List<T>> { general_first(@group_traits.keys()) }
+
+// Returns the keys of the items that have all these traits, in ascending order.
+pub fn Lattice.items_with(self, traits: [T]) -> List<K> {
+  @keys_at(@catalog.rows_with(trait_sets.of(traits)))
+}
+
+// Returns the group of the items that have all these traits, or none if no item has them all. The
+// traits may be in any order, and may repeat. With no traits, it finds the most general group.
+pub fn Lattice.lookup(self, traits: [T]) -> Lookup<K, T>? {
+  wanted = trait_sets.of(traits)
+  rows = @catalog.rows_with(wanted)
+  if rows.is_empty() { return none }
+  group = @catalog.shared_by(rows)
+  asked_for = Set.of(wanted)
+  Lookup {
+    items: @keys_at(rows),
+    traits: group,
+    further_traits: group.filter(each => not asked_for.has(each)),
+  }
+}
+
+fn Lattice.keys_at(self, rows: [Int]) -> List<K> {
+  var keys: List<K> = rows.map(row => @catalog.items.key_at(row))
+  keys.sort()
+  keys
+}
 
 // Adds an item, or replaces the traits of the one that has this key. The traits may be in any
 // order, and may repeat. If that would leave more groups than the limit, it fails and changes

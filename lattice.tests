@@ -91,3 +91,14 @@ test "a limit of zero refuses every item" {
 }
 
 expect "{TooManyGroups { limit: 7 }}" == "the insertion would pass the group limit of 7"
+
+test "a lookup finds the matching items, and what else they all have" {
+  swimmers = birds().lookup(["swims", "swims"]) else panic("two birds swim")
+  expect swimmers.items == ["duck", "penguin"]
+  expect swimmers.traits == ["feathers", "swims"] and swimmers.further_traits == ["feathers"]
+}
+
+test "a lookup that matches no item finds no group" {
+  expect birds().lookup(["swims", "fur"]) is none and birds().items_with(["swims", "fur"]) == []
+  expect Lattice<Text, Text>.new(group_limit: 100).lookup([]) is none
+}

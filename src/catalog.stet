@@ -60,6 +60,19 @@ fn Catalog.candidates(self, traits: [T]) -> List<Int> {
   rows.keys()
 }
 
+// Returns the traits that the items in these rows all have.
+pub fn Catalog.shared_by(self, rows: [Int]) -> List<T> {
+  require not rows.is_empty()
+
+  var traits = copy @items.value_at(rows[0])
+  for row in rows {
+    item = @items.value_at(row)
+    if not includes(item, traits) { traits = common(traits, item) }
+  }
+
+  traits
+}
+
 // Returns true if some items have all these traits, and those items share no others. The item with
 // the key `ignored` doesn't count.
 pub fn Catalog.forms_group(self, traits: [T], ignored: K) -> Bool {

@@ -1,4 +1,4 @@
-import lattice { Changes, Lattice, TooManyGroups }
+import lattice { Changes, Lattice, Lookup, TooManyGroups }
 import ./model { Model }
 
 // Five traits can form this many groups.
@@ -63,4 +63,26 @@ test "the groups depend only on the contents" (steps: List<Step>) {
   var fresh = Lattice<Int, Int>.new(every_group)
   for key in reverse model.items.keys() { fresh.insert(key, model.items[key].keys()) }
   expect fresh.groups() == edited.groups()
+}
+
+fn expect_same_lookups(actual: Lattice<Int, Int>, model: Model) {
+  for bits in 0..32 {
+    wanted = traits_in(bits)
+    items = model.items_with(wanted)
+    expect actual.items_with(wanted) == items
+    if items.is_empty() {
+      expect actual.lookup(wanted) is none
+      continue
+    }
+
+    traits = model.shared_by(items)
+    expect actual.lookup(wanted)
+      == Lookup { items, traits, further_traits: traits.filter(each => not wanted.has(each)) }
+  }
+}
+
+test "every lookup agrees with the model" (steps: List<Step>) {
+  var actual = Lattice<Int, Int>.new(every_group), model = Model {}
+  for step in steps { take_step(edit actual, edit model, step) }
+  expect_same_lookups(actual, model)
 }
