@@ -7,7 +7,8 @@
 pub module
 
 import ./src/catalog { Catalog }
-import ./src/trait_sets { common, includes }
+import ./src/neighbors
+import ./src/trait_sets { common, general_first, includes }
 
 // K is the type of the items' keys, and T is the type of their traits.
 pub type Lattice<K: Key + Ordered + Copy + Owned, T: Key + Ordered + Copy + Owned> {
@@ -28,6 +29,10 @@ pub data Lookup<K: Owned, T: Owned> {
   traits: List<T>,
   // The ones among those that weren't asked for.
   further_traits: List<T>,
+  // The groups that have these items and more, with no other group between.
+  broader: List<List<T>>,
+  // The groups that have only some of these items, with no other group between.
+  narrower: List<List<T>>,
 }
 
 // An insertion was refused, because there would have been more groups than the limit.
@@ -53,7 +58,8 @@ pub fn Lattice.traits_of(self, key: K) -> read List<T>? { @catalog.items.get(key
 // Returns every group, from general to specific.
 pub fn Lattice.groups(self) -> List<List<T>> { general_first(@group_traits.keys()) }
 
-// Returns the keys of the items that have all these traits, in ascending order.
+// Returns the keys of the items that have all these traits, in ascending order. It's quicker than
+// `lookup`, which also finds their group's neighbors.
 pub fn Lattice.items_with(self, traits: [T]) -> List<K> {
   @keys_at(@catalog.rows_with(trait_sets.of(traits)))
 }
@@ -70,6 +76,8 @@ pub fn Lattice.lookup(self, traits: [T]) -> Lookup<K, T>? {
     items: @keys_at(rows),
     traits: group,
     further_traits: group.filter(each => not asked_for.has(each)),
+    broader: neighbors.broader(@catalog, group),
+    narrower: neighbors.narrower(@catalog, rows),
   }
 }
 
@@ -148,9 +156,4 @@ fn Lattice.others_form(self, key: K, traits: [T]) -> Bool {
   if not @group_traits.has(traits) { return false }
   is_member = @traits_of(key) is some(own) and includes(own, traits)
   not is_member or @catalog.forms_group(traits, ignored: key)
-}
-
-fn general_first<T: Ordered + Owned>(take groups: List<List<T>>) -> List<List<T>> {
-  groups.sort_with((a, b) => a.size < b.size or (a.size == b.size and a < b))
-  groups
 }

@@ -102,3 +102,30 @@ test "a lookup that matches no item finds no group" {
   expect birds().lookup(["swims", "fur"]) is none and birds().items_with(["swims", "fur"]) == []
   expect Lattice<Text, Text>.new(group_limit: 100).lookup([]) is none
 }
+
+test "a lookup finds only the nearest broader and narrower groups" {
+  middle: List<List<Text>> = [["feathers", "flies"], ["feathers", "swims"]]
+  top = birds().lookup([]) else panic("there are birds")
+  expect top.broader == [] and top.narrower == middle
+  ducks = birds().lookup(["swims", "flies"]) else panic("a duck does both")
+  expect ducks.broader == middle and ducks.narrower == []
+}
+
+// This is Ganter and Wille's "living beings and water". Its lattice has 19 concepts and 32 links,
+// and of those, the concept that has no items accounts for 1 and 4.
+test "the textbook example has the published groups and links" {
+  var beings = Lattice<Text, Char>.new(group_limit: 100)
+  beings.insert("leech", "abg".char_list())
+  beings.insert("bream", "abgh".char_list())
+  beings.insert("frog", "abcgh".char_list())
+  beings.insert("dog", "acghi".char_list())
+  beings.insert("spike-weed", "abdf".char_list())
+  beings.insert("reed", "abcdf".char_list())
+  beings.insert("bean", "acde".char_list())
+  beings.insert("maize", "acdf".char_list())
+
+  found = beings.groups().filter_map(group => beings.lookup(group))
+  expect found.size == 18
+  expect found.sum(group => group.broader.size) == 28
+  expect found.sum(group => group.narrower.size) == 28
+}

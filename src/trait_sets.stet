@@ -36,3 +36,9 @@ pub fn common<T: Ordered + Copy>(a: [T], b: [T]) -> List<T> {
 
   both
 }
+
+// Sorts sets so that those with fewer traits come first, and ties are in ascending order.
+pub fn general_first<T: Ordered + Owned>(take groups: List<List<T>>) -> List<List<T>> {
+  groups.sort_with((a, b) => a.size < b.size or (a.size == b.size and a < b))
+  groups
+}

@@ -76,8 +76,15 @@ fn expect_same_lookups(actual: Lattice<Int, Int>, model: Model) {
     }
 
     traits = model.shared_by(items)
-    expect actual.lookup(wanted)
-      == Lookup { items, traits, further_traits: traits.filter(each => not wanted.has(each)) }
+    expected = Lookup {
+      items,
+      traits,
+      further_traits: traits.filter(each => not wanted.has(each)),
+      broader: model.nearest_broader(traits),
+      narrower: model.nearest_narrower(traits),
+    }
+
+    expect actual.lookup(wanted) == expected
   }
 }
 

@@ -20,11 +20,28 @@ pub fn Model.groups(self) -> List<List<Int>> {
   groups.sorted().sorted_by(traits => traits.size)
 }
 
+// Whether the first group has all the second one's items, and more.
+fn Model.is_broader(self, first: [Int], second: [Int]) -> Bool {
+  more = @items_with(first)
+  fewer = @items_with(second)
+  more.size > fewer.size and fewer.all(key => more.has(key))
+}
+
+pub fn Model.nearest_broader(self, group: [Int]) -> List<List<Int>> {
+  broader = @groups().filter(other => @is_broader(other, group))
+  broader.filter(other => not broader.any(between => @is_broader(other, between)))
+}
+
+pub fn Model.nearest_narrower(self, group: [Int]) -> List<List<Int>> {
+  narrower = @groups().filter(other => @is_broader(group, other))
+  narrower.filter(other => not narrower.any(between => @is_broader(between, other)))
+}
+
 fn Model.traits_in_use(self) -> List<Int> {
   Set.of(@items.values().flat_map(own => own.keys())).keys().sorted()
 }
 
-pub fn subsets(traits: [Int]) -> List<List<Int>> {
+fn subsets(traits: [Int]) -> List<List<Int>> {
   var all: List<List<Int>> = [[]]
   for each in traits { all.append(all.map(subset => subset + [each])) }
   all
