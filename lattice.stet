@@ -6,9 +6,12 @@
 
 pub module
 
+part src/search
+
 import ./src/catalog { Catalog }
+import ./src/masks { Mask }
 import ./src/neighbors
-import ./src/trait_sets { common, general_first, includes }
+import ./src/trait_sets { general_first, includes }
 
 // K is the type of the items' keys, and T is the type of their traits.
 pub type Lattice<K: Key + Ordered + Copy + Owned, T: Key + Ordered + Copy + Owned> {
@@ -115,45 +118,10 @@ fn regroup<T: Key + Ordered + Copy + Owned>(
   lost: Set<List<T>>,
   gained: Set<List<T>>,
 ) -> Changes<T> {
-  groups.remove_all(lost)
+  for group in lost { groups.swap_remove(group) }  // `remove_all` would visit every group.
   groups.add_all(gained)
   Changes {
     appeared: general_first(gained.difference(lost).into_list()),
     vanished: general_first(lost.difference(gained).into_list()),
   }
-}
-
-// Returns the groups that wouldn't exist without this item.
-fn Lattice.groups_that_need(self, key: K) -> Set<List<T>> {
-  traits = @traits_of(key) else return Set()
-  @groups_added_by(key, traits, room: Int.max_value())
-}
-
-// Returns the groups that an item with this key and these traits adds to those of the other items.
-// It stops early once it has found more than `room`.
-//
-// Each of them is what the item has in common with some of the others, so they're found by
-// intersecting its overlaps with those. Whatever is found below a group that the others already
-// form is one of theirs too, so the search stops there, and visits few groups that it won't return.
-fn Lattice.groups_added_by(self, key: K, traits: [T], room: Int) -> Set<List<T>> {
-  var added = Set<List<T>>()
-  if @others_form(key, traits) { return added }
-  added.add(traits)
-  for overlap in @catalog.overlaps(traits, ignored: key) {
-    if added.has(overlap) or @others_form(key, overlap) { continue }
-    for at in 0..added.size {
-      if added.size > room { return added }
-      group = common(added.key_at(at), overlap)
-      if not added.has(group) and not @others_form(key, group) { added.put(group) }
-    }
-  }
-
-  added
-}
-
-// Returns true if the items other than this one form a group with these traits.
-fn Lattice.others_form(self, key: K, traits: [T]) -> Bool {
-  if not @group_traits.has(traits) { return false }
-  is_member = @traits_of(key) is some(own) and includes(own, traits)
-  not is_member or @catalog.forms_group(traits, ignored: key)
 }
