@@ -2,7 +2,7 @@
 import lattice { Lattice }
 import random
 
-// Inserts the items, does three lookups for every hundredth one, and then removes them all.
+// Inserts the items, does three lookups for about twenty of them, and then removes them all.
 fn time(shape: Str, items: [List<Text>]) {
   var catalog = Lattice<Int, Text>.new(group_limit: 2_000_000)
   start = Clock.monotonic()
@@ -11,7 +11,7 @@ fn time(shape: Str, items: [List<Text>]) {
   groups = catalog.group_count()
 
   var lookups = 0
-  for key in 0..items.size by 100 {
+  for key in 0..items.size by items.size.ceil_div(20) {
     for size in [1, 2, items[key].size] {
       if catalog.lookup(items[key][..size]) is not none { lookups += 1 }
     }

@@ -35,9 +35,11 @@ pub fn narrower<K: Key + Copy + Owned, T: Key + Ordered + Copy + Owned>(
   parts = rows_by_trait(catalog, rows)
   var nearest = List<List<T>>()
   for part in Set.of(parts.values()) {
-    if part == rows { continue }
+    if part.size == rows.size { continue }
     traits = catalog.shared_by(part)
-    if traits.all(each => parts[each] == part or parts[each] == rows) { nearest.push(traits) }
+    if traits.all(each => parts[each].size == rows.size or parts[each] == part) {
+      nearest.push(traits)
+    }
   }
 
   general_first(nearest)
