@@ -1,3 +1,59 @@
 # lattice
 A collection of keyed items and their traits that maintains every natural group: a set of items
-together with exactly the traits that they all share.
+together with exactly the traits that they all share. Those groups form the data's *concept
+lattice*, and give a catalog categories that nobody had to design.
+
+Add the package with `stet add DIR local/lattice`, where DIR is this folder, and then:
+
+    import local/lattice { Lattice }
+
+    fn main() {
+      var birds = Lattice<Text, Text>.new(group_limit: 1000)
+      birds.insert("duck", ["feathers", "flies", "swims"])
+      birds.insert("penguin", ["feathers", "swims"])
+
+      changes = birds.insert("swift", ["feathers", "flies"])
+      Console.print("{changes.appeared}")  // [["feathers"], ["feathers", "flies"]]
+
+      if birds.lookup(["swims"]) is some(found) {
+        Console.print("{found.items}")  // ["duck", "penguin"]
+        Console.print("{found.further_traits}")  // ["feathers"]
+        Console.print("{found.broader}")  // [["feathers"]]
+        Console.print("{found.narrower}")  // [["feathers", "flies", "swims"]]
+      }
+    }
+
+demo/main.stet is a longer program, which also removes an item and meets the limit.
+
+| Call | What it does |
+|-|-|
+| `Lattice<K, T>.new(group_limit)` | Makes an empty collection with keys of type K and traits of type T. |
+| `insert(key, traits)` | Adds an item or replaces its traits, and returns the groups that `appeared` and `vanished`. If there would be more groups than the limit, it fails with `TooManyGroups` and changes nothing. |
+| `remove(key)` | Removes an item and returns the same report, or none if no item has that key. |
+| `lookup(traits)` | Returns the matching `items`, all the `traits` that they share, the `further_traits` among those, and the nearest `broader` and `narrower` groups. It returns none if no item matches. |
+| `items_with(traits)` | Returns just the matching items' keys. With no traits, that's every key. |
+| `groups()` | Returns every group. |
+| `traits_of(key)` | Returns an item's traits, or none. |
+| `item_count()`, `group_count()`, `group_limit` | Give the sizes, and the limit. |
+
+- A group is named by its traits. To see the items of a group in a report or a list, look it up.
+- Every group has at least one item. If the items share nothing, the most general group is `[]`.
+- You can give traits in any order, and repeat them. Traits and keys come back in ascending order.
+  Groups come from general to specific: fewer traits first, and ties in ascending order.
+- Keys and traits can be of any type that has `<` and can be a Map's key, such as Text, Int or a
+  tuple. For a variant's case, use its `name`.
+
+## Speed
+Each new item can double the number of groups, so choose a limit that your memory can hold. An
+insertion stops searching as soon as it knows that it would pass the limit.
+
+An edit makes one quick pass over the items, and then visits only the groups that it changes and
+some of those above them. A lookup works out its group's items and neighbors from an index.
+bench/main.stet measured these mean times, with Text traits:
+
+| Items | Traits each | Groups | Insert | Lookup | Remove |
+|-:|-:|-:|-:|-:|-:|
+| 10,000 | 6 | 52,276 | 0.03 ms | 0.1 ms | 0.1 ms |
+| 100,000 | 6 | 391,352 | 0.1 ms | 3 ms | 0.6 ms |
+| 400 | 14 | 196,730 | 2 ms | 0.2 ms | 9 ms |
+| 8 | 20,000 | 255 | 18 ms | 14 ms | 63 ms |
