@@ -1,12 +1,30 @@
 // A mask names a part of a set of traits, by saying which of its positions are in that part. Masks
 // are much quicker to intersect and to hash than the traits themselves.
 
+import ./trait_sets { is_set, is_within }
+
 pub type Mask = List<Bool>
+
+// Whether `mask` names this part of `set`.
+pub spec fn names<T: Ordered>(mask: [Bool], part: [T], set: [T]) -> Bool {
+  mask.size == set.size
+    and is_set(part)
+    and is_within(part, set)
+    and every at, each in set { mask[at] == part.has(each) }
+}
 
 // Returns the mask of `part`, which has only traits of `set`.
 pub fn of<T: Ordered>(set: [T], part: [T]) -> Mask {
+  proved require is_set(set) and is_set(part) and is_within(part, set)
+  claim names(result, part, set)
+
   var mask = Mask(), found: Size = 0
-  for each in set {
+  for at, each in set {
+    invariant mask.size == at and found <= part.size
+    invariant every i in 0..found { set[..at].has(part[i]) }
+    invariant found == part.size or not set[..at].has(part[found])
+    invariant every i in 0..at { mask[i] == part.has(set[i]) }
+
     is_in_part = found < part.size and part[found] == each
     mask.push(is_in_part)
     if is_in_part { found += 1 }
@@ -16,9 +34,15 @@ pub fn of<T: Ordered>(set: [T], part: [T]) -> Mask {
 }
 
 // Returns the part of `set` that a mask names.
-pub fn pick<T: Copy>(set: [T], mask: [Bool]) -> List<T> {
+pub fn pick<T: Ordered + Copy>(set: [T], mask: [Bool]) -> List<T> {
+  proved require is_set(set) and mask.size == set.size
+  claim names(mask, result, set)
+
   var part = List<T>()
   for at, each in set {
+    invariant is_set(part) and is_within(part, set[..at])
+    invariant every i in 0..at { mask[i] == part.has(set[i]) }
+
     if mask[at] { part.push(each) }
   }
 
@@ -28,6 +52,7 @@ pub fn pick<T: Copy>(set: [T], mask: [Bool]) -> List<T> {
 // Overwrites `both` with the intersection of two masks.
 pub fn intersect(edit both: [Bool], a: [Bool], b: [Bool]) {
   require a.size == both.size, b.size == both.size
+  claim every at in 0..both.size { both[at] == (a[at] and b[at]) }
 
   for at in 0..both.size { both[at] = a[at] & b[at] }
 }

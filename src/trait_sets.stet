@@ -1,8 +1,35 @@
 // Sets of traits, kept as ascending lists with no repeats. Each set has only one such list, so it
 // can be compared with `==`, used as a key, and handed to a caller as it is.
 
+pub spec fn is_set<T: Ordered>(traits: [T]) -> Bool {
+  every j in 0..traits.size {
+    every i in 0..j { traits[i] < traits[j] }
+  }
+}
+
+pub spec fn is_within<T: Equal>(part: [T], whole: [T]) -> Bool {
+  every each in part { whole.has(each) }
+}
+
+// Whether `both` is the set of the traits that are in `a` and in `b`.
+pub spec fn is_common<T: Ordered>(both: [T], a: [T], b: [T]) -> Bool {
+  is_set(both) and is_within(both, a) and is_within(both, b) and every each in a {
+    if b.has(each) { both.has(each) }
+  }
+}
+
+// Two sets with the same traits are the same list.
+pub proof fn same_traits<T: Ordered>(a: [T], b: [T]) {
+  require is_set(a), is_set(b), is_within(a, b), is_within(b, a)
+  claim a == b
+
+  same_members_sorted(a, b, (x, y) => x < y)
+}
+
 // Returns the set of these traits, which may be in any order and may repeat.
 pub fn of<T: Ordered + Copy>(traits: [T]) -> List<T> {
+  claim is_set(result) and is_within(result, traits) and is_within(traits, result)
+
   var set = traits.sorted()
   set.dedup()
   set
@@ -10,8 +37,14 @@ pub fn of<T: Ordered + Copy>(traits: [T]) -> List<T> {
 
 // Returns true if `set` has every trait of `part`.
 pub fn includes<T: Ordered>(set: [T], part: [T]) -> Bool {
+  proved require is_set(set) and is_set(part)
+  claim result == is_within(part, set)
+
   var found: Size = 0
-  for each in set {
+  for at, each in set {
+    invariant found <= part.size and every i in 0..found { set[..at].has(part[i]) }
+    invariant found == part.size or not set[..at].has(part[found]) or not is_within(part, set)
+
     if found == part.size { break }
     if each == part[found] { found += 1 }
   }
@@ -21,8 +54,24 @@ pub fn includes<T: Ordered>(set: [T], part: [T]) -> Bool {
 
 // Returns the traits that are in both sets.
 pub fn common<T: Ordered + Copy>(a: [T], b: [T]) -> List<T> {
+  proved require is_set(a) and is_set(b)
+  claim is_common(result, a, b)
+
   var both = List<T>(), i: Size = 0, j: Size = 0
   while i < a.size and j < b.size {
+    invariant is_set(both) and is_within(both, a) and is_within(both, b)
+    invariant every each in both {
+      every k in i..a.size { each < a[k] }
+    }
+
+    invariant every x in 0..a.size {
+      every y in 0..b.size {
+        if a[x] == b[y] and (x < i or y < j) { both.has(a[x]) }
+      }
+    }
+
+    decreases a.size + b.size - i - j
+
     if a[i] == b[j] {
       both.push(a[i])
       i += 1
@@ -39,6 +88,11 @@ pub fn common<T: Ordered + Copy>(a: [T], b: [T]) -> List<T> {
 
 // Sorts sets so that those with fewer traits come first, and ties are in ascending order.
 pub fn general_first<T: Ordered + Owned>(take groups: List<List<T>>) -> List<List<T>> {
+  claim is_permutation(result, old groups)
+  claim every j in 0..result.size {
+    every i in 0..j { result[i].size <= result[j].size }
+  }
+
   groups.sort_with((a, b) => a.size < b.size or (a.size == b.size and a < b))
   groups
 }

@@ -46,8 +46,8 @@ fn main() {
   for group in groups {
     found = edited.lookup(group) else panic("a group has no items")
     check(found.further_traits.is_empty(), "a group lacks a trait that its items share")
-    for broader in found.broader { links_up.add((broader, group)) }
-    for narrower in found.narrower { links_down.add((group, narrower)) }
+    for broader in found.broader { links_up.add((broader, copy group)) }
+    for narrower in found.narrower { links_down.add((copy group, narrower)) }
   }
 
   check(links_up == links_down, "the broader and narrower links disagree")
