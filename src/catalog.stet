@@ -2,7 +2,8 @@
 // nothing of groups. Every list of traits here is a set, as trait_sets makes them.
 
 import ./partition { Partition }
-import ./trait_sets { common, includes }
+import ./rules { implies, is_group }
+import ./trait_sets { common, includes, is_common, is_set, is_within }
 
 pub type Catalog<K: Key + Copy + Owned, T: Key + Ordered + Copy + Owned> {
   // An item's position in this map is called its row.
@@ -10,11 +11,35 @@ pub type Catalog<K: Key + Copy + Owned, T: Key + Ordered + Copy + Owned> {
   // The rows of the items that have each trait. A trait that no item has is left out.
   holders: Map<T, Set<Int>>,
 }
+  claim every _, traits in @items { is_set(traits) }
+  claim every each: T {
+    every row: Int {
+      lists(@holders, each, row) == (0 <= row < @items.size and @items.value_at(row).has(each))
+    }
+  }
 
-pub fn Catalog.new() -> Catalog<K, T> { Catalog { items: Map(), holders: Map() } }
+// Whether the index says that the item in this row has this trait.
+spec fn lists<T: Key + Owned>(holders: Map<T, Set<Int>>, each: T, row: Int) -> Bool {
+  holders.get(each) is some(rows) and rows.has(row)
+}
+
+// Whether there's an item in this row, and it has all these traits.
+pub spec fn Catalog.matches(self, row: Int, traits: [T]) -> Bool {
+  0 <= row < @items.size and is_within(traits, @items.value_at(row))
+}
+
+pub fn Catalog.new() -> Catalog<K, T> {
+  claim result.items.size == 0
+
+  Catalog { items: Map(), holders: Map() }
+}
 
 // Adds an item, or replaces its traits.
 pub fn Catalog.put(edit self, key: K, traits: [T]) {
+  proved require is_set(traits)
+  claim @items.get(key) is some(own) and own == traits
+  claim every other: K { other == key or @items.get(other) == (old @items).get(other) }
+
   @remove(key)
   add_row(edit @holders, @items.size, traits)
   @items[key] = traits
@@ -22,6 +47,9 @@ pub fn Catalog.put(edit self, key: K, traits: [T]) {
 
 // Removes an item, if it's there.
 pub fn Catalog.remove(edit self, key: K) {
+  claim not @items.has(key)
+  claim every other: K { other == key or @items.get(other) == (old @items).get(other) }
+
   row = @items.position(key) else return
   last = @items.size - 1
   remove_row(edit @holders, row, @items.value_at(row))
@@ -36,11 +64,43 @@ pub fn Catalog.remove(edit self, key: K) {
 }
 
 fn add_row<T: Key + Copy + Owned>(edit holders: Map<T, Set<Int>>, row: Int, traits: [T]) {
-  for each in traits { holders.get_or_insert(each, Set()).add(row) }
+  claim every other: T {
+    every other_row: Int {
+      lists(holders, other, other_row)
+        == (lists(old holders, other, other_row) or (other_row == row and traits.has(other)))
+    }
+  }
+
+  for at, each in traits {
+    invariant every other: T {
+      every other_row: Int {
+        lists(holders, other, other_row)
+          == (lists(old holders, other, other_row)
+            or (other_row == row and traits[..at].has(other)))
+      }
+    }
+
+    holders.get_or_insert(each, Set()).add(row)
+  }
 }
 
 fn remove_row<T: Key + Owned>(edit holders: Map<T, Set<Int>>, row: Int, traits: [T]) {
-  for each in traits {
+  claim every other: T {
+    every other_row: Int {
+      lists(holders, other, other_row)
+        == (lists(old holders, other, other_row) and not (other_row == row and traits.has(other)))
+    }
+  }
+
+  for at, each in traits {
+    invariant every other: T {
+      every other_row: Int {
+        lists(holders, other, other_row)
+          == (lists(old holders, other, other_row)
+            and not (other_row == row and traits[..at].has(other)))
+      }
+    }
+
     holders[each].swap_remove(row)
     if holders[each].is_empty() { holders.swap_remove(each) }
   }
@@ -48,11 +108,22 @@ fn remove_row<T: Key + Owned>(edit holders: Map<T, Set<Int>>, row: Int, traits: 
 
 // Returns the rows of the items that have all these traits, in no particular order.
 pub fn Catalog.rows_with(self, traits: [T]) -> List<Int> {
+  proved require is_set(traits)
+  claim every row: Int { result.has(row) == @matches(row, traits) }
+  claim result.all_distinct(row => row)
+
   @candidates(traits).filter(row => includes(@items.value_at(row), traits))
 }
 
 // Returns the rows that a search for these traits has to try, which are those of the rarest one.
 fn Catalog.candidates(self, traits: [T]) -> List<Int> {
+  claim every row in result { 0 <= row < @items.size }
+  claim every row in 0..@items.size {
+    if @matches(row, traits) { result.has(row) }
+  }
+
+  claim result.all_distinct(row => row)
+
   rarest = traits.min_by(each => @holders.get(each)?.size else 0)
     else return List.filled_by(@items.size, row => row)
 
@@ -63,9 +134,20 @@ fn Catalog.candidates(self, traits: [T]) -> List<Int> {
 // Returns the traits that the items in these rows all have.
 pub fn Catalog.shared_by(self, rows: [Int]) -> List<T> {
   require not rows.is_empty()
+  claim is_set(result) and every row in rows { @matches(row, result) }
+  claim every each: T {
+    result.has(each) or any row in rows { not @items.value_at(row).has(each) }
+  }
 
   var traits = copy @items.value_at(rows[0])
-  for row in rows {
+  for at, row in rows {
+    invariant is_set(traits) and every done in rows[..at] { @matches(done, traits) }
+    invariant every each: T {
+      traits.has(each) or any other in rows {
+        0 <= other < @items.size and not @items.value_at(other).has(each)
+      }
+    }
+
     item = @items.value_at(row)
     if not includes(item, traits) { traits = common(traits, item) }
   }
@@ -76,9 +158,26 @@ pub fn Catalog.shared_by(self, rows: [Int]) -> List<T> {
 // Returns true if some items have all these traits, and those items share no others. The item with
 // the key `ignored` doesn't count.
 pub fn Catalog.forms_group(self, traits: [T], ignored: K) -> Bool {
+  proved require is_set(traits)
+  claim result == is_group(@items, traits, ignored)
+
   ignored_row = @items.position(ignored)
   var so_far: List<T>? = none
-  for row in @candidates(traits) {
+  rows = @candidates(traits)
+  for at, row in rows {
+    invariant if so_far is some(kept) { is_set(kept) and not is_within(kept, traits) }
+    invariant if so_far is some(kept) {
+      every each: T {
+        if implies(@items, traits, each, ignored) { kept.has(each) }
+      }
+    }
+
+    invariant every done in rows[..at] {
+      if done != ignored_row and @matches(done, traits) {
+        so_far is some(kept) and @matches(done, kept)
+      }
+    }
+
     item = @items.value_at(row)
     if row == ignored_row or not includes(item, traits) { continue }
     shared_traits = common(so_far else item, item)
@@ -92,9 +191,29 @@ pub fn Catalog.forms_group(self, traits: [T], ignored: K) -> Bool {
 // Returns each distinct part of these traits that an item has, in no particular order. The item
 // with the key `ignored` doesn't count.
 pub fn Catalog.overlaps(self, traits: [T], ignored: K? = none) -> List<List<T>> {
+  proved require is_set(traits)
+  claim every overlap in result {
+    any key, own in @items { key != ignored and is_common(overlap, traits, own) }
+  }
+
+  claim every key, own in @items {
+    key == ignored or any overlap in result { is_common(overlap, traits, own) }
+  }
+
   // Many items have the same overlap. The index finds out which, so that it's only worked out once.
   var classes = Partition.new(@items.size)
-  for each in traits {
+  for at, each in traits {
+    invariant classes.class_of.size == @items.size
+    invariant every a in 0..@items.size {
+      every b in 0..@items.size {
+        if classes.class_of[a] == classes.class_of[b] {
+          every done in traits[..at] {
+            @items.value_at(a).has(done) == @items.value_at(b).has(done)
+          }
+        }
+      }
+    }
+
     if @holders.get(each) is some(rows) { classes.split(rows) }
   }
 

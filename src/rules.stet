@@ -1,0 +1,33 @@
+// What a natural group is, in the spec's words. The package's claims are written in these terms,
+// which are never compiled. `items` has each item's traits by its key, and the item with the key
+// `ignored`, if there is one, doesn't count.
+
+import ./trait_sets { is_set, is_within }
+
+// Whether some item has all these traits.
+pub spec fn has_match<K: Key, T: Ordered>(
+  items: Map<K, List<T>>,
+  traits: [T],
+  ignored: K?,
+) -> Bool {
+  any key, own in items { key != ignored and is_within(traits, own) }
+}
+
+// Whether the items that have all these traits all have `other` too.
+pub spec fn implies<K: Key, T: Ordered>(
+  items: Map<K, List<T>>,
+  traits: [T],
+  other: T,
+  ignored: K?,
+) -> Bool {
+  every key, own in items {
+    if key != ignored and is_within(traits, own) { own.has(other) }
+  }
+}
+
+// Whether these are exactly the traits common to the items that have them all, and there are some.
+pub spec fn is_group<K: Key, T: Ordered>(items: Map<K, List<T>>, traits: [T], ignored: K?) -> Bool {
+  is_set(traits) and has_match(items, traits, ignored) and every other: T {
+    if implies(items, traits, other, ignored) { traits.has(other) }
+  }
+}
