@@ -11,7 +11,9 @@ part src/search
 import ./src/catalog { Catalog }
 import ./src/masks { Mask }
 import ./src/neighbors
-import ./src/trait_sets { general_first, includes }
+import ./src/rules { is_group }
+import ./src/theory { all_have_least, is_added, is_overlap }
+import ./src/trait_sets { general_first, includes, is_common, is_set, is_within }
 
 // K is the type of the items' keys, and T is the type of their traits.
 pub type Lattice<K: Key + Ordered + Copy + Owned, T: Key + Ordered + Copy + Owned> {
@@ -20,6 +22,10 @@ pub type Lattice<K: Key + Ordered + Copy + Owned, T: Key + Ordered + Copy + Owne
   // Each group's traits. Its items aren't stored, since the catalog's index can find them.
   group_traits: Set<List<T>>,
 }
+  // The groups are exactly the natural groups of the current contents.
+  claim every group: List<T> {
+    @group_traits.has(group) == is_group(@catalog.items, group, none)
+  }
 
 // The groups that an edit made and ended. A group that only gained or lost an item is in neither.
 pub data Changes<T: Owned> { appeared: List<List<T>> = [], vanished: List<List<T>> = [] }
@@ -100,6 +106,9 @@ pub fn Lattice.insert(edit self, key: K, traits: [T]) -> ignorable Changes<T> fa
   gained = @groups_added_by(key, set, room)
   if gained.size > room { fail TooManyGroups { limit: @group_limit } }
   @catalog.put(key, set)
+  proof theory.others_are_unaffected(old @catalog.items, @catalog.items, key, set)
+  proof theory.groups_with_item(@catalog.items, key)
+  proof theory.groups_with_item(old @catalog.items, key)
   regroup(edit @group_traits, lost, gained)
 }
 
@@ -108,6 +117,9 @@ pub fn Lattice.remove(edit self, key: K) -> ignorable Changes<T>? {
   if not @catalog.items.has(key) { return none }
   lost = @groups_that_need(key)
   @catalog.remove(key)
+  proof theory.others_are_unaffected(old @catalog.items, @catalog.items, key, [])
+  proof theory.groups_with_item(@catalog.items, key)
+  proof theory.groups_with_item(old @catalog.items, key)
   regroup(edit @group_traits, lost, Set())
 }
 
@@ -118,6 +130,10 @@ fn regroup<T: Key + Ordered + Copy + Owned>(
   lost: Set<List<T>>,
   gained: Set<List<T>>,
 ) -> Changes<T> {
+  claim every group: List<T> {
+    groups.has(group) == (gained.has(group) or ((old groups).has(group) and not lost.has(group)))
+  }
+
   for group in lost { groups.swap_remove(group) }  // `remove_all` would visit every group.
   groups.add_all(gained)
   Changes {

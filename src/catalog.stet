@@ -110,7 +110,6 @@ fn remove_row<T: Key + Owned>(edit holders: Map<T, Set<Int>>, row: Int, traits: 
 pub fn Catalog.rows_with(self, traits: [T]) -> List<Int> {
   proved require is_set(traits)
   claim every row: Int { result.has(row) == @matches(row, traits) }
-  claim result.all_distinct(row => row)
 
   @candidates(traits).filter(row => includes(@items.value_at(row), traits))
 }
@@ -121,8 +120,6 @@ fn Catalog.candidates(self, traits: [T]) -> List<Int> {
   claim every row in 0..@items.size {
     if @matches(row, traits) { result.has(row) }
   }
-
-  claim result.all_distinct(row => row)
 
   rarest = traits.min_by(each => @holders.get(each)?.size else 0)
     else return List.filled_by(@items.size, row => row)

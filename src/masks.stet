@@ -1,7 +1,7 @@
 // A mask names a part of a set of traits, by saying which of its positions are in that part. Masks
 // are much quicker to intersect and to hash than the traits themselves.
 
-import ./trait_sets { is_set, is_within }
+import ./trait_sets { is_common, is_set, is_within, same_traits }
 
 pub type Mask = List<Bool>
 
@@ -55,4 +55,28 @@ pub fn intersect(edit both: [Bool], a: [Bool], b: [Bool]) {
   claim every at in 0..both.size { both[at] == (a[at] and b[at]) }
 
   for at in 0..both.size { both[at] = a[at] & b[at] }
+}
+
+// A mask names only one part of a set.
+pub proof fn names_one_part<T: Ordered>(mask: [Bool], part: [T], set: [T]) {
+  require names(mask, part, set)
+  claim every other: List<T> {
+    if names(mask, other, set) { other == part }
+  } by {
+    same_traits(other, part)
+  }
+}
+
+// The intersection of two masks names what their parts have in common.
+pub proof fn names_common<T: Ordered>(
+  a: [Bool],
+  part_a: [T],
+  b: [Bool],
+  part_b: [T],
+  both: [Bool],
+  set: [T],
+) {
+  require names(a, part_a, set), names(b, part_b, set), both.size == set.size
+  require every at in 0..both.size { both[at] == (a[at] and b[at]) }
+  claim every part: List<T> { names(both, part, set) == is_common(part, part_a, part_b) }
 }

@@ -2,7 +2,7 @@
 // edit can change a great many of them, and a lookup only needs those of one group.
 
 import ./catalog { Catalog }
-import ./trait_sets { general_first, includes }
+import ./trait_sets { general_first, includes, is_set }
 
 // Returns the nearest broader groups, from general to specific.
 //
@@ -12,6 +12,8 @@ pub fn broader<K: Key + Copy + Owned, T: Key + Ordered + Copy + Owned>(
   catalog: Catalog<K, T>,
   group: [T],
 ) -> List<List<T>> {
+  proved require is_set(group)
+
   overlaps = general_first(catalog.overlaps(group))
   var nearest = List<List<T>>()
   for overlap in reverse overlaps {

@@ -3,8 +3,17 @@
 
 part of lattice
 
+// The state of a search for the groups that an item adds. Its masks name parts of the item's
+// traits.
+type Search<T: Key + Owned> { added: Map<List<T>, Mask>, tried: Set<Mask> }
+
 // Returns the groups that wouldn't exist without this item.
 fn Lattice.groups_that_need(self, key: K) -> Set<List<T>> {
+  claim every group: List<T> {
+    result.has(group) == (@group_traits.has(group) and not is_group(@catalog.items, group, key))
+  }
+
+  proof theory.groups_with_item(@catalog.items, key)
   traits = @traits_of(key) else return Set()
   @groups_added_by(key, traits, room: Int.max_value())
 }
@@ -13,35 +22,115 @@ fn Lattice.groups_that_need(self, key: K) -> Set<List<T>> {
 // It stops early once it has found more than `room`.
 //
 // Each of them is what the item has in common with some of the others, so they're found by
-// intersecting its overlaps with those. Whatever is found below a group that the others already
+// intersecting its overlaps with those. Whatever is found above a group that the others already
 // form is one of theirs too, so the search stops there, and visits few groups that it won't return.
 fn Lattice.groups_added_by(self, key: K, traits: [T], room: Int) -> Set<List<T>> {
-  var added = Set<List<T>>()
-  if @others_form(key, traits) { return added }
-  added.add(traits)
+  spec items = @catalog.items
 
-  var added_masks: List<Mask> = [List.filled(traits.size, true)]
-  var tried = Set.of(added_masks), both = List.filled(traits.size, false)
-  for overlap in @catalog.overlaps(traits, ignored: key) {
-    mask = masks.of(traits, overlap)
-    if tried.has(mask) or @others_form(key, overlap) { continue }
-    for at in 0..added_masks.size {
-      if added.size > room { return added }
-      masks.intersect(edit both, added_masks[at], mask)
-      if not tried.add(both) { continue }
-      group = masks.pick(traits, both)
-      if @others_form(key, group) { continue }
-      added.put(group)
-      added_masks.push(both)
-    }
+  proved require is_set(traits)
+  claim every group in result { is_added(items, key, traits, group) }
+  claim result.size > room or every group: List<T> {
+    if is_added(items, key, traits, group) { result.has(group) }
   }
 
-  added
+  if @others_form(key, traits) {
+    proof theory.nothing_added_above(items, key, traits, traits)
+    return Set()
+  }
+
+  prove is_added(items, key, traits, traits)
+  whole = List.filled(traits.size, true)
+  proof masks.names_one_part(whole, traits, traits)
+  var search = Search<T> { added: Map(), tried: Set() }
+  search.added[traits] = whole
+  search.tried.add(whole)
+  prove all_have_least(items, key, traits, search.added) by {
+    theory.whole_is_least(items, key, traits, search.added)
+  }
+
+  overlaps = @catalog.overlaps(traits, ignored: key)
+  for at, overlap in overlaps {
+    invariant @is_sound(search, key, traits) and all_have_least(items, key, traits, search.added)
+    invariant every done in overlaps[..at] { @has_met(search, key, done) }
+
+    @try_overlap(edit search, key, traits, overlap, room)
+    if search.added.size > room { return Set.of(search.added.keys()) }
+  }
+
+  proof theory.all_are_found(items, key, traits, overlaps, search.added)
+  Set.of(search.added.keys())
+}
+
+// Tries the intersection of one overlap with each group that has been added so far.
+fn Lattice.try_overlap(self, edit search: Search<T>, key: K, traits: [T], overlap: [T], room: Int) {
+  spec items = @catalog.items
+  spec before = old search.added
+
+  proved require is_set(traits) and is_overlap(items, key, traits, overlap)
+  proved require @is_sound(search, key, traits) and all_have_least(items, key, traits, search.added)
+  claim @is_sound(search, key, traits)
+  claim every group, _ in before { search.added.has(group) }
+  claim search.added.size > room or @has_met(search, key, overlap)
+  claim search.added.size > room or all_have_least(items, key, traits, search.added)
+
+  mask = masks.of(traits, overlap)
+  if search.tried.has(mask) or @others_form(key, overlap) { return }
+
+  var both = List.filled(traits.size, false)
+  for at in 0..search.added.size {
+    invariant both.size == traits.size and @is_sound(search, key, traits)
+    invariant before.size <= search.added.size
+      and every i in 0..before.size { search.added.key_at(i) == before.key_at(i) }
+    invariant every group, _ in search.added {
+      before.has(group) or any earlier, _ in before { is_common(group, earlier, overlap) }
+    }
+
+    invariant every i in 0..at {
+      every group: List<T> {
+        if is_common(group, before.key_at(i), overlap) { @has_met(search, key, group) }
+      }
+    }
+
+    if search.added.size > room { return }
+    spec earlier = before.key_at(at)
+    masks.intersect(edit both, search.added.value_at(at), mask)
+    proof masks.names_common(search.added.value_at(at), earlier, mask, overlap, both, traits)
+    if not search.tried.add(both) { continue }
+    group = masks.pick(traits, both)
+    proof masks.names_one_part(both, group, traits)
+    proof theory.common_is_closed(items, key, traits, earlier, overlap, group)
+    if not @others_form(key, group) { search.added.put(group, both) }
+  }
+
+  prove is_common(overlap, traits, overlap)
+  proof theory.least_is_kept(items, key, traits, overlap, before, search.added)
 }
 
 // Returns true if the items other than this one form a group with these traits.
 fn Lattice.others_form(self, key: K, traits: [T]) -> Bool {
+  proved require is_set(traits)
+  claim result == is_group(@catalog.items, traits, key)
+
+  proof theory.groups_with_item(@catalog.items, key)
   if not @group_traits.has(traits) { return false }
   is_member = @traits_of(key) is some(own) and includes(own, traits)
   not is_member or @catalog.forms_group(traits, ignored: key)
+}
+
+// Whether the search has added this group, or has no need to.
+spec fn Lattice.has_met(self, search: Search<T>, key: K, group: [T]) -> Bool {
+  search.added.has(group) or is_group(@catalog.items, group, key)
+}
+
+// Whether all that the search has added belongs there, and it has dealt with all that it has tried.
+spec fn Lattice.is_sound(self, search: Search<T>, key: K, traits: [T]) -> Bool {
+  search.added.has(traits)
+    and (every group, mask in search.added {
+      masks.names(mask, group, traits) and is_added(@catalog.items, key, traits, group)
+    })
+    and every mask in search.tried {
+      every group: List<T> {
+        if masks.names(mask, group, traits) { @has_met(search, key, group) }
+      }
+    }
 }

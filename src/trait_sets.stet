@@ -18,6 +18,12 @@ pub spec fn is_common<T: Ordered>(both: [T], a: [T], b: [T]) -> Bool {
   }
 }
 
+pub spec fn common_part<T: Ordered + Copy>(a: [T], b: [T]) -> List<T> {
+  claim if is_set(a) { is_common(result, a, b) }
+
+  a.filter(each => b.has(each))
+}
+
 // Two sets with the same traits are the same list.
 pub proof fn same_traits<T: Ordered>(a: [T], b: [T]) {
   require is_set(a), is_set(b), is_within(a, b), is_within(b, a)
