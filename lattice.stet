@@ -26,6 +26,7 @@ pub type Lattice<K: Key + Ordered + Copy + Owned, T: Key + Ordered + Copy + Owne
   claim every group: List<T> {
     @group_traits.has(group) == is_group(@catalog.items, group, none)
   }
+  claim @group_traits.size <= @group_limit
 
 // The groups that an edit made and ended. A group that only gained or lost an item is in neither.
 pub data Changes<T: Owned> { appeared: List<List<T>> = [], vanished: List<List<T>> = [] }
@@ -54,6 +55,8 @@ TooManyGroups is Shown {
 // Returns an empty collection that will never have more groups than the limit. Each new item can
 // double their number, so a few dozen items could otherwise fill the memory.
 pub fn Lattice.new(group_limit: Size) -> Lattice<K, T> {
+  claim result.item_count() == 0 and result.group_limit == group_limit
+
   Lattice { group_limit, catalog: Catalog.new(), group_traits: Set() }
 }
 
@@ -100,11 +103,37 @@ fn Lattice.keys_at(self, rows: [Int]) -> List<K> {
 // order, and may repeat. If that would leave more groups than the limit, it fails and changes
 // nothing.
 pub fn Lattice.insert(edit self, key: K, traits: [T]) -> ignorable Changes<T> fails TooManyGroups {
+  claim @group_limit == old @group_limit
+  claim if succeeds {
+    @is_with_item(old self, key, traits) and reports(result, old @group_traits, @group_traits)
+  }
+
+  claim if fails { identical(self, old self) }
+
+  // It's only refused if any collection with the contents asked for has too many groups.
+  claim if fails {
+    every wanted: Lattice<K, T> {
+      if wanted.is_with_item(self, key, traits) { wanted.group_count() > @group_limit }
+    }
+  }
+
   set = trait_sets.of(traits)
   lost = @groups_that_need(key)
   room = @group_limit - (@group_traits.size - lost.size)
   gained = @groups_added_by(key, set, room)
-  if gained.size > room { fail TooManyGroups { limit: @group_limit } }
+  if gained.size > room {
+    prove every wanted: Lattice<K, T> {
+      if wanted.is_with_item(self, key, traits) { wanted.group_count() > @group_limit }
+    } by {
+      if wanted.catalog.items.get(key) is some(own) { trait_sets.same_traits(own, set) }
+      theory.others_are_unaffected(@catalog.items, wanted.catalog.items, key, set)
+      theory.groups_with_item(wanted.catalog.items, key)
+      theory.least_count(@group_traits, lost, gained, wanted.group_traits)
+    }
+
+    fail TooManyGroups { limit: @group_limit }
+  }
+
   @catalog.put(key, set)
   proof theory.others_are_unaffected(old @catalog.items, @catalog.items, key, set)
   proof theory.groups_with_item(@catalog.items, key)
@@ -114,6 +143,15 @@ pub fn Lattice.insert(edit self, key: K, traits: [T]) -> ignorable Changes<T> fa
 
 // Removes an item, or returns none if no item has this key.
 pub fn Lattice.remove(edit self, key: K) -> ignorable Changes<T>? {
+  claim @group_limit == old @group_limit
+  claim @traits_of(key) is none and @has_same_others(old self, key)
+  claim (result is none) == ((old self).traits_of(key) is none)
+  claim if result is some(changes) {
+    reports(changes, old @group_traits, @group_traits)
+  } else {
+    identical(self, old self)
+  }
+
   if not @catalog.items.has(key) { return none }
   lost = @groups_that_need(key)
   @catalog.remove(key)
@@ -130,14 +168,66 @@ fn regroup<T: Key + Ordered + Copy + Owned>(
   lost: Set<List<T>>,
   gained: Set<List<T>>,
 ) -> Changes<T> {
+  proved require groups.has_all(lost)
+  proved require every group in gained { lost.has(group) or not groups.has(group) }
+  claim groups.size <= old groups.size - lost.size + gained.size
+  claim reports(result, old groups, groups)
   claim every group: List<T> {
     groups.has(group) == (gained.has(group) or ((old groups).has(group) and not lost.has(group)))
   }
 
-  for group in lost { groups.swap_remove(group) }  // `remove_all` would visit every group.
+  // `remove_all` would visit every group, and not just the lost ones.
+  for at in 0..lost.size {
+    invariant groups.size == old groups.size - at
+    invariant every group: List<T> {
+      groups.has(group)
+        == ((old groups).has(group) and not (lost.position(group) is some(i) and i < at))
+    }
+
+    groups.swap_remove(lost.key_at(at))
+  }
+
   groups.add_all(gained)
-  Changes {
-    appeared: general_first(gained.difference(lost).into_list()),
-    vanished: general_first(lost.difference(gained).into_list()),
+  Changes { appeared: only_in(gained, lost), vanished: only_in(lost, gained) }
+}
+
+// Returns the groups that `others` doesn't have, from general to specific.
+fn only_in<T: Key + Ordered + Copy + Owned>(
+  groups: Set<List<T>>,
+  others: Set<List<T>>,
+) -> List<List<T>> {
+  claim every group: List<T> {
+    result.has(group) == (groups.has(group) and not others.has(group))
+  }
+
+  general_first(groups.difference(others).into_list())
+}
+
+// The claims above are written in these terms, and those of src/rules.stet.
+
+// Whether every item but this one is the same in both collections.
+spec fn Lattice.has_same_others(self, before: Lattice<K, T>, key: K) -> Bool {
+  every other: K {
+    other == key or @catalog.items.get(other) == before.catalog.items.get(other)
+  }
+}
+
+// Whether this collection has the contents of `before`, except that this key has these traits.
+spec fn Lattice.is_with_item(self, before: Lattice<K, T>, key: K, traits: [T]) -> Bool {
+  @has_same_others(before, key)
+    and @catalog.items.get(key) is some(own)
+    and is_within(own, traits)
+    and is_within(traits, own)
+}
+
+// Whether a report lists exactly the groups that are only there after, and those only there before.
+spec fn reports<T: Key + Owned>(
+  changes: Changes<T>,
+  before: Set<List<T>>,
+  after: Set<List<T>>,
+) -> Bool {
+  every group: List<T> {
+    changes.appeared.has(group) == (after.has(group) and not before.has(group))
+      and changes.vanished.has(group) == (before.has(group) and not after.has(group))
   }
 }

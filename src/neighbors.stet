@@ -17,6 +17,9 @@ pub fn broader<K: Key + Copy + Owned, T: Key + Ordered + Copy + Owned>(
   overlaps = general_first(catalog.overlaps(group))
   var nearest = List<List<T>>()
   for overlap in reverse overlaps {
+    invariant every kept in nearest { is_set(kept) }
+
+    prove is_set(overlap)
     if overlap != group and not nearest.any(larger => includes(larger, overlap)) {
       nearest.push(overlap)
     }

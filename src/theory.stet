@@ -209,3 +209,23 @@ pub proof fn all_are_found<K: Key, T: Key + Ordered>(
     }
   }
 }
+
+// A set that has all the groups that weren't lost, and all that were gained, is at least this
+// large.
+pub proof fn least_count<G: Key + Copy>(
+  before: Set<G>,
+  lost: Set<G>,
+  gained: Set<G>,
+  after: Set<G>,
+) {
+  require every group in before { lost.has(group) or after.has(group) }
+  require every group in gained {
+    after.has(group) and (lost.has(group) or not before.has(group))
+  }
+
+  claim after.size >= before.size - lost.size + gained.size
+
+  kept = before.keys().filter(group => not lost.has(group))
+  pigeonhole(kept + gained.keys(), group => group, after.keys())
+  pigeonhole(before.keys(), group => group, kept + lost.keys())
+}

@@ -94,7 +94,7 @@ pub fn common<T: Ordered + Copy>(a: [T], b: [T]) -> List<T> {
 
 // Sorts sets so that those with fewer traits come first, and ties are in ascending order.
 pub fn general_first<T: Ordered + Owned>(take groups: List<List<T>>) -> List<List<T>> {
-  claim is_permutation(result, old groups)
+  claim every group: List<T> { result.has(group) == (old groups).has(group) }
   claim every j in 0..result.size {
     every i in 0..j { result[i].size <= result[j].size }
   }
