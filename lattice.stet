@@ -11,7 +11,7 @@ part src/search
 import ./src/catalog { Catalog }
 import ./src/masks { Mask }
 import ./src/neighbors
-import ./src/rules { is_group }
+import ./src/rules { has_match, implies, is_group, is_just_above }
 import ./src/theory { all_have_least, is_added, is_overlap }
 import ./src/trait_sets { general_first, includes, is_common, is_set, is_within }
 
@@ -68,21 +68,56 @@ pub fn Lattice.group_count(self) -> Size { @group_traits.size }
 pub fn Lattice.traits_of(self, key: K) -> read List<T>? { @catalog.items.get(key) }
 
 // Returns every group, from general to specific.
-pub fn Lattice.groups(self) -> List<List<T>> { general_first(@group_traits.keys()) }
+pub fn Lattice.groups(self) -> List<List<T>> {
+  claim every group: List<T> { result.has(group) == is_group(@catalog.items, group, none) }
+
+  general_first(@group_traits.keys())
+}
 
 // Returns the keys of the items that have all these traits, in ascending order. It's quicker than
 // `lookup`, which also finds their group's neighbors.
 pub fn Lattice.items_with(self, traits: [T]) -> List<K> {
+  claim @are_keys_with(result, traits)
+
   @keys_at(@catalog.rows_with(trait_sets.of(traits)))
 }
 
 // Returns the group of the items that have all these traits, or none if no item has them all. The
 // traits may be in any order, and may repeat. With no traits, it finds the most general group.
 pub fn Lattice.lookup(self, traits: [T]) -> Lookup<K, T>? {
+  spec items = @catalog.items
+
+  claim (result is not none) == has_match(items, traits, none)
+  claim if result is some(found) {
+    @are_keys_with(found.items, traits) and @are_keys_with(found.items, found.traits)
+  }
+
+  claim if result is some(found) {
+    is_group(items, found.traits, none)
+      and every each: T { found.traits.has(each) == implies(items, traits, each, none) }
+  }
+
+  claim if result is some(found) {
+    every each: T {
+      found.further_traits.has(each) == (found.traits.has(each) and not traits.has(each))
+    }
+  }
+
+  claim if result is some(found) {
+    every group: List<T> {
+      found.broader.has(group) == is_just_above(items, group, found.traits)
+    }
+  }
+
   wanted = trait_sets.of(traits)
+  prove every _, own in items { is_within(wanted, own) == is_within(traits, own) }
   rows = @catalog.rows_with(wanted)
   if rows.is_empty() { return none }
   group = @catalog.shared_by(rows)
+  prove every each: T { group.has(each) == implies(items, traits, each, none) }
+  prove is_within(traits, group)
+  prove every _, own in items { is_within(group, own) == is_within(traits, own) }
+  prove is_group(items, group, none) and @catalog.are_rows_with(rows, group)
   asked_for = Set.of(wanted)
   Lookup {
     items: @keys_at(rows),
@@ -94,6 +129,12 @@ pub fn Lattice.lookup(self, traits: [T]) -> Lookup<K, T>? {
 }
 
 fn Lattice.keys_at(self, rows: [Int]) -> List<K> {
+  claim every key: K {
+    result.has(key) == (@catalog.items.position(key) is some(row) and rows.has(row))
+  }
+
+  claim result.is_sorted()
+
   var keys: List<K> = rows.map(row => @catalog.items.key_at(row))
   keys.sort()
   keys
@@ -218,6 +259,13 @@ spec fn Lattice.is_with_item(self, before: Lattice<K, T>, key: K, traits: [T]) -
     and @catalog.items.get(key) is some(own)
     and is_within(own, traits)
     and is_within(traits, own)
+}
+
+// Whether these are the keys of just the items that have all these traits.
+spec fn Lattice.are_keys_with(self, keys: [K], traits: [T]) -> Bool {
+  every key: K {
+    keys.has(key) == (@catalog.items.get(key) is some(own) and is_within(traits, own))
+  }
 }
 
 // Whether a report lists exactly the groups that are only there after, and those only there before.

@@ -28,6 +28,11 @@ pub spec fn Catalog.matches(self, row: Int, traits: [T]) -> Bool {
   0 <= row < @items.size and is_within(traits, @items.value_at(row))
 }
 
+// Whether these are the rows of just the items that have all these traits.
+pub spec fn Catalog.are_rows_with(self, rows: [Int], traits: [T]) -> Bool {
+  every row: Int { rows.has(row) == @matches(row, traits) }
+}
+
 pub fn Catalog.new() -> Catalog<K, T> {
   claim result.items.size == 0
 
@@ -109,7 +114,7 @@ fn remove_row<T: Key + Owned>(edit holders: Map<T, Set<Int>>, row: Int, traits: 
 // Returns the rows of the items that have all these traits, in no particular order.
 pub fn Catalog.rows_with(self, traits: [T]) -> List<Int> {
   proved require is_set(traits)
-  claim every row: Int { result.has(row) == @matches(row, traits) }
+  claim @are_rows_with(result, traits)
 
   @candidates(traits).filter(row => includes(@items.value_at(row), traits))
 }

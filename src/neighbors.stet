@@ -2,7 +2,9 @@
 // edit can change a great many of them, and a lookup only needs those of one group.
 
 import ./catalog { Catalog }
-import ./trait_sets { general_first, includes, is_set }
+import ./neighbor_theory { is_largest }
+import ./rules { is_group, is_just_above }
+import ./trait_sets { general_first, includes, is_set, is_within }
 
 // Returns the nearest broader groups, from general to specific.
 //
@@ -12,14 +14,44 @@ pub fn broader<K: Key + Copy + Owned, T: Key + Ordered + Copy + Owned>(
   catalog: Catalog<K, T>,
   group: [T],
 ) -> List<List<T>> {
-  proved require is_set(group)
+  proved require is_group(catalog.items, group, none)
+  claim every upper: List<T> {
+    result.has(upper) == is_just_above(catalog.items, upper, group)
+  }
 
   overlaps = general_first(catalog.overlaps(group))
-  var nearest = List<List<T>>()
-  for overlap in reverse overlaps {
-    invariant every kept in nearest { is_set(kept) }
+  proof neighbor_theory.largest_are_nearest(catalog.items, group, overlaps)
+  largest(overlaps, group)
+}
 
-    prove is_set(overlap)
+// Returns the overlaps, other than the whole group, that aren't within another. They have to be in
+// order of size.
+fn largest<T: Ordered + Copy + Owned>(overlaps: [List<T>], group: [T]) -> List<List<T>> {
+  proved require every overlap in overlaps { is_set(overlap) }
+  proved require every j in 0..overlaps.size {
+    every i in 0..j { overlaps[i].size <= overlaps[j].size }
+  }
+
+  claim every overlap: List<T> {
+    result.has(overlap) == (overlaps.has(overlap) and is_largest(overlaps, group, overlap))
+  }
+
+  var nearest = List<List<T>>()
+  for at, overlap in reverse overlaps {
+    invariant every kept in nearest {
+      is_set(kept) and overlaps.has(kept) and is_largest(overlaps, group, kept)
+    }
+
+    invariant every i in at..overlaps.size {
+      overlaps[i] == group or any kept in nearest { is_within(overlaps[i], kept) }
+    }
+
+    prove every i in 0..at {
+      if is_within(overlap, overlaps[i]) { overlaps[i] == overlap }
+    } by {
+      trait_sets.part_is_smaller(overlap, overlaps[i])
+    }
+
     if overlap != group and not nearest.any(larger => includes(larger, overlap)) {
       nearest.push(overlap)
     }

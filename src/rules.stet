@@ -31,3 +31,22 @@ pub spec fn is_group<K: Key, T: Ordered>(items: Map<K, List<T>>, traits: [T], ig
     if implies(items, traits, other, ignored) { traits.has(other) }
   }
 }
+
+// Whether these are two groups, the first is broader, and no other group lies between them.
+pub spec fn is_just_above<K: Key, T: Ordered>(
+  items: Map<K, List<T>>,
+  upper: [T],
+  lower: [T],
+) -> Bool {
+  is_group(items, upper, none)
+    and is_group(items, lower, none)
+    and is_within(upper, lower)
+    and upper != lower
+    and every between: List<T> {
+      if is_group(items, between, none)
+          and is_within(upper, between)
+          and is_within(between, lower) {
+        between == upper or between == lower
+      }
+    }
+}

@@ -32,6 +32,15 @@ pub proof fn same_traits<T: Ordered>(a: [T], b: [T]) {
   same_members_sorted(a, b, (x, y) => x < y)
 }
 
+// A set is larger than any other set that's within it.
+pub proof fn part_is_smaller<T: Ordered>(part: [T], whole: [T]) {
+  require is_set(part), is_set(whole), is_within(part, whole)
+  claim part == whole or part.size < whole.size
+
+  pigeonhole(part, each => each, whole)
+  if part.size == whole.size { same_traits(part, whole) }
+}
+
 // Returns the set of these traits, which may be in any order and may repeat.
 pub fn of<T: Ordered + Copy>(traits: [T]) -> List<T> {
   claim is_set(result) and is_within(result, traits) and is_within(traits, result)

@@ -1,0 +1,206 @@
+// The facts about neighboring groups that the proofs rest on. Nothing here is compiled.
+
+import ./rules { implies, is_group, is_just_above }
+import ./theory { is_overlap }
+import ./trait_sets { is_common, is_set, is_within, same_traits }
+
+// Whether `overlap` is less than the whole group, and no larger overlap but the group has it all.
+pub spec fn is_largest<T: Ordered>(overlaps: [List<T>], group: [T], overlap: [T]) -> Bool {
+  overlap != group and every other in overlaps {
+    if other != group and is_within(overlap, other) { other == overlap }
+  }
+}
+
+// Whether every item of the group that has the trait `picked` has `other` too.
+pub spec fn brings<K: Key, T: Ordered>(
+  items: Map<K, List<T>>,
+  group: [T],
+  picked: T,
+  other: T,
+) -> Bool {
+  every _, own in items {
+    if is_within(group, own) and own.has(picked) { own.has(other) }
+  }
+}
+
+// Whether some of the group's items have the further trait `picked`, and `traits` is all they
+// share.
+pub spec fn is_part<K: Key, T: Ordered>(
+  items: Map<K, List<T>>,
+  group: [T],
+  picked: T,
+  traits: [T],
+) -> Bool {
+  not group.has(picked)
+    and is_set(traits)
+    and (any _, own in items { is_within(group, own) and own.has(picked) })
+    and every other: T { traits.has(other) == brings(items, group, picked, other) }
+}
+
+// Whether each further trait among these picks out no more of the group than `picked` does.
+pub spec fn is_widest<K: Key, T: Ordered>(
+  items: Map<K, List<T>>,
+  group: [T],
+  picked: T,
+  traits: [T],
+) -> Bool {
+  every other in traits { group.has(other) or brings(items, group, other, picked) }
+}
+
+// The nearest broader groups are the largest overlaps.
+pub proof fn largest_are_nearest<K: Key, T: Ordered>(
+  items: Map<K, List<T>>,
+  group: [T],
+  overlaps: [List<T>],
+) {
+  require is_group(items, group, none)
+  require every overlap in overlaps { is_overlap(items, none, group, overlap) }
+  require every _, own in items {
+    any overlap in overlaps { is_common(overlap, group, own) }
+  }
+
+  claim every upper: List<T> {
+    is_just_above(items, upper, group)
+      == (overlaps.has(upper) and is_largest(overlaps, group, upper))
+  }
+
+  prove every overlap in overlaps {
+    is_group(items, overlap, none) and is_within(overlap, group)
+  } by {
+    overlap_is_group(items, group, overlap)
+  }
+
+  prove every upper: List<T> {
+    if is_group(items, upper, none) and is_within(upper, group) and upper != group {
+      any overlap in overlaps { overlap != group and is_within(upper, overlap) }
+    }
+  } by {
+    if group.first_where(each => not upper.has(each)) is some(missing) {
+      prove not implies(items, upper, missing, none)
+    } else {
+      same_traits(upper, group)
+    }
+  }
+
+  prove every upper: List<T> {
+    if is_just_above(items, upper, group) {
+      overlaps.has(upper) and is_largest(overlaps, group, upper)
+    }
+  }
+
+  prove every upper in overlaps {
+    if is_largest(overlaps, group, upper) { is_just_above(items, upper, group) }
+  } by {
+    prove every between: List<T> {
+      if is_group(items, between, none)
+          and is_within(upper, between)
+          and is_within(between, group)
+          and between != group {
+        between == upper
+      }
+    } by {
+      prove is_within(between, upper)
+      same_traits(between, upper)
+    }
+  }
+}
+
+proof fn overlap_is_group<K: Key, T: Ordered>(items: Map<K, List<T>>, group: [T], overlap: [T]) {
+  require is_group(items, group, none), is_overlap(items, none, group, overlap)
+  claim is_group(items, overlap, none)
+
+  prove every other: T {
+    if implies(items, overlap, other, none) { implies(items, group, other, none) }
+  }
+}
+
+// A part of a group is a narrower group.
+proof fn part_is_group<K: Key, T: Ordered>(
+  items: Map<K, List<T>>,
+  group: [T],
+  picked: T,
+  traits: [T],
+) {
+  require is_part(items, group, picked, traits)
+  claim is_group(items, traits, none) and is_within(group, traits) and traits.has(picked)
+
+  prove every each in group { brings(items, group, picked, each) }
+  prove brings(items, group, picked, picked)
+  prove every _, own in items {
+    if is_within(group, own) and own.has(picked) { is_within(traits, own) }
+  }
+
+  prove every other: T {
+    if implies(items, traits, other, none) { brings(items, group, picked, other) }
+  }
+}
+
+// A narrower group has all that any of its traits brings.
+proof fn has_all_brought<K: Key, T: Ordered>(
+  items: Map<K, List<T>>,
+  group: [T],
+  picked: T,
+  lower: [T],
+) {
+  require is_group(items, lower, none), is_within(group, lower), lower.has(picked)
+  claim every other: T {
+    if brings(items, group, picked, other) { lower.has(other) }
+  } by {
+    prove implies(items, lower, other, none)
+  }
+}
+
+// A nearest narrower group is the part that any of its further traits picks out.
+pub proof fn nearest_is_part<K: Key, T: Ordered + Copy>(
+  items: Map<K, List<T>>,
+  group: [T],
+  picked: T,
+  lower: [T],
+) {
+  require is_just_above(items, group, lower), lower.has(picked), not group.has(picked)
+  claim is_part(items, group, picked, lower)
+
+  has_all_brought(items, group, picked, lower)
+  traits = lower.filter(other => brings(items, group, picked, other))
+  prove is_set(traits) and is_within(traits, lower)
+  prove every other: T { traits.has(other) == brings(items, group, picked, other) }
+  part_is_group(items, group, picked, traits)
+  prove traits == lower
+}
+
+// A part is a nearest narrower group exactly when none of its traits picks out a wider one.
+pub proof fn widest_is_nearest<K: Key, T: Ordered + Copy>(
+  items: Map<K, List<T>>,
+  group: [T],
+  picked: T,
+  traits: [T],
+) {
+  require is_group(items, group, none), is_part(items, group, picked, traits)
+  claim is_just_above(items, group, traits) == is_widest(items, group, picked, traits)
+
+  part_is_group(items, group, picked, traits)
+  if is_widest(items, group, picked, traits) {
+    prove every between: List<T> {
+      if is_group(items, between, none)
+          and is_within(group, between)
+          and is_within(between, traits)
+          and between != group {
+        between == traits
+      }
+    } by {
+      if between.first_where(each => not group.has(each)) is some(further) {
+        has_all_brought(items, group, further, between)
+        has_all_brought(items, group, picked, between)
+        same_traits(between, traits)
+      } else {
+        same_traits(between, group)
+      }
+    }
+  } else if is_just_above(items, group, traits) {
+    prove every other in traits {
+      if not group.has(other) { brings(items, group, other, picked) }
+    } by {
+      nearest_is_part(items, group, other, traits)
+    }
+  }
+}
