@@ -109,6 +109,12 @@ pub fn Lattice.lookup(self, traits: [T]) -> Lookup<K, T>? {
     }
   }
 
+  claim if result is some(found) {
+    every group: List<T> {
+      found.narrower.has(group) == is_just_above(items, found.traits, group)
+    }
+  }
+
   wanted = trait_sets.of(traits)
   prove every _, own in items { is_within(wanted, own) == is_within(traits, own) }
   rows = @catalog.rows_with(wanted)
@@ -124,7 +130,7 @@ pub fn Lattice.lookup(self, traits: [T]) -> Lookup<K, T>? {
     traits: group,
     further_traits: group.filter(each => not asked_for.has(each)),
     broader: neighbors.broader(@catalog, group),
-    narrower: neighbors.narrower(@catalog, rows),
+    narrower: neighbors.narrower(@catalog, group, rows),
   }
 }
 

@@ -1,5 +1,6 @@
 // The facts about neighboring groups that the proofs rest on. Nothing here is compiled.
 
+import ./catalog { Catalog }
 import ./rules { implies, is_group, is_just_above }
 import ./theory { is_overlap }
 import ./trait_sets { is_common, is_set, is_within, same_traits }
@@ -45,6 +46,31 @@ pub spec fn is_widest<K: Key, T: Ordered>(
   traits: [T],
 ) -> Bool {
   every other in traits { group.has(other) or brings(items, group, other, picked) }
+}
+
+spec fn row_has<K: Key, T: Ordered>(items: Map<K, List<T>>, row: Int, each: T) -> Bool {
+  0 <= row < items.size and items.value_at(row).has(each)
+}
+
+// Which of these rows have this trait.
+pub spec fn having<K: Key, T: Ordered>(items: Map<K, List<T>>, rows: [Int], each: T) -> [Int] {
+  rows.filter(row => row_has(items, row, each))
+}
+
+// Whether `parts` has, for each further trait of a group's items, the rows of those that have it.
+pub spec fn are_parts<K: Key + Copy + Owned, T: Key + Ordered + Copy + Owned>(
+  catalog: Catalog<K, T>,
+  group: [T],
+  rows: [Int],
+  parts: Map<T, List<Int>>,
+) -> Bool {
+  (every each, part in parts {
+    not group.has(each) and part.size > 0 and part == having(catalog.items, rows, each)
+  })
+    and every row in rows {
+      0 <= row < catalog.items.size
+        and every each in catalog.items.value_at(row) { group.has(each) or parts.has(each) }
+    }
 }
 
 // The nearest broader groups are the largest overlaps.
@@ -202,5 +228,96 @@ pub proof fn widest_is_nearest<K: Key, T: Ordered + Copy>(
     } by {
       nearest_is_part(items, group, other, traits)
     }
+  }
+}
+
+proof fn same_filters<K: Key, T: Ordered>(items: Map<K, List<T>>, rows: [Int], a: T, b: T) {
+  require every row in rows { row_has(items, row, a) == row_has(items, row, b) }
+  claim having(items, rows, a) == having(items, rows, b)
+
+  if rows.size > 0 { same_filters(items, rows[..rows.size - 1], a, b) }
+}
+
+// Two traits pick out the same rows of a group exactly when each brings the other.
+proof fn same_rows<K: Key + Copy + Owned, T: Key + Ordered + Copy + Owned>(
+  catalog: Catalog<K, T>,
+  group: [T],
+  rows: [Int],
+  a: T,
+  b: T,
+) {
+  spec items = catalog.items
+
+  require catalog.are_rows_with(rows, group)
+
+  claim (having(items, rows, a) == having(items, rows, b))
+    == (brings(items, group, a, b) and brings(items, group, b, a))
+
+  prove every row in 0..items.size {
+    having(items, rows, a).has(row) == (catalog.matches(row, group) and items.value_at(row).has(a))
+      and having(items, rows, b).has(row)
+        == (catalog.matches(row, group) and items.value_at(row).has(b))
+  }
+
+  if brings(items, group, a, b) and brings(items, group, b, a) {
+    prove every row in rows { catalog.matches(row, group) }
+    same_filters(items, rows, a, b)
+  }
+}
+
+// Comparing the parts' rows tells whether one of them is a nearest narrower group.
+pub proof fn part_is_judged<K: Key + Copy + Owned, T: Key + Ordered + Copy + Owned>(
+  catalog: Catalog<K, T>,
+  group: [T],
+  rows: [Int],
+  parts: Map<T, List<Int>>,
+  part: [Int],
+  traits: [T],
+  is_nearest: Bool,
+) {
+  spec items = catalog.items
+
+  require is_group(items, group, none), catalog.are_rows_with(rows, group)
+  require are_parts(catalog, group, rows, parts), any _, its_rows in parts { its_rows == part }
+  require is_set(traits), every row in part { catalog.matches(row, traits) }
+  require every each: T {
+    traits.has(each) or any row in part { not items.value_at(row).has(each) }
+  }
+
+  require is_nearest == every each in traits { not parts.has(each) or parts[each] == part }
+
+  claim is_nearest == is_just_above(items, group, traits)
+  claim every picked, its_rows in parts {
+    every lower: List<T> {
+      if its_rows == part and lower.has(picked) and is_just_above(items, group, lower) {
+        traits == lower
+      }
+    }
+  } by {
+    nearest_is_part(items, group, picked, lower)
+    same_traits(traits, lower)
+  }
+
+  prove every picked, its_rows in parts {
+    if its_rows == part {
+      is_part(items, group, picked, traits) and is_nearest == is_just_above(items, group, traits)
+    }
+  } by {
+    prove every row: Int {
+      part.has(row) == (catalog.matches(row, group) and items.value_at(row).has(picked))
+    }
+
+    prove every other: T { traits.has(other) == brings(items, group, picked, other) }
+    prove is_part(items, group, picked, traits)
+    prove every other in traits {
+      if not group.has(other) {
+        parts.has(other) and (parts[other] == part) == brings(items, group, other, picked)
+      }
+    } by {
+      same_rows(catalog, group, rows, picked, other)
+    }
+
+    prove is_nearest == is_widest(items, group, picked, traits)
+    widest_is_nearest(items, group, picked, traits)
   }
 }

@@ -2,7 +2,7 @@
 // edit can change a great many of them, and a lookup only needs those of one group.
 
 import ./catalog { Catalog }
-import ./neighbor_theory { is_largest }
+import ./neighbor_theory { are_parts, having, is_largest }
 import ./rules { is_group, is_just_above }
 import ./trait_sets { general_first, includes, is_set, is_within }
 
@@ -60,36 +60,90 @@ fn largest<T: Ordered + Copy + Owned>(overlaps: [List<T>], group: [T]) -> List<L
   general_first(nearest)
 }
 
-// Returns the nearest groups that are narrower than the one whose items are in these rows, from
-// general to specific.
+// Returns the nearest narrower groups, from general to specific. `rows` has this group's items.
 //
 // Each of them is the part of this group that has one more trait. Such a part is nearest unless one
-// of its other traits picks out a larger part.
+// of its other traits picks out a wider part.
 pub fn narrower<K: Key + Copy + Owned, T: Key + Ordered + Copy + Owned>(
   catalog: Catalog<K, T>,
+  group: [T],
   rows: [Int],
 ) -> List<List<T>> {
-  parts = rows_by_trait(catalog, rows)
+  spec items = catalog.items
+
+  proved require is_group(items, group, none) and catalog.are_rows_with(rows, group)
+  claim every lower: List<T> { result.has(lower) == is_just_above(items, group, lower) }
+
+  parts = rows_by_trait(catalog, group, rows)
+  distinct = Set.of(parts.values()).into_list()
   var nearest = List<List<T>>()
-  for part in Set.of(parts.values()) {
-    if part.size == rows.size { continue }
+  for at, part in distinct {
+    invariant every lower in nearest { is_just_above(items, group, lower) }
+    invariant every picked, its_rows in parts {
+      if distinct[..at].has(its_rows) {
+        every lower: List<T> {
+          if lower.has(picked) and is_just_above(items, group, lower) { nearest.has(lower) }
+        }
+      }
+    }
+
     traits = catalog.shared_by(part)
-    if traits.all(each => parts[each].size == rows.size or parts[each] == part) {
-      nearest.push(traits)
+    is_nearest = traits.all(each => not parts.has(each) or parts[each] == part)
+    prove any _, its_rows in parts { its_rows == part }
+    proof neighbor_theory.part_is_judged(catalog, group, rows, parts, part, traits, is_nearest)
+    if is_nearest { nearest.push(traits) }
+  }
+
+  prove every lower: List<T> {
+    if is_just_above(items, group, lower) { nearest.has(lower) }
+  } by {
+    if lower.first_where(each => not group.has(each)) is some(picked) {
+      prove any row in rows { items.value_at(row).has(picked) }
+      prove parts.get(picked) is some(its_rows) and distinct.has(its_rows)
+    } else {
+      trait_sets.same_traits(group, lower)
     }
   }
 
   general_first(nearest)
 }
 
-// Returns which of these rows have each trait, in the same order.
+// Returns which of a group's rows have each of their further traits, in the same order.
 fn rows_by_trait<K: Key + Copy + Owned, T: Key + Ordered + Copy + Owned>(
   catalog: Catalog<K, T>,
+  group: [T],
   rows: [Int],
 ) -> Map<T, List<Int>> {
+  proved require every row in rows { 0 <= row < catalog.items.size }
+  claim are_parts(catalog, group, rows, result)
+
   var parts = Map<T, List<Int>>()
-  for row in rows {
-    for each in catalog.items.value_at(row) { parts.get_or_insert(each, []).push(row) }
+  for at, row in rows {
+    invariant every _, part in parts { part.size > 0 }
+    invariant every each: T {
+      (parts.get(each) else []) == having(catalog.items, rows[..at], each)
+    }
+
+    traits = catalog.items.value_at(row)
+    for i, each in traits {
+      invariant every _, part in parts { part.size > 0 }
+      invariant every other: T {
+        (parts.get(other) else [])
+          == having(catalog.items, rows[..at], other)
+            + if traits[..i].has(other) { [row] } else { [] }
+      }
+
+      parts.get_or_insert(each, []).push(row)
+    }
+  }
+
+  spec all = parts
+  for at, each in group {
+    invariant every other: T {
+      parts.get(other) == if group[..at].has(other) { none } else { all.get(other) }
+    }
+
+    parts.swap_remove(each)
   }
 
   parts
