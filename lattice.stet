@@ -203,8 +203,6 @@ pub fn Lattice.remove(edit self, key: K) -> ignorable Changes<T>? {
   lost = @groups_that_need(key)
   @catalog.remove(key)
   proof theory.others_are_unaffected(old @catalog.items, @catalog.items, key, [])
-  proof theory.groups_with_item(@catalog.items, key)
-  proof theory.groups_with_item(old @catalog.items, key)
   regroup(edit @group_traits, lost, Set())
 }
 

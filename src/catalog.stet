@@ -144,11 +144,6 @@ pub fn Catalog.shared_by(self, rows: [Int]) -> List<T> {
   var traits = copy @items.value_at(rows[0])
   for at, row in rows {
     invariant is_set(traits) and every done in rows[..at] { @matches(done, traits) }
-    invariant every each: T {
-      traits.has(each) or any other in rows {
-        0 <= other < @items.size and not @items.value_at(other).has(each)
-      }
-    }
 
     item = @items.value_at(row)
     if not includes(item, traits) { traits = common(traits, item) }

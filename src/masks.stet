@@ -20,10 +20,8 @@ pub fn of<T: Ordered>(set: [T], part: [T]) -> Mask {
 
   var mask = Mask(), found: Size = 0
   for at, each in set {
-    invariant mask.size == at and found <= part.size
     invariant every i in 0..found { set[..at].has(part[i]) }
     invariant found == part.size or not set[..at].has(part[found])
-    invariant every i in 0..at { mask[i] == part.has(set[i]) }
 
     is_in_part = found < part.size and part[found] == each
     mask.push(is_in_part)
@@ -40,9 +38,6 @@ pub fn pick<T: Ordered + Copy>(set: [T], mask: [Bool]) -> List<T> {
 
   var part = List<T>()
   for at, each in set {
-    invariant is_set(part) and is_within(part, set[..at])
-    invariant every i in 0..at { mask[i] == part.has(set[i]) }
-
     if mask[at] { part.push(each) }
   }
 

@@ -108,12 +108,6 @@ pub proof fn largest_are_nearest<K: Key, T: Ordered>(
     }
   }
 
-  prove every upper: List<T> {
-    if is_just_above(items, upper, group) {
-      overlaps.has(upper) and is_largest(overlaps, group, upper)
-    }
-  }
-
   prove every upper in overlaps {
     if is_largest(overlaps, group, upper) { is_just_above(items, upper, group) }
   } by {
@@ -134,10 +128,6 @@ pub proof fn largest_are_nearest<K: Key, T: Ordered>(
 proof fn overlap_is_group<K: Key, T: Ordered>(items: Map<K, List<T>>, group: [T], overlap: [T]) {
   require is_group(items, group, none), is_overlap(items, none, group, overlap)
   claim is_group(items, overlap, none)
-
-  prove every other: T {
-    if implies(items, overlap, other, none) { implies(items, group, other, none) }
-  }
 }
 
 // A part of a group is a narrower group.
@@ -149,16 +139,6 @@ proof fn part_is_group<K: Key, T: Ordered>(
 ) {
   require is_part(items, group, picked, traits)
   claim is_group(items, traits, none) and is_within(group, traits) and traits.has(picked)
-
-  prove every each in group { brings(items, group, picked, each) }
-  prove brings(items, group, picked, picked)
-  prove every _, own in items {
-    if is_within(group, own) and own.has(picked) { is_within(traits, own) }
-  }
-
-  prove every other: T {
-    if implies(items, traits, other, none) { brings(items, group, picked, other) }
-  }
 }
 
 // A narrower group has all that any of its traits brings.
@@ -171,8 +151,6 @@ proof fn has_all_brought<K: Key, T: Ordered>(
   require is_group(items, lower, none), is_within(group, lower), lower.has(picked)
   claim every other: T {
     if brings(items, group, picked, other) { lower.has(other) }
-  } by {
-    prove implies(items, lower, other, none)
   }
 }
 
@@ -189,9 +167,7 @@ pub proof fn nearest_is_part<K: Key, T: Ordered + Copy>(
   has_all_brought(items, group, picked, lower)
   traits = lower.filter(other => brings(items, group, picked, other))
   prove is_set(traits) and is_within(traits, lower)
-  prove every other: T { traits.has(other) == brings(items, group, picked, other) }
   part_is_group(items, group, picked, traits)
-  prove traits == lower
 }
 
 // A part is a nearest narrower group exactly when none of its traits picks out a wider one.
@@ -259,10 +235,7 @@ proof fn same_rows<K: Key + Copy + Owned, T: Key + Ordered + Copy + Owned>(
         == (catalog.matches(row, group) and items.value_at(row).has(b))
   }
 
-  if brings(items, group, a, b) and brings(items, group, b, a) {
-    prove every row in rows { catalog.matches(row, group) }
-    same_filters(items, rows, a, b)
-  }
+  if brings(items, group, a, b) and brings(items, group, b, a) { same_filters(items, rows, a, b) }
 }
 
 // Comparing the parts' rows tells whether one of them is a nearest narrower group.

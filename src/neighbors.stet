@@ -89,7 +89,6 @@ pub fn narrower<K: Key + Copy + Owned, T: Key + Ordered + Copy + Owned>(
 
     traits = catalog.shared_by(part)
     is_nearest = traits.all(each => not parts.has(each) or parts[each] == part)
-    prove any _, its_rows in parts { its_rows == part }
     proof neighbor_theory.part_is_judged(catalog, group, rows, parts, part, traits, is_nearest)
     if is_nearest { nearest.push(traits) }
   }

@@ -31,8 +31,6 @@ pub fn Partition.split(edit self, rows: Set<Int>) {
   spec before = @class_of
   first_new = @offshoots.size
   for row in rows {
-    invariant @class_of.size == before.size and @offshoots.size >= first_new
-    invariant every offshoot in @offshoots { offshoot < @offshoots.size }
     invariant every a in 0..first_new {
       every b in 0..first_new {
         if @offshoots[a] == @offshoots[b] and @offshoots[a] >= first_new { a == b }
@@ -66,9 +64,6 @@ pub fn Partition.representatives(self, ignored: Int?) -> List<Int> {
 
   var rows = List<Int>(), is_seen = List.filled(@offshoots.size, false)
   for row, class in @class_of {
-    invariant is_seen.size == @offshoots.size
-    invariant every chosen in rows { 0 <= chosen < row and chosen != ignored }
-    invariant every done in 0..row { done == ignored or is_seen[@class_of[done]] }
     invariant every seen in 0..is_seen.size {
       if is_seen[seen] {
         any chosen in rows { @class_of[chosen] == seen }

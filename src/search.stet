@@ -111,7 +111,6 @@ fn Lattice.others_form(self, key: K, traits: [T]) -> Bool {
   proved require is_set(traits)
   claim result == is_group(@catalog.items, traits, key)
 
-  proof theory.groups_with_item(@catalog.items, key)
   if not @group_traits.has(traits) { return false }
   is_member = @traits_of(key) is some(own) and includes(own, traits)
   not is_member or @catalog.forms_group(traits, ignored: key)

@@ -82,16 +82,6 @@ pub proof fn others_are_unaffected<K: Key, T: Ordered>(
   claim every group: List<T> {
     is_added(before, key, traits, group) == is_added(after, key, traits, group)
   }
-
-  prove every group: List<T> {
-    has_match(before, group, key) == has_match(after, group, key)
-  }
-
-  prove every group: List<T> {
-    every other: T {
-      implies(before, group, other, key) == implies(after, group, other, key)
-    }
-  }
 }
 
 // An item that would be in one of the other items' groups adds none that's broader than that.

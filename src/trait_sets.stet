@@ -28,8 +28,6 @@ pub spec fn common_part<T: Ordered + Copy>(a: [T], b: [T]) -> List<T> {
 pub proof fn same_traits<T: Ordered>(a: [T], b: [T]) {
   require is_set(a), is_set(b), is_within(a, b), is_within(b, a)
   claim a == b
-
-  same_members_sorted(a, b, (x, y) => x < y)
 }
 
 // A set is larger than any other set that's within it.
@@ -74,7 +72,6 @@ pub fn common<T: Ordered + Copy>(a: [T], b: [T]) -> List<T> {
 
   var both = List<T>(), i: Size = 0, j: Size = 0
   while i < a.size and j < b.size {
-    invariant is_set(both) and is_within(both, a) and is_within(both, b)
     invariant every each in both {
       every k in i..a.size { each < a[k] }
     }
