@@ -248,6 +248,23 @@ fn only_in<T: Key + Ordered + Copy + Owned>(
   general_first(groups.difference(others).into_list())
 }
 
+// Two collections with the same contents have the same groups.
+pub proof fn groups_follow_contents<K: Key + Ordered + Copy + Owned, T: Key + Ordered + Copy + Owned>(
+  a: Lattice<K, T>,
+  b: Lattice<K, T>,
+) {
+  require every key: K { a.traits_of(key) == b.traits_of(key) }
+  claim every group: List<T> { a.group_traits.has(group) == b.group_traits.has(group) }
+
+  prove every key, own in a.catalog.items { b.catalog.items.get(key) == own } by {
+    prove a.traits_of(key) == b.traits_of(key)
+  }
+
+  prove every key, own in b.catalog.items { a.catalog.items.get(key) == own } by {
+    prove a.traits_of(key) == b.traits_of(key)
+  }
+}
+
 // The claims above are written in these terms, and those of src/rules.stet.
 
 // Whether every item but this one is the same in both collections.
