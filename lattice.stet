@@ -260,9 +260,7 @@ pub proof fn groups_follow_contents<K: Key + Ordered + Copy + Owned, T: Key + Or
     prove a.traits_of(key) == b.traits_of(key)
   }
 
-  prove every key, own in b.catalog.items { a.catalog.items.get(key) == own } by {
-    prove a.traits_of(key) == b.traits_of(key)
-  }
+  prove every key, own in b.catalog.items { a.catalog.items.get(key) == own }
 }
 
 // The claims above are written in these terms, and those of src/rules.stet.

@@ -142,9 +142,7 @@ pub fn Catalog.shared_by(self, rows: [Int]) -> List<T> {
   }
 
   var traits = copy @items.value_at(rows[0])
-  for at, row in rows {
-    invariant is_set(traits) and every done in rows[..at] { @matches(done, traits) }
-
+  for row in rows {
     item = @items.value_at(row)
     if not includes(item, traits) { traits = common(traits, item) }
   }

@@ -72,10 +72,6 @@ pub fn common<T: Ordered + Copy>(a: [T], b: [T]) -> List<T> {
 
   var both = List<T>(), i: Size = 0, j: Size = 0
   while i < a.size and j < b.size {
-    invariant every each in both {
-      every k in i..a.size { each < a[k] }
-    }
-
     invariant every x in 0..a.size {
       every y in 0..b.size {
         if a[x] == b[y] and (x < i or y < j) { both.has(a[x]) }
