@@ -20,3 +20,9 @@
 5. A lookup gives exactly the matching items, the further traits that they all have, and the nearest
    broader and narrower groups.
 6. An edit leaves every other item as it was.
+
+## Other rules
+- A limit of 0 is allowed, and refuses every item. The limit is fixed when the collection is made.
+- An item may have no traits. It's then only in the group `[]`.
+- A removal is never refused, since it can't make a group appear.
+- Traits are compared exactly, so "Red" and "red" are different.

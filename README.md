@@ -47,13 +47,35 @@ demo/main.stet is a longer program, which also removes an item and meets the lim
 Each new item can double the number of groups, so choose a limit that your memory can hold. An
 insertion stops searching as soon as it knows that it would pass the limit.
 
-An edit makes one quick pass over the items, and then visits only the groups that it changes and
-some of those above them. A lookup works out its group's items and neighbors from an index.
-bench/main.stet measured these mean times, with Text traits:
+An edit makes a pass over the items, and then visits only the groups that its item adds and some of
+those above them. At worst, that takes time in proportion to the square of their number. A lookup
+works out its group's items and neighbors from an index. bench/main.stet measured these mean times,
+with Text traits:
 
 | Items | Traits each | Groups | Insert | Lookup | Remove |
 |-:|-:|-:|-:|-:|-:|
-| 10,000 | 6 | 52,276 | 0.03 ms | 0.1 ms | 0.1 ms |
-| 100,000 | 6 | 391,352 | 0.1 ms | 3 ms | 0.6 ms |
-| 400 | 14 | 196,730 | 2 ms | 0.2 ms | 9 ms |
-| 8 | 20,000 | 255 | 18 ms | 14 ms | 63 ms |
+| 10,000 | 6 | 52,276 | 0.02 ms | 0.08 ms | 0.07 ms |
+| 100,000 | 6 | 391,352 | 0.08 ms | 2 ms | 0.6 ms |
+| 400 | 14 | 196,730 | 1.3 ms | 0.1 ms | 7 ms |
+| 8 | 20,000 | 255 | 16 ms | 10 ms | 48 ms |
+
+## What's proved
+These hold for every call that returns. They're proved for Text keys and traits, and other types run
+the same code. src/rules.stet defines a group, and proved.stet has the laws about several calls.
+- After any edits, the groups are exactly the natural groups of the current contents. So two
+  collections with the same contents have the same groups.
+- An edit changes its own item as asked, and no other. It reports exactly the groups that appeared
+  and vanished.
+- There are never more groups than the limit. An insertion is refused only if it would pass the
+  limit, and then it changes nothing.
+- A lookup finds a group exactly when some item matches. It gives exactly the matching items, the
+  traits that they share, the further ones among those, and the nearest broader and narrower groups.
+  `items_with` gives exactly the matching items too.
+
+## What's only tested
+- That lists come in the order described, and have no repeats.
+- That no call panics or runs forever. Some indexes are checked at run time.
+- That the index forgets a trait once no item has it.
+
+The tests compare every call with a model that tries each subset of the traits, and check a textbook
+example. test/large_catalog.stet puts 10,000 items through a long run of edits.
