@@ -1,48 +1,74 @@
-// A slow and obvious version of the package, written from the spec's words. It tries every subset
-// of the traits, and shares no code with the package.
+// A slow and obvious version of the package, written from the spec's words. It shares no code with
+// the package.
 
-pub data Model { items: Map<Int, Set<Int>> = Map() }
+pub data Model<K: Key + Ordered + Copy + Owned, T: Key + Ordered + Copy + Owned> {
+  items: Map<K, Set<T>> = Map(),
+}
 
-pub fn Model.items_with(self, traits: [Int]) -> List<Int> {
+pub fn Model.items_with(self, traits: [T]) -> List<K> {
   @items.filter((_, own) => traits.all(each => own.has(each))).keys().sorted()
 }
 
-pub fn Model.shared_by(self, keys: [Int]) -> List<Int> {
+pub fn Model.shared_by(self, keys: [K]) -> List<T> {
   @traits_in_use().filter(each => keys.all(key => @items[key].has(each)))
 }
 
-pub fn Model.groups(self) -> List<List<Int>> {
+// Finds the groups from what each subset of the items shares, which works however wide they are.
+pub fn Model.groups(self) -> List<List<T>> {
+  var groups = Set<List<T>>()
+  for _, own in @items {
+    groups.extend(groups.map(group => group.filter(each => own.has(each))))
+    groups.add(own.keys().sorted())
+  }
+
+  general_first(groups.keys())
+}
+
+// Finds them by trying the spec's rule on every subset of the traits, so there can only be a few.
+pub fn Model.groups_by_rule(self) -> List<List<T>> {
   groups = subsets(@traits_in_use()).filter(traits => {
     keys = @items_with(traits)
     not keys.is_empty() and @shared_by(keys) == traits
   })
 
-  groups.sorted().sorted_by(traits => traits.size)
+  general_first(groups)
 }
 
-// Whether the first group has all the second one's items, and more.
-fn Model.is_broader(self, first: [Int], second: [Int]) -> Bool {
-  more = @items_with(first)
-  fewer = @items_with(second)
-  more.size > fewer.size and fewer.all(key => more.has(key))
+data Group<K: Key + Owned, T: Owned> { traits: List<T>, keys: Set<K> }
+
+fn Model.group(self, traits: [T]) -> Group<K, T> {
+  Group { traits, keys: Set.of(@items_with(traits)) }
 }
 
-pub fn Model.nearest_broader(self, group: [Int]) -> List<List<Int>> {
-  broader = @groups().filter(other => @is_broader(other, group))
-  broader.filter(other => not broader.any(between => @is_broader(other, between)))
+// Whether this group has all the other one's items, and more.
+fn Group.is_broader(self, other: Group<K, T>) -> Bool {
+  @keys.size > other.keys.size and @keys.has_all(other.keys)
 }
 
-pub fn Model.nearest_narrower(self, group: [Int]) -> List<List<Int>> {
-  narrower = @groups().filter(other => @is_broader(group, other))
-  narrower.filter(other => not narrower.any(between => @is_broader(between, other)))
+pub fn Model.nearest_broader(self, traits: [T]) -> List<List<T>> {
+  group = @group(traits)
+  broader = @groups().map(other => @group(other)).filter(other => other.is_broader(group))
+  nearest = broader.filter(other => not broader.any(between => other.is_broader(between)))
+  nearest.map(other => other.traits)
 }
 
-fn Model.traits_in_use(self) -> List<Int> {
+pub fn Model.nearest_narrower(self, traits: [T]) -> List<List<T>> {
+  group = @group(traits)
+  narrower = @groups().map(other => @group(other)).filter(other => group.is_broader(other))
+  nearest = narrower.filter(other => not narrower.any(between => between.is_broader(other)))
+  nearest.map(other => other.traits)
+}
+
+fn Model.traits_in_use(self) -> List<T> {
   Set.of(@items.values().flat_map(own => own.keys())).keys().sorted()
 }
 
-fn subsets(traits: [Int]) -> List<List<Int>> {
-  var all: List<List<Int>> = [[]]
+fn general_first<T: Ordered + Copy + Owned>(groups: [List<T>]) -> List<List<T>> {
+  groups.sorted().sorted_by(traits => traits.size)
+}
+
+fn subsets<T: Copy + Owned>(traits: [T]) -> List<List<T>> {
+  var all: List<List<T>> = [[]]
   for each in traits { all.append(all.map(subset => subset + [each])) }
   all
 }
