@@ -77,5 +77,6 @@ the same code. src/rules.stet defines a group, and proved.stet has the laws abou
 - That no call panics or runs forever. Some indexes are checked at run time.
 - That the index forgets a trait once no item has it.
 
-The tests compare every call with a model that tries each subset of the traits, and check a textbook
-example. test/large_catalog.stet puts 10,000 items through a long run of edits.
+The tests compare every call with a plain model, on Int, Text and tuple keys and traits, with items
+of up to 257 traits and collections of some dozens of items. They also check a textbook example.
+test/large_catalog.stet puts 10,000 items through a long run of edits.
