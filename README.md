@@ -61,7 +61,7 @@ with Text traits:
 
 ## What's proved
 These hold for every call that returns. They're proved for Text keys and traits, and other types run
-the same code. src/rules.stet defines a group, and proved.stet has the laws about several calls.
+the same code. rules.stet defines a group, and proved.stet has the laws about several calls.
 - After any edits, the groups are exactly the natural groups of the current contents. So two
   collections with the same contents have the same groups.
 - An edit changes its own item as asked, and no other. It reports exactly the groups that appeared

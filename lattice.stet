@@ -6,14 +6,14 @@
 
 pub module
 
-part src/search
+part search
 
-import ./src/catalog { Catalog }
-import ./src/masks { Mask }
-import ./src/neighbors
-import ./src/rules { has_match, implies, is_group, is_just_above }
-import ./src/theory { all_have_least, is_added, is_overlap }
-import ./src/trait_sets { general_first, includes, is_common, is_set, is_within }
+import ./catalog { Catalog }
+import ./masks { Mask }
+import ./neighbors
+import ./rules { has_match, implies, is_group, is_just_above }
+import ./proofs/theory { all_have_least, is_added, is_overlap }
+import ./trait_sets { general_first, includes, is_common, is_set, is_within }
 
 // K is the type of the items' keys, and T is the type of their traits.
 pub type Lattice<K: Key + Ordered + Copy + Owned, T: Key + Ordered + Copy + Owned> {
@@ -263,7 +263,7 @@ pub proof fn groups_follow_contents<K: Key + Ordered + Copy + Owned, T: Key + Or
   prove every key, own in b.catalog.items { a.catalog.items.get(key) == own }
 }
 
-// The claims above are written in these terms, and those of src/rules.stet.
+// The claims above are written in these terms, and those of rules.stet.
 
 // Whether every item but this one is the same in both collections.
 spec fn Lattice.has_same_others(self, before: Lattice<K, T>, key: K) -> Bool {

@@ -2,7 +2,7 @@
 // is proved for the types that it's called with, so these also have each one proved for Text.
 
 import ./lattice { Lattice }
-import ./src/trait_sets
+import ./trait_sets
 
 pub type Words = Lattice<Text, Text>
 

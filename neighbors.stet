@@ -2,7 +2,7 @@
 // edit can change a great many of them, and a lookup only needs those of one group.
 
 import ./catalog { Catalog }
-import ./neighbor_theory { are_parts, having, is_largest }
+import ./proofs/neighbor_theory { are_parts, having, is_largest }
 import ./rules { is_group, is_just_above }
 import ./trait_sets { general_first, includes, is_set, is_within }
 
@@ -10,7 +10,7 @@ import ./trait_sets { general_first, includes, is_set, is_within }
 //
 // Each of them is what this group has in common with one item outside it, so they're the largest of
 // those overlaps.
-pub fn broader<K: Key + Copy + Owned, T: Key + Ordered + Copy + Owned>(
+internal fn broader<K: Key + Copy + Owned, T: Key + Ordered + Copy + Owned>(
   catalog: Catalog<K, T>,
   group: [T],
 ) -> List<List<T>> {
@@ -64,7 +64,7 @@ fn largest<T: Ordered + Copy + Owned>(overlaps: [List<T>], group: [T]) -> List<L
 //
 // Each of them is the part of this group that has one more trait. Such a part is nearest unless one
 // of its other traits picks out a wider part.
-pub fn narrower<K: Key + Copy + Owned, T: Key + Ordered + Copy + Owned>(
+internal fn narrower<K: Key + Copy + Owned, T: Key + Ordered + Copy + Owned>(
   catalog: Catalog<K, T>,
   group: [T],
   rows: [Int],

@@ -5,9 +5,9 @@ import ./partition { Partition }
 import ./rules { implies, is_group }
 import ./trait_sets { common, includes, is_common, is_set, is_within }
 
-pub type Catalog<K: Key + Copy + Owned, T: Key + Ordered + Copy + Owned> {
+internal type Catalog<K: Key + Copy + Owned, T: Key + Ordered + Copy + Owned> {
   // An item's position in this map is called its row.
-  pub readonly items: Map<K, List<T>>,
+  internal readonly items: Map<K, List<T>>,
   // The rows of the items that have each trait. A trait that no item has is left out.
   holders: Map<T, Set<Int>>,
 }
@@ -24,23 +24,23 @@ spec fn lists<T: Key + Owned>(holders: Map<T, Set<Int>>, each: T, row: Int) -> B
 }
 
 // Whether there's an item in this row, and it has all these traits.
-pub spec fn Catalog.matches(self, row: Int, traits: [T]) -> Bool {
+internal spec fn Catalog.matches(self, row: Int, traits: [T]) -> Bool {
   0 <= row < @items.size and is_within(traits, @items.value_at(row))
 }
 
 // Whether these are the rows of just the items that have all these traits.
-pub spec fn Catalog.are_rows_with(self, rows: [Int], traits: [T]) -> Bool {
+internal spec fn Catalog.are_rows_with(self, rows: [Int], traits: [T]) -> Bool {
   every row: Int { rows.has(row) == @matches(row, traits) }
 }
 
-pub fn Catalog.new() -> Catalog<K, T> {
+internal fn Catalog.new() -> Catalog<K, T> {
   claim result.items.size == 0
 
   Catalog { items: Map(), holders: Map() }
 }
 
 // Adds an item, or replaces its traits.
-pub fn Catalog.put(edit self, key: K, traits: [T]) {
+internal fn Catalog.put(edit self, key: K, traits: [T]) {
   proved require is_set(traits)
   claim @items.get(key) is some(own) and own == traits
   claim every other: K { other == key or @items.get(other) == (old @items).get(other) }
@@ -51,7 +51,7 @@ pub fn Catalog.put(edit self, key: K, traits: [T]) {
 }
 
 // Removes an item, if it's there.
-pub fn Catalog.remove(edit self, key: K) {
+internal fn Catalog.remove(edit self, key: K) {
   claim not @items.has(key)
   claim every other: K { other == key or @items.get(other) == (old @items).get(other) }
 
@@ -112,7 +112,7 @@ fn remove_row<T: Key + Owned>(edit holders: Map<T, Set<Int>>, row: Int, traits: 
 }
 
 // Returns the rows of the items that have all these traits, in no particular order.
-pub fn Catalog.rows_with(self, traits: [T]) -> List<Int> {
+internal fn Catalog.rows_with(self, traits: [T]) -> List<Int> {
   proved require is_set(traits)
   claim @are_rows_with(result, traits)
 
@@ -134,7 +134,7 @@ fn Catalog.candidates(self, traits: [T]) -> List<Int> {
 }
 
 // Returns the traits that the items in these rows all have.
-pub fn Catalog.shared_by(self, rows: [Int]) -> List<T> {
+internal fn Catalog.shared_by(self, rows: [Int]) -> List<T> {
   require not rows.is_empty()
   claim is_set(result) and every row in rows { @matches(row, result) }
   claim every each: T {
@@ -152,7 +152,7 @@ pub fn Catalog.shared_by(self, rows: [Int]) -> List<T> {
 
 // Returns true if some items have all these traits, and those items share no others. The item with
 // the key `ignored` doesn't count.
-pub fn Catalog.forms_group(self, traits: [T], ignored: K) -> Bool {
+internal fn Catalog.forms_group(self, traits: [T], ignored: K) -> Bool {
   proved require is_set(traits)
   claim result == is_group(@items, traits, ignored)
 
@@ -185,7 +185,7 @@ pub fn Catalog.forms_group(self, traits: [T], ignored: K) -> Bool {
 
 // Returns each distinct part of these traits that an item has, in no particular order. The item
 // with the key `ignored` doesn't count.
-pub fn Catalog.overlaps(self, traits: [T], ignored: K? = none) -> List<List<T>> {
+internal fn Catalog.overlaps(self, traits: [T], ignored: K? = none) -> List<List<T>> {
   proved require is_set(traits)
   claim every overlap in result {
     any key, own in @items { key != ignored and is_common(overlap, traits, own) }

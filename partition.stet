@@ -1,8 +1,8 @@
 // Sorts rows into classes. Two rows stay in the same class until a split tells them apart.
 
-pub type Partition {
+internal type Partition {
   // Each row's class.
-  pub readonly class_of: List<Size>,
+  internal readonly class_of: List<Size>,
   // For each class, the newest class that was split from it, or 0 if there's none.
   offshoots: List<Size>,
 }
@@ -10,14 +10,14 @@ pub type Partition {
   claim every class in @offshoots { class < @offshoots.size }
 
 // Returns the rows from 0 to `size - 1`, all in one class.
-pub fn Partition.new(size: Size) -> Partition {
+internal fn Partition.new(size: Size) -> Partition {
   claim result.class_of.size == size
 
   Partition { class_of: List.filled(size, 0), offshoots: [0] }
 }
 
 // Separates these rows from all the others, in time proportional to their number.
-pub fn Partition.split(edit self, rows: Set<Int>) {
+internal fn Partition.split(edit self, rows: Set<Int>) {
   proved require every row in rows { 0 <= row < @class_of.size }
   claim @class_of.size == old @class_of.size
   claim every a in 0..@class_of.size {
@@ -56,7 +56,7 @@ pub fn Partition.split(edit self, rows: Set<Int>) {
 }
 
 // Returns one row from each class, as if the row `ignored` weren't there.
-pub fn Partition.representatives(self, ignored: Int?) -> List<Int> {
+internal fn Partition.representatives(self, ignored: Int?) -> List<Int> {
   claim every row in result { 0 <= row < @class_of.size and row != ignored }
   claim every row, class in @class_of {
     row == ignored or any chosen in result { @class_of[chosen] == class }

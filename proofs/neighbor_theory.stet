@@ -1,9 +1,9 @@
 // The facts about neighboring groups that the proofs rest on. Nothing here is compiled.
 
-import ./catalog { Catalog }
-import ./rules { implies, is_group, is_just_above }
+import ../catalog { Catalog }
+import ../rules { implies, is_group, is_just_above }
 import ./theory { is_overlap }
-import ./trait_sets { is_common, is_set, is_within, same_traits }
+import ../trait_sets { is_common, is_set, is_within, same_traits }
 
 // Whether `overlap` is less than the whole group, and no larger overlap but the group has it all.
 pub spec fn is_largest<T: Ordered>(overlaps: [List<T>], group: [T], overlap: [T]) -> Bool {

@@ -1,8 +1,8 @@
 // The facts about groups that the proofs rest on. Nothing here is compiled.
 
-import ./masks { Mask }
-import ./rules { has_match, implies, is_group }
-import ./trait_sets { is_common, is_set, is_within, same_traits }
+import ../masks { Mask }
+import ../rules { has_match, implies, is_group }
+import ../trait_sets { is_common, is_set, is_within, same_traits }
 
 // Whether `group` would be a group if the item with this key had these traits, and was in it.
 pub spec fn is_closed<K: Key, T: Ordered>(

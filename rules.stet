@@ -5,7 +5,7 @@
 import ./trait_sets { is_set, is_within }
 
 // Whether some item has all these traits.
-pub spec fn has_match<K: Key, T: Ordered>(
+internal spec fn has_match<K: Key, T: Ordered>(
   items: Map<K, List<T>>,
   traits: [T],
   ignored: K?,
@@ -14,7 +14,7 @@ pub spec fn has_match<K: Key, T: Ordered>(
 }
 
 // Whether the items that have all these traits all have `other` too.
-pub spec fn implies<K: Key, T: Ordered>(
+internal spec fn implies<K: Key, T: Ordered>(
   items: Map<K, List<T>>,
   traits: [T],
   other: T,
@@ -26,14 +26,18 @@ pub spec fn implies<K: Key, T: Ordered>(
 }
 
 // Whether these are exactly the traits common to the items that have them all, and there are some.
-pub spec fn is_group<K: Key, T: Ordered>(items: Map<K, List<T>>, traits: [T], ignored: K?) -> Bool {
+internal spec fn is_group<K: Key, T: Ordered>(
+  items: Map<K, List<T>>,
+  traits: [T],
+  ignored: K?,
+) -> Bool {
   is_set(traits) and has_match(items, traits, ignored) and every other: T {
     if implies(items, traits, other, ignored) { traits.has(other) }
   }
 }
 
 // Whether these are two groups, the first is broader, and no other group lies between them.
-pub spec fn is_just_above<K: Key, T: Ordered>(
+internal spec fn is_just_above<K: Key, T: Ordered>(
   items: Map<K, List<T>>,
   upper: [T],
   lower: [T],

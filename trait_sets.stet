@@ -1,37 +1,37 @@
 // Sets of traits, kept as ascending lists with no repeats. Each set has only one such list, so it
 // can be compared with `==`, used as a key, and handed to a caller as it is.
 
-pub spec fn is_set<T: Ordered>(traits: [T]) -> Bool {
+internal spec fn is_set<T: Ordered>(traits: [T]) -> Bool {
   every j in 0..traits.size {
     every i in 0..j { traits[i] < traits[j] }
   }
 }
 
-pub spec fn is_within<T: Equal>(part: [T], whole: [T]) -> Bool {
+internal spec fn is_within<T: Equal>(part: [T], whole: [T]) -> Bool {
   every each in part { whole.has(each) }
 }
 
 // Whether `both` is the set of the traits that are in `a` and in `b`.
-pub spec fn is_common<T: Ordered>(both: [T], a: [T], b: [T]) -> Bool {
+internal spec fn is_common<T: Ordered>(both: [T], a: [T], b: [T]) -> Bool {
   is_set(both) and is_within(both, a) and is_within(both, b) and every each in a {
     if b.has(each) { both.has(each) }
   }
 }
 
-pub spec fn common_part<T: Ordered + Copy>(a: [T], b: [T]) -> List<T> {
+internal spec fn common_part<T: Ordered + Copy>(a: [T], b: [T]) -> List<T> {
   claim if is_set(a) { is_common(result, a, b) }
 
   a.filter(each => b.has(each))
 }
 
 // Two sets with the same traits are the same list.
-pub proof fn same_traits<T: Ordered>(a: [T], b: [T]) {
+internal proof fn same_traits<T: Ordered>(a: [T], b: [T]) {
   require is_set(a), is_set(b), is_within(a, b), is_within(b, a)
   claim a == b
 }
 
 // A set is larger than any other set that's within it.
-pub proof fn part_is_smaller<T: Ordered>(part: [T], whole: [T]) {
+internal proof fn part_is_smaller<T: Ordered>(part: [T], whole: [T]) {
   require is_set(part), is_set(whole), is_within(part, whole)
   claim part == whole or part.size < whole.size
 
@@ -40,7 +40,7 @@ pub proof fn part_is_smaller<T: Ordered>(part: [T], whole: [T]) {
 }
 
 // Returns the set of these traits, which may be in any order and may repeat.
-pub fn of<T: Ordered + Copy>(traits: [T]) -> List<T> {
+internal fn of<T: Ordered + Copy>(traits: [T]) -> List<T> {
   claim is_set(result) and is_within(result, traits) and is_within(traits, result)
 
   var set = traits.sorted()
@@ -49,7 +49,7 @@ pub fn of<T: Ordered + Copy>(traits: [T]) -> List<T> {
 }
 
 // Returns true if `set` has every trait of `part`.
-pub fn includes<T: Ordered>(set: [T], part: [T]) -> Bool {
+internal fn includes<T: Ordered>(set: [T], part: [T]) -> Bool {
   proved require is_set(set) and is_set(part)
   claim result == is_within(part, set)
 
@@ -66,7 +66,7 @@ pub fn includes<T: Ordered>(set: [T], part: [T]) -> Bool {
 }
 
 // Returns the traits that are in both sets.
-pub fn common<T: Ordered + Copy>(a: [T], b: [T]) -> List<T> {
+internal fn common<T: Ordered + Copy>(a: [T], b: [T]) -> List<T> {
   proved require is_set(a) and is_set(b)
   claim is_common(result, a, b)
 
@@ -95,7 +95,7 @@ pub fn common<T: Ordered + Copy>(a: [T], b: [T]) -> List<T> {
 }
 
 // Sorts sets so that those with fewer traits come first, and ties are in ascending order.
-pub fn general_first<T: Ordered + Owned>(take groups: List<List<T>>) -> List<List<T>> {
+internal fn general_first<T: Ordered + Owned>(take groups: List<List<T>>) -> List<List<T>> {
   claim every group: List<T> { result.has(group) == (old groups).has(group) }
   claim every j in 0..result.size {
     every i in 0..j { result[i].size <= result[j].size }

@@ -3,10 +3,10 @@
 
 import ./trait_sets { is_common, is_set, is_within, same_traits }
 
-pub type Mask = List<Bool>
+internal type Mask = List<Bool>
 
 // Whether `mask` names this part of `set`.
-pub spec fn names<T: Ordered>(mask: [Bool], part: [T], set: [T]) -> Bool {
+internal spec fn names<T: Ordered>(mask: [Bool], part: [T], set: [T]) -> Bool {
   mask.size == set.size
     and is_set(part)
     and is_within(part, set)
@@ -14,7 +14,7 @@ pub spec fn names<T: Ordered>(mask: [Bool], part: [T], set: [T]) -> Bool {
 }
 
 // Returns the mask of `part`, which has only traits of `set`.
-pub fn of<T: Ordered>(set: [T], part: [T]) -> Mask {
+internal fn of<T: Ordered>(set: [T], part: [T]) -> Mask {
   proved require is_set(set) and is_set(part) and is_within(part, set)
   claim names(result, part, set)
 
@@ -32,7 +32,7 @@ pub fn of<T: Ordered>(set: [T], part: [T]) -> Mask {
 }
 
 // Returns the part of `set` that a mask names.
-pub fn pick<T: Ordered + Copy>(set: [T], mask: [Bool]) -> List<T> {
+internal fn pick<T: Ordered + Copy>(set: [T], mask: [Bool]) -> List<T> {
   proved require is_set(set) and mask.size == set.size
   claim names(mask, result, set)
 
@@ -45,7 +45,7 @@ pub fn pick<T: Ordered + Copy>(set: [T], mask: [Bool]) -> List<T> {
 }
 
 // Overwrites `both` with the intersection of two masks.
-pub fn intersect(edit both: [Bool], a: [Bool], b: [Bool]) {
+internal fn intersect(edit both: [Bool], a: [Bool], b: [Bool]) {
   require a.size == both.size, b.size == both.size
   claim every at in 0..both.size { both[at] == (a[at] and b[at]) }
 
@@ -53,7 +53,7 @@ pub fn intersect(edit both: [Bool], a: [Bool], b: [Bool]) {
 }
 
 // A mask names only one part of a set.
-pub proof fn names_one_part<T: Ordered>(mask: [Bool], part: [T], set: [T]) {
+internal proof fn names_one_part<T: Ordered>(mask: [Bool], part: [T], set: [T]) {
   require names(mask, part, set)
   claim every other: List<T> {
     if names(mask, other, set) { other == part }
@@ -63,7 +63,7 @@ pub proof fn names_one_part<T: Ordered>(mask: [Bool], part: [T], set: [T]) {
 }
 
 // The intersection of two masks names what their parts have in common.
-pub proof fn names_common<T: Ordered>(
+internal proof fn names_common<T: Ordered>(
   a: [Bool],
   part_a: [T],
   b: [Bool],

@@ -1,0 +1,40 @@
+#!/bin/sh
+# Adds the package to a new program, and releases that with types that proved.stet doesn't name.
+# A release has to prove any `proved require` on a package's `pub` function for the program's own
+# types, which would take in most of the package's proofs, and those can fail for such types.
+set -eu
+
+package=$PWD
+program=$(mktemp -d)
+trap 'rm -rf "$program"' EXIT
+cd "$program"
+stet new . tool empty
+stet add "$package" local/lattice
+
+cat > src/main.stet <<'STET'
+import local/lattice { Lattice }
+
+data Sku { maker: Text, number: Int }
+Sku is Ordered
+
+// Makes every call, and returns the number of groups that two items form.
+fn try_out<K: Key + Ordered + Copy + Owned, T: Key + Ordered + Copy + Owned>(
+  keys: [K],
+  traits: [T],
+) -> Size {
+  var collection = Lattice<K, T>.new(group_limit: 10)
+  for at, key in keys { collection.insert(key, traits[at..]) }
+  collection.remove(keys[0])
+  if collection.lookup(traits[2..])?.items != collection.items_with([]) { panic("a wrong lookup") }
+  collection.groups().size
+}
+
+fn main() {
+  skus = [Sku { maker: "a", number: 1 }, Sku { maker: "a", number: 2 }, Sku { maker: "b", number: 1 }]
+  paths: List<List<Text>> = [["tools"], ["tools", "saws"], ["toys"]]
+  Console.print("{try_out(skus, "abc".char_list())} {try_out(paths, skus)} {try_out(skus, paths)}")
+}
+STET
+
+stet release
+test "$(out/main)" = "2 2 2"
