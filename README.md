@@ -60,8 +60,9 @@ with Text traits:
 | 8 | 20,000 | 255 | 16 ms | 10 ms | 48 ms |
 
 ## What's proved
-These hold for every call that returns. They're proved for Text keys and traits, and other types run
+These are proved for Text keys and traits, and other types run
 the same code. rules.stet defines a group, and proved.stet has the laws about several calls.
+- No call panics or runs forever, unless the memory runs out.
 - After any edits, the groups are exactly the natural groups of the current contents. So two
   collections with the same contents have the same groups.
 - An edit changes its own item as asked, and no other. It reports exactly the groups that appeared
@@ -74,7 +75,6 @@ the same code. rules.stet defines a group, and proved.stet has the laws about se
 
 ## What's only tested
 - That lists come in the order described, and have no repeats.
-- That no call panics or runs forever. Some indexes are checked at run time.
 - That the index forgets a trait once no item has it.
 
 The tests compare every call with a plain model, on Int, Text and tuple keys and traits, with items

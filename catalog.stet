@@ -89,7 +89,8 @@ fn add_row<T: Key + Copy + Owned>(edit holders: Map<T, Set<Int>>, row: Int, trai
   }
 }
 
-fn remove_row<T: Key + Owned>(edit holders: Map<T, Set<Int>>, row: Int, traits: [T]) {
+fn remove_row<T: Key + Ordered + Owned>(edit holders: Map<T, Set<Int>>, row: Int, traits: [T]) {
+  proved require is_set(traits) and every each in traits { lists(holders, each, row) }
   claim every other: T {
     every other_row: Int {
       lists(holders, other, other_row)
@@ -106,6 +107,7 @@ fn remove_row<T: Key + Owned>(edit holders: Map<T, Set<Int>>, row: Int, traits: 
       }
     }
 
+    prove lists(holders, each, row)
     holders[each].swap_remove(row)
     if holders[each].is_empty() { holders.swap_remove(each) }
   }
@@ -136,6 +138,7 @@ fn Catalog.candidates(self, traits: [T]) -> List<Int> {
 // Returns the traits that the items in these rows all have.
 internal fn Catalog.shared_by(self, rows: [Int]) -> List<T> {
   require not rows.is_empty()
+  proved require every row in rows { 0 <= row < @items.size }
   claim is_set(result) and every row in rows { @matches(row, result) }
   claim every each: T {
     result.has(each) or any row in rows { not @items.value_at(row).has(each) }

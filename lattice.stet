@@ -135,6 +135,7 @@ pub fn Lattice.lookup(self, traits: [T]) -> Lookup<K, T>? {
 }
 
 fn Lattice.keys_at(self, rows: [Int]) -> List<K> {
+  proved require every row in rows { 0 <= row < @catalog.items.size }
   claim every key: K {
     result.has(key) == (@catalog.items.position(key) is some(row) and rows.has(row))
   }

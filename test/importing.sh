@@ -9,7 +9,10 @@ program=$(mktemp -d)
 trap 'rm -rf "$program"' EXIT
 cd "$program"
 stet new . tool empty
-stet add "$package" local/lattice
+stet add "$package" local/lattice > added.txt 2>&1 || { cat added.txt; exit 1; }
+
+# The program isn't warned of any guard or panic.
+if grep -E 'guard|panic' added.txt; then exit 1; fi
 
 cat > src/main.stet <<'STET'
 import local/lattice { Lattice }
