@@ -3,7 +3,7 @@
 
 import ./partition { Partition }
 import ./rules { implies, is_group }
-import ./trait_sets { common, includes, is_common, is_set, is_within }
+import ./trait_sets { common, has_no_repeats, includes, is_common, is_set, is_within }
 
 internal type Catalog<K: Key + Copy + Owned, T: Key + Ordered + Copy + Owned> {
   // An item's position in this map is called its row.
@@ -116,14 +116,19 @@ fn remove_row<T: Key + Ordered + Owned>(edit holders: Map<T, Set<Int>>, row: Int
 // Returns the rows of the items that have all these traits, in no particular order.
 internal fn Catalog.rows_with(self, traits: [T]) -> List<Int> {
   proved require is_set(traits)
-  claim @are_rows_with(result, traits)
+  claim @are_rows_with(result, traits) and has_no_repeats(result)
 
-  @candidates(traits).filter(row => includes(@items.value_at(row), traits))
+  candidates = @candidates(traits)
+  rows = candidates.filter(row => includes(@items.value_at(row), traits))
+  prove has_no_repeats(candidates)
+  prove rows == candidates.filter(row => @matches(row, traits))
+  prove has_no_repeats(candidates.filter(row => @matches(row, traits)))
+  rows
 }
 
 // Returns the rows that a search for these traits has to try, which are those of the rarest one.
 fn Catalog.candidates(self, traits: [T]) -> List<Int> {
-  claim every row in result { 0 <= row < @items.size }
+  claim has_no_repeats(result) and every row in result { 0 <= row < @items.size }
   claim every row in 0..@items.size {
     if @matches(row, traits) { result.has(row) }
   }

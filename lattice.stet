@@ -13,7 +13,7 @@ import ./masks { Mask }
 import ./neighbors
 import ./rules { has_match, implies, is_group, is_just_above }
 import ./proofs/theory { all_have_least, is_added, is_overlap }
-import ./trait_sets { general_first, includes, is_common, is_set, is_within }
+import ./trait_sets { general_first, has_no_repeats, includes, is_common, is_set, is_within }
 
 // K is the type of the items' keys, and T is the type of their traits.
 pub type Lattice<K: Key + Ordered + Copy + Owned, T: Key + Ordered + Copy + Owned> {
@@ -65,7 +65,11 @@ pub fn Lattice.item_count(self) -> Size { @catalog.items.size }
 pub fn Lattice.group_count(self) -> Size { @group_traits.size }
 
 // Returns an item's traits in ascending order, or none if no item has this key.
-pub fn Lattice.traits_of(self, key: K) -> read List<T>? { @catalog.items.get(key) }
+pub fn Lattice.traits_of(self, key: K) -> read List<T>? {
+  claim if result is some(traits) { is_set(traits) }
+
+  @catalog.items.get(key)
+}
 
 // Returns every group, from general to specific.
 pub fn Lattice.groups(self) -> List<List<T>> {
@@ -77,7 +81,7 @@ pub fn Lattice.groups(self) -> List<List<T>> {
 // Returns the keys of the items that have all these traits, in ascending order. It's quicker than
 // `lookup`, which also finds their group's neighbors.
 pub fn Lattice.items_with(self, traits: [T]) -> List<K> {
-  claim @are_keys_with(result, traits)
+  claim @are_keys_with(result, traits) and is_set(result)
 
   @keys_at(@catalog.rows_with(trait_sets.of(traits)))
 }
@@ -115,6 +119,10 @@ pub fn Lattice.lookup(self, traits: [T]) -> Lookup<K, T>? {
     }
   }
 
+  claim if result is some(found) {
+    is_set(found.items) and is_set(found.traits) and is_set(found.further_traits)
+  }
+
   wanted = trait_sets.of(traits)
   prove every _, own in items { is_within(wanted, own) == is_within(traits, own) }
   rows = @catalog.rows_with(wanted)
@@ -124,26 +132,28 @@ pub fn Lattice.lookup(self, traits: [T]) -> Lookup<K, T>? {
   prove is_within(traits, group)
   prove every _, own in items { is_within(group, own) == is_within(traits, own) }
   prove is_group(items, group, none) and @catalog.are_rows_with(rows, group)
-  asked_for = Set.of(wanted)
+  prove @are_keys_with(@keys_at(rows), traits) and @are_keys_with(@keys_at(rows), group)
   Lookup {
     items: @keys_at(rows),
     traits: group,
-    further_traits: group.filter(each => not asked_for.has(each)),
+    further_traits: trait_sets.without(group, wanted),
     broader: neighbors.broader(@catalog, group),
     narrower: neighbors.narrower(@catalog, group, rows),
   }
 }
 
 fn Lattice.keys_at(self, rows: [Int]) -> List<K> {
-  proved require every row in rows { 0 <= row < @catalog.items.size }
+  proved require has_no_repeats(rows) and every row in rows { 0 <= row < @catalog.items.size }
   claim every key: K {
     result.has(key) == (@catalog.items.position(key) is some(row) and rows.has(row))
   }
 
-  claim result.is_sorted()
+  claim is_set(result)
 
   var keys: List<K> = rows.map(row => @catalog.items.key_at(row))
+  prove has_no_repeats(keys)
   keys.sort()
+  prove has_no_repeats(keys)
   keys
 }
 

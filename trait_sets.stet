@@ -7,6 +7,12 @@ internal spec fn is_set<T: Ordered>(traits: [T]) -> Bool {
   }
 }
 
+internal spec fn has_no_repeats<T: Equal>(items: [T]) -> Bool {
+  every j in 0..items.size {
+    every i in 0..j { items[i] != items[j] }
+  }
+}
+
 internal spec fn is_within<T: Equal>(part: [T], whole: [T]) -> Bool {
   every each in part { whole.has(each) }
 }
@@ -92,6 +98,16 @@ internal fn common<T: Ordered + Copy>(a: [T], b: [T]) -> List<T> {
   }
 
   both
+}
+
+// Returns the traits of `set` that `others` doesn't have.
+internal fn without<T: Key + Ordered + Copy + Owned>(set: [T], others: [T]) -> List<T> {
+  proved require is_set(set)
+  claim is_set(result)
+  claim every each: T { result.has(each) == (set.has(each) and not others.has(each)) }
+
+  left_out = Set.of(others)
+  set.filter(each => not left_out.has(each))
 }
 
 // Sorts sets so that those with fewer traits come first, and ties are in ascending order.

@@ -7,5 +7,6 @@ test "the operations agree with a hashed Set's" (xs: List<Small>, ys: List<Small
   b = of(ys)
   expect a == Set.of(xs).keys().sorted()
   expect includes(a, b) == Set.of(xs).has_all(Set.of(ys))
+  expect without(a, b) == Set.of(xs).difference(Set.of(ys)).keys().sorted()
   expect common(a, b) == Set.of(xs).intersection(Set.of(ys)).keys().sorted()
 }
