@@ -72,10 +72,10 @@ the same code. rules.stet defines a group, and proved.stet has the laws about se
 - A lookup finds a group exactly when some item matches. It gives exactly the matching items, the
   traits that they share, the further ones among those, and the nearest broader and narrower groups.
   `items_with` gives exactly the matching items too.
-- Keys and traits come back in ascending order, each once.
+- Keys and traits come back in ascending order, and every list of groups runs from general to
+  specific. No list has anything twice.
 
 ## What's only tested
-- That lists of groups come in the order described, and have no repeats.
 - That the index forgets a trait once no item has it.
 
 The tests compare every call with a plain model, on Int, Text and tuple keys and traits, with items

@@ -13,7 +13,9 @@ import ./masks { Mask }
 import ./neighbors
 import ./rules { has_match, implies, is_group, is_just_above }
 import ./proofs/theory { all_have_least, is_added, is_overlap }
-import ./trait_sets { general_first, has_no_repeats, includes, is_common, is_set, is_within }
+import ./trait_sets {
+  general_first, has_no_repeats, includes, is_common, is_general_first, is_set, is_within,
+}
 
 // K is the type of the items' keys, and T is the type of their traits.
 pub type Lattice<K: Key + Ordered + Copy + Owned, T: Key + Ordered + Copy + Owned> {
@@ -75,6 +77,8 @@ pub fn Lattice.traits_of(self, key: K) -> read List<T>? {
 pub fn Lattice.groups(self) -> List<List<T>> {
   claim every group: List<T> { result.has(group) == is_group(@catalog.items, group, none) }
 
+  claim is_general_first(result) and result.size == @group_count()
+
   general_first(@group_traits.keys())
 }
 
@@ -121,6 +125,10 @@ pub fn Lattice.lookup(self, traits: [T]) -> Lookup<K, T>? {
 
   claim if result is some(found) {
     is_set(found.items) and is_set(found.traits) and is_set(found.further_traits)
+  }
+
+  claim if result is some(found) {
+    is_general_first(found.broader) and is_general_first(found.narrower)
   }
 
   wanted = trait_sets.of(traits)
@@ -256,6 +264,8 @@ fn only_in<T: Key + Ordered + Copy + Owned>(
     result.has(group) == (groups.has(group) and not others.has(group))
   }
 
+  claim is_general_first(result)
+
   general_first(groups.difference(others).into_list())
 }
 
@@ -298,14 +308,17 @@ spec fn Lattice.are_keys_with(self, keys: [K], traits: [T]) -> Bool {
   }
 }
 
-// Whether a report lists exactly the groups that are only there after, and those only there before.
-spec fn reports<T: Key + Owned>(
+// Whether a report lists exactly the groups that are only there after, and those only there before,
+// each once and in order.
+spec fn reports<T: Key + Ordered + Owned>(
   changes: Changes<T>,
   before: Set<List<T>>,
   after: Set<List<T>>,
 ) -> Bool {
-  every group: List<T> {
-    changes.appeared.has(group) == (after.has(group) and not before.has(group))
-      and changes.vanished.has(group) == (before.has(group) and not after.has(group))
-  }
+  is_general_first(changes.appeared)
+    and is_general_first(changes.vanished)
+    and every group: List<T> {
+      changes.appeared.has(group) == (after.has(group) and not before.has(group))
+        and changes.vanished.has(group) == (before.has(group) and not after.has(group))
+    }
 }

@@ -4,7 +4,7 @@
 import ./catalog { Catalog }
 import ./proofs/neighbor_theory { are_parts, having, is_largest }
 import ./rules { is_group, is_just_above }
-import ./trait_sets { general_first, includes, is_set, is_within }
+import ./trait_sets { general_first, has_no_repeats, includes, is_general_first, is_set, is_within }
 
 // Returns the nearest broader groups, from general to specific.
 //
@@ -18,6 +18,8 @@ internal fn broader<K: Key + Copy + Owned, T: Key + Ordered + Copy + Owned>(
   claim every upper: List<T> {
     result.has(upper) == is_just_above(catalog.items, upper, group)
   }
+
+  claim is_general_first(result)
 
   overlaps = general_first(catalog.overlaps(group))
   proof neighbor_theory.largest_are_nearest(catalog.items, group, overlaps)
@@ -36,8 +38,11 @@ fn largest<T: Ordered + Copy + Owned>(overlaps: [List<T>], group: [T]) -> List<L
     result.has(overlap) == (overlaps.has(overlap) and is_largest(overlaps, group, overlap))
   }
 
+  claim is_general_first(result)
+
   var nearest = List<List<T>>()
   for at, overlap in reverse overlaps {
+    invariant has_no_repeats(nearest)
     invariant every kept in nearest {
       is_set(kept) and overlaps.has(kept) and is_largest(overlaps, group, kept)
     }
@@ -73,11 +78,17 @@ internal fn narrower<K: Key + Copy + Owned, T: Key + Ordered + Copy + Owned>(
 
   proved require is_group(items, group, none) and catalog.are_rows_with(rows, group)
   claim every lower: List<T> { result.has(lower) == is_just_above(items, group, lower) }
+  claim is_general_first(result)
 
   parts = rows_by_trait(catalog, group, rows)
   distinct = Set.of(parts.values()).into_list()
   var nearest = List<List<T>>()
   for at, part in distinct {
+    invariant has_no_repeats(nearest)
+    invariant every lower in nearest {
+      distinct[..at].has(neighbor_theory.rows_of(catalog, rows, lower))
+    }
+
     invariant every lower in nearest { is_just_above(items, group, lower) }
     invariant every picked, its_rows in parts {
       if distinct[..at].has(its_rows) {
@@ -90,6 +101,11 @@ internal fn narrower<K: Key + Copy + Owned, T: Key + Ordered + Copy + Owned>(
     traits = catalog.shared_by(part)
     is_nearest = traits.all(each => not parts.has(each) or parts[each] == part)
     proof neighbor_theory.part_is_judged(catalog, group, rows, parts, part, traits, is_nearest)
+    prove neighbor_theory.rows_of(catalog, rows, traits) == part by {
+      neighbor_theory.part_has_its_rows(catalog, group, rows, parts, part, traits)
+    }
+
+    prove not distinct[..at].has(part)
     if is_nearest { nearest.push(traits) }
   }
 

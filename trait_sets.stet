@@ -13,6 +13,20 @@ internal spec fn has_no_repeats<T: Equal>(items: [T]) -> Bool {
   }
 }
 
+// Whether these run from general to specific: fewer traits first, and ties in ascending order. The
+// order is strict, so no group is there twice.
+internal spec fn is_general_first<T: Ordered>(groups: [List<T>]) -> Bool {
+  every j in 0..groups.size {
+    every i in 0..j {
+      if groups[i].size == groups[j].size {
+        groups[i] < groups[j]
+      } else {
+        groups[i].size < groups[j].size
+      }
+    }
+  }
+}
+
 internal spec fn is_within<T: Equal>(part: [T], whole: [T]) -> Bool {
   every each in part { whole.has(each) }
 }
@@ -112,10 +126,13 @@ internal fn without<T: Key + Ordered + Copy + Owned>(set: [T], others: [T]) -> L
 
 // Sorts sets so that those with fewer traits come first, and ties are in ascending order.
 internal fn general_first<T: Ordered + Owned>(take groups: List<List<T>>) -> List<List<T>> {
+  claim result.size == old groups.size
   claim every group: List<T> { result.has(group) == (old groups).has(group) }
   claim every j in 0..result.size {
     every i in 0..j { result[i].size <= result[j].size }
   }
+
+  claim if has_no_repeats(old groups) { is_general_first(result) }
 
   groups.sort_with((a, b) => a.size < b.size or (a.size == b.size and a < b))
   groups

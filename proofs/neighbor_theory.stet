@@ -294,3 +294,45 @@ pub proof fn part_is_judged<K: Key + Copy + Owned, T: Key + Ordered + Copy + Own
     widest_is_nearest(items, group, picked, traits)
   }
 }
+
+// Which of these rows have all these traits.
+pub spec fn rows_of<K: Key + Copy + Owned, T: Key + Ordered + Copy + Owned>(
+  catalog: Catalog<K, T>,
+  rows: [Int],
+  traits: [T],
+) -> [Int] {
+  opaque
+
+  rows.filter(row => catalog.matches(row, traits))
+}
+
+// A part's shared traits pick out just that part, so different parts give different groups.
+pub proof fn part_has_its_rows<K: Key + Copy + Owned, T: Key + Ordered + Copy + Owned>(
+  catalog: Catalog<K, T>,
+  group: [T],
+  rows: [Int],
+  parts: Map<T, List<Int>>,
+  part: [Int],
+  traits: [T],
+) {
+  spec items = catalog.items
+
+  require are_parts(catalog, group, rows, parts), any _, its_rows in parts { its_rows == part }
+  require every row in part { catalog.matches(row, traits) }
+  require every each: T {
+    traits.has(each) or any row in part { not items.value_at(row).has(each) }
+  }
+
+  claim rows_of(catalog, rows, traits) == part
+
+  prove every picked, its_rows in parts {
+    if its_rows == part { rows_of(catalog, rows, traits) == part }
+  } by {
+    prove every row: Int {
+      part.has(row) == (rows.has(row) and row_has(items, row, picked))
+    }
+
+    prove traits.has(picked)
+    filter_same(rows, row => catalog.matches(row, traits), row => row_has(items, row, picked))
+  }
+}
