@@ -60,8 +60,9 @@ with Text traits:
 | 8 | 20,000 | 255 | 16 ms | 10 ms | 48 ms |
 
 ## What's proved
-These are proved for Text keys and traits, and other types run
-the same code. rules.stet defines a group, and proved.stet has the laws about several calls.
+These are proved for keys and traits that are each Text or Int, and for keys and traits that are both
+`(Text, Int)`. rules.stet defines a group. proved.stet names those types, and has the laws about
+several calls.
 - No call panics or runs forever, unless the memory runs out.
 - After any edits, the groups are exactly the natural groups of the current contents. So two
   collections with the same contents have the same groups.

@@ -50,6 +50,14 @@ internal proof fn same_traits<T: Ordered>(a: [T], b: [T]) {
   claim a == b
 }
 
+// Two lists of the same groups are the same list, if both run from general to specific.
+internal proof fn same_groups<T: Ordered>(a: [List<T>], b: [List<T>]) {
+  require is_general_first(a), is_general_first(b), is_within(a, b), is_within(b, a)
+  claim a == b
+
+  same_members_sorted(a, b, (x, y) => x.size < y.size or (x.size == y.size and x < y))
+}
+
 // A set is larger than any other set that's within it.
 internal proof fn part_is_smaller<T: Ordered>(part: [T], whole: [T]) {
   require is_set(part), is_set(whole), is_within(part, whole)
