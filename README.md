@@ -67,17 +67,17 @@ several calls.
 - After any edits, the groups are exactly the natural groups of the current contents. So two
   collections with the same contents have the same groups.
 - An edit changes its own item as asked, and no other. It reports exactly the groups that appeared
-  and vanished.
+  and vanished, and a removal makes none appear. `item_count` and `group_count` stay exact.
 - There are never more groups than the limit. An insertion is refused only if it would pass the
-  limit, and then it changes nothing.
+  limit, and then it changes nothing. Its search stops at the first group that there's no room for.
 - A lookup finds a group exactly when some item matches. It gives exactly the matching items, the
   traits that they share, the further ones among those, and the nearest broader and narrower groups.
   `items_with` gives exactly the matching items too.
 - Keys and traits come back in ascending order, and every list of groups runs from general to
   specific. No list has anything twice.
+- The index forgets a trait once no item has it.
 
 ## What's only tested
-- That the index forgets a trait once no item has it.
 
 The tests compare every call with a plain model, on Int, Text and tuple keys and traits, with items
 of up to 257 traits and collections of some dozens of items. They also check a textbook example.

@@ -12,6 +12,7 @@ internal type Catalog<K: Key + Copy + Owned, T: Key + Ordered + Copy + Owned> {
   holders: Map<T, Set<Int>>,
 }
   claim every _, traits in @items { is_set(traits) }
+  claim are_all_held(@holders)
   claim every each: T {
     every row: Int {
       lists(@holders, each, row) == (0 <= row < @items.size and @items.value_at(row).has(each))
@@ -21,6 +22,11 @@ internal type Catalog<K: Key + Copy + Owned, T: Key + Ordered + Copy + Owned> {
 // Whether the index says that the item in this row has this trait.
 spec fn lists<T: Key + Owned>(holders: Map<T, Set<Int>>, each: T, row: Int) -> Bool {
   holders.get(each) is some(rows) and rows.has(row)
+}
+
+// Whether the index has only traits that some item has.
+spec fn are_all_held<T: Key + Owned>(holders: Map<T, Set<Int>>) -> Bool {
+  every _, rows in holders { rows.size > 0 }
 }
 
 // Whether there's an item in this row, and it has all these traits.
@@ -43,6 +49,7 @@ internal fn Catalog.new() -> Catalog<K, T> {
 internal fn Catalog.put(edit self, key: K, traits: [T]) {
   proved require is_set(traits)
   claim @items.get(key) is some(own) and own == traits
+  claim @items.size == old @items.size + Int(not (old @items).has(key))
   claim every other: K { other == key or @items.get(other) == (old @items).get(other) }
 
   @remove(key)
@@ -52,7 +59,7 @@ internal fn Catalog.put(edit self, key: K, traits: [T]) {
 
 // Removes an item, if it's there.
 internal fn Catalog.remove(edit self, key: K) {
-  claim not @items.has(key)
+  claim not @items.has(key) and @items.size == old @items.size - Int((old @items).has(key))
   claim every other: K { other == key or @items.get(other) == (old @items).get(other) }
 
   row = @items.position(key) else return
@@ -69,6 +76,7 @@ internal fn Catalog.remove(edit self, key: K) {
 }
 
 fn add_row<T: Key + Copy + Owned>(edit holders: Map<T, Set<Int>>, row: Int, traits: [T]) {
+  claim if are_all_held(old holders) { are_all_held(holders) }
   claim every other: T {
     every other_row: Int {
       lists(holders, other, other_row)
@@ -77,6 +85,7 @@ fn add_row<T: Key + Copy + Owned>(edit holders: Map<T, Set<Int>>, row: Int, trai
   }
 
   for at, each in traits {
+    invariant if are_all_held(old holders) { are_all_held(holders) }
     invariant every other: T {
       every other_row: Int {
         lists(holders, other, other_row)
@@ -91,6 +100,7 @@ fn add_row<T: Key + Copy + Owned>(edit holders: Map<T, Set<Int>>, row: Int, trai
 
 fn remove_row<T: Key + Ordered + Owned>(edit holders: Map<T, Set<Int>>, row: Int, traits: [T]) {
   proved require is_set(traits) and every each in traits { lists(holders, each, row) }
+  claim if are_all_held(old holders) { are_all_held(holders) }
   claim every other: T {
     every other_row: Int {
       lists(holders, other, other_row)
@@ -99,6 +109,7 @@ fn remove_row<T: Key + Ordered + Owned>(edit holders: Map<T, Set<Int>>, row: Int
   }
 
   for at, each in traits {
+    invariant if are_all_held(old holders) { are_all_held(holders) }
     invariant every other: T {
       every other_row: Int {
         lists(holders, other, other_row)

@@ -57,7 +57,7 @@ TooManyGroups is Shown {
 // Returns an empty collection that will never have more groups than the limit. Each new item can
 // double their number, so a few dozen items could otherwise fill the memory.
 pub fn Lattice.new(group_limit: Size) -> Lattice<K, T> {
-  claim result.item_count() == 0 and result.group_limit == group_limit
+  claim result.item_count() == 0 and result.group_count() == 0 and result.group_limit == group_limit
 
   Lattice { group_limit, catalog: Catalog.new(), group_traits: Set() }
 }
@@ -174,7 +174,12 @@ pub fn Lattice.insert(edit self, key: K, traits: [T]) -> ignorable Changes<T> fa
     @is_with_item(old self, key, traits) and reports(result, old @group_traits, @group_traits)
   }
 
+  claim if succeeds {
+    @item_count() == (old self).item_count() + Int((old self).traits_of(key) is none)
+  }
+
   claim if fails { identical(self, old self) }
+  claim if fails TooManyGroups { limit } { limit == @group_limit }
 
   // It's only refused if any collection with the contents asked for has too many groups.
   claim if fails {
@@ -212,8 +217,9 @@ pub fn Lattice.remove(edit self, key: K) -> ignorable Changes<T>? {
   claim @group_limit == old @group_limit
   claim @traits_of(key) is none and @has_same_others(old self, key)
   claim (result is none) == ((old self).traits_of(key) is none)
+  claim @item_count() == (old self).item_count() - Int(result is not none)
   claim if result is some(changes) {
-    reports(changes, old @group_traits, @group_traits)
+    reports(changes, old @group_traits, @group_traits) and changes.appeared.is_empty()
   } else {
     identical(self, old self)
   }

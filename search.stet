@@ -28,6 +28,7 @@ fn Lattice.groups_added_by(self, key: K, traits: [T], room: Int) -> Set<List<T>>
   spec items = @catalog.items
 
   proved require is_set(traits)
+  claim result.size <= max(room, 0) + 1
   claim every group in result { is_added(items, key, traits, group) }
   claim result.size > room or every group: List<T> {
     if is_added(items, key, traits, group) { result.has(group) }
@@ -51,6 +52,7 @@ fn Lattice.groups_added_by(self, key: K, traits: [T], room: Int) -> Set<List<T>>
   overlaps = @catalog.overlaps(traits, ignored: key)
   for at, overlap in overlaps {
     invariant @is_sound(search, key, traits) and all_have_least(items, key, traits, search.added)
+    invariant search.added.size <= max(room, 1)
     invariant every done in overlaps[..at] { @has_met(search, key, done) }
 
     @try_overlap(edit search, key, traits, overlap, room)
@@ -69,6 +71,7 @@ fn Lattice.try_overlap(self, edit search: Search<T>, key: K, traits: [T], overla
   proved require is_set(traits) and is_overlap(items, key, traits, overlap)
   proved require @is_sound(search, key, traits) and all_have_least(items, key, traits, search.added)
   claim @is_sound(search, key, traits)
+  claim search.added.size <= max(before.size, room + 1)
   claim every group, _ in before { search.added.has(group) }
   claim search.added.size > room or @has_met(search, key, overlap)
   claim search.added.size > room or all_have_least(items, key, traits, search.added)
@@ -79,6 +82,7 @@ fn Lattice.try_overlap(self, edit search: Search<T>, key: K, traits: [T], overla
   var both = List.filled(traits.size, false)
   for at in 0..search.added.size {
     invariant both.size == traits.size and @is_sound(search, key, traits)
+    invariant search.added.size <= max(before.size, room + 1)
     invariant before.size <= search.added.size
       and every i in 0..before.size { search.added.key_at(i) == before.key_at(i) }
     invariant every group, _ in search.added {
