@@ -73,6 +73,7 @@ several calls.
 - A lookup finds a group exactly when some item matches. It gives exactly the matching items, the
   traits that they share, the further ones among those, and the nearest broader and narrower groups.
   `items_with` gives exactly the matching items too.
+- A step to a narrower group loses some items and gains none, and can always be taken back.
 - Keys and traits come back in ascending order, and every list of groups runs from general to
   specific. No list has anything twice.
 - The index forgets a trait once no item has it.

@@ -6,7 +6,7 @@
 
 pub module
 
-part search
+part search, proofs/by_key
 
 import ./catalog { Catalog }
 import ./masks { Mask }

@@ -30,12 +30,82 @@ fn use_everything<K: Key + Ordered + Copy + Owned, T: Key + Ordered + Copy + Own
   _ = insert_then_remove(edit items, key, traits)
   _ = (items.item_count(), items.group_count(), items.traits_of(key))
   _ = (items.groups(), items.items_with(traits), items.lookup(traits))
+  _ = a_group_has_what_its_items_share(items, traits)
+  _ = what_items_share_is_a_group(items, [key], traits)
+  _ = links_go_both_ways(items, traits, traits)
   _ = same_contents_have_same_groups(items, items)
   _ = every_item_can_be_found(items, key, traits)
   _ = every_group_can_be_looked_up(items, traits)
 }
 
 // Each law makes the real calls, which the `must` lines above show to return.
+
+// The next two restate the spec's rule without rules.stet, so they'd fail if that defined it
+// wrongly.
+
+// A group has some items, which are exactly those with all its traits, and it has exactly the
+// traits common to them.
+fn a_group_has_what_its_items_share<K: Key + Ordered + Copy + Owned, T: Key + Ordered + Copy + Owned>(
+  items: Lattice<K, T>,
+  group: List<T>,
+) -> List<K>? {
+  claim if result is some(keys) { not keys.is_empty() }
+  claim if result is some(keys) {
+    every key: K {
+      keys.has(key) == (items.traits_of(key) is some(own) and every each in group { own.has(each) })
+    }
+  }
+
+  claim if result is some(keys) { items.all_share(keys, group) }
+
+  if not items.groups().has(group) { return none }
+  keys = items.items_with(group)
+  proof lattice.group_is_shared(items, keys, group)
+  keys
+}
+
+// No category is missed: whatever some items have in common is a group.
+fn what_items_share_is_a_group<K: Key + Ordered + Copy + Owned, T: Key + Ordered + Copy + Owned>(
+  items: Lattice<K, T>,
+  keys: [K],
+  traits: List<T>,
+) -> Bool {
+  spec are_shared = not keys.is_empty()
+    and (every key in keys { items.traits_of(key) is not none })
+    and items.all_share(keys, traits)
+
+  claim if are_shared and trait_sets.is_set(traits) { result }
+
+  groups = items.groups()
+  prove if are_shared and trait_sets.is_set(traits) { groups.has(traits) } by {
+    lattice.shared_is_group(items, keys, traits)
+  }
+
+  groups.has(traits)
+}
+
+// Someone who steps down to a narrower group can step back up, and sees only fewer of the same
+// items.
+fn links_go_both_ways<K: Key + Ordered + Copy + Owned, T: Key + Ordered + Copy + Owned>(
+  items: Lattice<K, T>,
+  general: [T],
+  specific: [T],
+) -> Bool {
+  claim result
+
+  upper = items.lookup(general) else return true
+  lower = items.lookup(specific) else return true
+  if not upper.narrower.has(lower.traits) { return not lower.broader.has(upper.traits) }
+  prove if lower.items == upper.items { lower.traits == upper.traits } by {
+    lattice.group_is_shared(items, lower.items, lower.traits)
+    lattice.group_is_shared(items, upper.items, upper.traits)
+    trait_sets.same_traits(lower.traits, upper.traits)
+  }
+
+  lower.broader.has(upper.traits)
+    and lower.items != upper.items
+    and lower.items.all(key => upper.items.has(key))
+}
 
 // The groups depend only on the current contents, and not on the limit or on any earlier edit.
 fn same_contents_have_same_groups<K: Key + Ordered + Copy + Owned, T: Key + Ordered + Copy + Owned>(

@@ -1,0 +1,59 @@
+// Restates what rules.stet says of a group in terms of `traits_of`, for the laws in proved.stet.
+// Nothing here is compiled.
+
+part of lattice
+
+// Whether these are exactly the traits that the items with these keys all have.
+internal spec fn Lattice.all_share(self, keys: [K], traits: [T]) -> Bool {
+  every each: T {
+    traits.has(each) == every key in keys { @traits_of(key) is some(own) and own.has(each) }
+  }
+}
+
+internal proof fn group_is_shared<K: Key + Ordered + Copy + Owned, T: Key + Ordered + Copy + Owned>(
+  lattice: Lattice<K, T>,
+  keys: [K],
+  group: [T],
+) {
+  spec items = lattice.catalog.items
+
+  require is_group(items, group, none), lattice.are_keys_with(keys, group)
+
+  claim not keys.is_empty() and lattice.all_share(keys, group)
+
+  prove every key, own in items {
+    items.get(key) == own
+      and lattice.traits_of(key) == own
+      and keys.has(key) == is_within(group, own)
+  }
+
+  prove every each: T {
+    if every key in keys { lattice.traits_of(key) is some(own) and own.has(each) } {
+      group.has(each)
+    }
+  } by {
+    prove implies(items, group, each, none)
+  }
+}
+
+internal proof fn shared_is_group<K: Key + Ordered + Copy + Owned, T: Key + Ordered + Copy + Owned>(
+  lattice: Lattice<K, T>,
+  keys: [K],
+  traits: [T],
+) {
+  spec items = lattice.catalog.items
+
+  require not keys.is_empty(), every key in keys { lattice.traits_of(key) is not none }
+  require is_set(traits), lattice.all_share(keys, traits)
+
+  claim is_group(items, traits, none)
+
+  prove every key in keys { items.get(key) is some(own) and is_within(traits, own) }
+  prove items.get(keys[0]) is some(own) and is_within(traits, own)
+  prove has_match(items, traits, none)
+  prove every other: T {
+    if implies(items, traits, other, none) { traits.has(other) }
+  } by {
+    prove every key in keys { lattice.traits_of(key) is some(own) and own.has(other) }
+  }
+}
