@@ -109,7 +109,6 @@ fn remove_row<T: Key + Ordered + Owned>(edit holders: Map<T, Set<Int>>, row: Int
   }
 
   for at, each in traits {
-    invariant if are_all_held(old holders) { are_all_held(holders) }
     invariant every other: T {
       every other_row: Int {
         lists(holders, other, other_row)
@@ -131,9 +130,7 @@ internal fn Catalog.rows_with(self, traits: [T]) -> List<Int> {
 
   candidates = @candidates(traits)
   rows = candidates.filter(row => includes(@items.value_at(row), traits))
-  prove has_no_repeats(candidates)
   prove rows == candidates.filter(row => @matches(row, traits))
-  prove has_no_repeats(candidates.filter(row => @matches(row, traits)))
   rows
 }
 

@@ -159,9 +159,7 @@ fn Lattice.keys_at(self, rows: [Int]) -> List<K> {
   claim is_set(result)
 
   var keys: List<K> = rows.map(row => @catalog.items.key_at(row))
-  prove has_no_repeats(keys)
   keys.sort()
-  prove has_no_repeats(keys)
   keys
 }
 
@@ -283,9 +281,7 @@ pub proof fn groups_follow_contents<K: Key + Ordered + Copy + Owned, T: Key + Or
   require every key: K { a.traits_of(key) == b.traits_of(key) }
   claim every group: List<T> { a.group_traits.has(group) == b.group_traits.has(group) }
 
-  prove every key, own in a.catalog.items { b.catalog.items.get(key) == own } by {
-    prove a.traits_of(key) == b.traits_of(key)
-  }
+  prove every key, own in a.catalog.items { b.catalog.items.get(key) == own }
 
   prove every key, own in b.catalog.items { a.catalog.items.get(key) == own }
 }

@@ -39,18 +39,20 @@ fn Lattice.groups_added_by(self, key: K, traits: [T], room: Int) -> Set<List<T>>
     return Set()
   }
 
-  prove is_added(items, key, traits, traits)
   whole = List.filled(traits.size, true)
   proof masks.names_one_part(whole, traits, traits)
   var search = Search<T> { added: Map(), tried: Set() }
   search.added[traits] = whole
   search.tried.add(whole)
+
+  // The item's own traits are around every group that it adds.
   prove all_have_least(items, key, traits, search.added) by {
     theory.whole_is_least(items, key, traits, search.added)
   }
 
   overlaps = @catalog.overlaps(traits, ignored: key)
   for at, overlap in overlaps {
+    // Nothing has been added wrongly, and each group that's still to come lies within one that has.
     invariant @is_sound(search, key, traits) and all_have_least(items, key, traits, search.added)
     invariant search.added.size <= max(room, 1)
     invariant every done in overlaps[..at] { @has_met(search, key, done) }
@@ -82,7 +84,6 @@ fn Lattice.try_overlap(self, edit search: Search<T>, key: K, traits: [T], overla
   var both = List.filled(traits.size, false)
   for at in 0..search.added.size {
     invariant both.size == traits.size and @is_sound(search, key, traits)
-    invariant search.added.size <= max(before.size, room + 1)
     invariant before.size <= search.added.size
       and every i in 0..before.size { search.added.key_at(i) == before.key_at(i) }
     invariant every group, _ in search.added {

@@ -26,14 +26,6 @@ internal proof fn group_is_shared<K: Key + Ordered + Copy + Owned, T: Key + Orde
       and lattice.traits_of(key) == own
       and keys.has(key) == is_within(group, own)
   }
-
-  prove every each: T {
-    if every key in keys { lattice.traits_of(key) is some(own) and own.has(each) } {
-      group.has(each)
-    }
-  } by {
-    prove implies(items, group, each, none)
-  }
 }
 
 internal proof fn shared_is_group<K: Key + Ordered + Copy + Owned, T: Key + Ordered + Copy + Owned>(
@@ -50,10 +42,4 @@ internal proof fn shared_is_group<K: Key + Ordered + Copy + Owned, T: Key + Orde
 
   prove every key in keys { items.get(key) is some(own) and is_within(traits, own) }
   prove items.get(keys[0]) is some(own) and is_within(traits, own)
-  prove has_match(items, traits, none)
-  prove every other: T {
-    if implies(items, traits, other, none) { traits.has(other) }
-  } by {
-    prove every key in keys { lattice.traits_of(key) is some(own) and own.has(other) }
-  }
 }

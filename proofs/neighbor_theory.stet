@@ -328,10 +328,6 @@ pub proof fn part_has_its_rows<K: Key + Copy + Owned, T: Key + Ordered + Copy + 
   prove every picked, its_rows in parts {
     if its_rows == part { rows_of(catalog, rows, traits) == part }
   } by {
-    prove every row: Int {
-      part.has(row) == (rows.has(row) and row_has(items, row, picked))
-    }
-
     prove traits.has(picked)
     filter_same(rows, row => catalog.matches(row, traits), row => row_has(items, row, picked))
   }
