@@ -20,6 +20,9 @@
 5. A lookup gives exactly the matching items, the further traits that they all have, and the nearest
    broader and narrower groups.
 6. An edit leaves every other item as it was.
+7. Every list that a call returns is in the order that README.md gives, and has nothing twice.
+8. No call panics or runs forever.
+9. A program can be released with the package whatever its types of keys and traits are.
 
 ## Other rules
 - A limit of 0 is allowed, and refuses every item. The limit is fixed when the collection is made.

@@ -60,16 +60,18 @@ with Text traits:
 | 8 | 20,000 | 255 | 16 ms | 10 ms | 48 ms |
 
 ## What's proved
-These are proved for keys and traits that are each Text or Int, and for keys and traits that are both
-`(Text, Int)`. rules.stet defines a group. proved.stet names those types, and has the laws about
-several calls.
-- No call panics or runs forever, unless the memory runs out.
+These are proved for keys and traits that are each Text or Int, and for keys and traits that are
+both `(Text, Int)`. proved.stet names those types, and has the laws about several calls. rules.stet
+defines a group.
+- No call panics or runs forever, unless it runs out of memory or fills a Map, which holds
+  2^32 - 1 entries.
 - After any edits, the groups are exactly the natural groups of the current contents. So two
   collections with the same contents have the same groups.
 - An edit changes its own item as asked, and no other. It reports exactly the groups that appeared
   and vanished, and a removal makes none appear. `item_count` and `group_count` stay exact.
 - There are never more groups than the limit. An insertion is refused only if it would pass the
-  limit, and then it changes nothing. Its search stops at the first group that there's no room for.
+  limit, and then it changes nothing. Its search gathers at most one group more than there's room
+  for.
 - A lookup finds a group exactly when some item matches. It gives exactly the matching items, the
   traits that they share, the further ones among those, and the nearest broader and narrower groups.
   `items_with` gives exactly the matching items too.
@@ -78,8 +80,19 @@ several calls.
   specific. No list has anything twice.
 - The index forgets a trait once no item has it.
 
-## What's only tested
+The claims read an item through `traits_of`, and take `<`, `==` and std's collections as given. They
+say nothing of time.
+
+## What's only tested, or checked at run time
+- **Other types of keys and traits.** They run the same code, but nothing is proved for them. The
+  code still checks its indexes at run time, so a bad one would panic.
+- **The text of `TooManyGroups`.**
 
 The tests compare every call with a plain model, on Int, Text and tuple keys and traits, with items
 of up to 257 traits and collections of some dozens of items. They also check a textbook example.
-test/large_catalog.stet puts 10,000 items through a long run of edits.
+test/large_catalog.stet puts 10,000 items through a long run of edits, and test/importing.sh
+releases a program whose keys and traits are records, Chars and lists.
+
+`stet add` takes about half a minute, since it proves again, for Ints, that no call panics. Your own
+release doesn't repeat the proofs. It can't use them either, so a program that calls the package can
+say `must only panic explicitly`, but not `must not panic`.
