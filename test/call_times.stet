@@ -1,0 +1,89 @@
+// Checks that no single call takes far longer than reading the collection does. The times are
+// compared with each other, so the machine's speed doesn't matter.
+import lattice { Lattice }
+import random
+
+type Items = Lattice<Int, Text>
+
+// How many times longer a call may take. One that compares every pair of groups takes hundreds.
+const slack = 50
+
+// The key of an item that has many of the others' traits.
+const hub = -1
+
+fn time<E>(work: fn() fails E) -> Duration {
+  start = Clock.monotonic()
+  work()
+  Clock.monotonic() - start
+}
+
+// Returns how long it takes to index the traits in these lists.
+fn time_to_read(lists: [List<Text>]) -> Duration {
+  var index = Map<Text, List<Int>>()
+  time(() => {
+    for at, traits in lists {
+      for each in traits { index.get_or_insert(each, []).push(at) }
+    }
+  })
+}
+
+fn contents(items: Items) -> List<List<Text>> {
+  items.items_with([]).map(key => items.traits_of(key) else panic("a listed key has no item"))
+}
+
+// Panics if the call is too slow. A busy machine can hold up any run, so it gets three.
+fn check_time<E>(call: Str, reading: Duration, run: fn() -> Duration fails E) {
+  for _ in 0..3 {
+    taken = run()
+    Console.print("  {call} took {taken}, and reading took {reading}")
+    if taken <= reading * slack { return }
+  }
+
+  panic("{call} is too slow")
+}
+
+// Gives the hub these traits, or removes it. An edit may have to read all the items and groups.
+fn check_edit(edit items: Items, traits: List<Text>?) {
+  before = copy items
+  edit_hub(edit items, traits)
+  reading = time_to_read(contents(before) + before.groups() + items.groups())
+  call = if traits is some(own) { "inserting {own.size} traits" } else { "removing them" }
+  check_time(call, reading, () => {
+    var trial = copy before
+    time(() => edit_hub(edit trial, traits))
+  })
+}
+
+fn edit_hub(edit items: Items, traits: List<Text>?) {
+  if traits is some(own) { items.insert(hub, own) } else { items.remove(hub) }
+}
+
+// Returns one value of each attribute. Low values are more common.
+fn draw_traits(edit rng: random.Rng, value_counts: [Int]) -> List<Text> {
+  List.filled_by(value_counts.size, at => "{at}={rng.below(rng.below(value_counts[at]) + 1)}")
+}
+
+// Returns products that each have six attributes, and a code of their own.
+fn products(count: Size) -> Items {
+  var rng = random.new(1), items = Items.new(group_limit: 1_000_000)
+  for key in 0..count {
+    items.insert(key, draw_traits(edit rng, [20, 200, 12, 6, 8, 3]) + ["code {key}"])
+  }
+
+  items
+}
+
+// Returns every trait that's in use, other than the codes.
+fn all_values(items: Items) -> List<Text> {
+  Set.of(contents(items).flatten()).keys().filter(each => not each.starts_with("code"))
+}
+
+// A product that comes in every brand, color and size forms a new group with each of the others.
+fn a_product_with_every_value() {
+  var items = products(10_000)
+  values = all_values(items)
+  check_edit(edit items, values)
+  check_edit(edit items, none)
+}
+
+fn main() { a_product_with_every_value() }
