@@ -86,4 +86,37 @@ fn a_product_with_every_value() {
   check_edit(edit items, none)
 }
 
-fn main() { a_product_with_every_value() }
+// Returns a catalog with about 60,000 traits in all, or fewer if they'd form too many groups.
+fn draw_catalog(edit rng: random.Rng, width: Size, has_codes: Bool) -> Items {
+  most_values = 10.pow(1 + rng.below(5))
+  value_counts = List.filled_by(width, _ => 2 + rng.below(most_values))
+  var items = Items.new(group_limit: 1_000_000)
+  for key in 0..60_000 / width {
+    if items.group_count() > 40_000 { break }
+    codes: List<Text> = if has_codes { ["code {key}"] } else { [] }
+    items.insert(key, draw_traits(edit rng, value_counts) + codes)
+  }
+
+  Console.print("{items.item_count()} items, {width} attributes, {items.group_count()} groups")
+  items
+}
+
+// In each catalog, a hub is given all the values, then only some of them, and is then removed.
+fn catalogs_of_every_shape() {
+  var rng = random.new(2)
+  for width in [1, 2, 3, 6, 14, 100, 6000] {
+    for has_codes in [false, true] {
+      var items = draw_catalog(edit rng, width, has_codes)
+      values = all_values(items)
+      tenths = 1 + rng.below(9)
+      check_edit(edit items, values)
+      check_edit(edit items, values.filter(_ => rng.below(10) < tenths))
+      check_edit(edit items, none)
+    }
+  }
+}
+
+fn main() {
+  a_product_with_every_value()
+  catalogs_of_every_shape()
+}
