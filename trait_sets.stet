@@ -76,10 +76,24 @@ internal fn of<T: Ordered + Copy>(traits: [T]) -> List<T> {
   set
 }
 
+// Returns true if `set` has this trait, by binary search.
+fn has<T: Ordered>(set: [T], each: T) -> Bool {
+  proved require is_set(set)
+  claim result == set.has(each)
+
+  at = set.partition_point(other => other < each)
+  at < set.size and set[at] == each
+}
+
+// Returns true if it's quicker to search `b` for each trait of `a` than to walk through both.
+fn is_much_smaller<T>(a: [T], b: [T]) -> Bool { a.size * 16 < b.size }
+
 // Returns true if `set` has every trait of `part`.
 internal fn includes<T: Ordered>(set: [T], part: [T]) -> Bool {
   proved require is_set(set) and is_set(part)
   claim result == is_within(part, set)
+
+  if is_much_smaller(part, set) { return part.all(each => has(set, each)) }
 
   var found: Size = 0
   for at, each in set {
@@ -97,6 +111,9 @@ internal fn includes<T: Ordered>(set: [T], part: [T]) -> Bool {
 internal fn common<T: Ordered + Copy>(a: [T], b: [T]) -> List<T> {
   proved require is_set(a) and is_set(b)
   claim is_common(result, a, b)
+
+  if is_much_smaller(a, b) { return a.filter(each => has(b, each)) }
+  if is_much_smaller(b, a) { return b.filter(each => has(a, each)) }
 
   var both = List<T>(), i: Size = 0, j: Size = 0
   while i < a.size and j < b.size {
