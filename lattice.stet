@@ -14,7 +14,7 @@ import ./neighbors
 import ./rules { has_match, implies, is_group, is_just_above }
 import ./proofs/theory { all_have_least, is_added, is_overlap }
 import ./trait_sets {
-  general_first, has_no_repeats, includes, is_common, is_general_first, is_set, is_within,
+  common, general_first, has_no_repeats, includes, is_common, is_general_first, is_set, is_within,
 }
 
 // K is the type of the items' keys, and T is the type of their traits.

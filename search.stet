@@ -24,6 +24,9 @@ fn Lattice.groups_that_need(self, key: K) -> Set<List<T>> {
 // Each of them is what the item has in common with some of the others, so they're found by
 // intersecting its overlaps with those. Whatever is found above a group that the others already
 // form is one of theirs too, so the search stops there, and visits few groups that it won't return.
+//
+// That's quick for most items, but it pairs each overlap with each group found. If there turn out
+// to be a great many of both, it gives way to `scan_groups`.
 fn Lattice.groups_added_by(self, key: K, traits: [T], room: Int) -> Set<List<T>> {
   spec items = @catalog.items
 
@@ -50,6 +53,8 @@ fn Lattice.groups_added_by(self, key: K, traits: [T], room: Int) -> Set<List<T>>
     theory.whole_is_least(items, key, traits, search.added)
   }
 
+  // Trying this many pairs takes about as long as a scan. Wider masks are slower.
+  most_pairs = @group_traits.size * 8 / (1 + traits.size / 64)
   overlaps = @catalog.overlaps(traits, ignored: key)
   for at, overlap in overlaps {
     // Nothing has been added wrongly, and each group that's still to come lies within one that has.
@@ -57,6 +62,7 @@ fn Lattice.groups_added_by(self, key: K, traits: [T], room: Int) -> Set<List<T>>
     invariant search.added.size <= max(room, 1)
     invariant every done in overlaps[..at] { @has_met(search, key, done) }
 
+    if search.added.size > most_pairs / (at + 1) { return @scan_groups(key, traits, room) }
     @try_overlap(edit search, key, traits, overlap, room)
     if search.added.size > room { return Set.of(search.added.keys()) }
   }
@@ -109,6 +115,50 @@ fn Lattice.try_overlap(self, edit search: Search<T>, key: K, traits: [T], overla
 
   prove is_common(overlap, traits, overlap)
   proof theory.least_is_kept(items, key, traits, overlap, before, search.added)
+}
+
+// Does the job of `groups_added_by` in one pass over all the groups. Other than the item's own
+// traits, each group that it adds is what it has in common with one of the others' groups.
+fn Lattice.scan_groups(self, key: K, traits: [T], room: Int) -> Set<List<T>> {
+  spec items = @catalog.items
+
+  proved require is_set(traits) and is_added(items, key, traits, traits)
+  claim result.size <= max(room, 0) + 1
+  claim every group in result { is_added(items, key, traits, group) }
+  claim result.size > room or every group: List<T> {
+    if is_added(items, key, traits, group) { result.has(group) }
+  }
+
+  var added = Set<List<T>>(), tried = Set<List<T>>()
+  added.add(traits)
+  for group in @group_traits {
+    invariant added.has(traits) and added.size <= max(room, 0) + 1
+    invariant every each in added { is_added(items, key, traits, each) }
+    invariant every each in tried { added.has(each) or is_group(items, each, key) }
+    invariant every done in @group_traits {
+      if not _rest.has(done) and is_group(items, done, key) {
+        every each: List<T> {
+          if is_common(each, done, traits) { added.has(each) or is_group(items, each, key) }
+        }
+      }
+    }
+
+    if added.size > room { return added }
+    both = common(group, traits)
+    proof trait_sets.one_common_part(both, group, traits)
+    if both == group or tried.has(both) or not @others_form(key, group) { continue }
+    proof theory.part_of_theirs_is_closed(items, key, traits, group, both)
+    if not @others_form(key, both) { added.add(both) }
+    tried.put(both)
+  }
+
+  proof theory.groups_with_item(items, key)
+  prove every theirs: List<T> {
+    if is_group(items, theirs, key) { @group_traits.has(theirs) }
+  }
+
+  proof theory.all_are_scanned(items, key, traits, added)
+  added
 }
 
 // Returns true if the items other than this one form a group with these traits.

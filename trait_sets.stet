@@ -50,6 +50,16 @@ internal proof fn same_traits<T: Ordered>(a: [T], b: [T]) {
   claim a == b
 }
 
+// Two sets have only one common part.
+internal proof fn one_common_part<T: Ordered>(both: [T], a: [T], b: [T]) {
+  require is_common(both, a, b)
+  claim every other: List<T> {
+    if is_common(other, a, b) { other == both }
+  } by {
+    same_traits(other, both)
+  }
+}
+
 // Two lists of the same groups are the same list, if both run from general to specific.
 internal proof fn same_groups<T: Ordered>(a: [List<T>], b: [List<T>]) {
   require is_general_first(a), is_general_first(b), is_within(a, b), is_within(b, a)

@@ -112,6 +112,48 @@ pub proof fn common_is_closed<K: Key, T: Ordered>(
   claim is_closed(items, key, traits, both)
 }
 
+// What an item has in common with one of the others' groups is a group too.
+pub proof fn part_of_theirs_is_closed<K: Key, T: Ordered>(
+  items: Map<K, List<T>>,
+  key: K,
+  traits: [T],
+  theirs: [T],
+  both: [T],
+) {
+  require is_group(items, theirs, key), is_common(both, theirs, traits)
+  claim is_closed(items, key, traits, both)
+}
+
+// Once each of those parts has been dealt with, every group that the item adds has been found.
+pub proof fn all_are_scanned<K: Key, T: Key + Ordered + Copy>(
+  items: Map<K, List<T>>,
+  key: K,
+  traits: [T],
+  found: Set<List<T>>,
+) {
+  require is_set(traits), found.has(traits), every _, own in items { is_set(own) }
+  require every theirs: List<T> {
+    every both: List<T> {
+      if is_group(items, theirs, key) and is_common(both, theirs, traits) {
+        found.has(both) or is_group(items, both, key)
+      }
+    }
+  }
+
+  claim every group: List<T> {
+    if is_added(items, key, traits, group) { found.has(group) }
+  } by {
+    if not has_match(items, group, key) { same_traits(group, traits) }
+    prove every other, own in items {
+      if other != key and is_within(group, own) { found.has(group) }
+    } by {
+      theirs = own.filter(each => implies(items, group, each, key))
+      prove is_set(theirs) and is_within(group, theirs)
+      prove is_group(items, theirs, key) and is_common(group, theirs, traits)
+    }
+  }
+}
+
 // At the start of a search, the item's own traits are the least set around each group.
 pub proof fn whole_is_least<K: Key, T: Key + Ordered>(
   items: Map<K, List<T>>,

@@ -121,3 +121,18 @@ test "items that differ only in their last traits agree with the model" {
   for group in twins.model.groups() { twins.lookup(group) }
   for key in twins.model.items.keys() { twins.remove(key) }
 }
+
+// Such an item adds so many groups that the search for them gives way to a scan.
+test "an item that overlaps dozens of others agrees with the model" (seed: u32) {
+  var rng = random.new(seed), twins = Twins<Int, Int>.new(group_limit: 90 + rng.below(90))
+  for key in 0..50 {
+    twins.insert(key, [rng.below(30), rng.below(30), 100 + rng.below(200)])
+  }
+
+  for _ in 0..4 {
+    twins.insert(rng.below(3), List.filled_by(100, at => at).filter(_ => rng.below(8) > 0))
+    twins.lookup([rng.below(30), rng.below(30), rng.below(30)])
+  }
+
+  for key in 0..3 { twins.remove(key) }
+}
