@@ -58,6 +58,17 @@ fn edit_hub(edit items: Items, traits: List<Text>?) {
   if traits is some(own) { items.insert(hub, own) } else { items.remove(hub) }
 }
 
+// A lookup may have to read all the items, but only those groups that it returns.
+fn check_lookup(items: Items, traits: [Text]) {
+  var found = items.lookup(traits) else panic("the lookup found nothing")
+  reading = time_to_read(contents(items) + found.broader + found.narrower)
+  check_time("looking up {traits.size} traits", reading, () => {
+    time(() => {
+      found = items.lookup(traits) else panic("the lookup found nothing")
+    })
+  })
+}
+
 // Returns one value of each attribute. Low values are more common.
 fn draw_traits(edit rng: random.Rng, value_counts: [Int]) -> List<Text> {
   List.filled_by(value_counts.size, at => "{at}={rng.below(rng.below(value_counts[at]) + 1)}")
@@ -78,12 +89,24 @@ fn all_values(items: Items) -> List<Text> {
   Set.of(contents(items).flatten()).keys().filter(each => not each.starts_with("code"))
 }
 
-// A product that comes in every brand, color and size forms a new group with each of the others.
+// A product that comes in every brand, color and size forms a new group with each of the others,
+// and those are all just above its own.
 fn a_product_with_every_value() {
-  var items = products(10_000)
+  var items = products(20_000)
   values = all_values(items)
   check_edit(edit items, values)
+  check_lookup(items, values)
   check_edit(edit items, none)
+}
+
+// Thousands of subsets of these items have a trait of their own, but only eleven are nearest.
+fn a_few_wide_items() {
+  var rng = random.new(1), items = Items.new(group_limit: 1_000_000)
+  for key in 0..11 {
+    items.insert(key, draw_traits(edit rng, List.filled(6000, 3)))
+  }
+
+  check_lookup(items, [])
 }
 
 // Returns a catalog with about 60,000 traits in all, or fewer if they'd form too many groups.
@@ -118,5 +141,6 @@ fn catalogs_of_every_shape() {
 
 fn main() {
   a_product_with_every_value()
+  a_few_wide_items()
   catalogs_of_every_shape()
 }
