@@ -109,6 +109,15 @@ fn a_few_wide_items() {
   check_lookup(items, [])
 }
 
+// Each narrower group has the hub, and here it's the first of their items.
+fn a_hub_before_its_parts() {
+  values = List.filled_by(10_000, n => "{n}")
+  var items = Items.new(group_limit: 1_000_000)
+  items.insert(hub, values)
+  for key, value in values { items.insert(key, [value]) }
+  check_lookup(items, [])
+}
+
 // Returns a catalog with about 60,000 traits in all, or fewer if they'd form too many groups.
 fn draw_catalog(edit rng: random.Rng, width: Size, has_codes: Bool) -> Items {
   most_values = 10.pow(1 + rng.below(5))
@@ -124,7 +133,8 @@ fn draw_catalog(edit rng: random.Rng, width: Size, has_codes: Bool) -> Items {
   items
 }
 
-// In each catalog, a hub is given all the values, then only some of them, and is then removed.
+// In each catalog, a hub is given all the values, then only some of them, and is then removed. The
+// lookups find the most general group, one below that, and the hub's.
 fn catalogs_of_every_shape() {
   var rng = random.new(2)
   for width in [1, 2, 3, 6, 14, 100, 6000] {
@@ -133,6 +143,7 @@ fn catalogs_of_every_shape() {
       values = all_values(items)
       tenths = 1 + rng.below(9)
       check_edit(edit items, values)
+      for size in [0, 1, values.size] { check_lookup(items, values[..size]) }
       check_edit(edit items, values.filter(_ => rng.below(10) < tenths))
       check_edit(edit items, none)
     }
@@ -142,5 +153,6 @@ fn catalogs_of_every_shape() {
 fn main() {
   a_product_with_every_value()
   a_few_wide_items()
+  a_hub_before_its_parts()
   catalogs_of_every_shape()
 }
