@@ -134,6 +134,25 @@ internal fn Catalog.rows_with(self, traits: [T]) -> List<Int> {
   rows
 }
 
+// Returns true if some item has all these traits. It only reads the index, so wide items are no
+// slower.
+internal fn Catalog.has_match(self, traits: [T]) -> Bool {
+  claim result == any row in 0..@items.size { @matches(row, traits) }
+
+  var columns = List<read Set<Int>>()
+  for at, each in traits {
+    invariant columns.size == at
+    invariant every i in 0..at {
+      every row: Int { columns[i].has(row) == lists(@holders, traits[i], row) }
+    }
+
+    columns.push(@holders.get(each) else return false)
+  }
+
+  rarest = columns.min_by(rows => rows.size) else return @items.size > 0
+  rarest.any(row => columns.all(rows => rows.has(row)))
+}
+
 // Returns the rows that a search for these traits has to try, which are those of the rarest one.
 fn Catalog.candidates(self, traits: [T]) -> List<Int> {
   claim has_no_repeats(result) and every row in result { 0 <= row < @items.size }

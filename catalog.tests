@@ -31,6 +31,7 @@ test "the index finds what a scan of the items does" (steps: List<Step>, wanted:
   found = catalog.rows_with(set_of(wanted)).map(row => catalog.items.key_at(row))
   scanned = plain.filter((_, traits) => wanted.all(each => traits.has(each))).keys()
   expect found.sorted() == scanned.sorted()
+  expect catalog.has_match(set_of(wanted)) == not scanned.is_empty()
 }
 
 test "a trait that's no longer used takes no memory" (steps: List<Step>) {

@@ -21,48 +21,54 @@ internal fn broader<K: Key + Copy + Owned, T: Key + Ordered + Copy + Owned>(
 
   claim is_general_first(result)
 
-  overlaps = general_first(catalog.overlaps(group))
+  overlaps = general_first(catalog.overlaps(group).filter(overlap => overlap != group))
   proof neighbor_theory.largest_are_nearest(catalog.items, group, overlaps)
-  largest(overlaps, group)
+  general_first(largest(overlaps))
 }
 
-// Returns the overlaps, other than the whole group, that aren't within another. They have to be in
-// order of size.
-fn largest<T: Ordered + Copy + Owned>(overlaps: [List<T>], group: [T]) -> List<List<T>> {
-  proved require every overlap in overlaps { is_set(overlap) }
-  proved require every j in 0..overlaps.size {
-    every i in 0..j { overlaps[i].size <= overlaps[j].size }
+// Returns the sets that aren't within another, each once. They have to be in order of size.
+fn largest<T: Key + Ordered + Copy + Owned>(sets: [List<T>]) -> List<List<T>> {
+  proved require every set in sets { is_set(set) }
+  proved require every j in 0..sets.size {
+    every i in 0..j { sets[i].size <= sets[j].size }
   }
 
-  claim every overlap: List<T> {
-    result.has(overlap) == (overlaps.has(overlap) and is_largest(overlaps, group, overlap))
-  }
+  claim every set: List<T> { result.has(set) == (sets.has(set) and is_largest(sets, set)) }
+  claim has_no_repeats(result)
 
-  claim is_general_first(result)
-
-  var nearest = List<List<T>>()
-  for at, overlap in reverse overlaps {
-    invariant has_no_repeats(nearest)
-    invariant every kept in nearest {
-      is_set(kept) and overlaps.has(kept) and is_largest(overlaps, group, kept)
+  // There may be too many to compare in pairs, so those that are kept go in an index.
+  var kept = Catalog<Int, T>.new()
+  for at, set in reverse sets {
+    invariant every key, own in kept.items { at <= key < sets.size and own == sets[key] }
+    invariant every _, own in kept.items { is_largest(sets, own) }
+    invariant every a, one in kept.items {
+      every b, other in kept.items { a == b or one != other }
     }
 
-    invariant every i in at..overlaps.size {
-      overlaps[i] == group or any kept in nearest { is_within(overlaps[i], kept) }
+    invariant every i in at..sets.size {
+      any j in at..sets.size { kept.items.has(j) and is_within(sets[i], sets[j]) }
     }
 
     prove every i in 0..at {
-      if is_within(overlap, overlaps[i]) { overlaps[i] == overlap }
+      if is_within(set, sets[i]) { sets[i] == set }
     } by {
-      trait_sets.part_is_smaller(overlap, overlaps[i])
+      trait_sets.part_is_smaller(set, sets[i])
     }
 
-    if overlap != group and not nearest.any(larger => includes(larger, overlap)) {
-      nearest.push(overlap)
-    }
+    if kept.has_match(set) { continue }
+    prove every _, own in kept.items { not is_within(set, own) }
+    prove every i in at + 1..sets.size { not is_within(set, sets[i]) }
+    prove is_largest(sets, set)
+    kept.put(at, set)
+    prove kept.items.has(at) and is_within(sets[at], sets[at])
   }
 
-  general_first(nearest)
+  prove every _, own in kept.items { sets.has(own) and kept.items.values().has(own) }
+  prove every set in sets {
+    if is_largest(sets, set) { kept.items.values().has(set) }
+  }
+
+  kept.items.values()
 }
 
 // Returns the nearest narrower groups, from general to specific. `rows` has this group's items.

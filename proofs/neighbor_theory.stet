@@ -5,10 +5,10 @@ import ../rules { implies, is_group, is_just_above }
 import ./theory { is_overlap }
 import ../trait_sets { is_common, is_set, is_within, same_traits }
 
-// Whether `overlap` is less than the whole group, and no larger overlap but the group has it all.
-pub spec fn is_largest<T: Ordered>(overlaps: [List<T>], group: [T], overlap: [T]) -> Bool {
-  overlap != group and every other in overlaps {
-    if other != group and is_within(overlap, other) { other == overlap }
+// Whether no other one of these sets has all of `set`.
+pub spec fn is_largest<T: Ordered>(sets: [List<T>], set: [T]) -> Bool {
+  every other in sets {
+    if is_within(set, other) { other == set }
   }
 }
 
@@ -73,21 +73,20 @@ pub spec fn are_parts<K: Key + Copy + Owned, T: Key + Ordered + Copy + Owned>(
     }
 }
 
-// The nearest broader groups are the largest overlaps.
+// The nearest broader groups are the largest overlaps, other than the whole group.
 pub proof fn largest_are_nearest<K: Key, T: Ordered>(
   items: Map<K, List<T>>,
   group: [T],
   overlaps: [List<T>],
 ) {
   require is_group(items, group, none)
-  require every overlap in overlaps { is_overlap(items, none, group, overlap) }
+  require every overlap in overlaps { overlap != group and is_overlap(items, none, group, overlap) }
   require every _, own in items {
-    any overlap in overlaps { is_common(overlap, group, own) }
+    is_within(group, own) or any overlap in overlaps { is_common(overlap, group, own) }
   }
 
   claim every upper: List<T> {
-    is_just_above(items, upper, group)
-      == (overlaps.has(upper) and is_largest(overlaps, group, upper))
+    is_just_above(items, upper, group) == (overlaps.has(upper) and is_largest(overlaps, upper))
   }
 
   prove every overlap in overlaps {
@@ -98,7 +97,7 @@ pub proof fn largest_are_nearest<K: Key, T: Ordered>(
 
   prove every upper: List<T> {
     if is_group(items, upper, none) and is_within(upper, group) and upper != group {
-      any overlap in overlaps { overlap != group and is_within(upper, overlap) }
+      any overlap in overlaps { is_within(upper, overlap) }
     }
   } by {
     if group.first_where(each => not upper.has(each)) is some(missing) {
@@ -109,7 +108,7 @@ pub proof fn largest_are_nearest<K: Key, T: Ordered>(
   }
 
   prove every upper in overlaps {
-    if is_largest(overlaps, group, upper) { is_just_above(items, upper, group) }
+    if is_largest(overlaps, upper) { is_just_above(items, upper, group) }
   } by {
     prove every between: List<T> {
       if is_group(items, between, none)
