@@ -39,6 +39,13 @@ internal spec fn Catalog.are_rows_with(self, rows: [Int], traits: [T]) -> Bool {
   every row: Int { rows.has(row) == @matches(row, traits) }
 }
 
+// Whether these are just the traits that the items in these rows all have.
+internal spec fn Catalog.are_shared_by(self, rows: [Int], traits: [T]) -> Bool {
+  is_set(traits) and (every row in rows { @matches(row, traits) }) and every each: T {
+    traits.has(each) or any row in rows { not @items.value_at(row).has(each) }
+  }
+}
+
 internal fn Catalog.new() -> Catalog<K, T> {
   claim result.items.size == 0
 
@@ -171,12 +178,10 @@ fn Catalog.candidates(self, traits: [T]) -> List<Int> {
 internal fn Catalog.shared_by(self, rows: [Int]) -> List<T> {
   require not rows.is_empty()
   proved require every row in rows { 0 <= row < @items.size }
-  claim is_set(result) and every row in rows { @matches(row, result) }
-  claim every each: T {
-    result.has(each) or any row in rows { not @items.value_at(row).has(each) }
-  }
+  claim @are_shared_by(rows, result)
 
-  var traits = copy @items.value_at(rows[0])
+  narrowest = rows.min_by(row => @items.value_at(row).size) else panic("there are rows")
+  var traits = copy @items.value_at(narrowest)
   for row in rows {
     item = @items.value_at(row)
     if not includes(item, traits) { traits = common(traits, item) }

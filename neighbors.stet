@@ -26,6 +26,43 @@ internal fn broader<K: Key + Copy + Owned, T: Key + Ordered + Copy + Owned>(
   general_first(largest(overlaps))
 }
 
+// Returns the nearest narrower groups, from general to specific. `rows` has this group's items.
+//
+// Each of them is the part of this group that has one more trait. Such a part is nearest unless
+// it's within a wider one.
+internal fn narrower<K: Key + Copy + Owned, T: Key + Ordered + Copy + Owned>(
+  catalog: Catalog<K, T>,
+  group: [T],
+  rows: [Int],
+) -> List<List<T>> {
+  proved require is_group(catalog.items, group, none) and catalog.are_rows_with(rows, group)
+  claim every lower: List<T> {
+    result.has(lower) == is_just_above(catalog.items, group, lower)
+  }
+
+  claim is_general_first(result)
+
+  ascending = trait_sets.of(rows)
+  by_trait = rows_by_trait(catalog, group, ascending)
+  parts = general_first(by_trait.values())
+  prove every _, part in by_trait { is_set(part) and parts.has(part) }
+  prove every part in parts {
+    any _, its_rows in by_trait { its_rows == part }
+  }
+
+  widest = largest(parts)
+  prove every part in widest {
+    part.size > 0 and every row in part { 0 <= row < catalog.items.size }
+  }
+
+  nearest = widest.map(part => catalog.shared_by(part))
+  prove every at, part in widest { catalog.are_shared_by(part, nearest[at]) }
+  proof neighbor_theory.widest_are_nearest(
+    catalog, group, ascending, by_trait, parts, widest, nearest,
+  )
+  general_first(nearest)
+}
+
 // Returns the sets that aren't within another, each once. They have to be in order of size.
 fn largest<T: Key + Ordered + Copy + Owned>(sets: [List<T>]) -> List<List<T>> {
   proved require every set in sets { is_set(set) }
@@ -69,64 +106,6 @@ fn largest<T: Key + Ordered + Copy + Owned>(sets: [List<T>]) -> List<List<T>> {
   }
 
   kept.items.values()
-}
-
-// Returns the nearest narrower groups, from general to specific. `rows` has this group's items.
-//
-// Each of them is the part of this group that has one more trait. Such a part is nearest unless one
-// of its other traits picks out a wider part.
-internal fn narrower<K: Key + Copy + Owned, T: Key + Ordered + Copy + Owned>(
-  catalog: Catalog<K, T>,
-  group: [T],
-  rows: [Int],
-) -> List<List<T>> {
-  spec items = catalog.items
-
-  proved require is_group(items, group, none) and catalog.are_rows_with(rows, group)
-  claim every lower: List<T> { result.has(lower) == is_just_above(items, group, lower) }
-  claim is_general_first(result)
-
-  parts = rows_by_trait(catalog, group, rows)
-  distinct = Set.of(parts.values()).into_list()
-  var nearest = List<List<T>>()
-  for at, part in distinct {
-    invariant has_no_repeats(nearest)
-    invariant every lower in nearest {
-      distinct[..at].has(neighbor_theory.rows_of(catalog, rows, lower))
-    }
-
-    invariant every lower in nearest { is_just_above(items, group, lower) }
-    invariant every picked, its_rows in parts {
-      if distinct[..at].has(its_rows) {
-        every lower: List<T> {
-          if lower.has(picked) and is_just_above(items, group, lower) { nearest.has(lower) }
-        }
-      }
-    }
-
-    traits = catalog.shared_by(part)
-    is_nearest = traits.all(each => not parts.has(each) or parts[each] == part)
-    proof neighbor_theory.part_is_judged(catalog, group, rows, parts, part, traits, is_nearest)
-    prove neighbor_theory.rows_of(catalog, rows, traits) == part by {
-      neighbor_theory.part_has_its_rows(catalog, group, rows, parts, part, traits)
-    }
-
-    prove not distinct[..at].has(part)
-    if is_nearest { nearest.push(traits) }
-  }
-
-  prove every lower: List<T> {
-    if is_just_above(items, group, lower) { nearest.has(lower) }
-  } by {
-    if lower.first_where(each => not group.has(each)) is some(picked) {
-      prove any row in rows { items.value_at(row).has(picked) }
-      prove parts.get(picked) is some(its_rows) and distinct.has(its_rows)
-    } else {
-      trait_sets.same_traits(group, lower)
-    }
-  }
-
-  general_first(nearest)
 }
 
 // Returns which of a group's rows have each of their further traits, in the same order.

@@ -3,7 +3,7 @@
 import ../catalog { Catalog }
 import ../rules { implies, is_group, is_just_above }
 import ./theory { is_overlap }
-import ../trait_sets { is_common, is_set, is_within, same_traits }
+import ../trait_sets { has_no_repeats, is_common, is_set, is_within, same_traits }
 
 // Whether no other one of these sets has all of `set`.
 pub spec fn is_largest<T: Ordered>(sets: [List<T>], set: [T]) -> Bool {
@@ -54,6 +54,8 @@ spec fn row_has<K: Key, T: Ordered>(items: Map<K, List<T>>, row: Int, each: T) -
 
 // Which of these rows have this trait.
 pub spec fn having<K: Key, T: Ordered>(items: Map<K, List<T>>, rows: [Int], each: T) -> [Int] {
+  claim if is_set(rows) { is_set(result) }
+
   rows.filter(row => row_has(items, row, each))
 }
 
@@ -206,15 +208,8 @@ pub proof fn widest_is_nearest<K: Key, T: Ordered + Copy>(
   }
 }
 
-proof fn same_filters<K: Key, T: Ordered>(items: Map<K, List<T>>, rows: [Int], a: T, b: T) {
-  require every row in rows { row_has(items, row, a) == row_has(items, row, b) }
-  claim having(items, rows, a) == having(items, rows, b)
-
-  if rows.size > 0 { same_filters(items, rows[..rows.size - 1], a, b) }
-}
-
-// Two traits pick out the same rows of a group exactly when each brings the other.
-proof fn same_rows<K: Key + Copy + Owned, T: Key + Ordered + Copy + Owned>(
+// One trait's rows are among another's exactly when it brings that one.
+proof fn rows_within<K: Key + Copy + Owned, T: Key + Ordered + Copy + Owned>(
   catalog: Catalog<K, T>,
   group: [T],
   rows: [Int],
@@ -225,109 +220,200 @@ proof fn same_rows<K: Key + Copy + Owned, T: Key + Ordered + Copy + Owned>(
 
   require catalog.are_rows_with(rows, group)
 
-  claim (having(items, rows, a) == having(items, rows, b))
-    == (brings(items, group, a, b) and brings(items, group, b, a))
+  claim is_within(having(items, rows, a), having(items, rows, b)) == brings(items, group, a, b)
 
   prove every row in 0..items.size {
     having(items, rows, a).has(row) == (catalog.matches(row, group) and items.value_at(row).has(a))
       and having(items, rows, b).has(row)
         == (catalog.matches(row, group) and items.value_at(row).has(b))
   }
-
-  if brings(items, group, a, b) and brings(items, group, b, a) { same_filters(items, rows, a, b) }
 }
 
-// Comparing the parts' rows tells whether one of them is a nearest narrower group.
-pub proof fn part_is_judged<K: Key + Copy + Owned, T: Key + Ordered + Copy + Owned>(
+// Whether `parts` lists just the values of `by_trait`, and each of them is in ascending order.
+spec fn are_listed<T: Key>(by_trait: Map<T, List<Int>>, parts: [List<Int>]) -> Bool {
+  (every _, part in by_trait { is_set(part) and parts.has(part) }) and every part in parts {
+    any _, its_rows in by_trait { its_rows == part }
+  }
+}
+
+// A part is a nearest narrower group exactly when no other part has all its rows.
+proof fn part_is_judged<K: Key + Copy + Owned, T: Key + Ordered + Copy + Owned>(
   catalog: Catalog<K, T>,
   group: [T],
   rows: [Int],
-  parts: Map<T, List<Int>>,
-  part: [Int],
+  by_trait: Map<T, List<Int>>,
+  parts: [List<Int>],
+  picked: T,
   traits: [T],
-  is_nearest: Bool,
 ) {
   spec items = catalog.items
 
   require is_group(items, group, none), catalog.are_rows_with(rows, group)
-  require are_parts(catalog, group, rows, parts), any _, its_rows in parts { its_rows == part }
-  require is_set(traits), every row in part { catalog.matches(row, traits) }
-  require every each: T {
-    traits.has(each) or any row in part { not items.value_at(row).has(each) }
-  }
+  require are_parts(catalog, group, rows, by_trait), are_listed(by_trait, parts)
+  require is_part(items, group, picked, traits)
 
-  require is_nearest == every each in traits { not parts.has(each) or parts[each] == part }
+  claim by_trait.has(picked)
+  claim is_just_above(items, group, traits) == is_largest(parts, having(items, rows, picked))
 
-  claim is_nearest == is_just_above(items, group, traits)
-  claim every picked, its_rows in parts {
-    every lower: List<T> {
-      if its_rows == part and lower.has(picked) and is_just_above(items, group, lower) {
-        traits == lower
-      }
-    }
+  part = having(items, rows, picked)
+  prove any row in rows { row_has(items, row, picked) and catalog.matches(row, traits) }
+  prove by_trait.has(picked) and every other in traits { group.has(other) or by_trait.has(other) }
+  prove every other, its_rows in by_trait {
+    is_within(part, its_rows) == traits.has(other)
+      and (not traits.has(other) or (its_rows == part) == brings(items, group, other, picked))
   } by {
-    nearest_is_part(items, group, picked, lower)
-    same_traits(traits, lower)
+    rows_within(catalog, group, rows, picked, other)
+    rows_within(catalog, group, rows, other, picked)
+    if is_within(part, its_rows) and is_within(its_rows, part) { same_traits(its_rows, part) }
   }
 
-  prove every picked, its_rows in parts {
-    if its_rows == part {
-      is_part(items, group, picked, traits) and is_nearest == is_just_above(items, group, traits)
-    }
+  prove every other in traits {
+    if is_largest(parts, part) and not group.has(other) { brings(items, group, other, picked) }
   } by {
-    prove every row: Int {
-      part.has(row) == (catalog.matches(row, group) and items.value_at(row).has(picked))
-    }
-
-    prove every other: T { traits.has(other) == brings(items, group, picked, other) }
-    prove is_part(items, group, picked, traits)
-    prove every other in traits {
-      if not group.has(other) {
-        parts.has(other) and (parts[other] == part) == brings(items, group, other, picked)
-      }
-    } by {
-      same_rows(catalog, group, rows, picked, other)
-    }
-
-    prove is_nearest == is_widest(items, group, picked, traits)
-    widest_is_nearest(items, group, picked, traits)
+    prove parts.has(by_trait[other]) and is_within(part, by_trait[other])
+    prove by_trait[other] == part
   }
+
+  prove every _, its_rows in by_trait {
+    if is_widest(items, group, picked, traits) and is_within(part, its_rows) { its_rows == part }
+  }
+
+  prove if is_widest(items, group, picked, traits) { is_largest(parts, part) }
+  widest_is_nearest(items, group, picked, traits)
 }
 
-// Which of these rows have all these traits.
-pub spec fn rows_of<K: Key + Copy + Owned, T: Key + Ordered + Copy + Owned>(
-  catalog: Catalog<K, T>,
-  rows: [Int],
-  traits: [T],
-) -> [Int] {
-  opaque
-
-  rows.filter(row => catalog.matches(row, traits))
-}
-
-// A part's shared traits pick out just that part, so different parts give different groups.
-pub proof fn part_has_its_rows<K: Key + Copy + Owned, T: Key + Ordered + Copy + Owned>(
+// What the rows with a further trait share is the part that it picks out.
+proof fn shared_is_part<K: Key + Copy + Owned, T: Key + Ordered + Copy + Owned>(
   catalog: Catalog<K, T>,
   group: [T],
   rows: [Int],
-  parts: Map<T, List<Int>>,
+  picked: T,
+  traits: [T],
+) {
+  spec items = catalog.items
+  spec part = having(items, rows, picked)
+
+  require catalog.are_rows_with(rows, group), not group.has(picked), part.size > 0
+  require catalog.are_shared_by(part, traits)
+
+  claim is_part(items, group, picked, traits)
+
+  prove every row: Int {
+    part.has(row) == (catalog.matches(row, group) and items.value_at(row).has(picked))
+  }
+
+  prove part.has(part[0])
+  prove every other: T { traits.has(other) == brings(items, group, picked, other) }
+}
+
+// What one of the widest parts shares is a nearest narrower group, and picks out just that part.
+proof fn widest_gives_nearest<K: Key + Copy + Owned, T: Key + Ordered + Copy + Owned>(
+  catalog: Catalog<K, T>,
+  group: [T],
+  rows: [Int],
+  by_trait: Map<T, List<Int>>,
+  parts: [List<Int>],
   part: [Int],
   traits: [T],
 ) {
   spec items = catalog.items
 
-  require are_parts(catalog, group, rows, parts), any _, its_rows in parts { its_rows == part }
-  require every row in part { catalog.matches(row, traits) }
-  require every each: T {
-    traits.has(each) or any row in part { not items.value_at(row).has(each) }
+  require is_group(items, group, none), catalog.are_rows_with(rows, group)
+  require are_parts(catalog, group, rows, by_trait), are_listed(by_trait, parts)
+  require parts.has(part), is_largest(parts, part), catalog.are_shared_by(part, traits)
+
+  claim is_just_above(items, group, traits)
+  claim every row: Int { part.has(row) == catalog.matches(row, traits) }
+
+  if by_trait.keys().first_where(each => by_trait[each] == part) is some(picked) {
+    prove part == having(items, rows, picked)
+    shared_is_part(catalog, group, rows, picked, traits)
+    part_is_judged(catalog, group, rows, by_trait, parts, picked, traits)
+    part_is_group(items, group, picked, traits)
+  } else {
+    prove false
+  }
+}
+
+// Each nearest narrower group is what one of the widest parts shares.
+proof fn nearest_has_widest<K: Key + Copy + Owned, T: Key + Ordered + Copy + Owned>(
+  catalog: Catalog<K, T>,
+  group: [T],
+  rows: [Int],
+  by_trait: Map<T, List<Int>>,
+  parts: [List<Int>],
+  lower: [T],
+) {
+  spec items = catalog.items
+
+  require is_just_above(items, group, lower), catalog.are_rows_with(rows, group)
+  require are_parts(catalog, group, rows, by_trait), are_listed(by_trait, parts)
+
+  claim any part in parts {
+    is_largest(parts, part) and every traits: List<T> {
+      if catalog.are_shared_by(part, traits) { traits == lower }
+    }
   }
 
-  claim rows_of(catalog, rows, traits) == part
+  if lower.first_where(each => not group.has(each)) is some(picked) {
+    nearest_is_part(items, group, picked, lower)
+    part_is_judged(catalog, group, rows, by_trait, parts, picked, lower)
+    part = by_trait[picked]
+    prove parts.has(part) and is_largest(parts, part)
+    prove every traits: List<T> {
+      if catalog.are_shared_by(part, traits) { traits == lower }
+    } by {
+      shared_is_part(catalog, group, rows, picked, traits)
+      same_traits(traits, lower)
+    }
+  } else {
+    same_traits(group, lower)
+  }
+}
 
-  prove every picked, its_rows in parts {
-    if its_rows == part { rows_of(catalog, rows, traits) == part }
+// The nearest narrower groups are what the widest parts share, and no two of those are the same.
+pub proof fn widest_are_nearest<K: Key + Copy + Owned, T: Key + Ordered + Copy + Owned>(
+  catalog: Catalog<K, T>,
+  group: [T],
+  rows: [Int],
+  by_trait: Map<T, List<Int>>,
+  parts: [List<Int>],
+  widest: [List<Int>],
+  nearest: [List<T>],
+) {
+  spec items = catalog.items
+
+  require is_group(items, group, none), catalog.are_rows_with(rows, group)
+  require are_parts(catalog, group, rows, by_trait), are_listed(by_trait, parts)
+  require has_no_repeats(widest),
+    every part: List<Int> {
+      widest.has(part) == (parts.has(part) and is_largest(parts, part))
+    }
+
+  require nearest.size == widest.size,
+    every at, part in widest { catalog.are_shared_by(part, nearest[at]) }
+
+  claim every lower: List<T> { nearest.has(lower) == is_just_above(items, group, lower) }
+  claim has_no_repeats(nearest)
+
+  prove every at, part in widest {
+    is_just_above(items, group, nearest[at])
+      and every row: Int { part.has(row) == catalog.matches(row, nearest[at]) }
   } by {
-    prove traits.has(picked)
-    filter_same(rows, row => catalog.matches(row, traits), row => row_has(items, row, picked))
+    widest_gives_nearest(catalog, group, rows, by_trait, parts, part, nearest[at])
+  }
+
+  prove every lower: List<T> {
+    if is_just_above(items, group, lower) { nearest.has(lower) }
+  } by {
+    nearest_has_widest(catalog, group, rows, by_trait, parts, lower)
+  }
+
+  prove every j in 0..widest.size {
+    every i in 0..j {
+      if nearest[i] == nearest[j] { widest[i] == widest[j] }
+    }
+  } by {
+    prove is_within(widest[i], widest[j]) and parts.has(widest[j]) and is_largest(parts, widest[i])
   }
 }
