@@ -190,6 +190,9 @@ pub fn Lattice.insert(edit self, key: K, traits: [T]) -> ignorable Changes<T> fa
   lost = @groups_that_need(key)
   room = @group_limit - (@group_traits.size - lost.size)
   gained = @groups_added_by(key, set, room)
+
+  // No other proof needs this step. It's what shows that a runaway insertion is stopped early.
+  prove gained.size <= room + 1
   if gained.size > room {
     prove every wanted: Lattice<K, T> {
       if wanted.is_with_item(self, key, traits) { wanted.group_count() > @group_limit }
