@@ -1,0 +1,30 @@
+#!/bin/sh
+# Releases a program that has claims of its own about calls to the package. Its release proves the
+# package's claims again, and without proofs/found/, so each has to be within a new search's reach.
+set -eu
+
+package=$PWD
+program=$(mktemp -d)
+trap 'rm -rf "$program"' EXIT
+cd "$program"
+stet new . tool empty
+stet add "$package" local/lattice
+
+cat > src/main.stet <<'STET'
+import local/lattice { Lattice }
+
+type Items = Lattice<Text, Text>
+
+fn add(edit items: Items, key: Text, traits: [Text]) {
+  claim items.item_count() >= (old items).item_count()
+
+  items.insert(key, traits)
+}
+
+fn main() {
+  var items = Items.new(group_limit: 10)
+  add(edit items, "duck", ["swims"])
+}
+STET
+
+stet release
