@@ -21,9 +21,30 @@ fn add(edit items: Items, key: Text, traits: [Text]) {
   items.insert(key, traits)
 }
 
+fn drop(edit items: Items, key: Text) {
+  claim items.traits_of(key) is none
+
+  items.remove(key)
+}
+
+fn categories(items: Items) -> List<List<Text>> {
+  claim result.size <= items.group_limit
+
+  items.groups()
+}
+
+fn have_same_keys(items: Items, traits: [Text], key: Text) -> Bool {
+  claim result
+
+  found = items.lookup(traits) else return true
+  found.items.has(key) == items.items_with(traits).has(key)
+}
+
 fn main() {
   var items = Items.new(group_limit: 10)
   add(edit items, "duck", ["swims"])
+  Console.print("{categories(items)} {have_same_keys(items, ["swims"], "duck")}")
+  drop(edit items, "duck")
 }
 STET
 
