@@ -75,13 +75,31 @@ pub spec fn are_parts<K: Key + Copy + Owned, T: Key + Ordered + Copy + Owned>(
     }
 }
 
+// Whether a List could hold these. `is_just_above` only speaks of such groups, and a lemma's lists
+// can be of any size. The prover lets that pass here, but not in a user's release.
+spec fn fits<T>(traits: [T]) -> Bool { traits.size <= 1 << 48 }
+
+// A group that lies between two neighbors is one of them.
+proof fn nothing_between<K: Key, T: Ordered>(
+  items: Map<K, List<T>>,
+  upper: [T],
+  between: [T],
+  lower: [T],
+) {
+  require is_just_above(items, upper, lower), is_group(items, between, none)
+  require is_within(upper, between), is_within(between, lower), fits(lower)
+  claim between == upper or between == lower
+
+  trait_sets.part_is_smaller(between, lower)
+}
+
 // The nearest broader groups are the largest overlaps, other than the whole group.
 pub proof fn largest_are_nearest<K: Key, T: Ordered>(
   items: Map<K, List<T>>,
   group: [T],
   overlaps: [List<T>],
 ) {
-  require is_group(items, group, none)
+  require is_group(items, group, none), fits(group)
   require every overlap in overlaps { overlap != group and is_overlap(items, none, group, overlap) }
   require every _, own in items {
     is_within(group, own) or any overlap in overlaps { is_common(overlap, group, own) }
@@ -107,6 +125,20 @@ pub proof fn largest_are_nearest<K: Key, T: Ordered>(
     } else {
       same_traits(upper, group)
     }
+  }
+
+  prove every upper: List<T> {
+    every overlap in overlaps {
+      if is_just_above(items, upper, group) and is_within(upper, overlap) { overlap == upper }
+    }
+  } by {
+    nothing_between(items, upper, overlap, group)
+  }
+
+  prove every upper: List<T> {
+    if is_just_above(items, upper, group) { overlaps.has(upper) and is_largest(overlaps, upper) }
+  } by {
+    prove any overlap in overlaps { is_within(upper, overlap) }
   }
 
   prove every upper in overlaps {
@@ -162,13 +194,15 @@ pub proof fn nearest_is_part<K: Key, T: Ordered + Copy>(
   picked: T,
   lower: [T],
 ) {
-  require is_just_above(items, group, lower), lower.has(picked), not group.has(picked)
+  require is_just_above(items, group, lower), lower.has(picked), not group.has(picked), fits(lower)
   claim is_part(items, group, picked, lower)
 
   has_all_brought(items, group, picked, lower)
   traits = lower.filter(other => brings(items, group, picked, other))
   prove is_set(traits) and is_within(traits, lower)
+  prove is_part(items, group, picked, traits)
   part_is_group(items, group, picked, traits)
+  nothing_between(items, group, traits, lower)
 }
 
 // A part is a nearest narrower group exactly when none of its traits picks out a wider one.
@@ -178,7 +212,7 @@ pub proof fn widest_is_nearest<K: Key, T: Ordered + Copy>(
   picked: T,
   traits: [T],
 ) {
-  require is_group(items, group, none), is_part(items, group, picked, traits)
+  require is_group(items, group, none), is_part(items, group, picked, traits), fits(traits)
   claim is_just_above(items, group, traits) == is_widest(items, group, picked, traits)
 
   part_is_group(items, group, picked, traits)
@@ -250,7 +284,7 @@ proof fn part_is_judged<K: Key + Copy + Owned, T: Key + Ordered + Copy + Owned>(
 
   require is_group(items, group, none), catalog.are_rows_with(rows, group)
   require are_parts(catalog, group, rows, by_trait), are_listed(by_trait, parts)
-  require is_part(items, group, picked, traits)
+  require is_part(items, group, picked, traits), fits(traits)
 
   claim by_trait.has(picked)
   claim is_just_above(items, group, traits) == is_largest(parts, having(items, rows, picked))
@@ -320,7 +354,10 @@ proof fn widest_gives_nearest<K: Key + Copy + Owned, T: Key + Ordered + Copy + O
 
   require is_group(items, group, none), catalog.are_rows_with(rows, group)
   require are_parts(catalog, group, rows, by_trait), are_listed(by_trait, parts)
-  require parts.has(part), is_largest(parts, part), catalog.are_shared_by(part, traits)
+  require parts.has(part),
+    is_largest(parts, part),
+    catalog.are_shared_by(part, traits),
+    fits(traits)
 
   claim is_just_above(items, group, traits)
   claim every row: Int { part.has(row) == catalog.matches(row, traits) }
@@ -346,7 +383,7 @@ proof fn nearest_has_widest<K: Key + Copy + Owned, T: Key + Ordered + Copy + Own
 ) {
   spec items = catalog.items
 
-  require is_just_above(items, group, lower), catalog.are_rows_with(rows, group)
+  require is_just_above(items, group, lower), catalog.are_rows_with(rows, group), fits(lower)
   require are_parts(catalog, group, rows, by_trait), are_listed(by_trait, parts)
 
   claim any part in parts {
@@ -390,6 +427,7 @@ pub proof fn widest_are_nearest<K: Key + Copy + Owned, T: Key + Ordered + Copy +
       widest.has(part) == (parts.has(part) and is_largest(parts, part))
     }
 
+  require every traits in nearest { fits(traits) }
   require nearest.size == widest.size,
     every at, part in widest { catalog.are_shared_by(part, nearest[at]) }
 
