@@ -45,7 +45,6 @@ internal fn narrower<K: Key + Copy + Owned, T: Key + Ordered + Copy + Owned>(
   ascending = trait_sets.of(rows)
   by_trait = rows_by_trait(catalog, group, ascending)
   parts = general_first(by_trait.values())
-  prove every _, part in by_trait { is_set(part) and parts.has(part) }
   prove every part in parts {
     any _, its_rows in by_trait { its_rows == part }
   }
@@ -56,7 +55,6 @@ internal fn narrower<K: Key + Copy + Owned, T: Key + Ordered + Copy + Owned>(
   }
 
   nearest = widest.map(part => catalog.shared_by(part))
-  prove every at, part in widest { catalog.are_shared_by(part, nearest[at]) }
   proof neighbor_theory.widest_are_nearest(
     catalog, group, ascending, by_trait, parts, widest, nearest,
   )

@@ -68,21 +68,6 @@ internal proof fn same_groups<T: Ordered>(a: [List<T>], b: [List<T>]) {
   same_members_sorted(a, b, (x, y) => x.size < y.size or (x.size == y.size and x < y))
 }
 
-// `<` puts any lists in a single order.
-proof fn lists_are_ordered<T: Ordered>(groups: [List<T>]) {
-  claim every a in groups {
-    every b in groups { not (a < b and b < a) and (a < b or b < a or a == b) }
-  }
-
-  claim every a in groups {
-    every b in groups {
-      every c in groups {
-        if a < b and b < c { a < c }
-      }
-    }
-  }
-}
-
 // A set is larger than any other set that's within it.
 internal proof fn part_is_smaller<T: Ordered>(part: [T], whole: [T]) {
   require is_set(part), is_set(whole), is_within(part, whole)
@@ -184,9 +169,7 @@ internal fn general_first<T: Ordered + Owned>(take groups: List<List<T>>) -> Lis
 
   claim if has_no_repeats(old groups) { is_general_first(result) }
 
-  prove is_strict_weak_order(groups, (a, b) => a.size < b.size or (a.size == b.size and a < b)) by {
-    lists_are_ordered(groups)
-  }
+  prove is_strict_weak_order(groups, (a, b) => a.size < b.size or (a.size == b.size and a < b))
 
   groups.sort_with((a, b) => a.size < b.size or (a.size == b.size and a < b))
   groups

@@ -135,12 +135,6 @@ pub proof fn largest_are_nearest<K: Key, T: Ordered>(
     nothing_between(items, upper, overlap, group)
   }
 
-  prove every upper: List<T> {
-    if is_just_above(items, upper, group) { overlaps.has(upper) and is_largest(overlaps, upper) }
-  } by {
-    prove any overlap in overlaps { is_within(upper, overlap) }
-  }
-
   prove every upper in overlaps {
     if is_largest(overlaps, upper) { is_just_above(items, upper, group) }
   } by {
@@ -200,8 +194,9 @@ pub proof fn nearest_is_part<K: Key, T: Ordered + Copy>(
   has_all_brought(items, group, picked, lower)
   traits = lower.filter(other => brings(items, group, picked, other))
   prove is_set(traits) and is_within(traits, lower)
-  prove is_part(items, group, picked, traits)
   part_is_group(items, group, picked, traits)
+
+  // Pruning drops this step, but a user's release needs it.
   nothing_between(items, group, traits, lower)
 }
 
@@ -290,7 +285,6 @@ proof fn part_is_judged<K: Key + Copy + Owned, T: Key + Ordered + Copy + Owned>(
   claim is_just_above(items, group, traits) == is_largest(parts, having(items, rows, picked))
 
   part = having(items, rows, picked)
-  prove any row in rows { row_has(items, row, picked) and catalog.matches(row, traits) }
   prove by_trait.has(picked) and every other in traits { group.has(other) or by_trait.has(other) }
   prove every other, its_rows in by_trait {
     is_within(part, its_rows) == traits.has(other)
@@ -336,7 +330,6 @@ proof fn shared_is_part<K: Key + Copy + Owned, T: Key + Ordered + Copy + Owned>(
     part.has(row) == (catalog.matches(row, group) and items.value_at(row).has(picked))
   }
 
-  prove part.has(part[0])
   prove every other: T { traits.has(other) == brings(items, group, picked, other) }
 }
 
@@ -401,7 +394,6 @@ proof fn nearest_has_widest<K: Key + Copy + Owned, T: Key + Ordered + Copy + Own
       if catalog.are_shared_by(part, traits) { traits == lower }
     } by {
       shared_is_part(catalog, group, rows, picked, traits)
-      same_traits(traits, lower)
     }
   } else {
     same_traits(group, lower)
