@@ -139,6 +139,9 @@ pub fn Lattice.lookup(self, traits: [T]) -> Lookup<K, T>? {
   prove every each: T { group.has(each) == implies(items, traits, each, none) }
   prove is_within(traits, group)
   prove every _, own in items { is_within(group, own) == is_within(traits, own) }
+
+  // Pruning drops this step, but a user's release needs it.
+  prove has_match(items, group, none) by { prove @catalog.matches(rows[0], group) }
   prove is_group(items, group, none) and @catalog.are_rows_with(rows, group)
   prove @are_keys_with(@keys_at(rows), traits) and @are_keys_with(@keys_at(rows), group)
   Lookup {

@@ -1,6 +1,7 @@
 #!/bin/sh
 # Releases a program that has claims of its own about calls to the package. Its release proves the
 # package's claims again, and without proofs/found/, so each has to be within a new search's reach.
+# Its arguments are the types of the keys and the traits.
 set -eu
 
 package=$PWD
@@ -10,30 +11,32 @@ cd "$program"
 stet new . tool empty
 stet add "$package" local/lattice
 
-cat > src/main.stet <<'STET'
+cat > src/main.stet <<STET
 import local/lattice { Lattice }
 
-type Items = Lattice<Text, Text>
+type ItemKey = ${1:-Text}
+type Trait = ${2:-Text}
+type Items = Lattice<ItemKey, Trait>
 
-fn add(edit items: Items, key: Text, traits: [Text]) {
+fn add(edit items: Items, key: ItemKey, traits: [Trait]) {
   claim items.item_count() >= (old items).item_count()
 
   items.insert(key, traits)
 }
 
-fn drop(edit items: Items, key: Text) {
+fn drop(edit items: Items, key: ItemKey) {
   claim items.traits_of(key) is none
 
   items.remove(key)
 }
 
-fn categories(items: Items) -> List<List<Text>> {
+fn categories(items: Items) -> List<List<Trait>> {
   claim result.size <= items.group_limit
 
   items.groups()
 }
 
-fn have_same_keys(items: Items, traits: [Text], key: Text) -> Bool {
+fn have_same_keys(items: Items, traits: [Trait], key: ItemKey) -> Bool {
   claim result
 
   found = items.lookup(traits) else return true
@@ -42,9 +45,11 @@ fn have_same_keys(items: Items, traits: [Text], key: Text) -> Bool {
 
 fn main() {
   var items = Items.new(group_limit: 10)
-  add(edit items, "duck", ["swims"])
-  Console.print("{categories(items)} {have_same_keys(items, ["swims"], "duck")}")
-  drop(edit items, "duck")
+  for key, traits in Map<ItemKey, List<Trait>>() {
+    add(edit items, key, traits)
+    Console.print("{categories(items)} {have_same_keys(items, traits, key)}")
+    drop(edit items, key)
+  }
 }
 STET
 
