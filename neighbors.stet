@@ -4,7 +4,7 @@
 import ./catalog { Catalog }
 import ./proofs/neighbor_theory { are_parts, having, is_largest }
 import ./rules { is_group, is_just_above }
-import ./trait_sets { general_first, has_no_repeats, includes, is_general_first, is_set, is_within }
+import ./trait_sets { general_first, has_no_repeats, is_general_first, is_set, is_within }
 
 // Returns the nearest broader groups, from general to specific.
 //
@@ -42,6 +42,7 @@ internal fn narrower<K: Key + Copy + Owned, T: Key + Ordered + Copy + Owned>(
 
   claim is_general_first(result)
 
+  // With the rows in order, each part is a set, just as a list of traits is.
   ascending = trait_sets.of(rows)
   by_trait = rows_by_trait(catalog, group, ascending)
   parts = general_first(by_trait.values())
