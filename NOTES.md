@@ -8,6 +8,9 @@
   collection has no groups, and a lookup that matches nothing returns none.
 - **What does inserting a key that's already there do?** It replaces that item's traits, in one
   edit. The limit applies to the groups that there would be afterward.
+- **How large a catalog does it have to hold?** The spec gives no size. It's built for about 100,000
+  items, and README.md names two things that get slow there or beyond. Storing each group's links and
+  its count of items should speed up both, at the cost of more memory and new proofs.
 
 ## Rules that must always hold
 1. A group holds exactly the items that have all its traits, and exactly the traits that those
@@ -22,7 +25,8 @@
 6. An edit leaves every other item as it was.
 7. Every list that a call returns is in the order that README.md gives, and has nothing twice.
 8. No call panics or runs forever.
-9. A program can be released with the package whatever its types of keys and traits are.
+9. A program can be released with the package whatever its types of keys and traits are. For the
+   types that README.md names, that includes a program with claims of its own about the calls.
 
 ## Other rules
 - A limit of 0 is allowed, and refuses every item. The limit is fixed when the collection is made.

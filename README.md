@@ -44,20 +44,28 @@ demo/main.stet is a longer program, which also removes an item and meets the lim
   tuple. For a variant's case, use its `name`.
 
 ## Speed
-Each new item can double the number of groups, so choose a limit that your memory can hold. An
-insertion stops searching as soon as it knows that it would pass the limit.
+Each new item can double the number of groups, so choose a limit that your memory can hold. Each
+group keeps its own copy of its traits. An insertion stops searching as soon as it knows that it
+would pass the limit.
 
 An edit makes a pass over the items, and then visits only the groups that its item adds and some of
-those above them. At worst, that takes time in proportion to the square of their number. A lookup
+those above them. If those are a great many, it makes a pass over all the groups instead. A lookup
 works out its group's items and neighbors from an index. bench/main.stet measured these mean times,
 with Text traits:
 
 | Items | Traits each | Groups | Insert | Lookup | Remove |
 |-:|-:|-:|-:|-:|-:|
-| 10,000 | 6 | 52,276 | 0.02 ms | 0.08 ms | 0.07 ms |
-| 100,000 | 6 | 391,352 | 0.08 ms | 2 ms | 0.6 ms |
-| 400 | 14 | 196,730 | 1.3 ms | 0.1 ms | 7 ms |
-| 8 | 20,000 | 255 | 16 ms | 10 ms | 48 ms |
+| 10,000 | 6 | 52,276 | 0.03 ms | 0.15 ms | 0.1 ms |
+| 100,000 | 6 | 391,352 | 0.1 ms | 3 ms | 0.5 ms |
+| 400 | 14 | 196,730 | 2 ms | 0.2 ms | 8 ms |
+| 8 | 20,000 | 255 | 22 ms | 12 ms | 66 ms |
+
+Two things are slow:
+- **Loading a very large catalog.** If each item has a trait of its own, twice the items take four
+  times as long: 20 s for 200,000, and 80 s for 400,000.
+- **Removing or replacing an item that's in a great many groups,** since each is checked against the
+  other items. Among 100,000 products, one that has every brand, color and size takes 0.5 s to
+  insert and over 10 s to remove. Removing one of 14 items with 20,000 traits each is as slow.
 
 ## What's proved
 These are proved for keys and traits that are each Text or Int, and for keys and traits that are
@@ -87,6 +95,8 @@ say nothing of time.
 - **Other types of keys and traits.** They run the same code, but nothing is proved for them. The
   code still checks its indexes at run time, so a bad one would panic.
 - **The text of `TooManyGroups`.**
+- **Time.** test/call_times.stet checks that an edit or a lookup takes at most 50 times as long as
+  reading the collection, in catalogs of many shapes and up to 60,000 items.
 
 The tests compare every call with a plain model, on Int, Text and tuple keys and traits, with items
 of up to 257 traits and collections of some dozens of items. They also check a textbook example.
@@ -94,5 +104,6 @@ test/large_catalog.stet puts 10,000 items through a long run of edits, and test/
 releases a program whose keys and traits are records, Chars and lists.
 
 `stet add` takes about half a minute, since it proves again, for Ints, that no call panics. Your own
-release doesn't repeat the proofs. It can't use them either, so a program that calls the package can
-say `must only panic explicitly`, but not `must not panic`.
+release only repeats the proofs that a claim of yours rests on. test/claiming.sh releases a program
+with such claims, and slow/claiming_each_type.sh does so for the other proved types. A program that
+calls the package can say `must only panic explicitly`, but not `must not panic`.
