@@ -140,7 +140,7 @@ pub fn Lattice.lookup(self, traits: [T]) -> Lookup<K, T>? {
   prove is_within(traits, group)
   prove every _, own in items { is_within(group, own) == is_within(traits, own) }
 
-  // Pruning drops this step, but a user's release needs it.
+  // Only a user's release needs this step.
   prove has_match(items, group, none) by { prove @catalog.matches(rows[0], group) }
   prove is_group(items, group, none) and @catalog.are_rows_with(rows, group)
   prove @are_keys_with(@keys_at(rows), traits) and @are_keys_with(@keys_at(rows), group)

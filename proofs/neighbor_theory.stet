@@ -196,7 +196,7 @@ pub proof fn nearest_is_part<K: Key, T: Ordered + Copy>(
   prove is_set(traits) and is_within(traits, lower)
   part_is_group(items, group, picked, traits)
 
-  // Pruning drops this step, but a user's release needs it.
+  // Only a user's release needs this step.
   nothing_between(items, group, traits, lower)
 }
 
