@@ -1,35 +1,42 @@
 # Notes
 
 ## Open questions
-- **Is there a group with no items?** A textbook concept lattice ends in a concept that has every
-  trait, even when no item has them all. It's left out here: it's no category in a catalog, it would
-  be reported as vanishing and appearing each time that a new trait came into use, and a search that
-  matched nothing would answer with every trait there is. So every group has an item, an empty
-  collection has no groups, and a lookup that matches nothing returns none.
-- **What does inserting a key that's already there do?** It replaces that item's traits, in one
-  edit. The limit applies to the groups that there would be afterward.
-- **How large a catalog does it have to hold?** The spec gives no size. It's built for about 100,000
-  items, and README.md names two things that get slow there or beyond. Storing each group's links and
-  its count of items should speed up both, at the cost of more memory and new proofs.
+None.
 
 ## Rules that must always hold
-1. A group holds exactly the items that have all its traits, and exactly the traits that those
-   items all have.
-2. Every such group is there, once, and no other is. So the groups depend only on what the
-   collection holds now, and never on the edits that led to it.
-3. An edit reports exactly the groups that appeared and vanished.
-4. There are never more groups than the limit. An insertion is refused only if it would pass the
-   limit, and then it changes nothing.
-5. A lookup gives exactly the matching items, the further traits that they all have, and the nearest
-   broader and narrower groups.
-6. An edit leaves every other item as it was.
-7. Every list that a call returns is in the order that README.md gives, and has nothing twice.
-8. No call panics or runs forever.
-9. A program can be released with the package whatever its types of keys and traits are. For the
-   types that README.md names, that includes a program with claims of its own about the calls.
+1. A natural group has at least one item. It holds exactly the items that have all its traits, and
+   exactly the traits that those items all have.
+2. The collection's groups are exactly the natural groups with at least the minimum number of items,
+   each once. So they depend only on the current contents and the current minimum, and never on
+   earlier edits or earlier minimums.
+3. Every edit, a change of the minimum included, reports exactly the groups that appeared and
+   vanished.
+4. There are never more groups than the limit. An edit is refused only if it would pass the limit,
+   and then it changes nothing, not even the minimum. A removal is never refused, and neither is
+   raising the minimum.
+5. A lookup answers whenever some item matches, whatever the minimum is. It gives exactly the
+   matching items, the further traits that they all have, whether they're enough to be a group, and
+   the nearest broader and narrower of the collection's groups.
+6. An edit leaves every other item as it was. Every item is kept, even if it's in no group.
+7. The natural groups that are too small are never stored or gone through, and an edit that's
+   refused stops early.
+8. Every list that a call returns is in the order that README.md gives, and has nothing twice.
+9. No call panics or runs forever.
+10. A program can be released with the package whatever its types of keys and traits are. For the
+    types that README.md names, that includes a program with claims of its own about the calls.
 
 ## Other rules
-- A limit of 0 is allowed, and refuses every item. The limit is fixed when the collection is made.
-- An item may have no traits. It's then only in the group `[]`.
-- A removal is never refused, since it can't make a group appear.
+- There's no group without items, so an empty collection has none, even with a minimum of 0.
+- Inserting a key again replaces its traits in one edit, judged by the groups there would be after.
+- The limit is fixed when the collection is made. A limit of 0 is allowed, and admits only fewer
+  items than the minimum.
+- A refused change of the minimum has a failure type of its own. `TooManyGroups` keeps its text and
+  its one field, which existing programs print and match.
+- An item may have no traits. It's then in no group but `[]`.
 - Traits are compared exactly, so "Red" and "red" are different.
+- About 100,000 items is enough. Loading far more, and removing an item that's in a great many
+  groups, may stay as slow as README.md says.
+- With a minimum of 50, a shop of 50,000 products with six to nine traits each loads in at most
+  about twice the time that it takes with a minimum of 1.
+- The owner accepts README.md's limits on which types are proved, and on what an importing program
+  can promise about panics.
