@@ -19,6 +19,9 @@ internal type Catalog<K: Key + Copy + Owned, T: Key + Ordered + Copy + Owned> {
     }
   }
 
+// A set of traits, and a number of items that have them.
+internal data Tally<T: Owned> { traits: List<T>, count: Int }
+
 // Whether the index says that the item in this row has this trait.
 spec fn lists<T: Key + Owned>(holders: Map<T, Set<Int>>, each: T, row: Int) -> Bool {
   holders.get(each) is some(rows) and rows.has(row)
@@ -235,23 +238,45 @@ internal fn Catalog.overlaps(self, traits: [T], ignored: K? = none) -> List<List
     key == ignored or any overlap in result { is_common(overlap, traits, own) }
   }
 
-  // Many items have the same overlap. The index finds out which, so that it's only worked out once.
+  classes = @classes_by(traits)
+  classes.representatives(@row_of(ignored)).map(row => common(traits, @items.value_at(row)))
+}
+
+// Returns the same overlaps, each with the number of items that have just that one.
+internal fn Catalog.tallies(self, traits: [T], ignored: K? = none) -> List<Tally<T>> {
+  proved require is_set(traits)
+
+  classes = @classes_by(traits)
+  sizes = classes.sizes(@row_of(ignored))
+  classes.representatives(@row_of(ignored)).map(row => {
+    Tally { traits: common(traits, @items.value_at(row)), count: sizes[classes.class_of[row]] }
+  })
+}
+
+// Sorts the rows by which of these traits they have. Many items have the same overlap, and this
+// lets it be worked out only once.
+fn Catalog.classes_by(self, traits: [T]) -> Partition {
+  claim result.class_of.size == @items.size and @are_alike(result.class_of, traits)
+
   var classes = Partition.new(@items.size)
   for at, each in traits {
-    invariant classes.class_of.size == @items.size
-    invariant every a in 0..@items.size {
-      every b in 0..@items.size {
-        if classes.class_of[a] == classes.class_of[b] {
-          every done in traits[..at] {
-            @items.value_at(a).has(done) == @items.value_at(b).has(done)
-          }
-        }
-      }
-    }
+    invariant classes.class_of.size == @items.size and @are_alike(classes.class_of, traits[..at])
 
     if @holders.get(each) is some(rows) { classes.split(rows) }
   }
 
-  ignored_row = if ignored is some(key) { @items.position(key) } else { none }
-  classes.representatives(ignored_row).map(row => common(traits, @items.value_at(row)))
+  classes
 }
+
+// Whether the items of each class have the same ones of these traits.
+internal spec fn Catalog.are_alike(self, class_of: [Size], traits: [T]) -> Bool {
+  class_of.size == @items.size and every a in 0..@items.size {
+    every b in 0..@items.size {
+      if class_of[a] == class_of[b] {
+        every each in traits { @items.value_at(a).has(each) == @items.value_at(b).has(each) }
+      }
+    }
+  }
+}
+
+fn Catalog.row_of(self, key: K?) -> Int? { @items.position(try key) }

@@ -77,3 +77,13 @@ internal fn Partition.representatives(self, ignored: Int?) -> List<Int> {
 
   rows
 }
+
+// Returns how many rows each class has, as if the row `ignored` weren't there.
+internal fn Partition.sizes(self, ignored: Int?) -> List<Int> {
+  var sizes = List.filled(@offshoots.size, 0)
+  for row, class in @class_of {
+    if row != ignored { sizes[class] += 1 }
+  }
+
+  sizes
+}

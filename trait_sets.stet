@@ -87,7 +87,7 @@ internal fn of<T: Ordered + Copy>(traits: [T]) -> List<T> {
 }
 
 // Returns true if `set` has this trait, by binary search.
-fn has<T: Ordered>(set: [T], each: T) -> Bool {
+internal fn has<T: Ordered>(set: [T], each: T) -> Bool {
   proved require is_set(set)
   claim result == set.has(each)
 
