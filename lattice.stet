@@ -1,5 +1,6 @@
 // A collection of keyed items and their traits that maintains every natural group: a set of items
-// together with exactly the traits that they all share.
+// together with exactly the traits that they all share. Given a minimum group size, it keeps only
+// the natural groups that have at least that many items.
 //
 // A group is named by its traits, in ascending order. Every list of groups runs from general to
 // specific: those with fewer traits come first, and ties are in ascending order.
@@ -9,10 +10,11 @@ pub module
 part search, proofs/by_key
 
 import ./catalog { Catalog }
+import ./descent { Descent }
 import ./masks { Mask }
 import ./neighbors
-import ./rules { has_match, implies, is_group, is_just_above }
-import ./proofs/theory { all_have_least, is_added, is_overlap }
+import ./rules { has_match, implies, is_category, is_group, is_just_above }
+import ./proofs/theory { all_have_least, is_added, is_gained, is_overlap }
 import ./trait_sets {
   common, general_first, has_no_repeats, includes, is_common, is_general_first, is_set, is_within,
 }
@@ -20,13 +22,15 @@ import ./trait_sets {
 // K is the type of the items' keys, and T is the type of their traits.
 pub type Lattice<K: Key + Ordered + Copy + Owned, T: Key + Ordered + Copy + Owned> {
   pub readonly group_limit: Size,
+  // The fewest items that a group can have. 0 acts as 1.
+  pub readonly minimum_group_size: Size,
   catalog: Catalog<K, T>,
   // Each group's traits. Its items aren't stored, since the catalog's index can find them.
   group_traits: Set<List<T>>,
 }
-  // The groups are exactly the natural groups of the current contents.
+  // The groups are exactly the natural groups of the current contents that have enough items.
   claim every group: List<T> {
-    @group_traits.has(group) == is_group(@catalog.items, group, none)
+    @group_traits.has(group) == is_category(@catalog.items, @minimum_group_size, group, none)
   }
   claim @group_traits.size <= @group_limit
 
@@ -55,11 +59,13 @@ TooManyGroups is Shown {
 }
 
 // Returns an empty collection that will never have more groups than the limit. Each new item can
-// double their number, so a few dozen items could otherwise fill the memory.
-pub fn Lattice.new(group_limit: Size) -> Lattice<K, T> {
+// double their number, so a few dozen items could otherwise fill the memory. A natural group with
+// fewer items than the minimum isn't one of its groups, and doesn't count toward the limit.
+pub fn Lattice.new(group_limit: Size, minimum_group_size: Size = 1) -> Lattice<K, T> {
   claim result.item_count() == 0 and result.group_count() == 0 and result.group_limit == group_limit
+  claim result.minimum_group_size == minimum_group_size
 
-  Lattice { group_limit, catalog: Catalog.new(), group_traits: Set() }
+  Lattice { group_limit, minimum_group_size, catalog: Catalog.new(), group_traits: Set() }
 }
 
 pub fn Lattice.item_count(self) -> Size { @catalog.items.size }
@@ -75,7 +81,9 @@ pub fn Lattice.traits_of(self, key: K) -> read List<T>? {
 
 // Returns every group, from general to specific.
 pub fn Lattice.groups(self) -> List<List<T>> {
-  claim every group: List<T> { result.has(group) == is_group(@catalog.items, group, none) }
+  claim every group: List<T> {
+    result.has(group) == is_category(@catalog.items, @minimum_group_size, group, none)
+  }
 
   claim is_general_first(result) and result.size == @group_count()
 
@@ -170,7 +178,7 @@ fn Lattice.keys_at(self, rows: [Int]) -> List<K> {
 // order, and may repeat. If that would leave more groups than the limit, it fails and changes
 // nothing.
 pub fn Lattice.insert(edit self, key: K, traits: [T]) -> ignorable Changes<T> fails TooManyGroups {
-  claim @group_limit == old @group_limit
+  claim @group_limit == old @group_limit and @minimum_group_size == old @minimum_group_size
   claim if succeeds {
     @is_with_item(old self, key, traits) and reports(result, old @group_traits, @group_traits)
   }
@@ -182,7 +190,8 @@ pub fn Lattice.insert(edit self, key: K, traits: [T]) -> ignorable Changes<T> fa
   claim if fails { identical(self, old self) }
   claim if fails TooManyGroups { limit } { limit == @group_limit }
 
-  // It's only refused if any collection with the contents asked for has too many groups.
+  // It's only refused if any collection with this minimum and the contents asked for has too many
+  // groups.
   claim if fails {
     every wanted: Lattice<K, T> {
       if wanted.is_with_item(self, key, traits) { wanted.group_count() > @group_limit }
@@ -218,7 +227,7 @@ pub fn Lattice.insert(edit self, key: K, traits: [T]) -> ignorable Changes<T> fa
 
 // Removes an item, or returns none if no item has this key.
 pub fn Lattice.remove(edit self, key: K) -> ignorable Changes<T>? {
-  claim @group_limit == old @group_limit
+  claim @group_limit == old @group_limit and @minimum_group_size == old @minimum_group_size
   claim @traits_of(key) is none and @has_same_others(old self, key)
   claim (result is none) == ((old self).traits_of(key) is none)
   claim @item_count() == (old self).item_count() - Int(result is not none)
@@ -279,12 +288,13 @@ fn only_in<T: Key + Ordered + Copy + Owned>(
   general_first(groups.difference(others).into_list())
 }
 
-// Two collections with the same contents have the same groups.
+// Two collections with the same contents and minimum have the same groups.
 pub proof fn groups_follow_contents<K: Key + Ordered + Copy + Owned, T: Key + Ordered + Copy + Owned>(
   a: Lattice<K, T>,
   b: Lattice<K, T>,
 ) {
   require every key: K { a.traits_of(key) == b.traits_of(key) }
+  require max(a.minimum_group_size, 1) == max(b.minimum_group_size, 1)
   claim every group: List<T> { a.group_traits.has(group) == b.group_traits.has(group) }
 
   prove every key, own in a.catalog.items { b.catalog.items.get(key) == own }
@@ -301,9 +311,11 @@ spec fn Lattice.has_same_others(self, before: Lattice<K, T>, key: K) -> Bool {
   }
 }
 
-// Whether this collection has the contents of `before`, except that this key has these traits.
+// Whether this collection has the minimum and the contents of `before`, except that this key has
+// these traits.
 spec fn Lattice.is_with_item(self, before: Lattice<K, T>, key: K, traits: [T]) -> Bool {
-  @has_same_others(before, key)
+  @minimum_group_size == before.minimum_group_size
+    and @has_same_others(before, key)
     and @catalog.items.get(key) is some(own)
     and is_within(own, traits)
     and is_within(traits, own)

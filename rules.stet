@@ -36,6 +36,27 @@ internal spec fn is_group<K: Key, T: Ordered>(
   }
 }
 
+// How many items have all these traits.
+internal spec fn match_count<K: Key, T: Ordered>(
+  items: Map<K, List<T>>,
+  traits: [T],
+  ignored: K?,
+) -> Int {
+  opaque
+
+  items.count((key, own) => key != ignored and is_within(traits, own))
+}
+
+// Whether this is a natural group with enough items to be one of the collection's groups.
+internal spec fn is_category<K: Key, T: Ordered>(
+  items: Map<K, List<T>>,
+  minimum: Int,
+  traits: [T],
+  ignored: K?,
+) -> Bool {
+  is_group(items, traits, ignored) and match_count(items, traits, ignored) >= minimum
+}
+
 // Whether these are two groups, the first is broader, and no other group lies between them.
 internal spec fn is_just_above<K: Key, T: Ordered>(
   items: Map<K, List<T>>,

@@ -10,7 +10,9 @@ type Search<T: Key + Owned> { added: Map<List<T>, Mask>, tried: Set<Mask> }
 // Returns the groups that wouldn't exist without this item.
 fn Lattice.groups_that_need(self, key: K) -> Set<List<T>> {
   claim every group: List<T> {
-    result.has(group) == (@group_traits.has(group) and not is_group(@catalog.items, group, key))
+    result.has(group)
+      == (@group_traits.has(group)
+        and not is_category(@catalog.items, @minimum_group_size, group, key))
   }
 
   proof theory.groups_with_item(@catalog.items, key)
@@ -20,6 +22,47 @@ fn Lattice.groups_that_need(self, key: K) -> Set<List<T>> {
 
 // Returns the groups that an item with this key and these traits adds to those of the other items.
 // It stops early once it has found more than `room`.
+fn Lattice.groups_added_by(self, key: K, traits: [T], room: Int) -> Set<List<T>> {
+  spec items = @catalog.items
+
+  proved require is_set(traits)
+  claim result.size <= max(room, 0) + 1
+  claim every group in result { is_gained(items, @minimum_group_size, key, traits, group) }
+  claim result.size > room or every group: List<T> {
+    if is_gained(items, @minimum_group_size, key, traits, group) { result.has(group) }
+  }
+
+  if @minimum_group_size > 1 { return @search_down(key, traits, room) }
+  @search_up(key, traits, room)
+}
+
+// Does the job of `groups_added_by` from the most general group down. A search from the item's own
+// traits would have to climb through all the groups that are too small.
+fn Lattice.search_down(self, key: K, traits: [T], room: Int) -> Set<List<T>> {
+  spec items = @catalog.items
+
+  proved require is_set(traits) and @minimum_group_size > 1
+  claim result.size <= max(room, 0) + 1
+  claim every group in result { is_gained(items, @minimum_group_size, key, traits, group) }
+  claim result.size > room or every group: List<T> {
+    if is_gained(items, @minimum_group_size, key, traits, group) { result.has(group) }
+  }
+
+  if not @catalog.items.has(key) and @group_traits.has(traits) { return Set() }
+
+  // The item would be in each of these groups, so they need one fewer of the others.
+  var groups = Descent.new(@catalog.tallies(traits, ignored: key), @minimum_group_size - 1)
+  var added = Set<List<T>>()
+  while added.size <= room and groups.next() is some(group) {
+    if group.count < @minimum_group_size or not @others_form(key, group.traits) {
+      added.add(group.traits)
+    }
+  }
+
+  added
+}
+
+// Does the job of `groups_added_by` when every natural group is kept.
 //
 // Each of them is what the item has in common with some of the others, so they're found by
 // intersecting its overlaps with those. Whatever is found above a group that the others already
@@ -27,10 +70,10 @@ fn Lattice.groups_that_need(self, key: K) -> Set<List<T>> {
 //
 // That's quick for most items, but it pairs each overlap with each group found. If there turn out
 // to be a great many of both, it gives way to `scan_groups`.
-fn Lattice.groups_added_by(self, key: K, traits: [T], room: Int) -> Set<List<T>> {
+fn Lattice.search_up(self, key: K, traits: [T], room: Int) -> Set<List<T>> {
   spec items = @catalog.items
 
-  proved require is_set(traits)
+  proved require is_set(traits) and @keeps_all()
   claim result.size <= max(room, 0) + 1
   claim every group in result { is_added(items, key, traits, group) }
   claim result.size > room or every group: List<T> {
@@ -76,7 +119,7 @@ fn Lattice.try_overlap(self, edit search: Search<T>, key: K, traits: [T], overla
   spec items = @catalog.items
   spec before = old search.added
 
-  proved require is_set(traits) and is_overlap(items, key, traits, overlap)
+  proved require is_set(traits) and @keeps_all() and is_overlap(items, key, traits, overlap)
   proved require @is_sound(search, key, traits) and all_have_least(items, key, traits, search.added)
   claim @is_sound(search, key, traits)
   claim search.added.size <= max(before.size, room + 1)
@@ -117,12 +160,12 @@ fn Lattice.try_overlap(self, edit search: Search<T>, key: K, traits: [T], overla
   proof theory.least_is_kept(items, key, traits, overlap, before, search.added)
 }
 
-// Does the job of `groups_added_by` in one pass over all the groups. Other than the item's own
+// Does the job of `search_up` in one pass over all the groups. Other than the item's own
 // traits, each group that it adds is what it has in common with one of the others' groups.
 fn Lattice.scan_groups(self, key: K, traits: [T], room: Int) -> Set<List<T>> {
   spec items = @catalog.items
 
-  proved require is_set(traits) and is_added(items, key, traits, traits)
+  proved require is_set(traits) and @keeps_all() and is_added(items, key, traits, traits)
   claim result.size <= max(room, 0) + 1
   claim every group in result { is_added(items, key, traits, group) }
   claim result.size > room or every group: List<T> {
@@ -161,14 +204,22 @@ fn Lattice.scan_groups(self, key: K, traits: [T], room: Int) -> Set<List<T>> {
   added
 }
 
-// Returns true if the items other than this one form a group with these traits.
+// Returns true if the items other than this one form a natural group with these traits, and it's
+// one of the collection's groups.
 fn Lattice.others_form(self, key: K, traits: [T]) -> Bool {
   proved require is_set(traits)
-  claim result == is_group(@catalog.items, traits, key)
+  claim result == (@group_traits.has(traits) and is_group(@catalog.items, traits, key))
 
   if not @group_traits.has(traits) { return false }
   is_member = @traits_of(key) is some(own) and includes(own, traits)
   not is_member or @catalog.forms_group(traits, ignored: key)
+}
+
+// Whether no natural group is too small.
+spec fn Lattice.keeps_all(self) -> Bool {
+  every group: List<T> {
+    @group_traits.has(group) == is_group(@catalog.items, group, none)
+  }
 }
 
 // Whether the search has added this group, or has no need to.

@@ -7,6 +7,7 @@ import ./twins { Twins }
 const every_group = 32
 
 type Limit = Int where 0 <= it <= 16
+type Minimum = Int where 0 <= it <= 5
 type ItemKey = Int where 0 <= it < 7
 
 // An item has the traits whose bits are set, which makes every set of five traits likely.
@@ -15,8 +16,8 @@ type Step = insert(ItemKey, Bits) | remove(ItemKey)
 
 fn traits_in(bits: Int) -> List<Int> { [3, 0, 4, 1, 2].filter(each => (bits >> each) & 1 == 1) }
 
-fn after(steps: [Step], group_limit: Size) -> Twins<Int, Int> {
-  var twins = Twins<Int, Int>.new(group_limit)
+fn after(steps: [Step], group_limit: Size, minimum: Size = 1) -> Twins<Int, Int> {
+  var twins = Twins<Int, Int>.new(group_limit, minimum)
   for step in steps {
     match step {
       :insert(key, bits) => twins.insert(key, traits_in(bits))
@@ -33,6 +34,14 @@ test "every edit agrees with the model" (steps: List<Step>) { _ = after(steps, e
 
 test "an insertion is refused just when it would pass the limit" (limit: Limit, steps: List<Step>) {
   _ = after(steps, limit)
+}
+
+test "edits agree with the model at any minimum" (
+  minimum: Minimum,
+  limit: Limit?,
+  steps: List<Step>,
+) {
+  _ = after(steps, limit else every_group, minimum)
 }
 
 test "the groups depend only on the contents" (steps: List<Step>) {

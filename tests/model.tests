@@ -3,6 +3,7 @@
 
 pub data Model<K: Key + Ordered + Copy + Owned, T: Key + Ordered + Copy + Owned> {
   items: Map<K, Set<T>> = Map(),
+  minimum: Size = 1,
 }
 
 pub fn Model.items_with(self, traits: [T]) -> List<K> {
@@ -21,6 +22,7 @@ pub fn Model.groups(self) -> List<List<T>> {
     groups.add(own.keys().sorted())
   }
 
+  if @minimum > 1 { groups.retain(group => @items_with(group).size >= @minimum) }
   general_first(groups.keys())
 }
 
@@ -28,7 +30,7 @@ pub fn Model.groups(self) -> List<List<T>> {
 pub fn Model.groups_by_rule(self) -> List<List<T>> {
   groups = subsets(@traits_in_use()).filter(traits => {
     keys = @items_with(traits)
-    not keys.is_empty() and @shared_by(keys) == traits
+    not keys.is_empty() and keys.size >= @minimum and @shared_by(keys) == traits
   })
 
   general_first(groups)

@@ -9,8 +9,8 @@ pub data Twins<K: Key + Ordered + Copy + Owned, T: Key + Ordered + Copy + Owned>
   model: Model<K, T>,
 }
 
-pub fn Twins.new(group_limit: Size) -> Twins<K, T> {
-  Twins { actual: Lattice.new(group_limit), model: Model {} }
+pub fn Twins.new(group_limit: Size, minimum: Size = 1) -> Twins<K, T> {
+  Twins { actual: Lattice.new(group_limit, minimum), model: Model { minimum } }
 }
 
 pub fn Twins.insert(edit self, key: K, traits: [T]) {
@@ -59,7 +59,7 @@ pub fn Twins.lookup(self, wanted: [T]) {
 fn Twins.expect_same_contents(self) {
   groups = @model.groups()
   expect @actual.groups() == groups and @actual.group_count() == groups.size
-  expect @actual.item_count() == @model.items.size
+  expect @actual.item_count() == @model.items.size and @actual.minimum_group_size == @model.minimum
   for key, traits in @model.items { expect @actual.traits_of(key) == traits.keys().sorted() }
 }
 

@@ -1,0 +1,80 @@
+// The owner's cases for a minimum group size.
+
+import lattice { Changes, Lattice, TooManyGroups }
+
+type Animals = Lattice<Text, Text>
+
+const five_groups: List<List<Text>> = [
+  [],
+  ["feathers"],
+  ["flies"],
+  ["feathers", "flies"],
+  ["feathers", "swims"],
+]
+
+const like_a_duck: List<Text> = ["feathers", "flies", "swims"]
+
+fn the_animals(group_limit: Size = 100) -> Animals {
+  var animals = Animals.new(group_limit, minimum_group_size: 2)
+  animals.insert("duck", like_a_duck)
+  animals.insert("penguin", ["feathers", "swims"])
+  animals.insert("swift", ["feathers", "flies"])
+  animals.insert("bat", ["flies", "fur"])
+  animals
+}
+
+expect Animals.new(group_limit: 9).minimum_group_size == 1
+expect Animals.new(group_limit: 9, minimum_group_size: 0).minimum_group_size == 0
+
+test "a group appears when it reaches the minimum" {
+  var animals = Animals.new(group_limit: 100, minimum_group_size: 2)
+  expect animals.insert("duck", like_a_duck) == Changes {}
+  expect animals.insert("penguin", ["feathers", "swims"])
+    == Changes { appeared: [["feathers", "swims"]] }
+  expect animals.insert("swift", ["feathers", "flies"])
+    == Changes { appeared: [["feathers"], ["feathers", "flies"]] }
+  expect animals.insert("bat", ["flies", "fur"]) == Changes { appeared: [[], ["flies"]] }
+  expect animals.item_count() == 4 and animals.group_count() == 5
+  expect animals.groups() == five_groups
+}
+
+test "a natural group comes and goes with its second item" {
+  var animals = the_animals()
+  expect animals.insert("goose", like_a_duck) == Changes { appeared: [like_a_duck] }
+  expect animals.remove("duck") == Changes { vanished: [like_a_duck] }
+}
+
+test "a replacement is judged by the groups that there would be afterward" {
+  var animals = the_animals(group_limit: each(100, 5))
+  expect animals.insert("swift", ["flies", "fur"])
+    == Changes { appeared: [["flies", "fur"]], vanished: [["feathers"], ["feathers", "flies"]] }
+}
+
+test "only the groups that are big enough are held to the limit" {
+  var animals = the_animals(group_limit: 5)
+  expect animals.insert("goose", like_a_duck) fails TooManyGroups { limit: 5 }
+  expect animals.traits_of("goose") is none
+  expect animals.insert("rock", ["mineral"]) == Changes {}
+  expect animals.item_count() == 5 and animals.groups() == five_groups
+}
+
+test "a limit of zero admits fewer items than the minimum" {
+  var items = Lattice<Text, Text>.new(group_limit: 0, minimum_group_size: 3)
+  for key in ["a", "b"] { expect items.insert(key, ["x"]) == Changes {} }
+  expect items.insert("c", ["y"]) fails TooManyGroups { limit: 0 }
+  expect items.insert("b", ["y"]) == Changes {}
+  expect items.item_count() == 2 and items.groups() == []
+}
+
+test "a million million small groups are no obstacle" {
+  var items = Lattice<Int, Int>.new(group_limit: 1000, minimum_group_size: 38)
+  var counts = List<Int>()
+  all = List.filled_by(40, at => at + 1)
+  for key in all {
+    items.insert(key, all.filter(each => each != key))
+    counts.push(items.group_count())
+  }
+
+  expect counts.last_items(4) == [0, 1, 40, 821]
+  expect items.remove(1)?.vanished.size == 781
+}
