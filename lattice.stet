@@ -13,7 +13,7 @@ import ./catalog { Catalog }
 import ./descent { Descent }
 import ./masks { Mask }
 import ./neighbors
-import ./rules { has_match, implies, is_category, is_group, is_just_above }
+import ./rules { are_neighbors, has_match, implies, is_category, is_group }
 import ./proofs/theory { all_have_least, is_added, is_gained, is_overlap }
 import ./trait_sets {
   common, general_first, has_no_repeats, includes, is_common, is_general_first, is_set, is_within,
@@ -37,7 +37,7 @@ pub type Lattice<K: Key + Ordered + Copy + Owned, T: Key + Ordered + Copy + Owne
 // The groups that an edit made and ended. A group that only gained or lost an item is in neither.
 pub data Changes<T: Owned> { appeared: List<List<T>> = [], vanished: List<List<T>> = [] }
 
-// The group of the items that have some traits.
+// The natural group of the items that have some traits, however few they are.
 pub data Lookup<K: Owned, T: Owned> {
   // The keys of the matching items, in ascending order.
   items: List<K>,
@@ -45,10 +45,12 @@ pub data Lookup<K: Owned, T: Owned> {
   traits: List<T>,
   // The ones among those that weren't asked for.
   further_traits: List<T>,
-  // The groups that have these items and more, with no other group between.
+  // The collection's groups that have these items and more, with no other of them between.
   broader: List<List<T>>,
-  // The groups that have only some of these items, with no other group between.
+  // Those that have only some of these items, with no other of them between.
   narrower: List<List<T>>,
+  // Whether there are enough items for this to be one of the collection's groups.
+  is_group: Bool = true,
 }
 
 // An insertion was refused, because there would have been more groups than the limit.
@@ -98,10 +100,12 @@ pub fn Lattice.items_with(self, traits: [T]) -> List<K> {
   @keys_at(@catalog.rows_with(trait_sets.of(traits)))
 }
 
-// Returns the group of the items that have all these traits, or none if no item has them all. The
-// traits may be in any order, and may repeat. With no traits, it finds the most general group.
+// Returns the natural group of the items that have all these traits, even if it's too small to be
+// one of the collection's, or none if no item has them all. The traits may be in any order, and may
+// repeat. With no traits, it finds the most general group.
 pub fn Lattice.lookup(self, traits: [T]) -> Lookup<K, T>? {
   spec items = @catalog.items
+  spec minimum = @minimum_group_size
 
   claim (result is not none) == has_match(items, traits, none)
   claim if result is some(found) {
@@ -120,14 +124,23 @@ pub fn Lattice.lookup(self, traits: [T]) -> Lookup<K, T>? {
   }
 
   claim if result is some(found) {
+    found.is_group == (found.items.size >= minimum)
+      and found.is_group == is_category(items, minimum, found.traits, none)
+  }
+
+  claim if result is some(found) {
     every group: List<T> {
-      found.broader.has(group) == is_just_above(items, group, found.traits)
+      found.broader.has(group)
+        == (is_category(items, minimum, group, none)
+          and are_neighbors(items, minimum, group, found.traits))
     }
   }
 
   claim if result is some(found) {
     every group: List<T> {
-      found.narrower.has(group) == is_just_above(items, found.traits, group)
+      found.narrower.has(group)
+        == (is_category(items, minimum, group, none)
+          and are_neighbors(items, minimum, found.traits, group))
     }
   }
 
@@ -152,13 +165,31 @@ pub fn Lattice.lookup(self, traits: [T]) -> Lookup<K, T>? {
   prove has_match(items, group, none) by { prove @catalog.matches(rows[0], group) }
   prove is_group(items, group, none) and @catalog.are_rows_with(rows, group)
   prove @are_keys_with(@keys_at(rows), traits) and @are_keys_with(@keys_at(rows), group)
+  is_big_enough = rows.size >= @minimum_group_size
   Lookup {
     items: @keys_at(rows),
     traits: group,
     further_traits: trait_sets.without(group, wanted),
-    broader: neighbors.broader(@catalog, group),
-    narrower: neighbors.narrower(@catalog, group, rows),
+    broader: if is_big_enough {
+      neighbors.broader(@catalog, group)
+    } else {
+      neighbors.most_specific(@groups_within(group, @minimum_group_size, room: @group_count()))
+    },
+    narrower: neighbors.narrower(@catalog, group, rows, @minimum_group_size),
+    is_group: is_big_enough,
   }
+}
+
+// Returns the natural groups that have at least `minimum` items, and no traits but these. It stops
+// early once it has found more than `room`. Items that share some of the traits mustn't share
+// others.
+fn Lattice.groups_within(self, traits: [T], minimum: Size, room: Size) -> Set<List<T>> {
+  proved require is_set(traits)
+
+  var groups = Descent.new(@catalog.tallies(traits), max(minimum, 1))
+  var found = Set<List<T>>()
+  while found.size <= room and groups.next() is some(group) { found.add(group.traits) }
+  found
 }
 
 fn Lattice.keys_at(self, rows: [Int]) -> List<K> {

@@ -3,7 +3,7 @@
 
 import ./catalog { Catalog }
 import ./proofs/neighbor_theory { are_parts, having, is_largest }
-import ./rules { is_group, is_just_above }
+import ./rules { is_group, is_just_above, match_count }
 import ./trait_sets { general_first, has_no_repeats, is_general_first, is_set, is_within }
 
 // Returns the nearest broader groups, from general to specific.
@@ -26,7 +26,15 @@ internal fn broader<K: Key + Copy + Owned, T: Key + Ordered + Copy + Owned>(
   general_first(largest(overlaps))
 }
 
-// Returns the nearest narrower groups, from general to specific. `rows` has this group's items.
+// Returns those of these groups that have none of the others below them, from general to specific.
+internal fn most_specific<T: Key + Ordered + Copy + Owned>(
+  take groups: Set<List<T>>,
+) -> List<List<T>> {
+  general_first(largest(general_first(groups.into_list())))
+}
+
+// Returns the nearest narrower groups that have at least `minimum` items, from general to specific.
+// `rows` has this group's items.
 //
 // Each of them is the part of this group that has one more trait. Such a part is nearest unless
 // it's within a wider one.
@@ -34,10 +42,13 @@ internal fn narrower<K: Key + Copy + Owned, T: Key + Ordered + Copy + Owned>(
   catalog: Catalog<K, T>,
   group: [T],
   rows: [Int],
+  minimum: Size,
 ) -> List<List<T>> {
   proved require is_group(catalog.items, group, none) and catalog.are_rows_with(rows, group)
   claim every lower: List<T> {
-    result.has(lower) == is_just_above(catalog.items, group, lower)
+    result.has(lower)
+      == (is_just_above(catalog.items, group, lower)
+        and match_count(catalog.items, lower, none) >= minimum)
   }
 
   claim is_general_first(result)
@@ -45,7 +56,7 @@ internal fn narrower<K: Key + Copy + Owned, T: Key + Ordered + Copy + Owned>(
   // With the rows in order, each part is a set, just as a list of traits is.
   ascending = trait_sets.of(rows)
   by_trait = rows_by_trait(catalog, group, ascending)
-  parts = general_first(by_trait.values())
+  parts = general_first(by_trait.values().filter(part => part.size >= minimum))
   prove every part in parts {
     any _, its_rows in by_trait { its_rows == part }
   }

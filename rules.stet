@@ -75,3 +75,24 @@ internal spec fn is_just_above<K: Key, T: Ordered>(
       }
     }
 }
+
+// Whether these are two natural groups, the first is broader, and only groups that are too small
+// lie between them.
+internal spec fn are_neighbors<K: Key, T: Ordered>(
+  items: Map<K, List<T>>,
+  minimum: Int,
+  upper: [T],
+  lower: [T],
+) -> Bool {
+  is_group(items, upper, none)
+    and is_group(items, lower, none)
+    and is_within(upper, lower)
+    and upper != lower
+    and every between: List<T> {
+      if is_category(items, minimum, between, none)
+          and is_within(upper, between)
+          and is_within(between, lower) {
+        between == upper or between == lower
+      }
+    }
+}

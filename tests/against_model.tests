@@ -56,3 +56,8 @@ test "every lookup agrees with the model" (steps: List<Step>) {
   twins = after(steps, every_group)
   for bits in 0..32 { twins.lookup(traits_in(bits)) }
 }
+
+test "lookups agree with the model at any minimum" (minimum: Minimum, steps: List<Step>) {
+  twins = after(steps, every_group, minimum)
+  for bits in 0..32 { twins.lookup(traits_in(bits)) }
+}

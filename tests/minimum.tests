@@ -1,6 +1,6 @@
 // The owner's cases for a minimum group size.
 
-import lattice { Changes, Lattice, TooManyGroups }
+import lattice { Changes, Lattice, Lookup, TooManyGroups }
 
 type Animals = Lattice<Text, Text>
 
@@ -38,9 +38,42 @@ test "a group appears when it reaches the minimum" {
   expect animals.groups() == five_groups
 }
 
+test "a lookup says whether its items are enough, and offers only the collection's groups" {
+  animals = the_animals()
+  expect animals.lookup(["swims"]) == Lookup {
+    items: ["duck", "penguin"],
+    traits: ["feathers", "swims"],
+    further_traits: ["feathers"],
+    broader: [["feathers"]],
+    narrower: [],
+    is_group: true,
+  }
+
+  expect animals.lookup(["flies", "swims"]) == Lookup {
+    items: ["duck"],
+    traits: like_a_duck,
+    further_traits: ["feathers"],
+    broader: [["feathers", "flies"], ["feathers", "swims"]],
+    narrower: [],
+    is_group: false,
+  }
+
+  expect animals.lookup(["fur"]) == Lookup {
+    items: ["bat"],
+    traits: ["flies", "fur"],
+    further_traits: ["flies"],
+    broader: [["flies"]],
+    narrower: [],
+    is_group: false,
+  }
+
+  expect animals.lookup(["scales"]) is none
+}
+
 test "a natural group comes and goes with its second item" {
   var animals = the_animals()
   expect animals.insert("goose", like_a_duck) == Changes { appeared: [like_a_duck] }
+  expect animals.lookup(["swims"])?.narrower == [like_a_duck]
   expect animals.remove("duck") == Changes { vanished: [like_a_duck] }
 }
 
@@ -76,5 +109,11 @@ test "a million million small groups are no obstacle" {
   }
 
   expect counts.last_items(4) == [0, 1, 40, 821]
+  found = items.lookup([1, 2, 3]) else panic("most items have those")
+  expect found.items.size == 37 and not found.is_group
+  expect found.broader == [[1, 2], [1, 3], [2, 3]]
+
+  // Half of the natural groups lie between this one and those.
+  expect items.lookup(all[1..])?.broader.size == 39 * 38 / 2
   expect items.remove(1)?.vanished.size == 781
 }

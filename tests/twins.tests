@@ -51,6 +51,7 @@ pub fn Twins.lookup(self, wanted: [T]) {
     further_traits: traits.filter(each => not wanted.has(each)),
     broader: @model.nearest_broader(traits),
     narrower: @model.nearest_narrower(traits),
+    is_group: items.size >= @model.minimum,
   }
 
   expect @actual.lookup(wanted) == expected
