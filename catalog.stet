@@ -133,6 +133,13 @@ fn remove_row<T: Key + Ordered + Owned>(edit holders: Map<T, Set<Int>>, row: Int
   }
 }
 
+// Returns every trait that some item has.
+internal fn Catalog.traits(self) -> List<T> {
+  claim is_set(result) and every _, own in @items { is_within(own, result) }
+
+  trait_sets.of(@holders.keys())
+}
+
 // Returns the rows of the items that have all these traits, in no particular order.
 internal fn Catalog.rows_with(self, traits: [T]) -> List<Int> {
   proved require is_set(traits)

@@ -60,6 +60,13 @@ TooManyGroups is Shown {
   fn text(self) -> Text { "the insertion would pass the group limit of {@limit}" }
 }
 
+// A change of the minimum was refused, because there would have been more groups than the limit.
+pub data MinimumTooLow { limit: Size }
+
+MinimumTooLow is Shown {
+  fn text(self) -> Text { "the new minimum would pass the group limit of {@limit}" }
+}
+
 // Returns an empty collection that will never have more groups than the limit. Each new item can
 // double their number, so a few dozen items could otherwise fill the memory. A natural group with
 // fewer items than the minimum isn't one of its groups, and doesn't count toward the limit.
@@ -275,6 +282,44 @@ pub fn Lattice.remove(edit self, key: K) -> ignorable Changes<T>? {
   regroup(edit @group_traits, lost, Set())
 }
 
+// Changes the minimum group size. If that would leave more groups than the limit, it fails and
+// changes nothing. It works the groups out afresh, so it takes far longer than most edits.
+pub fn Lattice.set_minimum_group_size(edit self, minimum: Size) -> ignorable Changes<T>
+    fails MinimumTooLow {
+  claim @group_limit == old @group_limit and identical(@catalog, old @catalog)
+  claim if succeeds {
+    @minimum_group_size == minimum and reports(result, old @group_traits, @group_traits)
+  }
+
+  claim if fails { identical(self, old self) }
+  claim if fails MinimumTooLow { limit } { limit == @group_limit }
+  claim if max(minimum, 1) >= old @minimum_group_size { succeeds and result.appeared.is_empty() }
+
+  // It's only refused if any collection with these contents and that minimum has too many groups.
+  claim if fails {
+    every wanted: Lattice<K, T> {
+      if wanted.minimum_group_size == minimum and wanted.has_same_items(self) {
+        wanted.group_count() > @group_limit
+      }
+    }
+  }
+
+  groups = @groups_within(@catalog.traits(), minimum, room: @group_limit)
+
+  // No other proof needs this step. It's what shows that a minimum that's far too low stops early.
+  prove groups.size <= @group_limit + 1
+  if groups.size > @group_limit { fail MinimumTooLow { limit: @group_limit } }
+
+  changes = Changes {
+    appeared: only_in(groups, @group_traits),
+    vanished: only_in(@group_traits, groups),
+  }
+
+  @minimum_group_size = minimum
+  @group_traits = groups
+  changes
+}
+
 // Replaces the groups that an item used to add with those that it adds now, and reports the
 // difference.
 fn regroup<T: Key + Ordered + Copy + Owned>(
@@ -334,6 +379,10 @@ pub proof fn groups_follow_contents<K: Key + Ordered + Copy + Owned, T: Key + Or
 }
 
 // The claims above are written in these terms, and those of rules.stet.
+
+spec fn Lattice.has_same_items(self, other: Lattice<K, T>) -> Bool {
+  every key: K { @catalog.items.get(key) == other.catalog.items.get(key) }
+}
 
 // Whether every item but this one is the same in both collections.
 spec fn Lattice.has_same_others(self, before: Lattice<K, T>, key: K) -> Bool {

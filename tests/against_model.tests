@@ -18,6 +18,11 @@ fn traits_in(bits: Int) -> List<Int> { [3, 0, 4, 1, 2].filter(each => (bits >> e
 
 fn after(steps: [Step], group_limit: Size, minimum: Size = 1) -> Twins<Int, Int> {
   var twins = Twins<Int, Int>.new(group_limit, minimum)
+  take_steps(edit twins, steps)
+  twins
+}
+
+fn take_steps(edit twins: Twins<Int, Int>, steps: [Step]) {
   for step in steps {
     match step {
       :insert(key, bits) => twins.insert(key, traits_in(bits))
@@ -26,8 +31,6 @@ fn after(steps: [Step], group_limit: Size, minimum: Size = 1) -> Twins<Int, Int>
 
     expect twins.actual.groups() == twins.model.groups_by_rule()
   }
-
-  twins
 }
 
 test "every edit agrees with the model" (steps: List<Step>) { _ = after(steps, every_group) }
@@ -60,4 +63,15 @@ test "every lookup agrees with the model" (steps: List<Step>) {
 test "lookups agree with the model at any minimum" (minimum: Minimum, steps: List<Step>) {
   twins = after(steps, every_group, minimum)
   for bits in 0..32 { twins.lookup(traits_in(bits)) }
+}
+
+type Trial { minimum: Minimum, steps: List<Step> }
+
+test "changes of the minimum agree with the model" (limit: Limit?, trials: List<Trial>) {
+  var twins = Twins<Int, Int>.new(limit else every_group)
+  for trial in trials {
+    twins.set_minimum(trial.minimum)
+    expect twins.actual.groups() == twins.model.groups_by_rule()
+    take_steps(edit twins, trial.steps)
+  }
 }

@@ -1,6 +1,6 @@
 // The owner's cases for a minimum group size.
 
-import lattice { Changes, Lattice, Lookup, TooManyGroups }
+import lattice { Changes, Lattice, Lookup, MinimumTooLow, TooManyGroups }
 
 type Animals = Lattice<Text, Text>
 
@@ -83,12 +83,44 @@ test "a replacement is judged by the groups that there would be afterward" {
     == Changes { appeared: [["flies", "fur"]], vanished: [["feathers"], ["feathers", "flies"]] }
 }
 
+test "a change of the minimum reports the groups that appeared or vanished" {
+  var animals = the_animals()
+  expect animals.set_minimum_group_size(1) == Changes { appeared: [["flies", "fur"], like_a_duck] }
+  expect animals.set_minimum_group_size(0) == Changes {} and animals.minimum_group_size == 0
+
+  expect animals.set_minimum_group_size(3) == Changes {
+    vanished: [["feathers", "flies"], ["feathers", "swims"], ["flies", "fur"], like_a_duck],
+  }
+
+  ducks = animals.lookup(["flies", "swims"]) else panic("a duck does both")
+  expect ducks.items == ["duck"] and not ducks.is_group
+  expect ducks.broader == [["feathers"], ["flies"]]
+
+  expect animals.set_minimum_group_size(5) == Changes { vanished: [[], ["feathers"], ["flies"]] }
+  swimmers = animals.lookup(["swims"]) else panic("two birds swim")
+  expect swimmers.items == ["duck", "penguin"] and not swimmers.is_group
+  expect swimmers.broader == [] and swimmers.narrower == []
+
+  expect animals.set_minimum_group_size(2) == Changes { appeared: five_groups }
+}
+
 test "only the groups that are big enough are held to the limit" {
   var animals = the_animals(group_limit: 5)
   expect animals.insert("goose", like_a_duck) fails TooManyGroups { limit: 5 }
   expect animals.traits_of("goose") is none
   expect animals.insert("rock", ["mineral"]) == Changes {}
+  expect animals.set_minimum_group_size(1) fails MinimumTooLow { limit: 5 }
+  expect animals.minimum_group_size == 2
   expect animals.item_count() == 5 and animals.groups() == five_groups
+}
+
+expect "{MinimumTooLow { limit: 5 }}" == "the new minimum would pass the group limit of 5"
+
+test "a minimum that no collection could reach leaves every item within reach" {
+  var animals = the_animals()
+  expect animals.set_minimum_group_size(1 << 56) == Changes { vanished: five_groups }
+  expect animals.insert("goose", like_a_duck) == Changes {} and animals.remove("duck") == Changes {}
+  expect animals.lookup(["swims"])?.items == ["goose", "penguin"]
 }
 
 test "a limit of zero admits fewer items than the minimum" {
@@ -115,5 +147,10 @@ test "a million million small groups are no obstacle" {
 
   // Half of the natural groups lie between this one and those.
   expect items.lookup(all[1..])?.broader.size == 39 * 38 / 2
+
+  for minimum in [37, 1] {
+    expect items.set_minimum_group_size(minimum) fails MinimumTooLow { limit: 1000 }
+  }
+
   expect items.remove(1)?.vanished.size == 781
 }

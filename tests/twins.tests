@@ -1,7 +1,7 @@
 // Makes each call on both the package and the model, and expects the same answers in the same
 // order.
 
-import lattice { Changes, Lattice, Lookup, TooManyGroups }
+import lattice { Changes, Lattice, Lookup, MinimumTooLow, TooManyGroups }
 import ./model { Model }
 
 pub data Twins<K: Key + Ordered + Copy + Owned, T: Key + Ordered + Copy + Owned> {
@@ -33,6 +33,21 @@ pub fn Twins.remove(edit self, key: K) {
   removed = @model.items.swap_remove(key)
   expect @actual.remove(key) == removed.map(_ => changes_between(before, @model.groups()))
   expect @actual.traits_of(key) is none
+  @expect_same_contents()
+}
+
+pub fn Twins.set_minimum(edit self, minimum: Size) {
+  next = Model { ..@model, minimum }
+  after = next.groups()
+  limit = @actual.group_limit
+  if after.size > limit {
+    expect @actual.set_minimum_group_size(minimum) fails MinimumTooLow { limit: named }
+      and named == limit
+  } else {
+    expect @actual.set_minimum_group_size(minimum) == changes_between(@model.groups(), after)
+    @model = next
+  }
+
   @expect_same_contents()
 }
 

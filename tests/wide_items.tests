@@ -24,8 +24,9 @@ fn compare<K: Key + Ordered + Copy + Owned, T: Key + Ordered + Copy + Owned>(
   limit: Limit?,
   key_for: fn(Int) -> K,
   trait_for: fn(Int) -> T,
+  minimum: Size = 1,
 ) {
-  var twins = Twins<K, T>.new(limit else 1024)
+  var twins = Twins<K, T>.new(limit else 1024, minimum)
   for step in steps {
     match step {
       :insert(key, runs) => twins.insert(key_for(key), traits_in(runs).map(trait_for))
@@ -135,4 +136,35 @@ test "an item that overlaps dozens of others agrees with the model" (seed: u32) 
   }
 
   for key in 0..3 { twins.remove(key) }
+}
+
+type Minimum = Int where 0 <= it <= 5
+
+test "wide items agree with the model, at any minimum" (
+  steps: Steps,
+  limit: Limit?,
+  minimum: Minimum,
+) {
+  compare(steps, limit, text_for, text_for, minimum)
+}
+
+// Many items share each overlap here, and one that has most traits is in most groups.
+test "a collection of many items agrees with the model as its minimum changes" (seed: u32) {
+  var rng = random.new(seed)
+  var twins = Twins<Int, Int>.new(group_limit: 20 + rng.below(60), minimum: 4)
+  for _ in 0..60 {
+    key = rng.below(40)
+    match rng.below(12) {
+      0 => twins.set_minimum(rng.below(9))
+      1 => twins.remove(key)
+      2 => twins.insert(key, List.filled_by(20, at => at).filter(_ => rng.below(8) > 0))
+      else => twins.insert(key, List.filled_by(rng.below(5), _ => rng.below(rng.below(20) + 1)))
+    }
+  }
+
+  for key in twins.model.items.keys().first_items(5) {
+    traits = twins.model.items[key].keys()
+    twins.lookup(traits)
+    twins.lookup(traits.first_items(1))
+  }
 }
