@@ -48,11 +48,16 @@ fn steps_from<T: Key + Ordered + Copy + Owned>(
   minimum: Int,
   branch: Branch<T>,
 ) -> List<Branch<T>> {
-  var steps = List<Branch<T>>()
-  for each, rows in rows_by_next_trait(tallies, branch) {
-    if has(branch.group, each) or count_in(tallies, rows) < minimum { continue }
-    if brings_earlier(tallies, rows, branch.group, each) { continue }
-    steps.push(branch_of(tallies, rows, branch.group, each))
+  parts = rows_by_next_trait(tallies, branch)
+
+  // Wide items have thousands of traits that pick out the same rows.
+  var steps = List<Branch<T>>(), tried = Set<List<Int>>()
+  for _, rows in parts {
+    if count_in(tallies, rows) < minimum or not tried.add(rows) { continue }
+
+    // Of the traits that these rows share, only the first new one can be the step to them.
+    added = first_further(tallies, rows, branch.group) else continue
+    if parts.get(added) == rows { steps.push(branch_of(tallies, rows, branch.group, added)) }
   }
 
   steps
@@ -68,7 +73,7 @@ fn rows_by_next_trait<T: Key + Ordered + Copy + Owned>(
 ) -> Map<T, List<Int>> {
   widest = branch.rows[branch.rows.size - 1]
   var parts = rows_by_trait(tallies, branch.rows[..branch.rows.size - 1], branch.added)
-  first = tallies[widest].traits.first_where(each => not has(branch.group, each))
+  first = first_further(tallies, [widest], branch.group)
   if first is some(each) and is_after(each, branch.added) and not parts.has(each) {
     parts[each] = []
   }
@@ -101,15 +106,10 @@ fn is_after<T: Ordered>(each: T, last: T?) -> Bool {
   if last is some(other) { other < each } else { true }
 }
 
-// Returns true if these rows all have some trait that comes before `added`, and isn't the group's.
-fn brings_earlier<T: Ordered + Owned>(
-  tallies: [Tally<T>],
-  rows: [Int],
-  group: [T],
-  added: T,
-) -> Bool {
+// Returns the first trait that these rows all have, other than the group's.
+fn first_further<T: Ordered + Copy + Owned>(tallies: [Tally<T>], rows: [Int], group: [T]) -> T? {
   narrowest = tallies[rows[0]].traits
-  narrowest.any(each => each < added and not has(group, each) and all_have(tallies, rows, each))
+  narrowest.first_where(each => not has(group, each) and all_have(tallies, rows, each))
 }
 
 // Returns the branch for the traits that these rows all have, which include `known` and `added`.

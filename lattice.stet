@@ -180,23 +180,11 @@ pub fn Lattice.lookup(self, traits: [T]) -> Lookup<K, T>? {
     broader: if is_big_enough {
       neighbors.broader(@catalog, group)
     } else {
-      neighbors.most_specific(@groups_within(group, @minimum_group_size, room: @group_count()))
+      neighbors.nearest_above(@group_traits, group)
     },
     narrower: neighbors.narrower(@catalog, group, rows, @minimum_group_size),
     is_group: is_big_enough,
   }
-}
-
-// Returns the natural groups that have at least `minimum` items, and no traits but these. It stops
-// early once it has found more than `room`. Items that share some of the traits mustn't share
-// others.
-fn Lattice.groups_within(self, traits: [T], minimum: Size, room: Size) -> Set<List<T>> {
-  proved require is_set(traits)
-
-  var groups = Descent.new(@catalog.tallies(traits), max(minimum, 1))
-  var found = Set<List<T>>()
-  while found.size <= room and groups.next() is some(group) { found.add(group.traits) }
-  found
 }
 
 fn Lattice.keys_at(self, rows: [Int]) -> List<K> {
@@ -304,10 +292,7 @@ pub fn Lattice.set_minimum_group_size(edit self, minimum: Size) -> ignorable Cha
     }
   }
 
-  groups = @groups_within(@catalog.traits(), minimum, room: @group_limit)
-
-  // No other proof needs this step. It's what shows that a minimum that's far too low stops early.
-  prove groups.size <= @group_limit + 1
+  groups = @groups_at(minimum)
   if groups.size > @group_limit { fail MinimumTooLow { limit: @group_limit } }
 
   changes = Changes {
@@ -318,6 +303,21 @@ pub fn Lattice.set_minimum_group_size(edit self, minimum: Size) -> ignorable Cha
   @minimum_group_size = minimum
   @group_traits = groups
   changes
+}
+
+// Returns the groups that there would be with this minimum. It stops early once it has found more
+// than the limit.
+fn Lattice.groups_at(self, minimum: Size) -> Set<List<T>> {
+  claim result.size <= @group_limit + 1
+  claim every group in result { is_category(@catalog.items, minimum, group, none) }
+  claim result.size > @group_limit or every group: List<T> {
+    if is_category(@catalog.items, minimum, group, none) { result.has(group) }
+  }
+
+  var groups = Descent.new(@catalog.tallies(@catalog.traits()), max(minimum, 1))
+  var found = Set<List<T>>()
+  while found.size <= @group_limit and groups.next() is some(group) { found.add(group.traits) }
+  found
 }
 
 // Replaces the groups that an item used to add with those that it adds now, and reports the

@@ -4,7 +4,7 @@
 import ./catalog { Catalog }
 import ./proofs/neighbor_theory { are_parts, having, is_largest }
 import ./rules { is_group, is_just_above, match_count }
-import ./trait_sets { general_first, has_no_repeats, is_general_first, is_set, is_within }
+import ./trait_sets { general_first, has_no_repeats, includes, is_general_first, is_set, is_within }
 
 // Returns the nearest broader groups, from general to specific.
 //
@@ -26,11 +26,14 @@ internal fn broader<K: Key + Copy + Owned, T: Key + Ordered + Copy + Owned>(
   general_first(largest(overlaps))
 }
 
-// Returns those of these groups that have none of the others below them, from general to specific.
-internal fn most_specific<T: Key + Ordered + Copy + Owned>(
-  take groups: Set<List<T>>,
+// Returns the most specific of these groups that have only traits of `group`, from general to
+// specific. It's for a group that's too small to be among them, and may be any distance below.
+internal fn nearest_above<T: Key + Ordered + Copy + Owned>(
+  groups: Set<List<T>>,
+  group: [T],
 ) -> List<List<T>> {
-  general_first(largest(general_first(groups.into_list())))
+  above = general_first(groups.filter(upper => includes(group, upper)).into_list())
+  general_first(largest(above))
 }
 
 // Returns the nearest narrower groups that have at least `minimum` items, from general to specific.
