@@ -3,8 +3,8 @@ import lattice { Lattice }
 import random
 
 // Inserts the items, does three lookups for about twenty of them, and then removes them all.
-fn time(shape: Str, items: [List<Text>]) {
-  var catalog = Lattice<Int, Text>.new(group_limit: 2_000_000)
+fn time(shape: Str, items: [List<Text>], minimum: Size = 1) {
+  var catalog = Lattice<Int, Text>.new(group_limit: 2_000_000, minimum_group_size: minimum)
   start = Clock.monotonic()
   for key, traits in items { catalog.insert(key, traits) }
   inserted = Clock.monotonic()
@@ -22,7 +22,7 @@ fn time(shape: Str, items: [List<Text>]) {
   insert = (inserted - start) / items.size
   lookup = (looked_up - inserted) / lookups
   remove = (Clock.monotonic() - looked_up) / items.size
-  Console.print("{shape}: {items.size} items, {groups} groups")
+  Console.print("{shape}: {items.size} items, a minimum of {minimum}, {groups} groups")
   Console.print("  mean insert {insert}, lookup {lookup}, remove {remove}")
   _ = Stdout.flush()
 }
@@ -46,4 +46,5 @@ fn main() {
   time("nested", List.filled_by(500, n => numbers(n + 2) + if n == 499 { [] } else { ["x"] }))
   time("doubling", numbers(18).map(missing => numbers(18).filter(n => n != missing)))
   time("products", with_attributes(100_000, [20, 200, 12, 6, 8, 3]))
+  time("products", with_attributes(100_000, [20, 200, 12, 6, 8, 3]), minimum: 50)
 }

@@ -58,10 +58,23 @@ fn edit_hub(edit items: Items, traits: List<Text>?) {
   if traits is some(own) { items.insert(hub, own) } else { items.remove(hub) }
 }
 
-// A lookup may have to read all the items, but only those groups that it returns.
+// A change of the minimum may have to read as much.
+fn check_minimum(edit items: Items, minimum: Size) {
+  before = copy items
+  items.set_minimum_group_size(minimum)
+  reading = time_to_read(contents(before) + before.groups() + items.groups())
+  check_time("a minimum of {minimum}", reading, () => {
+    var trial = copy before
+    time(() => { trial.set_minimum_group_size(minimum) })
+  })
+}
+
+// A lookup may have to read all the items, but only those groups that it returns. One that finds
+// too few items for a group may read them all.
 fn check_lookup(items: Items, traits: [Text]) {
   var found = items.lookup(traits) else panic("the lookup found nothing")
-  reading = time_to_read(contents(items) + found.broader + found.narrower)
+  groups = if found.is_group { found.broader + found.narrower } else { items.groups() }
+  reading = time_to_read(contents(items) + groups)
   check_time("looking up {traits.size} traits", reading, () => {
     time(() => {
       found = items.lookup(traits) else panic("the lookup found nothing")
@@ -97,6 +110,11 @@ fn a_product_with_every_value() {
   check_edit(edit items, values)
   check_lookup(items, values)
   check_edit(edit items, none)
+
+  check_minimum(edit items, 2)
+  check_edit(edit items, values)
+  check_lookup(items, values)
+  check_edit(edit items, none)
 }
 
 // Thousands of subsets of these items have a trait of their own, but only eleven are nearest.
@@ -116,6 +134,9 @@ fn a_hub_before_its_parts() {
   items.insert(hub, values)
   for key, value in values { items.insert(key, [value]) }
   check_lookup(items, [])
+
+  // The hub is in every group, and mustn't be read through for each.
+  for minimum in [2, 1] { check_minimum(edit items, minimum) }
 }
 
 // Returns a catalog with about 60,000 traits in all, or fewer if they'd form too many groups.

@@ -30,6 +30,13 @@ fn drop(edit items: Items, key: ItemKey) {
   items.remove(key)
 }
 
+fn raise_minimum(edit items: Items, minimum: Size) {
+  claim items.item_count() == (old items).item_count()
+  claim if minimum >= (old items).minimum_group_size { succeeds }
+
+  items.set_minimum_group_size(minimum)
+}
+
 fn categories(items: Items) -> List<List<Trait>> {
   claim result.size <= items.group_limit
 
@@ -48,6 +55,7 @@ fn main() {
   for key, traits in Map<ItemKey, List<Trait>>() {
     add(edit items, key, traits)
     Console.print("{categories(items)} {have_same_keys(items, traits, key)}")
+    raise_minimum(edit items, 2)
     drop(edit items, key)
   }
 }

@@ -27,7 +27,9 @@ fn try_out<K: Key + Ordered + Copy + Owned, T: Key + Ordered + Copy + Owned>(
 ) -> Size {
   var collection = Lattice<K, T>.new(group_limit: 10)
   for at, key in keys { collection.insert(key, traits[at..]) }
+  collection.set_minimum_group_size(2)
   collection.remove(keys[0])
+  collection.set_minimum_group_size(1)
   if collection.lookup(traits[2..])?.items != collection.items_with([]) { panic("a wrong lookup") }
   collection.groups().size
 }

@@ -1,0 +1,58 @@
+// Loads a shop of the owner's size with a minimum of 50 and without one, and compares their times.
+// Then it gives each collection the other's minimum, and compares their groups.
+import lattice { Lattice }
+import random
+
+type Shop = Lattice<Int, Text>
+
+const product_count = 50_000
+const minimum = 50
+
+// 5,000 such products form about 50,000 natural groups, as the owner's do.
+fn draw_product(edit rng: random.Rng) -> List<Text> {
+  value_counts = [20, 200, 12, 6, 8, 3, 40, 40, 40]
+  List.filled_by(6 + rng.below(4), at => "{at}={rng.below(rng.below(value_counts[at]) + 1)}")
+}
+
+fn time<E>(work: fn() fails E) -> Duration {
+  start = Clock.monotonic()
+  work()
+  Clock.monotonic() - start
+}
+
+fn load(edit shop: Shop, products: [List<Text>]) -> Duration {
+  time(() => {
+    for traits in products { shop.insert(shop.item_count(), traits) }
+  })
+}
+
+fn check(holds: Bool, problem: Str) {
+  if not holds { panic("{problem}") }
+}
+
+fn main() {
+  var rng = random.new(1)
+  var full = Shop.new(group_limit: 1_000_000)
+  var trimmed = Shop.new(group_limit: 1_000_000, minimum_group_size: minimum)
+
+  // They take turns, so that a busy machine holds up both alike.
+  var full_time = 0s, trimmed_time = 0s
+  for _ in 0..product_count / 100 {
+    products = List.filled_by(100, _ => draw_product(edit rng))
+    full_time += load(edit full, products)
+    trimmed_time += load(edit trimmed, products)
+  }
+
+  Console.print("{full.group_count()} groups took {full_time}")
+  Console.print("{trimmed.group_count()} groups took {trimmed_time}")
+  check(trimmed_time <= full_time * 2, "the minimum makes loading too slow")
+
+  all = full.groups()
+  categories = trimmed.groups()
+  raising = time(() => { full.set_minimum_group_size(minimum) })
+  lowering = time(() => { trimmed.set_minimum_group_size(1) })
+  Console.print("raising the minimum took {raising}, and lowering it took {lowering}")
+  check(full.groups() == categories, "raising the minimum gave other groups than loading did")
+  check(trimmed.groups() == all, "lowering the minimum gave other groups than loading did")
+  check(raising + lowering <= full_time, "changing the minimum is slower than loading afresh")
+}
