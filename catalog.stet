@@ -1,8 +1,11 @@
 // The items and their traits, with an index from each trait to the items that have it. It knows
 // nothing of groups. Every list of traits here is a set, as trait_sets makes them.
 
-import ./partition { Partition }
-import ./rules { implies, is_group }
+part proofs/tallying
+
+import ./partition { Partition, are_apart, class_size, is_in }
+import ./proofs/counting
+import ./rules { implies, is_group, match_count }
 import ./trait_sets { common, has_no_repeats, includes, is_common, is_set, is_within }
 
 internal type Catalog<K: Key + Copy + Owned, T: Key + Ordered + Copy + Owned> {
@@ -21,6 +24,13 @@ internal type Catalog<K: Key + Copy + Owned, T: Key + Ordered + Copy + Owned> {
 
 // A set of traits, and a number of items that have them.
 internal data Tally<T: Owned> { traits: List<T>, count: Int }
+
+// How many of the items that are tallied have all these traits.
+internal spec fn total_with<T: Ordered + Owned>(tallies: [Tally<T>], traits: [T]) -> Int {
+  opaque
+
+  tallies.sum(tally => if is_within(traits, tally.traits) { tally.count } else { 0 })
+}
 
 // Whether the index says that the item in this row has this trait.
 spec fn lists<T: Key + Owned>(holders: Map<T, Set<Int>>, each: T, row: Int) -> Bool {
@@ -252,12 +262,41 @@ internal fn Catalog.overlaps(self, traits: [T], ignored: K? = none) -> List<List
 // Returns the same overlaps, each with the number of items that have just that one.
 internal fn Catalog.tallies(self, traits: [T], ignored: K? = none) -> List<Tally<T>> {
   proved require is_set(traits)
+  claim @are_tallied(result, traits, ignored)
 
   classes = @classes_by(traits)
-  sizes = classes.sizes(@row_of(ignored))
-  classes.representatives(@row_of(ignored)).map(row => {
+  ignored_row = @row_of(ignored)
+  sizes = classes.sizes(ignored_row)
+  rows = classes.representatives(ignored_row)
+  tallies = rows.map(row => {
     Tally { traits: common(traits, @items.value_at(row)), count: sizes[classes.class_of[row]] }
   })
+
+  prove every part: List<T> {
+    if is_within(part, traits) {
+      total_with(tallies, part) == match_count(@items, part, ignored)
+    }
+  } by {
+    tallies_add_up(self, traits, ignored, classes.class_of, rows, tallies, part)
+  }
+
+  tallies
+}
+
+// Whether these have each item's overlap with the traits, and nothing else, and count the items.
+internal spec fn Catalog.are_tallied(self, tallies: [Tally<T>], traits: [T], ignored: K?) -> Bool {
+  (every tally in tallies {
+    tally.count >= 0
+      and any key, own in @items { key != ignored and is_common(tally.traits, traits, own) }
+  })
+    and (every key, own in @items {
+      key == ignored or any tally in tallies { is_common(tally.traits, traits, own) }
+    })
+    and every part: List<T> {
+      if is_within(part, traits) {
+        total_with(tallies, part) == match_count(@items, part, ignored)
+      }
+    }
 }
 
 // Sorts the rows by which of these traits they have. Many items have the same overlap, and this

@@ -7,14 +7,18 @@
 
 pub module
 
-part search, proofs/by_key
+part search, proofs/by_key, proofs/new_minimum
 
 import ./catalog { Catalog }
 import ./descent { Descent }
 import ./masks { Mask }
 import ./neighbors
-import ./rules { are_neighbors, has_match, implies, is_category, is_group }
-import ./proofs/theory { all_have_least, is_added, is_gained, is_overlap }
+import ./rules {
+  are_neighbors, has_match, implies, is_category, is_group, is_just_above, match_count,
+}
+import ./proofs/counting
+import ./proofs/minimum_theory { is_gained }
+import ./proofs/theory { all_have_least, is_added, is_closed, is_overlap }
 import ./trait_sets {
   common, general_first, has_no_repeats, includes, is_common, is_general_first, is_set, is_within,
 }
@@ -172,19 +176,55 @@ pub fn Lattice.lookup(self, traits: [T]) -> Lookup<K, T>? {
   prove has_match(items, group, none) by { prove @catalog.matches(rows[0], group) }
   prove is_group(items, group, none) and @catalog.are_rows_with(rows, group)
   prove @are_keys_with(@keys_at(rows), traits) and @are_keys_with(@keys_at(rows), group)
-  is_big_enough = rows.size >= @minimum_group_size
+  proof counting.rows_give_count(items, group, none, rows)
   Lookup {
     items: @keys_at(rows),
     traits: group,
     further_traits: trait_sets.without(group, wanted),
-    broader: if is_big_enough {
-      neighbors.broader(@catalog, group)
-    } else {
-      neighbors.nearest_above(@group_traits, group)
-    },
+    broader: @broader(group, rows.size),
     narrower: neighbors.narrower(@catalog, group, rows, @minimum_group_size),
-    is_group: is_big_enough,
+    is_group: rows.size >= @minimum_group_size,
   }
+}
+
+// Returns the nearest of the collection's groups above a natural group that has `size` items.
+fn Lattice.broader(self, group: [T], size: Size) -> List<List<T>> {
+  spec items = @catalog.items
+  spec minimum = @minimum_group_size
+
+  proved require is_group(items, group, none) and size == match_count(items, group, none)
+  claim every upper: List<T> {
+    result.has(upper)
+      == (is_category(items, minimum, upper, none) and are_neighbors(items, minimum, upper, group))
+  }
+
+  claim is_general_first(result)
+
+  if size >= @minimum_group_size {
+    prove every upper: List<T> {
+      is_just_above(items, upper, group)
+        == (is_category(items, minimum, upper, none)
+          and are_neighbors(items, minimum, upper, group))
+    } by {
+      minimum_theory.neighbors_are_natural(items, minimum, upper, group)
+    }
+
+    return neighbors.broader(@catalog, group)
+  }
+
+  // Any number of small groups may lie between, so it looks among those that are stored.
+  var above = List<List<T>>()
+  for upper in @group_traits {
+    invariant every each: List<T> {
+      above.has(each)
+        == (@group_traits.has(each) and not _rest.has(each) and is_within(each, group))
+    }
+
+    if includes(group, upper) { above.push(upper) }
+  }
+
+  proof minimum_theory.largest_are_neighbors(items, minimum, group, above)
+  neighbors.most_specific(above)
 }
 
 fn Lattice.keys_at(self, rows: [Int]) -> List<K> {
@@ -193,7 +233,7 @@ fn Lattice.keys_at(self, rows: [Int]) -> List<K> {
     result.has(key) == (@catalog.items.position(key) is some(row) and rows.has(row))
   }
 
-  claim is_set(result)
+  claim is_set(result) and result.size == rows.size
 
   var keys: List<K> = rows.map(row => @catalog.items.key_at(row))
   keys.sort()
@@ -224,6 +264,7 @@ pub fn Lattice.insert(edit self, key: K, traits: [T]) -> ignorable Changes<T> fa
     }
   }
 
+  spec minimum = @minimum_group_size
   set = trait_sets.of(traits)
   lost = @groups_that_need(key)
   room = @group_limit - (@group_traits.size - lost.size)
@@ -236,8 +277,8 @@ pub fn Lattice.insert(edit self, key: K, traits: [T]) -> ignorable Changes<T> fa
       if wanted.is_with_item(self, key, traits) { wanted.group_count() > @group_limit }
     } by {
       if wanted.catalog.items.get(key) is some(own) { trait_sets.same_traits(own, set) }
-      theory.others_are_unaffected(@catalog.items, wanted.catalog.items, key, set)
-      theory.groups_with_item(wanted.catalog.items, key)
+      minimum_theory.others_are_unaffected(@catalog.items, wanted.catalog.items, minimum, key, set)
+      minimum_theory.groups_with_item(wanted.catalog.items, minimum, key)
       theory.least_count(@group_traits, lost, gained, wanted.group_traits)
     }
 
@@ -245,9 +286,9 @@ pub fn Lattice.insert(edit self, key: K, traits: [T]) -> ignorable Changes<T> fa
   }
 
   @catalog.put(key, set)
-  proof theory.others_are_unaffected(old @catalog.items, @catalog.items, key, set)
-  proof theory.groups_with_item(@catalog.items, key)
-  proof theory.groups_with_item(old @catalog.items, key)
+  proof minimum_theory.others_are_unaffected(old @catalog.items, @catalog.items, minimum, key, set)
+  proof minimum_theory.groups_with_item(@catalog.items, minimum, key)
+  proof minimum_theory.groups_with_item(old @catalog.items, minimum, key)
   regroup(edit @group_traits, lost, gained)
 }
 
@@ -266,7 +307,10 @@ pub fn Lattice.remove(edit self, key: K) -> ignorable Changes<T>? {
   if not @catalog.items.has(key) { return none }
   lost = @groups_that_need(key)
   @catalog.remove(key)
-  proof theory.others_are_unaffected(old @catalog.items, @catalog.items, key, [])
+  spec minimum = @minimum_group_size
+  proof minimum_theory.others_are_unaffected(old @catalog.items, @catalog.items, minimum, key, [])
+  proof minimum_theory.groups_with_item(@catalog.items, minimum, key)
+  proof minimum_theory.groups_with_item(old @catalog.items, minimum, key)
   regroup(edit @group_traits, lost, Set())
 }
 
@@ -293,7 +337,18 @@ pub fn Lattice.set_minimum_group_size(edit self, minimum: Size) -> ignorable Cha
   }
 
   groups = @groups_at(minimum)
-  if groups.size > @group_limit { fail MinimumTooLow { limit: @group_limit } }
+  proof raising_adds_none(self, minimum, groups)
+  if groups.size > @group_limit {
+    prove every wanted: Lattice<K, T> {
+      if wanted.minimum_group_size == minimum and wanted.has_same_items(self) {
+        wanted.group_count() > @group_limit
+      }
+    } by {
+      has_as_many(wanted, self, groups)
+    }
+
+    fail MinimumTooLow { limit: @group_limit }
+  }
 
   changes = Changes {
     appeared: only_in(groups, @group_traits),
@@ -314,9 +369,25 @@ fn Lattice.groups_at(self, minimum: Size) -> Set<List<T>> {
     if is_category(@catalog.items, minimum, group, none) { result.has(group) }
   }
 
-  var groups = Descent.new(@catalog.tallies(@catalog.traits()), max(minimum, 1))
-  var found = Set<List<T>>()
-  while found.size <= @group_limit and groups.next() is some(group) { found.add(group.traits) }
+  traits = @catalog.traits()
+  tallies = @catalog.tallies(traits)
+  proof minimum_theory.overlaps_give_groups(@catalog, traits, none, tallies, max(minimum, 1))
+  proof minimum_theory.all_are_within(@catalog.items, minimum, traits)
+  var groups = Descent.new(tallies, max(minimum, 1)), found = Set<List<T>>()
+  while found.size <= @group_limit {
+    invariant found.size <= @group_limit + 1
+    invariant every each in found { is_category(@catalog.items, minimum, each, none) }
+    invariant every each: List<T> {
+      groups.is_left(each)
+        == (is_category(@catalog.items, minimum, each, none) and not found.has(each))
+    }
+
+    decreases @group_limit + 1 - found.size
+
+    group = groups.next() else break
+    found.add(group.traits)
+  }
+
   found
 }
 
@@ -360,6 +431,7 @@ fn only_in<T: Key + Ordered + Copy + Owned>(
   }
 
   claim is_general_first(result)
+  claim if every group in groups { others.has(group) } { result.is_empty() }
 
   general_first(groups.difference(others).into_list())
 }
@@ -373,9 +445,9 @@ pub proof fn groups_follow_contents<K: Key + Ordered + Copy + Owned, T: Key + Or
   require max(a.minimum_group_size, 1) == max(b.minimum_group_size, 1)
   claim every group: List<T> { a.group_traits.has(group) == b.group_traits.has(group) }
 
-  prove every key, own in a.catalog.items { b.catalog.items.get(key) == own }
-
-  prove every key, own in b.catalog.items { a.catalog.items.get(key) == own }
+  minimum_theory.same_groups(
+    a.catalog.items, a.minimum_group_size, b.catalog.items, b.minimum_group_size,
+  )
 }
 
 // The claims above are written in these terms, and those of rules.stet.

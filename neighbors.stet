@@ -2,9 +2,10 @@
 // edit can change a great many of them, and a lookup only needs those of one group.
 
 import ./catalog { Catalog }
+import ./proofs/minimum_theory
 import ./proofs/neighbor_theory { are_parts, having, is_largest }
-import ./rules { is_group, is_just_above, match_count }
-import ./trait_sets { general_first, has_no_repeats, includes, is_general_first, is_set, is_within }
+import ./rules { are_neighbors, is_category, is_group, is_just_above, match_count }
+import ./trait_sets { general_first, has_no_repeats, is_general_first, is_set, is_within }
 
 // Returns the nearest broader groups, from general to specific.
 //
@@ -26,14 +27,18 @@ internal fn broader<K: Key + Copy + Owned, T: Key + Ordered + Copy + Owned>(
   general_first(largest(overlaps))
 }
 
-// Returns the most specific of these groups that have only traits of `group`, from general to
-// specific. It's for a group that's too small to be among them, and may be any distance below.
-internal fn nearest_above<T: Key + Ordered + Copy + Owned>(
-  groups: Set<List<T>>,
-  group: [T],
+// Returns those of these groups that have none of the others below them, from general to specific.
+internal fn most_specific<T: Key + Ordered + Copy + Owned>(
+  take groups: List<List<T>>,
 ) -> List<List<T>> {
-  above = general_first(groups.filter(upper => includes(group, upper)).into_list())
-  general_first(largest(above))
+  proved require every group in groups { is_set(group) }
+  claim every group: List<T> {
+    result.has(group) == ((old groups).has(group) and is_largest(old groups, group))
+  }
+
+  claim is_general_first(result)
+
+  general_first(largest(general_first(groups)))
 }
 
 // Returns the nearest narrower groups that have at least `minimum` items, from general to specific.
@@ -50,8 +55,8 @@ internal fn narrower<K: Key + Copy + Owned, T: Key + Ordered + Copy + Owned>(
   proved require is_group(catalog.items, group, none) and catalog.are_rows_with(rows, group)
   claim every lower: List<T> {
     result.has(lower)
-      == (is_just_above(catalog.items, group, lower)
-        and match_count(catalog.items, lower, none) >= minimum)
+      == (is_category(catalog.items, minimum, lower, none)
+        and are_neighbors(catalog.items, minimum, group, lower))
   }
 
   claim is_general_first(result)
@@ -59,20 +64,33 @@ internal fn narrower<K: Key + Copy + Owned, T: Key + Ordered + Copy + Owned>(
   // With the rows in order, each part is a set, just as a list of traits is.
   ascending = trait_sets.of(rows)
   by_trait = rows_by_trait(catalog, group, ascending)
-  parts = general_first(by_trait.values().filter(part => part.size >= minimum))
+  spec parts = by_trait.values()
   prove every part in parts {
     any _, its_rows in by_trait { its_rows == part }
   }
 
-  widest = largest(parts)
+  prove every part in parts { is_set(part) }
+  big_parts = general_first(by_trait.values().filter(part => part.size >= minimum))
+  widest = largest(big_parts)
+  proof neighbor_theory.largest_are_big(parts, big_parts, minimum)
   prove every part in widest {
     part.size > 0 and every row in part { 0 <= row < catalog.items.size }
   }
 
   nearest = widest.map(part => catalog.shared_by(part))
   proof neighbor_theory.widest_are_nearest(
-    catalog, group, ascending, by_trait, parts, widest, nearest,
+    catalog, group, ascending, by_trait, parts, minimum, widest, nearest,
   )
+
+  prove every lower: List<T> {
+    if match_count(catalog.items, lower, none) >= minimum {
+      are_neighbors(catalog.items, minimum, group, lower)
+        == is_just_above(catalog.items, group, lower)
+    }
+  } by {
+    minimum_theory.neighbors_are_natural(catalog.items, minimum, group, lower)
+  }
+
   general_first(nearest)
 }
 

@@ -26,9 +26,9 @@ fn use_everything<K: Key + Ordered + Copy + Owned, T: Key + Ordered + Copy + Own
   key: K,
   traits: List<T>,
 ) {
-  var items = Lattice<K, T>.new(group_limit: 1)
+  var items = Lattice<K, T>.new(group_limit: 1, minimum_group_size: traits.size)
   _ = insert_then_remove(edit items, key, traits)
-  _ = items.set_minimum_group_size(2) catch _ { Changes {} }
+  _ = try_another_minimum(edit items, 2)
   _ = (items.item_count(), items.group_count(), items.traits_of(key))
   _ = (items.groups(), items.items_with(traits), items.lookup(traits))
   _ = a_group_has_what_its_items_share(items, traits)
@@ -37,6 +37,7 @@ fn use_everything<K: Key + Ordered + Copy + Owned, T: Key + Ordered + Copy + Own
   _ = same_contents_have_same_groups(items, items)
   _ = every_item_can_be_found(items, key, traits)
   _ = every_group_can_be_looked_up(items, traits)
+  _ = every_neighbor_is_listed(items, traits, traits)
 }
 
 // Each law makes the real calls, which the `must` lines above show to return.
@@ -44,13 +45,16 @@ fn use_everything<K: Key + Ordered + Copy + Owned, T: Key + Ordered + Copy + Own
 // The next two restate the spec's rule without rules.stet, so they'd fail if that defined it
 // wrongly.
 
-// A group has some items, which are exactly those with all its traits, and it has exactly the
+// A group has enough items, which are exactly those with all its traits, and it has exactly the
 // traits common to them.
 fn a_group_has_what_its_items_share<K: Key + Ordered + Copy + Owned, T: Key + Ordered + Copy + Owned>(
   items: Lattice<K, T>,
   group: List<T>,
 ) -> List<K>? {
-  claim if result is some(keys) { not keys.is_empty() }
+  claim if result is some(keys) {
+    not keys.is_empty() and keys.size >= items.minimum_group_size
+  }
+
   claim if result is some(keys) {
     every key: K {
       keys.has(key) == (items.traits_of(key) is some(own) and every each in group { own.has(each) })
@@ -62,10 +66,11 @@ fn a_group_has_what_its_items_share<K: Key + Ordered + Copy + Owned, T: Key + Or
   if not items.groups().has(group) { return none }
   keys = items.items_with(group)
   proof lattice.group_is_shared(items, keys, group)
+  proof lattice.keys_are_counted(items, keys, group)
   keys
 }
 
-// No category is missed: whatever some items have in common is a group.
+// No category is missed: whatever some items have in common is a group, if enough items have it.
 fn what_items_share_is_a_group<K: Key + Ordered + Copy + Owned, T: Key + Ordered + Copy + Owned>(
   items: Lattice<K, T>,
   keys: [K],
@@ -77,9 +82,12 @@ fn what_items_share_is_a_group<K: Key + Ordered + Copy + Owned, T: Key + Ordered
 
   claim if are_shared and trait_sets.is_set(traits) { result }
 
+  matching = items.items_with(traits)
+  if matching.size < items.minimum_group_size { return true }
   groups = items.groups()
   prove if are_shared and trait_sets.is_set(traits) { groups.has(traits) } by {
     lattice.shared_is_group(items, keys, traits)
+    lattice.keys_are_counted(items, matching, traits)
   }
 
   groups.has(traits)
@@ -96,7 +104,11 @@ fn links_go_both_ways<K: Key + Ordered + Copy + Owned, T: Key + Ordered + Copy +
 
   upper = items.lookup(general) else return true
   lower = items.lookup(specific) else return true
-  if not upper.narrower.has(lower.traits) { return not lower.broader.has(upper.traits) }
+  if not upper.narrower.has(lower.traits) {
+    return not (lower.is_group and lower.broader.has(upper.traits))
+  }
+
+  proof lattice.broader_is_enough(items, upper.traits, lower.traits)
   prove if lower.items == upper.items { lower.traits == upper.traits } by {
     lattice.group_is_shared(items, lower.items, lower.traits)
     lattice.group_is_shared(items, upper.items, upper.traits)
@@ -108,12 +120,14 @@ fn links_go_both_ways<K: Key + Ordered + Copy + Owned, T: Key + Ordered + Copy +
     and lower.items.all(key => upper.items.has(key))
 }
 
-// The groups depend only on the current contents, and not on the limit or on any earlier edit.
+// The groups depend only on the current contents and minimum, and not on the limit or on any
+// earlier edit.
 fn same_contents_have_same_groups<K: Key + Ordered + Copy + Owned, T: Key + Ordered + Copy + Owned>(
   a: Lattice<K, T>,
   b: Lattice<K, T>,
 ) -> Bool {
   proved require every key: K { a.traits_of(key) == b.traits_of(key) }
+  proved require max(a.minimum_group_size, 1) == max(b.minimum_group_size, 1)
   claim result
 
   proof lattice.groups_follow_contents(a, b)
@@ -144,7 +158,37 @@ fn every_group_can_be_looked_up<K: Key + Ordered + Copy + Owned, T: Key + Ordere
   if not items.groups().has(group) { return true }
   found = items.lookup(group) else return false
   proof trait_sets.same_traits(found.traits, group)
-  found.traits == group
+  found.traits == group and found.is_group
+}
+
+// A lookup never offers a group that isn't listed, even if its own items are too few for one.
+fn every_neighbor_is_listed<K: Key + Ordered + Copy + Owned, T: Key + Ordered + Copy + Owned>(
+  items: Lattice<K, T>,
+  traits: [T],
+  neighbor: List<T>,
+) -> Bool {
+  claim result
+
+  found = items.lookup(traits) else return true
+  proof lattice.broader_is_enough(items, found.traits, neighbor)
+  if found.narrower.has(neighbor) { return found.is_group and items.groups().has(neighbor) }
+  not found.broader.has(neighbor) or items.groups().has(neighbor)
+}
+
+// Someone who tries out another minimum can always go back, and has the same groups as before.
+fn try_another_minimum<K: Key + Ordered + Copy + Owned, T: Key + Ordered + Copy + Owned>(
+  edit items: Lattice<K, T>,
+  minimum: Size,
+) -> Bool {
+  claim result
+
+  first_minimum = items.minimum_group_size
+  before = items.groups()
+  _ = items.set_minimum_group_size(minimum) catch _ { Changes {} }
+  _ = items.set_minimum_group_size(first_minimum) catch _ { return false }
+  after = items.groups()
+  proof trait_sets.same_groups(before, after)
+  before == after
 }
 
 // Trying out a new item leaves no trace in the groups, whether or not it's refused.

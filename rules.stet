@@ -37,18 +37,18 @@ internal spec fn is_group<K: Key, T: Ordered>(
 }
 
 // How many items have all these traits.
-internal spec fn match_count<K: Key, T: Ordered>(
+internal spec fn match_count<K: Key + Copy, T: Ordered>(
   items: Map<K, List<T>>,
   traits: [T],
   ignored: K?,
 ) -> Int {
   opaque
 
-  items.count((key, own) => key != ignored and is_within(traits, own))
+  items.keys().count(key => key != ignored and is_within(traits, items[key]))
 }
 
 // Whether this is a natural group with enough items to be one of the collection's groups.
-internal spec fn is_category<K: Key, T: Ordered>(
+internal spec fn is_category<K: Key + Copy, T: Ordered>(
   items: Map<K, List<T>>,
   minimum: Int,
   traits: [T],
@@ -78,7 +78,7 @@ internal spec fn is_just_above<K: Key, T: Ordered>(
 
 // Whether these are two natural groups, the first is broader, and only groups that are too small
 // lie between them.
-internal spec fn are_neighbors<K: Key, T: Ordered>(
+internal spec fn are_neighbors<K: Key + Copy, T: Ordered>(
   items: Map<K, List<T>>,
   minimum: Int,
   upper: [T],

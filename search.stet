@@ -15,7 +15,7 @@ fn Lattice.groups_that_need(self, key: K) -> Set<List<T>> {
         and not is_category(@catalog.items, @minimum_group_size, group, key))
   }
 
-  proof theory.groups_with_item(@catalog.items, key)
+  proof minimum_theory.groups_with_item(@catalog.items, @minimum_group_size, key)
   traits = @traits_of(key) else return Set()
   @groups_added_by(key, traits, room: Int.max_value())
 }
@@ -33,6 +33,7 @@ fn Lattice.groups_added_by(self, key: K, traits: [T], room: Int) -> Set<List<T>>
   }
 
   if @minimum_group_size > 1 { return @search_down(key, traits, room) }
+  proof minimum_theory.none_is_too_small(items, @minimum_group_size, key, traits)
   @search_up(key, traits, room)
 }
 
@@ -48,15 +49,43 @@ fn Lattice.search_down(self, key: K, traits: [T], room: Int) -> Set<List<T>> {
     if is_gained(items, @minimum_group_size, key, traits, group) { result.has(group) }
   }
 
-  if not @catalog.items.has(key) and @group_traits.has(traits) { return Set() }
+  minimum = @minimum_group_size
+  if not @catalog.items.has(key) and @group_traits.has(traits) {
+    proof minimum_theory.nothing_is_gained(items, minimum, key, traits)
+    return Set()
+  }
 
   // The item would be in each of these groups, so they need one fewer of the others.
-  var groups = Descent.new(@catalog.tallies(traits, ignored: key), @minimum_group_size - 1)
-  var added = Set<List<T>>()
-  while added.size <= room and groups.next() is some(group) {
-    if group.count < @minimum_group_size or not @others_form(key, group.traits) {
-      added.add(group.traits)
+  tallies = @catalog.tallies(traits, ignored: key)
+  proof minimum_theory.overlaps_give_groups(@catalog, traits, key, tallies, minimum - 1)
+  proof minimum_theory.theirs_are_kept(items, minimum, key)
+  var groups = Descent.new(tallies, minimum - 1), added = Set<List<T>>()
+  spec var unmet = SpecSet.of(@group_traits.keys())
+  while added.size <= room {
+    invariant added.size <= max(room, 0) + 1
+    invariant every each in added {
+      is_gained(items, minimum, key, traits, each) and not groups.is_left(each)
     }
+
+    invariant every each: List<T> {
+      if is_gained(items, minimum, key, traits, each) { added.has(each) or groups.is_left(each) }
+    }
+
+    invariant every each: List<T> {
+      if groups.is_left(each) {
+        is_closed(items, key, traits, each)
+          and groups.count_of(each) == match_count(items, each, key)
+          and groups.count_of(each) + 1 >= minimum
+          and (unmet.has(each) or not @group_traits.has(each))
+      }
+    }
+
+    // Each group that it meets is either added, or one of the collection's that it hadn't met.
+    decreases (room + 1 - added.size, unmet.size())
+
+    group = groups.next() else break
+    spec unmet = unmet.without(group.traits)
+    if group.count < minimum or not @others_form(key, group.traits) { added.add(group.traits) }
   }
 
   added

@@ -43,3 +43,28 @@ internal proof fn shared_is_group<K: Key + Ordered + Copy + Owned, T: Key + Orde
   prove every key in keys { items.get(key) is some(own) and is_within(traits, own) }
   prove items.get(keys[0]) is some(own) and is_within(traits, own)
 }
+
+internal proof fn keys_are_counted<K: Key + Ordered + Copy + Owned, T: Key + Ordered + Copy + Owned>(
+  lattice: Lattice<K, T>,
+  keys: [K],
+  traits: [T],
+) {
+  require lattice.are_keys_with(keys, traits), is_set(keys)
+  claim keys.size == match_count(lattice.catalog.items, traits, none)
+
+  counting.keys_give_count(lattice.catalog.items, traits, none, keys)
+}
+
+internal proof fn broader_is_enough<K: Key + Ordered + Copy + Owned, T: Key + Ordered + Copy + Owned>(
+  lattice: Lattice<K, T>,
+  upper: [T],
+  lower: [T],
+) {
+  spec items = lattice.catalog.items
+
+  claim if is_within(upper, lower) {
+    match_count(items, lower, none) <= match_count(items, upper, none)
+  }
+
+  counting.narrower_has_fewer(items, upper, lower)
+}

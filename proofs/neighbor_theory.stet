@@ -1,7 +1,8 @@
 // The facts about neighboring groups that the proofs rest on. Nothing here is compiled.
 
 import ../catalog { Catalog }
-import ../rules { implies, is_group, is_just_above }
+import ./counting
+import ../rules { implies, is_group, is_just_above, match_count }
 import ./theory { is_overlap }
 import ../trait_sets { has_no_repeats, is_common, is_set, is_within, same_traits }
 
@@ -77,7 +78,7 @@ pub spec fn are_parts<K: Key + Copy + Owned, T: Key + Ordered + Copy + Owned>(
 
 // Whether a List could hold these. `is_just_above` only speaks of such groups, and a lemma's lists
 // can be of any size. The prover lets that pass here, but not in a user's release.
-spec fn fits<T>(traits: [T]) -> Bool { traits.size <= 1 << 48 }
+pub spec fn fits<T>(traits: [T]) -> Bool { traits.size <= 1 << 48 }
 
 // A group that lies between two neighbors is one of them.
 proof fn nothing_between<K: Key, T: Ordered>(
@@ -333,6 +334,44 @@ proof fn shared_is_part<K: Key + Copy + Owned, T: Key + Ordered + Copy + Owned>(
   prove every other: T { traits.has(other) == brings(items, group, picked, other) }
 }
 
+// The rows with a further trait are all the items of the part that it picks out.
+proof fn part_gives_count<K: Key + Copy + Owned, T: Key + Ordered + Copy + Owned>(
+  catalog: Catalog<K, T>,
+  group: [T],
+  rows: [Int],
+  picked: T,
+  traits: [T],
+) {
+  spec items = catalog.items
+  spec part = having(items, rows, picked)
+
+  require catalog.are_rows_with(rows, group), is_part(items, group, picked, traits), is_set(part)
+
+  claim part.size == match_count(items, traits, none)
+
+  part_is_group(items, group, picked, traits)
+  prove every row: Int {
+    part.has(row) == (catalog.matches(row, group) and items.value_at(row).has(picked))
+  }
+
+  prove every row: Int { part.has(row) == catalog.matches(row, traits) }
+  counting.rows_give_count(items, traits, none, part)
+}
+
+// A set that's within another is no larger, so leaving out the small ones makes no other largest.
+pub proof fn largest_are_big(sets: [List<Int>], big: [List<Int>], minimum: Int) {
+  require every set in sets { is_set(set) }
+  require every set in sets { set.size < minimum or big.has(set) }
+  require every set in big { sets.has(set) and set.size >= minimum }
+  claim every set in big { is_largest(big, set) == is_largest(sets, set) } by {
+    prove every other in sets {
+      if is_within(set, other) { big.has(other) }
+    } by {
+      trait_sets.part_is_smaller(set, other)
+    }
+  }
+}
+
 // What one of the widest parts shares is a nearest narrower group, and picks out just that part.
 proof fn widest_gives_nearest<K: Key + Copy + Owned, T: Key + Ordered + Copy + Owned>(
   catalog: Catalog<K, T>,
@@ -380,9 +419,11 @@ proof fn nearest_has_widest<K: Key + Copy + Owned, T: Key + Ordered + Copy + Own
   require are_parts(catalog, group, rows, by_trait), are_listed(by_trait, parts)
 
   claim any part in parts {
-    is_largest(parts, part) and every traits: List<T> {
-      if catalog.are_shared_by(part, traits) { traits == lower }
-    }
+    is_largest(parts, part)
+      and part.size == match_count(items, lower, none)
+      and every traits: List<T> {
+        if catalog.are_shared_by(part, traits) { traits == lower }
+      }
   }
 
   if lower.first_where(each => not group.has(each)) is some(picked) {
@@ -390,6 +431,7 @@ proof fn nearest_has_widest<K: Key + Copy + Owned, T: Key + Ordered + Copy + Own
     part_is_judged(catalog, group, rows, by_trait, parts, picked, lower)
     part = by_trait[picked]
     prove parts.has(part) and is_largest(parts, part)
+    part_gives_count(catalog, group, rows, picked, lower)
     prove every traits: List<T> {
       if catalog.are_shared_by(part, traits) { traits == lower }
     } by {
@@ -401,12 +443,14 @@ proof fn nearest_has_widest<K: Key + Copy + Owned, T: Key + Ordered + Copy + Own
 }
 
 // The nearest narrower groups are what the widest parts share, and no two of those are the same.
+// Here both are limited to those with at least `minimum` items.
 pub proof fn widest_are_nearest<K: Key + Copy + Owned, T: Key + Ordered + Copy + Owned>(
   catalog: Catalog<K, T>,
   group: [T],
   rows: [Int],
   by_trait: Map<T, List<Int>>,
   parts: [List<Int>],
+  minimum: Int,
   widest: [List<Int>],
   nearest: [List<T>],
 ) {
@@ -416,14 +460,18 @@ pub proof fn widest_are_nearest<K: Key + Copy + Owned, T: Key + Ordered + Copy +
   require are_parts(catalog, group, rows, by_trait), are_listed(by_trait, parts)
   require has_no_repeats(widest),
     every part: List<Int> {
-      widest.has(part) == (parts.has(part) and is_largest(parts, part))
+      widest.has(part) == (parts.has(part) and is_largest(parts, part) and part.size >= minimum)
     }
 
   require every traits in nearest { fits(traits) }
   require nearest.size == widest.size,
     every at, part in widest { catalog.are_shared_by(part, nearest[at]) }
 
-  claim every lower: List<T> { nearest.has(lower) == is_just_above(items, group, lower) }
+  claim every lower: List<T> {
+    nearest.has(lower)
+      == (is_just_above(items, group, lower) and match_count(items, lower, none) >= minimum)
+  }
+
   claim has_no_repeats(nearest)
 
   prove every at, part in widest {
@@ -433,8 +481,15 @@ pub proof fn widest_are_nearest<K: Key + Copy + Owned, T: Key + Ordered + Copy +
     widest_gives_nearest(catalog, group, rows, by_trait, parts, part, nearest[at])
   }
 
+  prove every at, part in widest { part.size == match_count(items, nearest[at], none) } by {
+    prove parts.has(part) and is_set(part)
+    counting.rows_give_count(items, nearest[at], none, part)
+  }
+
   prove every lower: List<T> {
-    if is_just_above(items, group, lower) { nearest.has(lower) }
+    if is_just_above(items, group, lower) and match_count(items, lower, none) >= minimum {
+      nearest.has(lower)
+    }
   } by {
     nearest_has_widest(catalog, group, rows, by_trait, parts, lower)
   }

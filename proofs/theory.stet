@@ -1,13 +1,13 @@
 // The facts about groups that the proofs rest on. Nothing here is compiled.
 
 import ../masks { Mask }
-import ../rules { has_match, implies, is_category, is_group, match_count }
+import ../rules { has_match, implies, is_group }
 import ../trait_sets { is_common, is_set, is_within, same_traits }
 
 // Whether `group` would be a group if the item with this key had these traits, and was in it.
 pub spec fn is_closed<K: Key, T: Ordered>(
   items: Map<K, List<T>>,
-  key: K,
+  key: K?,
   traits: [T],
   group: [T],
 ) -> Bool {
@@ -24,19 +24,6 @@ pub spec fn is_added<K: Key, T: Ordered>(
   group: [T],
 ) -> Bool {
   is_closed(items, key, traits, group) and not is_group(items, group, key)
-}
-
-// Whether it would be one with enough items, and the other items aren't enough to form it already.
-pub spec fn is_gained<K: Key, T: Ordered>(
-  items: Map<K, List<T>>,
-  minimum: Int,
-  key: K,
-  traits: [T],
-  group: [T],
-) -> Bool {
-  is_closed(items, key, traits, group)
-    and match_count(items, group, key) + 1 >= minimum
-    and not is_category(items, minimum, group, key)
 }
 
 // Whether `overlap` is what one of the other items has of these traits.

@@ -1,0 +1,247 @@
+// The facts about groups with enough items that the proofs rest on. Nothing here is compiled.
+
+import ../catalog { Catalog, Tally, total_with }
+import ./counting
+import ../descent { are_sound, is_wanted }
+import ../rules {
+  are_neighbors, has_match, implies, is_category, is_group, is_just_above, match_count,
+}
+import ./neighbor_theory { fits, is_largest }
+import ./theory { is_added, is_closed }
+import ../trait_sets { is_common, is_set, is_within }
+
+// Whether `group` would be one of the collection's if the item with this key had these traits, and
+// wouldn't be without that item.
+pub spec fn is_gained<K: Key + Copy, T: Ordered>(
+  items: Map<K, List<T>>,
+  minimum: Int,
+  key: K,
+  traits: [T],
+  group: [T],
+) -> Bool {
+  is_closed(items, key, traits, group)
+    and match_count(items, group, key) + 1 >= minimum
+    and not is_category(items, minimum, group, key)
+}
+
+// The collection's groups are those that the other items form, and those that it gains by this one.
+pub proof fn groups_with_item<K: Key + Copy, T: Ordered>(
+  items: Map<K, List<T>>,
+  minimum: Int,
+  key: K,
+) {
+  claim every group: List<T> {
+    is_category(items, minimum, group, none)
+      == (is_category(items, minimum, group, key)
+        or (items.get(key) is some(own) and is_gained(items, minimum, key, own, group)))
+  } by {
+    theory.groups_with_item(items, key)
+    counting.count_with_item(items, key, group)
+  }
+}
+
+// Changing one item has no effect on what the others form, or on what it could add to that.
+pub proof fn others_are_unaffected<K: Key + Copy, T: Ordered>(
+  before: Map<K, List<T>>,
+  after: Map<K, List<T>>,
+  minimum: Int,
+  key: K,
+  traits: [T],
+) {
+  require every other: K { other == key or after.get(other) == before.get(other) }
+  claim every group: List<T> {
+    is_category(before, minimum, group, key) == is_category(after, minimum, group, key)
+  }
+
+  claim every group: List<T> {
+    is_gained(before, minimum, key, traits, group) == is_gained(after, minimum, key, traits, group)
+  }
+
+  theory.others_are_unaffected(before, after, key, traits)
+  prove every group: List<T> {
+    match_count(before, group, key) == match_count(after, group, key)
+  } by {
+    counting.same_count(before, after, group, key)
+  }
+}
+
+// The groups depend only on the contents and the minimum, of which 0 acts as 1.
+pub proof fn same_groups<K: Key + Copy, T: Ordered>(
+  a: Map<K, List<T>>,
+  a_minimum: Int,
+  b: Map<K, List<T>>,
+  b_minimum: Int,
+) {
+  require max(a_minimum, 1) == max(b_minimum, 1), every key: K { a.get(key) == b.get(key) }
+  claim every group: List<T> {
+    is_category(a, a_minimum, group, none) == is_category(b, b_minimum, group, none)
+  }
+
+  prove every key, own in a { b.get(key) == own }
+  prove every key, own in b { a.get(key) == own }
+  prove every group: List<T> { is_group(a, group, none) == is_group(b, group, none) }
+  prove every group: List<T> {
+    match_count(a, group, none) == match_count(b, group, none)
+      and (not is_group(a, group, none) or match_count(a, group, none) >= 1)
+  } by {
+    counting.same_count(a, b, group, none)
+    counting.count_shows_match(a, group, none)
+  }
+}
+
+// A minimum of 0 or 1 leaves no natural group out.
+pub proof fn none_is_too_small<K: Key + Copy, T: Ordered>(
+  items: Map<K, List<T>>,
+  minimum: Int,
+  key: K,
+  traits: [T],
+) {
+  require minimum <= 1
+  claim every group: List<T> {
+    is_category(items, minimum, group, none) == is_group(items, group, none)
+  } by {
+    counting.count_shows_match(items, group, none)
+  }
+
+  claim every group: List<T> {
+    is_gained(items, minimum, key, traits, group) == is_added(items, key, traits, group)
+  } by {
+    counting.count_shows_match(items, group, key)
+  }
+}
+
+// A new item whose traits are a group already adds none.
+pub proof fn nothing_is_gained<K: Key + Copy, T: Ordered>(
+  items: Map<K, List<T>>,
+  minimum: Int,
+  key: K,
+  traits: [T],
+) {
+  require not items.has(key), is_category(items, minimum, traits, none)
+  claim every group: List<T> { not is_gained(items, minimum, key, traits, group) } by {
+    theory.groups_with_item(items, key)
+    theory.nothing_added_above(items, key, traits, traits)
+    counting.count_with_item(items, key, group)
+    counting.narrower_has_fewer(items, group, traits)
+  }
+}
+
+// A natural group of the other items is one of the collection's, if they're enough.
+pub proof fn theirs_are_kept<K: Key + Copy, T: Ordered>(
+  items: Map<K, List<T>>,
+  minimum: Int,
+  key: K,
+) {
+  claim every group: List<T> {
+    if is_category(items, minimum, group, key) { is_category(items, minimum, group, none) }
+  }
+
+  groups_with_item(items, minimum, key)
+}
+
+// The groups of the items' overlaps with some traits are those that an item with just those traits
+// would be in.
+pub proof fn overlaps_give_groups<K: Key + Copy + Owned, T: Key + Ordered + Copy + Owned>(
+  catalog: Catalog<K, T>,
+  traits: [T],
+  ignored: K?,
+  tallies: [Tally<T>],
+  minimum: Int,
+) {
+  spec items = catalog.items
+
+  require catalog.are_tallied(tallies, traits, ignored), minimum >= 1
+
+  claim are_sound(tallies)
+  claim every group: List<T> {
+    is_wanted(tallies, minimum, group)
+      == (is_closed(items, ignored, traits, group)
+        and match_count(items, group, ignored) >= minimum)
+  } by {
+    some_tally_matches(tallies, group)
+    if is_within(group, traits) {
+      prove total_with(tallies, group) == match_count(items, group, ignored)
+      overlaps_imply_the_same(catalog, traits, ignored, tallies, group)
+    } else {
+      prove every tally in tallies { not is_within(group, tally.traits) }
+    }
+  }
+
+  counting.count_shows_match(items, [], ignored)
+}
+
+proof fn overlaps_imply_the_same<K: Key + Copy + Owned, T: Key + Ordered + Copy + Owned>(
+  catalog: Catalog<K, T>,
+  traits: [T],
+  ignored: K?,
+  tallies: [Tally<T>],
+  group: [T],
+) {
+  require catalog.are_tallied(tallies, traits, ignored), is_within(group, traits)
+  claim every tally in tallies { is_within(tally.traits, traits) }
+  claim every each in traits {
+    implies(catalog.items, group, each, ignored)
+      == every tally in tallies { not is_within(group, tally.traits) or tally.traits.has(each) }
+  }
+}
+
+proof fn some_tally_matches<T: Ordered + Owned>(tallies: [Tally<T>], group: [T]) {
+  claim total_with(tallies, group) == 0 or any tally in tallies { is_within(group, tally.traits) }
+}
+
+// An item with every trait would be in every group.
+pub proof fn all_are_within<K: Key + Copy, T: Ordered>(
+  items: Map<K, List<T>>,
+  minimum: Int,
+  traits: [T],
+) {
+  require every _, own in items { is_within(own, traits) }
+  claim every group: List<T> {
+    is_category(items, minimum, group, none)
+      == (is_closed(items, none, traits, group)
+        and match_count(items, group, none) >= max(minimum, 1))
+  } by {
+    counting.count_shows_match(items, group, none)
+  }
+}
+
+// No group is too small if one below it isn't, so those are neighbors just as natural groups are.
+pub proof fn neighbors_are_natural<K: Key + Copy, T: Ordered>(
+  items: Map<K, List<T>>,
+  minimum: Int,
+  upper: [T],
+  lower: [T],
+) {
+  require match_count(items, lower, none) >= minimum
+  claim are_neighbors(items, minimum, upper, lower) == is_just_above(items, upper, lower)
+  claim if is_just_above(items, upper, lower) { is_category(items, minimum, upper, none) }
+
+  counting.narrower_has_fewer(items, upper, lower)
+  prove every between: List<T> {
+    if is_within(between, lower) { match_count(items, between, none) >= minimum }
+  } by {
+    counting.narrower_has_fewer(items, between, lower)
+  }
+}
+
+// The neighbors above a group that's too small are the largest of the groups within it.
+pub proof fn largest_are_neighbors<K: Key + Copy, T: Ordered>(
+  items: Map<K, List<T>>,
+  minimum: Int,
+  group: [T],
+  above: [List<T>],
+) {
+  require is_group(items, group, none), match_count(items, group, none) < minimum
+  require every upper in above {
+    fits(upper) and is_category(items, minimum, upper, none) and is_within(upper, group)
+  }
+
+  require every upper: List<T> {
+    if is_category(items, minimum, upper, none) and is_within(upper, group) { above.has(upper) }
+  }
+
+  claim every upper: List<T> {
+    (above.has(upper) and is_largest(above, upper))
+      == (is_category(items, minimum, upper, none) and are_neighbors(items, minimum, upper, group))
+  }
+}
