@@ -272,19 +272,14 @@ internal fn Catalog.tallies(self, traits: [T], ignored: K? = none) -> List<Tally
     Tally { traits: common(traits, @items.value_at(row)), count: sizes[classes.class_of[row]] }
   })
 
-  prove every part: List<T> {
-    if is_within(part, traits) {
-      total_with(tallies, part) == match_count(@items, part, ignored)
-    }
-  } by {
-    tallies_add_up(self, traits, ignored, classes.class_of, rows, tallies, part)
-  }
-
+  proof classes_are_tallied(self, traits, ignored, classes.class_of, rows, tallies)
   tallies
 }
 
 // Whether these have each item's overlap with the traits, and nothing else, and count the items.
 internal spec fn Catalog.are_tallied(self, tallies: [Tally<T>], traits: [T], ignored: K?) -> Bool {
+  opaque
+
   (every tally in tallies {
     tally.count >= 0
       and any key, own in @items { key != ignored and is_common(tally.traits, traits, own) }
@@ -325,4 +320,8 @@ internal spec fn Catalog.are_alike(self, class_of: [Size], traits: [T]) -> Bool 
   }
 }
 
-fn Catalog.row_of(self, key: K?) -> Int? { @items.position(try key) }
+fn Catalog.row_of(self, key: K?) -> Int? {
+  claim result == skipped_row(@items, key)
+
+  @items.position(try key)
+}

@@ -69,17 +69,12 @@ internal fn Descent.new(take tallies: List<Tally<T>>, minimum: Int) -> Descent<T
   tallies.sort_by_int(tally => tally.traits.size)
   proof order_is_ignored(old tallies, tallies, minimum)
   rows = List.filled_by(tallies.size, row => row)
+  proof all_are_below_top(tallies, minimum, rows)
   var pending = List<Branch<T>>()
   if count_in(tallies, rows) >= minimum {
     top = branch_of(tallies, rows, [], none)
     proof shared_is_sound(tallies, minimum, top)
     pending.push(top)
-  }
-
-  prove every group: List<T> {
-    if is_wanted(tallies, minimum, group) { pending.size == 1 and leads_to(pending[0], group) }
-  } by {
-    compare_totals(tallies, rows, group)
   }
 
   Descent { tallies, minimum, pending }

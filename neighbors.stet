@@ -4,7 +4,7 @@
 import ./catalog { Catalog }
 import ./proofs/minimum_theory
 import ./proofs/neighbor_theory { are_parts, having, is_largest }
-import ./rules { are_neighbors, is_category, is_group, is_just_above, match_count }
+import ./rules { are_neighbors, is_category, is_group, is_just_above }
 import ./trait_sets { general_first, has_no_repeats, is_general_first, is_set, is_within }
 
 // Returns the nearest broader groups, from general to specific.
@@ -64,15 +64,12 @@ internal fn narrower<K: Key + Copy + Owned, T: Key + Ordered + Copy + Owned>(
   // With the rows in order, each part is a set, just as a list of traits is.
   ascending = trait_sets.of(rows)
   by_trait = rows_by_trait(catalog, group, ascending)
-  spec parts = by_trait.values()
+  parts = by_trait.values()
   prove every part in parts {
     any _, its_rows in by_trait { its_rows == part }
   }
 
-  prove every part in parts { is_set(part) }
-  big_parts = general_first(by_trait.values().filter(part => part.size >= minimum))
-  widest = largest(big_parts)
-  proof neighbor_theory.largest_are_big(parts, big_parts, minimum)
+  widest = largest_from(parts, minimum)
   prove every part in widest {
     part.size > 0 and every row in part { 0 <= row < catalog.items.size }
   }
@@ -81,17 +78,22 @@ internal fn narrower<K: Key + Copy + Owned, T: Key + Ordered + Copy + Owned>(
   proof neighbor_theory.widest_are_nearest(
     catalog, group, ascending, by_trait, parts, minimum, widest, nearest,
   )
+  proof minimum_theory.nearest_are_neighbors(catalog.items, minimum, group)
+  general_first(nearest)
+}
 
-  prove every lower: List<T> {
-    if match_count(catalog.items, lower, none) >= minimum {
-      are_neighbors(catalog.items, minimum, group, lower)
-        == is_just_above(catalog.items, group, lower)
-    }
-  } by {
-    minimum_theory.neighbors_are_natural(catalog.items, minimum, group, lower)
+// Returns the parts that have at least `minimum` rows and aren't within another, each once.
+fn largest_from(parts: [List<Int>], minimum: Size) -> List<List<Int>> {
+  proved require every part in parts { is_set(part) }
+  claim every part: List<Int> {
+    result.has(part) == (parts.has(part) and is_largest(parts, part) and part.size >= minimum)
   }
 
-  general_first(nearest)
+  claim has_no_repeats(result) and every part in result { parts.has(part) }
+
+  big = general_first(parts.filter(part => part.size >= minimum))
+  proof neighbor_theory.largest_are_big(parts, big, minimum)
+  largest(big)
 }
 
 // Returns the sets that aren't within another, each once. They have to be in order of size.

@@ -13,7 +13,8 @@ spec fn matches<T: Ordered + Owned>(tallies: [Tally<T>], row: Int, traits: [T]) 
 
 // Whether these are just the rows that have all these traits.
 spec fn are_rows_with<T: Ordered + Owned>(tallies: [Tally<T>], rows: [Int], traits: [T]) -> Bool {
-  are_rows(tallies, rows) and every row: Int { rows.has(row) == matches(tallies, row, traits) }
+  are_rows(tallies, rows)
+    and every row in 0..tallies.size { rows.has(row) == matches(tallies, row, traits) }
 }
 
 spec fn row_has<T: Ordered + Owned>(tallies: [Tally<T>], row: Int, each: T) -> Bool {
@@ -207,6 +208,21 @@ proof fn shared_is_sound<T: Ordered + Owned>(tallies: [Tally<T>], minimum: Int, 
   compare_totals(tallies, branch.rows, branch.group)
 }
 
+// Each group has no more items than all the rows do, and has every trait that those share.
+proof fn all_are_below_top<T: Ordered + Owned>(tallies: [Tally<T>], minimum: Int, rows: [Int]) {
+  require are_sound(tallies), rows.size == tallies.size, every at, row in rows { row == at }
+  claim every group: List<T> {
+    if is_wanted(tallies, minimum, group) {
+      total_in(tallies, rows) >= minimum and every each: T {
+        if is_shared(tallies, rows, each) { group.has(each) }
+      }
+    }
+  } by {
+    prove every row in 0..tallies.size { rows[row] == row and rows.has(row) }
+    compare_totals(tallies, rows, group)
+  }
+}
+
 proof fn first_is_step<T: Ordered + Copy + Owned>(
   tallies: [Tally<T>],
   minimum: Int,
@@ -227,6 +243,7 @@ proof fn first_is_step<T: Ordered + Copy + Owned>(
   rows_with_trait(tallies, branch.rows, branch.group, added)
   prove every each in branch.group { is_shared(tallies, step.rows, each) }
   prove goes_down(branch, step)
+  has_rows_below(tallies, branch.rows, branch.group, added, step.group)
   shared_is_sound(tallies, minimum, step)
 }
 
@@ -238,10 +255,26 @@ proof fn rows_with_trait<T: Ordered + Owned>(
 ) {
   require are_rows_with(tallies, rows, traits)
   claim are_rows(tallies, having(tallies, rows, added))
-  claim every row: Int {
+  claim every row in 0..tallies.size {
     having(tallies, rows, added).has(row)
       == (matches(tallies, row, traits) and row_has(tallies, row, added))
   }
+}
+
+// A group that has these traits and one more has only rows that have that one.
+proof fn has_rows_below<T: Ordered + Owned>(
+  tallies: [Tally<T>],
+  rows: [Int],
+  traits: [T],
+  added: T,
+  group: [T],
+) {
+  require are_rows_with(tallies, rows, traits), is_within(traits, group), group.has(added)
+  claim every row in 0..tallies.size {
+    having(tallies, rows, added).has(row) or not matches(tallies, row, group)
+  }
+
+  rows_with_trait(tallies, rows, traits, added)
 }
 
 // The way to a group is by the first of its traits that the branch's group lacks.
@@ -265,10 +298,7 @@ proof fn first_can_be_added<T: Ordered + Copy + Owned>(
 
   rows = having(tallies, branch.rows, added)
   rows_with_trait(tallies, branch.rows, branch.group, added)
-  prove every row in 0..tallies.size {
-    if is_within(group, tallies[row].traits) { rows.has(row) }
-  }
-
+  has_rows_below(tallies, branch.rows, branch.group, added, group)
   compare_totals(tallies, rows, group)
   prove every each: T {
     if is_shared(tallies, rows, each) { group.has(each) }
@@ -298,13 +328,13 @@ proof fn all_are_led_to<T: Ordered + Copy + Owned>(
       any step in steps { leads_to(step, group) }
     }
   } by {
-    if group.first_where(each => not branch.group.has(each)) is some(added) {
+    if group.find_where(each => not branch.group.has(each)) is some(first) {
+      added = group[first]
       prove every each in group { branch.group.has(each) or not each < added }
       first_can_be_added(tallies, minimum, branch, group, added)
-      prove every step in steps {
-        if step.added == added { leads_to(step, group) }
-      } by {
-        step_leads_on(tallies, minimum, branch, step, group, added)
+      prove any step in steps { step.added == added }
+      if steps.find_where(step => step.added == added) is some(at) {
+        step_leads_on(tallies, minimum, branch, steps[at], group, added)
       }
     } else {
       same_traits(group, branch.group)

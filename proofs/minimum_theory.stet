@@ -224,6 +224,22 @@ pub proof fn neighbors_are_natural<K: Key + Copy, T: Ordered>(
   }
 }
 
+// The neighbors below a group are those of its natural ones that have enough items.
+pub proof fn nearest_are_neighbors<K: Key + Copy, T: Ordered>(
+  items: Map<K, List<T>>,
+  minimum: Int,
+  group: [T],
+) {
+  claim every lower: List<T> {
+    (is_just_above(items, group, lower) and match_count(items, lower, none) >= minimum)
+      == (is_category(items, minimum, lower, none) and are_neighbors(items, minimum, group, lower))
+  } by {
+    if match_count(items, lower, none) >= minimum {
+      neighbors_are_natural(items, minimum, group, lower)
+    }
+  }
+}
+
 // The neighbors above a group that's too small are the largest of the groups within it.
 pub proof fn largest_are_neighbors<K: Key + Copy, T: Ordered>(
   items: Map<K, List<T>>,

@@ -40,6 +40,53 @@ proof fn sizes_add_up(class_of: [Size], chosen: [Int], ignored: Int?) {
 }
 
 // `rows` has one row from each class, and `tallies` has their overlaps and their classes' sizes.
+proof fn classes_are_tallied<K: Key + Copy + Owned, T: Key + Ordered + Copy + Owned>(
+  catalog: Catalog<K, T>,
+  traits: [T],
+  ignored: K?,
+  class_of: [Size],
+  rows: [Int],
+  tallies: [Tally<T>],
+) {
+  spec items = catalog.items
+  spec skipped = skipped_row(items, ignored)
+
+  require catalog.are_alike(class_of, traits),
+    are_apart(class_of, rows),
+    every row in rows { row != skipped }
+  require every row, class in class_of {
+    row == skipped or any chosen in rows { class_of[chosen] == class }
+  }
+
+  require tallies.size == rows.size,
+    every at, row in rows {
+      is_common(tallies[at].traits, traits, items.value_at(row))
+        and tallies[at].count == size_at(class_of, skipped, row)
+    }
+
+  claim catalog.are_tallied(tallies, traits, ignored)
+
+  prove every row in 0..items.size { (row == skipped) == (items.key_at(row) == ignored) }
+  prove every at, row in rows { tallies[at].count >= 0 and items.key_at(row) != ignored }
+  prove every row in 0..items.size {
+    row == skipped or any tally in tallies { is_common(tally.traits, traits, items.value_at(row)) }
+  } by {
+    prove every at, chosen in rows {
+      if class_of[chosen] == class_of[row] {
+        is_common(tallies[at].traits, traits, items.value_at(row))
+      }
+    }
+  }
+
+  prove every part: List<T> {
+    if is_within(part, traits) {
+      total_with(tallies, part) == match_count(items, part, ignored)
+    }
+  } by {
+    tallies_add_up(catalog, traits, ignored, class_of, rows, tallies, part)
+  }
+}
+
 proof fn tallies_add_up<K: Key + Copy + Owned, T: Key + Ordered + Copy + Owned>(
   catalog: Catalog<K, T>,
   traits: [T],
