@@ -374,15 +374,13 @@ fn Lattice.groups_at(self, minimum: Size) -> Set<List<T>> {
   proof minimum_theory.overlaps_give_groups(@catalog, traits, none, tallies, max(minimum, 1))
   proof minimum_theory.all_are_within(@catalog.items, minimum, traits)
   var groups = Descent.new(tallies, max(minimum, 1)), found = Set<List<T>>()
-  while found.size <= @group_limit {
-    invariant found.size <= @group_limit + 1
+  for count in 0..@group_limit + 1 {
+    invariant found.size == count
     invariant every each in found { is_category(@catalog.items, minimum, each, none) }
     invariant every each: List<T> {
       groups.is_left(each)
         == (is_category(@catalog.items, minimum, each, none) and not found.has(each))
     }
-
-    decreases @group_limit + 1 - found.size
 
     group = groups.next() else break
     found.add(group.traits)
@@ -402,6 +400,7 @@ fn regroup<T: Key + Ordered + Copy + Owned>(
   proved require every group in gained { lost.has(group) or not groups.has(group) }
   claim groups.size <= old groups.size - lost.size + gained.size
   claim reports(result, old groups, groups)
+  claim if gained.is_empty() { result.appeared.is_empty() }
   claim every group: List<T> {
     groups.has(group) == (gained.has(group) or ((old groups).has(group) and not lost.has(group)))
   }
@@ -487,6 +486,8 @@ spec fn reports<T: Key + Ordered + Owned>(
   before: Set<List<T>>,
   after: Set<List<T>>,
 ) -> Bool {
+  opaque
+
   is_general_first(changes.appeared)
     and is_general_first(changes.vanished)
     and every group: List<T> {

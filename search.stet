@@ -9,6 +9,7 @@ type Search<T: Key + Owned> { added: Map<List<T>, Mask>, tried: Set<Mask> }
 
 // Returns the groups that wouldn't exist without this item.
 fn Lattice.groups_that_need(self, key: K) -> Set<List<T>> {
+  claim result.size <= @group_count()
   claim every group: List<T> {
     result.has(group)
       == (@group_traits.has(group)
@@ -17,7 +18,9 @@ fn Lattice.groups_that_need(self, key: K) -> Set<List<T>> {
 
   proof minimum_theory.groups_with_item(@catalog.items, @minimum_group_size, key)
   traits = @traits_of(key) else return Set()
-  @groups_added_by(key, traits, room: Int.max_value())
+  groups = @groups_added_by(key, traits, room: @group_limit)
+  proof counting.subset_is_no_larger(groups, @group_traits)
+  groups
 }
 
 // Returns the groups that an item with this key and these traits adds to those of the other items.
@@ -25,8 +28,8 @@ fn Lattice.groups_that_need(self, key: K) -> Set<List<T>> {
 fn Lattice.groups_added_by(self, key: K, traits: [T], room: Int) -> Set<List<T>> {
   spec items = @catalog.items
 
-  proved require is_set(traits)
-  claim result.size <= max(room, 0) + 1
+  proved require is_set(traits) and 0 <= room <= @group_limit
+  claim result.size <= room + 1
   claim every group in result { is_gained(items, @minimum_group_size, key, traits, group) }
   claim result.size > room or every group: List<T> {
     if is_gained(items, @minimum_group_size, key, traits, group) { result.has(group) }
@@ -42,8 +45,8 @@ fn Lattice.groups_added_by(self, key: K, traits: [T], room: Int) -> Set<List<T>>
 fn Lattice.search_down(self, key: K, traits: [T], room: Int) -> Set<List<T>> {
   spec items = @catalog.items
 
-  proved require is_set(traits) and @minimum_group_size > 1
-  claim result.size <= max(room, 0) + 1
+  proved require is_set(traits) and @minimum_group_size > 1 and 0 <= room <= @group_limit
+  claim result.size <= room + 1
   claim every group in result { is_gained(items, @minimum_group_size, key, traits, group) }
   claim result.size > room or every group: List<T> {
     if is_gained(items, @minimum_group_size, key, traits, group) { result.has(group) }
@@ -61,8 +64,10 @@ fn Lattice.search_down(self, key: K, traits: [T], room: Int) -> Set<List<T>> {
   proof minimum_theory.theirs_are_kept(items, minimum, key)
   var groups = Descent.new(tallies, minimum - 1), added = Set<List<T>>()
   spec var unmet = SpecSet.of(@group_traits.keys())
-  while added.size <= room {
-    invariant added.size <= max(room, 0) + 1
+
+  // Each group that it meets is either added, or one of the collection's that it hadn't met.
+  for met in 0..@group_count() + room + 1 {
+    invariant added.size <= room and met + unmet.size() <= @group_count() + added.size
     invariant every each in added {
       is_gained(items, minimum, key, traits, each) and not groups.is_left(each)
     }
@@ -80,12 +85,10 @@ fn Lattice.search_down(self, key: K, traits: [T], room: Int) -> Set<List<T>> {
       }
     }
 
-    // Each group that it meets is either added, or one of the collection's that it hadn't met.
-    decreases (room + 1 - added.size, unmet.size())
-
     group = groups.next() else break
     spec unmet = unmet.without(group.traits)
     if group.count < minimum or not @others_form(key, group.traits) { added.add(group.traits) }
+    if added.size > room { break }
   }
 
   added

@@ -11,8 +11,8 @@ cd "$program"
 stet new . tool empty
 stet add "$package" local/lattice > added.txt 2>&1 || { cat added.txt; exit 1; }
 
-# The program isn't warned of any guard or panic.
-if grep -E 'guard|panic' added.txt; then exit 1; fi
+# The program isn't warned of any guard, panic or endless loop.
+if grep -E 'guard|panic|terminate' added.txt; then exit 1; fi
 
 cat > src/main.stet <<'STET'
 import local/lattice { Lattice }
