@@ -116,7 +116,7 @@ fn steps_from<T: Key + Ordered + Copy + Owned>(
 
   // Wide items have thousands of traits that pick out the same rows.
   var steps = List<Branch<T>>(), tried = Set<List<Int>>()
-  for _, rows in parts {
+  for picked, rows in parts {
     invariant every step in steps {
       is_step(tallies, minimum, branch, step) and tried.has(step.rows)
     }
@@ -136,7 +136,7 @@ fn steps_from<T: Key + Ordered + Copy + Owned>(
     if count_in(tallies, rows) < minimum or not tried.add(rows) { continue }
 
     // Of the traits that these rows share, only the first new one can be the step to them.
-    added = first_further(tallies, rows, branch.group) else continue
+    added = first_further(tallies, rows, branch.group, known: picked) else continue
     if parts.get(added) != rows { continue }
     step = branch_of(tallies, rows, branch.group, added)
     proof first_is_step(tallies, minimum, branch, step)
@@ -235,13 +235,21 @@ fn is_after<T: Ordered>(each: T, last: T?) -> Bool {
   if last is some(other) { other < each } else { true }
 }
 
-// Returns the first trait that these rows all have, other than the group's.
-fn first_further<T: Ordered + Copy + Owned>(tallies: [Tally<T>], rows: [Int], group: [T]) -> T? {
+// Returns the first trait that these rows all have, other than the group's. They all have `known`.
+fn first_further<T: Ordered + Copy + Owned>(
+  tallies: [Tally<T>],
+  rows: [Int],
+  group: [T],
+  known: T? = none,
+) -> T? {
+  proved require if known is some(each) { is_shared(tallies, rows, each) }
   proved require are_sound(tallies) and are_rows(tallies, rows) and rows.size > 0 and is_set(group)
   claim every each: T { (result == each) == is_first(tallies, rows, group, each) }
 
   narrowest = tallies[rows[0]].traits
-  narrowest.first_where(each => not has(group, each) and all_have(tallies, rows, each))
+  narrowest.first_where(
+    each => not has(group, each) and (each == known or all_have(tallies, rows, each))
+  )
 }
 
 // Returns the branch for the traits that these rows all have, which include `known` and `added`.

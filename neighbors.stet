@@ -64,12 +64,12 @@ internal fn narrower<K: Key + Copy + Owned, T: Key + Ordered + Copy + Owned>(
   // With the rows in order, each part is a set, just as a list of traits is.
   ascending = trait_sets.of(rows)
   by_trait = rows_by_trait(catalog, group, ascending)
-  parts = by_trait.values()
+  spec parts = by_trait.values()
   prove every part in parts {
     any _, its_rows in by_trait { its_rows == part }
   }
 
-  widest = largest_from(parts, minimum)
+  widest = largest_from(by_trait.values(), minimum)
   prove every part in widest {
     part.size > 0 and every row in part { 0 <= row < catalog.items.size }
   }
@@ -83,16 +83,19 @@ internal fn narrower<K: Key + Copy + Owned, T: Key + Ordered + Copy + Owned>(
 }
 
 // Returns the parts that have at least `minimum` rows and aren't within another, each once.
-fn largest_from(parts: [List<Int>], minimum: Size) -> List<List<Int>> {
+fn largest_from(take parts: List<List<Int>>, minimum: Size) -> List<List<Int>> {
+  spec all = old parts
+
   proved require every part in parts { is_set(part) }
   claim every part: List<Int> {
-    result.has(part) == (parts.has(part) and is_largest(parts, part) and part.size >= minimum)
+    result.has(part) == (all.has(part) and is_largest(all, part) and part.size >= minimum)
   }
 
-  claim has_no_repeats(result) and every part in result { parts.has(part) }
+  claim has_no_repeats(result) and every part in result { all.has(part) }
 
-  big = general_first(parts.filter(part => part.size >= minimum))
-  proof neighbor_theory.largest_are_big(parts, big, minimum)
+  parts.retain(part => part.size >= minimum)
+  big = general_first(parts)
+  proof neighbor_theory.largest_are_big(all, big, minimum)
   largest(big)
 }
 
