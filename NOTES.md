@@ -1,7 +1,11 @@
 # Notes
 
 ## Open questions
-None.
+- **Does "at most about twice as long to load" have to hold for every shop?** It's taken to mean a
+  shop as varied as the owner's, with about ten natural groups for each product. It doesn't hold if
+  every attribute has only a few values, and README.md has the figures. With a minimum of 1, a product
+  that repeats another's traits is found among the stored groups at once. With a higher one, that
+  group may be too small to store, so its items have to be counted again.
 
 ## Rules that must always hold
 1. A natural group has at least one item. It holds exactly the items that have all its traits, and
@@ -36,7 +40,7 @@ None.
 - Traits are compared exactly, so "Red" and "red" are different.
 - About 100,000 items is enough. Loading far more, and removing an item that's in a great many
   groups, may stay as slow as README.md says.
-- With a minimum of 50, a shop of 50,000 products with six to nine traits each loads in at most
-  about twice the time that it takes with a minimum of 1.
+- With a minimum of 50, a varied shop of 50,000 products with six to nine traits each loads in at
+  most about twice the time that it takes with a minimum of 1.
 - The owner accepts README.md's limits on which types are proved, and on what an importing program
   can promise about panics.

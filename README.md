@@ -23,21 +23,45 @@ Add the package with `stet add DIR local/lattice`, where DIR is this folder, and
       }
     }
 
+Most natural groups hold only a handful of items. To keep just those that are big enough to be
+categories, give the collection a **minimum group size**:
+
+    var animals = Lattice<Text, Text>.new(group_limit: 1000, minimum_group_size: 2)
+    animals.insert("duck", ["feathers", "flies", "swims"])
+    animals.insert("penguin", ["feathers", "swims"])
+    animals.insert("swift", ["feathers", "flies"])
+    Console.print("{animals.group_count()}")  // 3, since the duck's own group is too small
+
+    // A search that's too specific still finds its items, and the categories that hold them.
+    if animals.lookup(["flies", "swims"]) is some(found) {
+      Console.print("{found.items} {found.is_group}")  // ["duck"] false
+      Console.print("{found.broader}")  // [["feathers", "flies"], ["feathers", "swims"]]
+    }
+
+    // You can try another minimum at any time.
+    changes = animals.set_minimum_group_size(3)
+    Console.print("{changes.vanished}")  // [["feathers", "flies"], ["feathers", "swims"]]
+
 demo/main.stet is a longer program, which also removes an item and meets the limit.
 
 | Call | What it does |
 |-|-|
-| `Lattice<K, T>.new(group_limit)` | Makes an empty collection with keys of type K and traits of type T. |
+| `Lattice<K, T>.new(group_limit, minimum_group_size = 1)` | Makes an empty collection with keys of type K and traits of type T. |
 | `insert(key, traits)` | Adds an item or replaces its traits, and returns the groups that `appeared` and `vanished`. If there would be more groups than the limit, it fails with `TooManyGroups` and changes nothing. |
 | `remove(key)` | Removes an item and returns the same report, or none if no item has that key. |
-| `lookup(traits)` | Returns the matching `items`, all the `traits` that they share, the `further_traits` among those, and the nearest `broader` and `narrower` groups. It returns none if no item matches. |
+| `set_minimum_group_size(minimum)` | Changes the minimum, and returns the same report. If there would be more groups than the limit, it fails with `MinimumTooLow` and changes nothing. Raising the minimum never fails. |
+| `lookup(traits)` | Returns the matching `items`, all the `traits` that they share, the `further_traits` among those, and the nearest `broader` and `narrower` groups. `is_group` says whether the items are enough to be a group. It returns none if no item matches. |
 | `items_with(traits)` | Returns just the matching items' keys. With no traits, that's every key. |
 | `groups()` | Returns every group. |
 | `traits_of(key)` | Returns an item's traits, or none. |
-| `item_count()`, `group_count()`, `group_limit` | Give the sizes, and the limit. |
+| `item_count()`, `group_count()`, `group_limit`, `minimum_group_size` | Give the sizes, the limit and the minimum. |
 
 - A group is named by its traits. To see the items of a group in a report or a list, look it up.
-- Every group has at least one item. If the items share nothing, the most general group is `[]`.
+- The collection's groups are the natural groups with at least the minimum number of items. Only
+  they are listed, counted, reported, offered as neighbors and held to the limit. Every item is kept
+  and can be found, even if it's in no group.
+- Every group has at least one item, so a minimum of 0 acts as 1. If the items share nothing, the
+  most general group is `[]`.
 - You can give traits in any order, and repeat them. Traits and keys come back in ascending order.
   Groups come from general to specific: fewer traits first, and ties in ascending order.
 - Keys and traits can be of any type that has `<` and can be a Map's key, such as Text, Int or a
@@ -45,13 +69,13 @@ demo/main.stet is a longer program, which also removes an item and meets the lim
 
 ## Speed
 Each new item can double the number of groups, so choose a limit that your memory can hold. Each
-group keeps its own copy of its traits. An insertion stops searching as soon as it knows that it
-would pass the limit.
+group keeps its own copy of its traits. An insertion or a change of the minimum stops searching as
+soon as it knows that it would pass the limit.
 
-An edit makes a pass over the items, and then visits only the groups that its item adds and some of
-those above them. If those are a great many, it makes a pass over all the groups instead. A lookup
-works out its group's items and neighbors from an index. bench/main.stet measured these mean times,
-with Text traits:
+With a minimum of 1, an edit makes a pass over the items, and then visits only the groups that its
+item adds and some of those above them. If those are a great many, it makes a pass over all the
+groups instead. A lookup works out its group's items and neighbors from an index. bench/main.stet
+measured these mean times, with Text traits:
 
 | Items | Traits each | Groups | Insert | Lookup | Remove |
 |-:|-:|-:|-:|-:|-:|
@@ -67,22 +91,40 @@ Two things are slow:
   other items. Among 100,000 products, one that has every brand, color and size takes 0.5 s to
   insert and over 10 s to remove. Removing one of 14 items with 20,000 traits each is as slow.
 
+With a higher minimum, the small groups are neither stored nor gone through. An edit makes the same
+pass, and then visits each group that its item is in. A lookup that finds too few items for a group
+makes a pass over the groups.
+- **Loading** 50,000 products with six to nine traits each takes about 1.2 times as long with a
+  minimum of 50 as with 1, if they form a dozen natural groups for each product, as a varied shop
+  does. The gap grows when each item is in many groups. If no attribute has over 10 values it's
+  2.6 times, and if none has over 4 it's 11 times, since many products then repeat
+  another's traits, which costs next to nothing with a minimum of 1. 200 items whose traits nest 200
+  deep take 4 s.
+- **Changing the minimum** works the groups out afresh, in 1 to 5 s for 50,000 to 100,000 products.
+  If several items each have thousands of traits, all but one are read again for each group that
+  they share.
+
 ## What's proved
 These are proved for keys and traits that are each Text or Int, and for keys and traits that are
 both `(Text, Int)`. proved.stet names those types, and has the laws about several calls. rules.stet
 defines a group.
 - No call panics or runs forever, unless it runs out of memory or fills a Map, which holds
   2^32 - 1 entries.
-- After any edits, the groups are exactly the natural groups of the current contents. So two
-  collections with the same contents have the same groups.
-- An edit changes its own item as asked, and no other. It reports exactly the groups that appeared
-  and vanished, and a removal makes none appear. `item_count` and `group_count` stay exact.
-- There are never more groups than the limit. An insertion is refused only if it would pass the
-  limit, and then it changes nothing. Its search gathers at most one group more than there's room
-  for.
-- A lookup finds a group exactly when some item matches. It gives exactly the matching items, the
-  traits that they share, the further ones among those, and the nearest broader and narrower groups.
-  `items_with` gives exactly the matching items too.
+- After any edits, the groups are exactly the natural groups of the current contents that have at
+  least the minimum number of items. So two collections with the same contents and the same minimum
+  have the same groups.
+- An insertion or a removal changes its own item as asked, and no other, and leaves the minimum
+  alone. A change of the minimum changes no item. Each reports exactly the groups that appeared and
+  vanished. `item_count` and `group_count` stay exact.
+- There are never more groups than the limit. An insertion or a change of the minimum is refused
+  only if it would pass the limit, and then it changes nothing. Its search returns at most one group
+  more than there's room for.
+- Removing an item or raising the minimum is never refused, and makes no group appear. After trying
+  another minimum, you can always go back, and have the same groups as before.
+- A lookup answers exactly when some item matches. It gives exactly the matching items, the traits
+  that they share, the further ones among those, whether the items are enough for a group, and the
+  nearest broader and narrower of the collection's groups. `items_with` gives exactly the matching
+  items too.
 - A step to a narrower group loses some items and gains none, and can always be taken back.
 - Keys and traits come back in ascending order, and every list of groups runs from general to
   specific. No list has anything twice.
@@ -94,12 +136,16 @@ say nothing of time.
 ## What's only tested, or checked at run time
 - **Other types of keys and traits.** They run the same code, but nothing is proved for them. The
   code still checks its indexes at run time, so a bad one would panic.
-- **The text of `TooManyGroups`.**
+- **The texts of `TooManyGroups` and `MinimumTooLow`.**
+- **That the small groups aren't gone through.** A test has over a million million of them.
 - **Time.** test/call_times.stet checks that an edit or a lookup takes at most 50 times as long as
-  reading the collection, in catalogs of many shapes and up to 60,000 items.
+  reading the collection, in catalogs of many shapes and up to 60,000 items. Only two of those
+  have a minimum. test/large_shop.stet checks that a varied shop of 50,000 products loads in at most
+  twice the time with a minimum of 50.
 
 The tests compare every call with a plain model, on Int, Text and tuple keys and traits, with items
-of up to 257 traits and collections of some dozens of items. They also check a textbook example.
+of up to 257 traits and collections of some dozens of items. They try minimums from 0 to 8,
+and a textbook example.
 test/large_catalog.stet puts 10,000 items through a long run of edits, and test/importing.sh
 releases a program whose keys and traits are records, Chars and lists.
 

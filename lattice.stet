@@ -1,6 +1,10 @@
 // A collection of keyed items and their traits that maintains every natural group: a set of items
 // together with exactly the traits that they all share. Given a minimum group size, it keeps only
-// the natural groups that have at least that many items.
+// the natural groups that have at least that many items:
+//
+//     var animals = Lattice<Text, Text>.new(group_limit: 1000, minimum_group_size: 2)
+//     animals.insert("duck", ["feathers", "flies", "swims"])  // No group appears.
+//     animals.insert("penguin", ["feathers", "swims"])  // ["feathers", "swims"] does.
 //
 // A group is named by its traits, in ascending order. Every list of groups runs from general to
 // specific: those with fewer traits come first, and ties are in ascending order.
