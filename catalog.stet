@@ -301,6 +301,7 @@ fn Catalog.classes_by(self, traits: [T]) -> Partition {
 
   var classes = Partition.new(@items.size)
   for at, each in traits {
+    // Rows stay together only while they agree on every trait so far.
     invariant classes.class_of.size == @items.size and @are_alike(classes.class_of, traits[..at])
 
     if @holders.get(each) is some(rows) { classes.split(rows) }

@@ -219,11 +219,6 @@ fn Lattice.broader(self, group: [T], size: Size) -> List<List<T>> {
   // Any number of small groups may lie between, so it looks among those that are stored.
   var above = List<List<T>>()
   for upper in @group_traits {
-    invariant every each: List<T> {
-      above.has(each)
-        == (@group_traits.has(each) and not _rest.has(each) and is_within(each, group))
-    }
-
     if includes(group, upper) { above.push(upper) }
   }
 
@@ -314,7 +309,6 @@ pub fn Lattice.remove(edit self, key: K) -> ignorable Changes<T>? {
   spec minimum = @minimum_group_size
   proof minimum_theory.others_are_unaffected(old @catalog.items, @catalog.items, minimum, key, [])
   proof minimum_theory.groups_with_item(@catalog.items, minimum, key)
-  proof minimum_theory.groups_with_item(old @catalog.items, minimum, key)
   regroup(edit @group_traits, lost, Set())
 }
 

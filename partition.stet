@@ -66,7 +66,6 @@ internal fn Partition.representatives(self, ignored: Int?) -> List<Int> {
   var rows = List<Int>(), is_seen = List.filled(@offshoots.size, false)
   for row, class in @class_of {
     invariant every chosen in rows { 0 <= chosen < @class_of.size and is_seen[@class_of[chosen]] }
-    invariant are_apart(@class_of, rows)
     invariant every seen in 0..is_seen.size {
       if is_seen[seen] {
         any chosen in rows { @class_of[chosen] == seen }
@@ -88,7 +87,6 @@ internal fn Partition.sizes(self, ignored: Int?) -> List<Int> {
 
   var sizes = List.filled(@offshoots.size, 0)
   for row, class in @class_of {
-    invariant sizes.size == @offshoots.size
     invariant every each, size in sizes {
       size <= row
         and size == range_list(0, row).count(done => is_in(@class_of, each, ignored, done))

@@ -18,9 +18,7 @@ fn Lattice.groups_that_need(self, key: K) -> Set<List<T>> {
 
   proof minimum_theory.groups_with_item(@catalog.items, @minimum_group_size, key)
   traits = @traits_of(key) else return Set()
-  groups = @groups_added_by(key, traits, room: @group_limit)
-  proof counting.subset_is_no_larger(groups, @group_traits)
-  groups
+  @groups_added_by(key, traits, room: @group_limit)
 }
 
 // Returns the groups that an item with this key and these traits adds to those of the other items.

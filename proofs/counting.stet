@@ -11,13 +11,6 @@ proof fn is_no_longer<G: Equal>(part: [G], whole: [G]) {
   pigeonhole(part, each => each, whole)
 }
 
-pub proof fn subset_is_no_larger<G: Key + Copy>(part: Set<G>, whole: Set<G>) {
-  require every each in part { whole.has(each) }
-  claim part.size <= whole.size
-
-  pigeonhole(part.keys(), each => each, whole.keys())
-}
-
 spec fn is_counted<K: Key, T: Ordered>(
   items: Map<K, List<T>>,
   traits: [T],
@@ -75,10 +68,8 @@ pub proof fn rows_give_count<K: Key + Copy, T: Ordered>(
   claim rows.size == match_count(items, traits, ignored)
 
   keys = counted_keys(items, traits, ignored)
-  prove every key in keys { items.position(key) is some(row) and rows.has(row) }
   pigeonhole(keys, key => items.position(key) else -1, rows)
   their_rows = keys.map(key => items.position(key) else -1)
-  prove every row in rows { their_rows.has(row) } by { prove keys.has(items.key_at(row)) }
   pigeonhole(rows, row => row, their_rows)
 }
 
@@ -90,11 +81,6 @@ pub proof fn count_shows_match<K: Key + Copy, T: Ordered>(
 ) {
   claim 0 <= match_count(items, traits, ignored) <= items.size
   claim (match_count(items, traits, ignored) > 0) == has_match(items, traits, ignored)
-
-  keys = counted_keys(items, traits, ignored)
-  is_no_longer(keys, items.keys())
-  if keys.size > 0 { prove is_counted(items, traits, ignored, keys[0]) }
-  prove every key, own in items { keys.has(key) == (key != ignored and is_within(traits, own)) }
 }
 
 // Asking for more traits matches no more items.
@@ -120,13 +106,6 @@ pub proof fn count_with_item<K: Key + Copy, T: Ordered>(
 ) {
   claim match_count(items, traits, none)
     == match_count(items, traits, key) + Int(items.get(key) is some(own) and is_within(traits, own))
-
-  others = counted_keys(items, traits, key)
-  if is_counted(items, traits, none, key) {
-    keys_give_count(items, traits, none, others + [key])
-  } else {
-    keys_give_count(items, traits, none, others)
-  }
 }
 
 // The count depends only on the items that aren't ignored, and not on their order.

@@ -138,14 +138,6 @@ proof fn order_is_ignored<T: Ordered + Owned>(a: [Tally<T>], b: [Tally<T>], mini
   claim every group: List<T> { total_with(a, group) == total_with(b, group) }
   claim every group: List<T> { is_wanted(a, minimum, group) == is_wanted(b, minimum, group) }
   claim are_sound(b)
-
-  prove every group: List<T> { total_with(a, group) == total_with(b, group) } by {
-    permutation_sum(a, b, tally => if is_within(group, tally.traits) { tally.count } else { 0 })
-  }
-
-  prove total_with(a, []) == total_with(b, []) by {
-    permutation_sum(a, b, tally => if is_within([], tally.traits) { tally.count } else { 0 })
-  }
 }
 
 // A total over some rows can be taken over all of them, with the others counting for nothing.
@@ -158,8 +150,6 @@ proof fn total_over_all<T: Owned>(tallies: [Tally<T>], rows: [Int]) {
   last = rows.last() else return
   before = rows[..rows.size - 1]
   total_over_all(tallies, before)
-  prove not before.has(last)
-    and every row in 0..tallies.size { row == last or rows.has(row) == before.has(row) }
   sum_differs_at(
     range_list(0, tallies.size),
     last,
@@ -217,9 +207,6 @@ proof fn all_are_below_top<T: Ordered + Owned>(tallies: [Tally<T>], minimum: Int
         if is_shared(tallies, rows, each) { group.has(each) }
       }
     }
-  } by {
-    prove every row in 0..tallies.size { rows[row] == row and rows.has(row) }
-    compare_totals(tallies, rows, group)
   }
 }
 
@@ -241,9 +228,6 @@ proof fn first_is_step<T: Ordered + Copy + Owned>(
 
   added = step.added else return
   rows_with_trait(tallies, branch.rows, branch.group, added)
-  prove every each in branch.group { is_shared(tallies, step.rows, each) }
-  prove goes_down(branch, step)
-  has_rows_below(tallies, branch.rows, branch.group, added, step.group)
   shared_is_sound(tallies, minimum, step)
 }
 
@@ -273,8 +257,6 @@ proof fn has_rows_below<T: Ordered + Owned>(
   claim every row in 0..tallies.size {
     having(tallies, rows, added).has(row) or not matches(tallies, row, group)
   }
-
-  rows_with_trait(tallies, rows, traits, added)
 }
 
 // The way to a group is by the first of its traits that the branch's group lacks.
@@ -297,12 +279,8 @@ proof fn first_can_be_added<T: Ordered + Copy + Owned>(
   }
 
   rows = having(tallies, branch.rows, added)
-  rows_with_trait(tallies, branch.rows, branch.group, added)
   has_rows_below(tallies, branch.rows, branch.group, added, group)
   compare_totals(tallies, rows, group)
-  prove every each: T {
-    if is_shared(tallies, rows, each) { group.has(each) }
-  }
 }
 
 // If each trait that can be added has its step, then they lead to all that's wanted below.
@@ -357,8 +335,6 @@ proof fn step_leads_on<T: Ordered + Owned>(
   }
 
   claim leads_to(step, group)
-
-  prove every each in step.group { is_shared(tallies, step.rows, each) }
 }
 
 // A step leads only to groups below its branch's own, and to none that another step leads to.
@@ -400,7 +376,6 @@ proof fn steps_take_over<T: Ordered + Owned>(
   }
 
   last = before[before.size - 1]
-  prove every step in steps { goes_down(last, step) and is_sound(tallies, minimum, step) }
   prove every step in steps {
     every group: List<T> {
       if leads_to(step, group) { leads_to(last, group) and group != last.group }
@@ -417,10 +392,5 @@ proof fn steps_take_over<T: Ordered + Owned>(
     }
   } by {
     steps_part_ways(last, steps[i], steps[j], group)
-  }
-
-  prove leads_to(last, last.group)
-  prove every i in 0..before.size - 1 {
-    every group: List<T> { not (leads_to(before[i], group) and leads_to(last, group)) }
   }
 }

@@ -78,8 +78,6 @@ pub proof fn same_groups<K: Key + Copy, T: Ordered>(
   }
 
   prove every key, own in a { b.get(key) == own }
-  prove every key, own in b { a.get(key) == own }
-  prove every group: List<T> { is_group(a, group, none) == is_group(b, group, none) }
   prove every group: List<T> {
     match_count(a, group, none) == match_count(b, group, none)
       and (not is_group(a, group, none) or match_count(a, group, none) >= 1)
@@ -99,14 +97,10 @@ pub proof fn none_is_too_small<K: Key + Copy, T: Ordered>(
   require minimum <= 1
   claim every group: List<T> {
     is_category(items, minimum, group, none) == is_group(items, group, none)
-  } by {
-    counting.count_shows_match(items, group, none)
   }
 
   claim every group: List<T> {
     is_gained(items, minimum, key, traits, group) == is_added(items, key, traits, group)
-  } by {
-    counting.count_shows_match(items, group, key)
   }
 }
 
@@ -119,7 +113,6 @@ pub proof fn nothing_is_gained<K: Key + Copy, T: Ordered>(
 ) {
   require not items.has(key), is_category(items, minimum, traits, none)
   claim every group: List<T> { not is_gained(items, minimum, key, traits, group) } by {
-    theory.groups_with_item(items, key)
     theory.nothing_added_above(items, key, traits, traits)
     counting.count_with_item(items, key, group)
     counting.narrower_has_fewer(items, group, traits)
@@ -135,8 +128,6 @@ pub proof fn theirs_are_kept<K: Key + Copy, T: Ordered>(
   claim every group: List<T> {
     if is_category(items, minimum, group, key) { is_category(items, minimum, group, none) }
   }
-
-  groups_with_item(items, minimum, key)
 }
 
 // The groups of the items' overlaps with some traits are those that an item with just those traits
@@ -160,14 +151,11 @@ pub proof fn overlaps_give_groups<K: Key + Copy + Owned, T: Key + Ordered + Copy
   } by {
     some_tally_matches(tallies, group)
     if is_within(group, traits) {
-      prove total_with(tallies, group) == match_count(items, group, ignored)
       overlaps_imply_the_same(catalog, traits, ignored, tallies, group)
     } else {
       prove every tally in tallies { not is_within(group, tally.traits) }
     }
   }
-
-  counting.count_shows_match(items, [], ignored)
 }
 
 proof fn overlaps_imply_the_same<K: Key + Copy + Owned, T: Key + Ordered + Copy + Owned>(
@@ -200,8 +188,6 @@ pub proof fn all_are_within<K: Key + Copy, T: Ordered>(
     is_category(items, minimum, group, none)
       == (is_closed(items, none, traits, group)
         and match_count(items, group, none) >= max(minimum, 1))
-  } by {
-    counting.count_shows_match(items, group, none)
   }
 }
 
@@ -219,8 +205,6 @@ pub proof fn neighbors_are_natural<K: Key + Copy, T: Ordered>(
   counting.narrower_has_fewer(items, upper, lower)
   prove every between: List<T> {
     if is_within(between, lower) { match_count(items, between, none) >= minimum }
-  } by {
-    counting.narrower_has_fewer(items, between, lower)
   }
 }
 

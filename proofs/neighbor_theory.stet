@@ -349,12 +349,6 @@ proof fn part_gives_count<K: Key + Copy + Owned, T: Key + Ordered + Copy + Owned
 
   claim part.size == match_count(items, traits, none)
 
-  part_is_group(items, group, picked, traits)
-  prove every row: Int {
-    part.has(row) == (catalog.matches(row, group) and items.value_at(row).has(picked))
-  }
-
-  prove every row: Int { part.has(row) == catalog.matches(row, traits) }
   counting.rows_give_count(items, traits, none, part)
 }
 

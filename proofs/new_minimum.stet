@@ -18,11 +18,7 @@ proof fn raising_adds_none<K: Key + Ordered + Copy + Owned, T: Key + Ordered + C
   }
 
   if max(minimum, 1) < lattice.minimum_group_size { return }
-  prove every group in groups { lattice.group_traits.has(group) } by {
-    counting.count_shows_match(items, group, none)
-  }
-
-  counting.subset_is_no_larger(groups, lattice.group_traits)
+  prove every group in groups { lattice.group_traits.has(group) }
 }
 
 // A collection has all the groups that another with the same items would have at its minimum.
@@ -39,6 +35,4 @@ proof fn has_as_many<K: Key + Ordered + Copy + Owned, T: Key + Ordered + Copy + 
   claim groups.size <= lattice.group_count()
 
   minimum_theory.same_groups(lattice.catalog.items, minimum, other.catalog.items, minimum)
-  prove every group in groups { lattice.group_traits.has(group) }
-  counting.subset_is_no_larger(groups, lattice.group_traits)
 }

@@ -31,12 +31,6 @@ proof fn sizes_add_up(class_of: [Size], chosen: [Int], ignored: Int?) {
       == Int(is_in_any(class_of, before, ignored, row))
         + Int(is_in(class_of, class_of[last], ignored, row))
   }
-
-  prove every end in 0..=class_of.size {
-    range_list(0, end).count(row => is_in_any(class_of, chosen, ignored, row))
-      == range_list(0, end).count(row => is_in_any(class_of, before, ignored, row))
-        + range_list(0, end).count(row => is_in(class_of, class_of[last], ignored, row))
-  }
 }
 
 // `rows` has one row from each class, and `tallies` has their overlaps and their classes' sizes.
@@ -66,8 +60,6 @@ proof fn classes_are_tallied<K: Key + Copy + Owned, T: Key + Ordered + Copy + Ow
 
   claim catalog.are_tallied(tallies, traits, ignored)
 
-  prove every row in 0..items.size { (row == skipped) == (items.key_at(row) == ignored) }
-  prove every at, row in rows { tallies[at].count >= 0 and items.key_at(row) != ignored }
   prove every row in 0..items.size {
     row == skipped or any tally in tallies { is_common(tally.traits, traits, items.value_at(row)) }
   } by {
