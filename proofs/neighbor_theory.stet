@@ -353,8 +353,8 @@ proof fn part_gives_count<K: Key + Copy + Owned, T: Key + Ordered + Copy + Owned
 }
 
 // A set that's within another is no larger, so leaving out the small ones makes no other largest.
-pub proof fn largest_are_big(sets: [List<Int>], big: [List<Int>], minimum: Int) {
-  require every set in sets { is_set(set) }
+pub proof fn largest_are_big<T: Ordered>(sets: [List<T>], big: [List<T>], minimum: Int) {
+  require every set in sets { is_set(set) and fits(set) }
   require every set in sets { set.size < minimum or big.has(set) }
   require every set in big { sets.has(set) and set.size >= minimum }
   claim every set in big { is_largest(big, set) == is_largest(sets, set) } by {
