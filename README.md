@@ -97,9 +97,9 @@ makes a pass over the groups.
 - **Loading** 50,000 products with six to nine traits each takes about 1.2 times as long with a
   minimum of 50 as with 1, if they form a dozen natural groups for each product, as a varied shop
   does. The gap grows when each item is in many groups. If no attribute has over 10 values it's
-  2.6 times, and if none has over 4 it's 11 times, since many products then repeat
-  another's traits, which costs next to nothing with a minimum of 1. 200 items whose traits nest 200
-  deep take 4 s.
+  2.6 times, and if none has over 4 it's 11 times (40 s), since many products then repeat another's
+  traits, which costs next to nothing with a minimum of 1. Deep nesting is slow too: 200 items that
+  each have one trait more than the last take 4 s.
 - **Changing the minimum** works the groups out afresh, in 1 to 5 s for 50,000 to 100,000 products.
   If several items each have thousands of traits, all but one are read again for each group that
   they share.
@@ -144,8 +144,8 @@ say nothing of time.
   twice the time with a minimum of 50.
 
 The tests compare every call with a plain model, on Int, Text and tuple keys and traits, with items
-of up to 257 traits and collections of some dozens of items. They try minimums from 0 to 8,
-and a textbook example.
+of up to 257 traits and collections of some dozens of items. They try minimums from 0 to 8, and
+they check a textbook example and the owner's cases for a minimum.
 test/large_catalog.stet puts 10,000 items through a long run of edits, and test/importing.sh
 releases a program whose keys and traits are records, Chars and lists.
 
