@@ -149,7 +149,7 @@ they check a textbook example and the owner's cases for a minimum.
 test/large_catalog.stet puts 10,000 items through a long run of edits, and test/importing.sh
 releases a program whose keys and traits are records, Chars and lists.
 
-`stet add` takes about half a minute, since it proves again, for Ints, that no call panics. Your own
+`stet add` takes about a minute, since it proves again, for Ints, that no call panics. Your own
 release only repeats the proofs that a claim of yours rests on. test/claiming.sh releases a program
 with such claims, and slow/claiming_each_type.sh does so for the other proved types. A program that
 calls the package can say `must only panic explicitly`, but not `must not panic`.
