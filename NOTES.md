@@ -1,27 +1,28 @@
 # Notes
 
 ## Open questions
-- **Does "at most about twice as long to load" have to hold for every shop?** It's taken to mean a
-  shop as varied as the owner's, with about ten natural groups for each product. It doesn't hold if
-  every attribute has only a few values, and README.md has the figures. With a minimum of 1, a product
-  that repeats another's traits is found among the stored groups at once. With a higher one, that
-  group may be too small to store, so its items have to be counted again.
+- **Should a rename be refused if it would pass the group limit?** The ticket doesn't say, but merging
+  two traits can add groups. With a minimum of 2, coat (gray) and tie (grey) among other items form a
+  group only once their colors are merged. Rule 4 is kept, so such a rename is refused and changes
+  nothing.
 
 ## Rules that must always hold
 1. A natural group has at least one item. It holds exactly the items that have all its traits, and
    exactly the traits that those items all have.
 2. The collection's groups are exactly the natural groups with at least the minimum number of items,
    each once. So they depend only on the current contents and the current minimum, and never on
-   earlier edits or earlier minimums.
-3. Every edit, a change of the minimum included, reports exactly the groups that appeared and
-   vanished.
+   earlier edits or earlier minimums. After a rename, groups and lookups are just as if the items
+   had been inserted with the new name.
+3. Every edit, including a rename or a change of the minimum, reports exactly the groups that
+   appeared and vanished.
 4. There are never more groups than the limit. An edit is refused only if it would pass the limit,
    and then it changes nothing, not even the minimum. A removal is never refused, and neither is
-   raising the minimum.
+   raising the minimum or renaming a trait to a name that no item has.
 5. A lookup answers whenever some item matches, whatever the minimum is. It gives exactly the
    matching items, the further traits that they all have, whether they're enough to be a group, and
    the nearest broader and narrower of the collection's groups.
-6. An edit leaves every other item as it was. Every item is kept, even if it's in no group.
+6. An edit leaves every other item as it was, and a rename changes nothing but its trait, in all the
+   items that had it. Every item is kept, even if it's in no group.
 7. The natural groups that are too small are never stored or gone through, and an edit that's
    refused stops early.
 8. Every list that a call returns is in the order that README.md gives, and has nothing twice.
@@ -34,13 +35,15 @@
 - Inserting a key again replaces its traits in one edit, judged by the groups there would be after.
 - The limit is fixed when the collection is made. A limit of 0 is allowed, and admits only fewer
   items than the minimum.
-- A refused change of the minimum has a failure type of its own. `TooManyGroups` keeps its text and
-  its one field, which existing programs print and match.
+- A refused change of the minimum has a failure type of its own, and so has a refused rename.
+  `TooManyGroups` keeps its text and its one field, which existing programs print and match.
 - An item may have no traits. It's then in no group but `[]`.
 - Traits are compared exactly, so "Red" and "red" are different.
 - About 100,000 items is enough. Loading far more, and removing an item that's in a great many
   groups, may stay as slow as README.md says.
 - With a minimum of 50, a varied shop of 50,000 products with six to nine traits each loads in at
-  most about twice the time that it takes with a minimum of 1.
+  most about twice the time that it takes with a minimum of 1. That's for varied shops only, and the
+  slower shapes that README.md describes may stay.
+- In a shop of 50,000 products, a rename may take about as long as changing the minimum does.
 - The owner accepts README.md's limits on which types are proved, and on what an importing program
   can promise about panics.
