@@ -334,7 +334,7 @@ pub fn Lattice.set_minimum_group_size(edit self, minimum: Size) -> ignorable Cha
     }
   }
 
-  groups = @groups_at(minimum)
+  groups = groups_of(@catalog, minimum, @group_limit)
   proof raising_adds_none(self, minimum, groups)
   if groups.size > @group_limit {
     prove every wanted: Lattice<K, T> {
@@ -358,26 +358,30 @@ pub fn Lattice.set_minimum_group_size(edit self, minimum: Size) -> ignorable Cha
   changes
 }
 
-// Returns the groups that there would be with this minimum. It stops early once it has found more
+// Works out the groups that these items form at this minimum. It stops early once it has found more
 // than the limit.
-fn Lattice.groups_at(self, minimum: Size) -> Set<List<T>> {
-  claim result.size <= @group_limit + 1
-  claim every group in result { is_category(@catalog.items, minimum, group, none) }
-  claim result.size > @group_limit or every group: List<T> {
-    if is_category(@catalog.items, minimum, group, none) { result.has(group) }
+fn groups_of<K: Key + Copy + Owned, T: Key + Ordered + Copy + Owned>(
+  catalog: Catalog<K, T>,
+  minimum: Size,
+  limit: Size,
+) -> Set<List<T>> {
+  claim result.size <= limit + 1
+  claim every group in result { is_category(catalog.items, minimum, group, none) }
+  claim result.size > limit or every group: List<T> {
+    if is_category(catalog.items, minimum, group, none) { result.has(group) }
   }
 
-  traits = @catalog.traits()
-  tallies = @catalog.tallies(traits)
-  proof minimum_theory.overlaps_give_groups(@catalog, traits, none, tallies, max(minimum, 1))
-  proof minimum_theory.all_are_within(@catalog.items, minimum, traits)
+  traits = catalog.traits()
+  tallies = catalog.tallies(traits)
+  proof minimum_theory.overlaps_give_groups(catalog, traits, none, tallies, max(minimum, 1))
+  proof minimum_theory.all_are_within(catalog.items, minimum, traits)
   var groups = Descent.new(tallies, max(minimum, 1)), found = Set<List<T>>()
-  for count in 0..@group_limit + 1 {
+  for count in 0..limit + 1 {
     invariant found.size == count
-    invariant every each in found { is_category(@catalog.items, minimum, each, none) }
+    invariant every each in found { is_category(catalog.items, minimum, each, none) }
     invariant every each: List<T> {
       groups.is_left(each)
-        == (is_category(@catalog.items, minimum, each, none) and not found.has(each))
+        == (is_category(catalog.items, minimum, each, none) and not found.has(each))
     }
 
     group = groups.next() else break
