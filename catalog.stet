@@ -95,6 +95,15 @@ internal fn Catalog.remove(edit self, key: K) {
   @items.swap_remove(key)
 }
 
+// Gives every item that has the old trait the new one in its place.
+internal fn Catalog.rename(edit self, old_name: T, new_name: T) {
+  for row in @rows_with([old_name]) {
+    remove_row(edit @holders, row, [old_name])
+    add_row(edit @holders, row, [new_name])
+    @items.value_at(row) = trait_sets.renamed(@items.value_at(row), old_name, new_name)
+  }
+}
+
 fn add_row<T: Key + Copy + Owned>(edit holders: Map<T, Set<Int>>, row: Int, traits: [T]) {
   claim if are_all_held(old holders) { are_all_held(holders) }
   claim every other: T {

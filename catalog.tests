@@ -1,7 +1,7 @@
 import ./trait_sets
 
 type Small = Int where 0 <= it < 5
-type Step = put(Small, List<Small>) | remove(Small)
+type Step = put(Small, List<Small>) | remove(Small) | rename(Small, Small)
 
 // Takes the steps in a catalog, and in a plain Map beside it.
 fn after(steps: [Step]) -> (Catalog<Int, Int>, Map<Int, List<Int>>) {
@@ -15,6 +15,14 @@ fn after(steps: [Step]) -> (Catalog<Int, Int>, Map<Int, List<Int>>) {
       :remove(key) => {
         catalog.remove(key)
         plain.swap_remove(key)
+      }
+      :rename(old_name, new_name) => {
+        catalog.rename(old_name, new_name)
+        for _, edit traits in plain {
+          var own = Set.of(traits)
+          if own.swap_remove(old_name) { own.add(new_name) }
+          traits = own.keys().sorted()
+        }
       }
     }
   }

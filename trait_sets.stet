@@ -159,6 +159,11 @@ internal fn without<T: Key + Ordered + Copy + Owned>(set: [T], others: [T]) -> L
   set.filter(each => not left_out.has(each))
 }
 
+// Returns the set with `new_name` in place of `old_name`. It has that once, even if it had both.
+internal fn renamed<T: Ordered + Copy>(set: [T], old_name: T, new_name: T) -> List<T> {
+  of(set.map(each => if each == old_name { new_name } else { each }))
+}
+
 // Sorts sets so that those with fewer traits come first, and ties are in ascending order.
 internal fn general_first<T: Ordered + Owned>(take groups: List<List<T>>) -> List<List<T>> {
   claim result.size == old groups.size

@@ -1,4 +1,6 @@
 expect of(["red", "big", "red"]) == ["big", "red"]
+expect renamed(["big", "red"], "red", "amber") == ["amber", "big"]
+expect renamed(["gray", "grey"], "grey", "gray") == ["gray"]
 
 type Small = Int where 0 <= it < 8
 
