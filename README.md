@@ -50,6 +50,7 @@ demo/main.stet is a longer program, which also removes an item and meets the lim
 | `insert(key, traits)` | Adds an item or replaces its traits, and returns the groups that `appeared` and `vanished`. If there would be more groups than the limit, it fails with `TooManyGroups` and changes nothing. |
 | `remove(key)` | Removes an item and returns the same report, or none if no item has that key. |
 | `set_minimum_group_size(minimum)` | Changes the minimum, and returns the same report. If there would be more groups than the limit, it fails with `MinimumTooLow` and changes nothing. Raising the minimum never fails. |
+| `rename_trait(old_name, new_name)` | Gives every item that has the old trait the new one in its place, and returns the same report. If the new name is in use, the two traits become one, which can add groups. If there would be more than the limit, it fails with `MergeTooLarge` and changes nothing. Renaming to an unused name never fails. |
 | `lookup(traits)` | Returns the matching `items`, all the `traits` that they share, the `further_traits` among those, and the nearest `broader` and `narrower` groups. `is_group` says whether the items are enough to be a group. It returns none if no item matches. |
 | `items_with(traits)` | Returns just the matching items' keys. With no traits, that's every key. |
 | `groups()` | Returns every group. |

@@ -75,6 +75,15 @@ MinimumTooLow is Shown {
   fn text(self) -> Text { "the new minimum would pass the group limit of {@limit}" }
 }
 
+// A rename was refused, because merging the two traits would have left more groups than the limit.
+pub data MergeTooLarge { limit: Size }
+
+MergeTooLarge is Shown {
+  fn text(self) -> Text {
+    "merging the two traits would pass the group limit of {@limit}"
+  }
+}
+
 // Returns an empty collection that will never have more groups than the limit. Each new item can
 // double their number, so a few dozen items could otherwise fill the memory. A natural group with
 // fewer items than the minimum isn't one of its groups, and doesn't count toward the limit.
@@ -354,6 +363,28 @@ pub fn Lattice.set_minimum_group_size(edit self, minimum: Size) -> ignorable Cha
   }
 
   @minimum_group_size = minimum
+  @group_traits = groups
+  changes
+}
+
+// Gives every item that has the old trait the new one in its place. If that's in use already, the
+// two become one, which can add groups. If there would be more than the limit, it fails and changes
+// nothing. It works the groups out afresh, as a change of the minimum does.
+pub fn Lattice.rename_trait(edit self, old_name: T, new_name: T) -> ignorable Changes<T>
+    fails MergeTooLarge {
+  if old_name == new_name or not @catalog.has_match([old_name]) { return Changes {} }
+
+  var catalog = copy @catalog
+  catalog.rename(old_name, new_name)
+  groups = groups_of(catalog, @minimum_group_size, @group_limit)
+  if groups.size > @group_limit { fail MergeTooLarge { limit: @group_limit } }
+
+  changes = Changes {
+    appeared: only_in(groups, @group_traits),
+    vanished: only_in(@group_traits, groups),
+  }
+
+  @catalog = catalog
   @group_traits = groups
   changes
 }

@@ -2,7 +2,7 @@
 
 import lattice { Changes, Lattice, Lookup, MinimumTooLow, TooManyGroups }
 
-type Animals = Lattice<Text, Text>
+pub type Animals = Lattice<Text, Text>
 
 const five_groups: List<List<Text>> = [
   [],
@@ -14,7 +14,7 @@ const five_groups: List<List<Text>> = [
 
 const like_a_duck: List<Text> = ["feathers", "flies", "swims"]
 
-fn the_animals(group_limit: Size = 100) -> Animals {
+pub fn the_animals(group_limit: Size = 100) -> Animals {
   var animals = Animals.new(group_limit, minimum_group_size: 2)
   animals.insert("duck", like_a_duck)
   animals.insert("penguin", ["feathers", "swims"])
