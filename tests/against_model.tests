@@ -12,7 +12,8 @@ type ItemKey = Int where 0 <= it < 7
 
 // An item has the traits whose bits are set, which makes every set of five traits likely.
 type Bits = Int where 0 <= it < 32
-type Step = insert(ItemKey, Bits) | remove(ItemKey)
+type Trait = Int where 0 <= it < 5
+type Step = insert(ItemKey, Bits) | remove(ItemKey) | rename(Trait, Trait)
 
 fn traits_in(bits: Int) -> List<Int> { [3, 0, 4, 1, 2].filter(each => (bits >> each) & 1 == 1) }
 
@@ -27,6 +28,7 @@ fn take_steps(edit twins: Twins<Int, Int>, steps: [Step]) {
     match step {
       :insert(key, bits) => twins.insert(key, traits_in(bits))
       :remove(key) => twins.remove(key)
+      :rename(old_name, new_name) => twins.rename(old_name, new_name)
     }
 
     expect twins.actual.groups() == twins.model.groups_by_rule()
@@ -35,7 +37,7 @@ fn take_steps(edit twins: Twins<Int, Int>, steps: [Step]) {
 
 test "every edit agrees with the model" (steps: List<Step>) { _ = after(steps, every_group) }
 
-test "an insertion is refused just when it would pass the limit" (limit: Limit, steps: List<Step>) {
+test "an edit is refused just when it would pass the limit" (limit: Limit, steps: List<Step>) {
   _ = after(steps, limit)
 }
 
@@ -73,5 +75,22 @@ test "changes of the minimum agree with the model" (limit: Limit?, trials: List<
     twins.set_minimum(trial.minimum)
     expect twins.actual.groups() == twins.model.groups_by_rule()
     take_steps(edit twins, trial.steps)
+  }
+}
+
+// Generated steps seldom merge two traits just when the collection is full. No item has trait 5.
+test "every rename in a full collection agrees with the model" (
+  minimum: Minimum,
+  items: [Bits; 4],
+) {
+  steps = List.filled_by(items.size, key => Step.insert(key, items[key]))
+  full = after(steps, after(steps, every_group, minimum).actual.group_count(), minimum)
+  for old_name in 0..=5 {
+    for new_name in 0..=5 {
+      var twins = copy full
+      twins.rename(old_name, new_name)
+      twins.lookup([old_name])
+      twins.lookup([new_name])
+    }
   }
 }

@@ -14,6 +14,12 @@ pub fn Model.shared_by(self, keys: [K]) -> List<T> {
   @traits_in_use().filter(each => keys.all(key => @items[key].has(each)))
 }
 
+pub fn Model.rename(edit self, old_name: T, new_name: T) {
+  for _, edit own in @items {
+    if own.swap_remove(old_name) { own.add(new_name) }
+  }
+}
+
 // Finds the groups from what each subset of the items shares, which works however wide they are.
 pub fn Model.groups(self) -> List<List<T>> {
   var groups = Set<List<T>>()

@@ -1,7 +1,7 @@
 // Makes each call on both the package and the model, and expects the same answers in the same
 // order.
 
-import lattice { Changes, Lattice, Lookup, MinimumTooLow, TooManyGroups }
+import lattice { Changes, Lattice, Lookup, MergeTooLarge, MinimumTooLow, TooManyGroups }
 import ./model { Model }
 
 pub data Twins<K: Key + Ordered + Copy + Owned, T: Key + Ordered + Copy + Owned> {
@@ -45,6 +45,22 @@ pub fn Twins.set_minimum(edit self, minimum: Size) {
       and named == limit
   } else {
     expect @actual.set_minimum_group_size(minimum) == changes_between(@model.groups(), after)
+    @model = next
+  }
+
+  @expect_same_contents()
+}
+
+pub fn Twins.rename(edit self, old_name: T, new_name: T) {
+  var next = copy @model
+  next.rename(old_name, new_name)
+  after = next.groups()
+  limit = @actual.group_limit
+  if after.size > limit {
+    expect @actual.rename_trait(old_name, new_name) fails MergeTooLarge { limit: named }
+      and named == limit
+  } else {
+    expect @actual.rename_trait(old_name, new_name) == changes_between(@model.groups(), after)
     @model = next
   }
 

@@ -9,7 +9,7 @@ data Run { start: Position, length: Position }
 type Position = Int where 0 <= it < 100
 type Runs = List<Run> where it.size <= 4
 type ItemKey = Int where 0 <= it < 10
-type Step = insert(ItemKey, Runs) | remove(ItemKey) | lookup(Runs)
+type Step = insert(ItemKey, Runs) | remove(ItemKey) | lookup(Runs) | rename(Position, Position)
 type Steps = List<Step> where it.size <= 24
 type Limit = Int where 0 <= it <= 40
 
@@ -31,6 +31,7 @@ fn compare<K: Key + Ordered + Copy + Owned, T: Key + Ordered + Copy + Owned>(
     match step {
       :insert(key, runs) => twins.insert(key_for(key), traits_in(runs).map(trait_for))
       :remove(key) => twins.remove(key_for(key))
+      :rename(old_name, new_name) => twins.rename(trait_for(old_name), trait_for(new_name))
       :lookup(runs) => twins.lookup(traits_in(runs).map(trait_for))
     }
   }
