@@ -69,6 +69,17 @@ fn check_minimum(edit items: Items, minimum: Size) {
   })
 }
 
+// So may a rename.
+fn check_rename(items: Items, old_name: Str, new_name: Str) {
+  var after = copy items
+  after.rename_trait(old_name, new_name)
+  reading = time_to_read(contents(items) + items.groups() + after.groups())
+  check_time("renaming {old_name} to {new_name}", reading, () => {
+    var trial = copy items
+    time(() => { trial.rename_trait(old_name, new_name) })
+  })
+}
+
 // A lookup may have to read all the items, but only those groups that it returns. One that finds
 // too few items for a group may read them all.
 fn check_lookup(items: Items, traits: [Text]) {
@@ -113,6 +124,7 @@ fn a_product_with_every_value() {
 
   check_minimum(edit items, 2)
   check_edit(edit items, values)
+  check_rename(items, "5=0", "5=1")
   check_lookup(items, values)
   check_edit(edit items, none)
 }
@@ -137,6 +149,7 @@ fn a_hub_before_its_parts() {
 
   // The hub is in every group, and mustn't be read through for each.
   for minimum in [2, 1] { check_minimum(edit items, minimum) }
+  check_rename(items, "0", "1")
 }
 
 // Returns a catalog with about 60,000 traits in all, or fewer if they'd form too many groups.

@@ -28,6 +28,7 @@ fn try_out<K: Key + Ordered + Copy + Owned, T: Key + Ordered + Copy + Owned>(
   var collection = Lattice<K, T>.new(group_limit: 10)
   for at, key in keys { collection.insert(key, traits[at..]) }
   collection.set_minimum_group_size(2)
+  collection.rename_trait(traits[0], traits[1])
   collection.remove(keys[0])
   collection.set_minimum_group_size(1)
   if collection.lookup(traits[2..])?.items != collection.items_with([]) { panic("a wrong lookup") }

@@ -32,6 +32,13 @@ fn main() {
     if edited.remove(rng.below(item_count)) is some(changes) { follow(edit reported, changes) }
   }
 
+  // These merge two values of one attribute, merge across attributes, and bring in a new name.
+  for (old_name, new_name) in [("2=1", "2=0"), ("3=0", "5=0"), ("4=0", "plain")] {
+    holders = Set.of(edited.items_with([old_name]) + edited.items_with([new_name]))
+    follow(edit reported, edited.rename_trait(old_name, new_name))
+    check(Set.of(edited.items_with([new_name])) == holders, "the wrong items have the new name")
+  }
+
   groups = edited.groups()
   check(Set.of(groups) == reported, "the reports don't add up to the groups")
 

@@ -1,5 +1,6 @@
 // Loads a shop of the owner's size with a minimum of 50 and without one, and compares their times.
-// Then it gives each collection the other's minimum, and compares their groups.
+// Then it gives each collection the other's minimum, and compares their groups. Last, it times a
+// rename in each.
 import lattice { Lattice }
 import random
 
@@ -30,6 +31,21 @@ fn check(holds: Bool, problem: Str) {
   if not holds { panic("{problem}") }
 }
 
+// Compares the time of a rename with that of setting the minimum. A busy machine can hold up any
+// run, so it gets three.
+fn check_rename(shop: Shop, old_name: Str, new_name: Str) {
+  for _ in 0..3 {
+    var trial = copy shop
+    setting = time(() => { trial.set_minimum_group_size(shop.minimum_group_size) })
+    renaming = time(() => { trial.rename_trait(old_name, new_name) })
+    Console.print("renaming {old_name} took {renaming}, and setting the minimum took {setting}")
+    check(trial.items_with([old_name]).is_empty(), "a product still has the old trait")
+    if renaming <= setting * 2 { return }
+  }
+
+  panic("renaming is far slower than changing the minimum")
+}
+
 fn main() {
   var rng = random.new(1)
   var full = Shop.new(group_limit: 1_000_000)
@@ -55,4 +71,8 @@ fn main() {
   check(full.groups() == categories, "raising the minimum gave other groups than loading did")
   check(trimmed.groups() == all, "lowering the minimum gave other groups than loading did")
   check(raising + lowering <= full_time, "changing the minimum is slower than loading afresh")
+
+  // The first merges two colors. The second gives the commonest trait an unused name.
+  check_rename(trimmed, "2=7", "2=6")
+  check_rename(full, "5=0", "plain")
 }
