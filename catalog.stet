@@ -5,8 +5,8 @@ part proofs/tallying
 
 import ./partition { Partition, are_apart, class_size, is_in }
 import ./proofs/counting
-import ./rules { implies, is_group, match_count }
-import ./trait_sets { common, has_no_repeats, includes, is_common, is_set, is_within }
+import ./rules { are_renamed, implies, is_group, match_count }
+import ./trait_sets { common, has_no_repeats, includes, is_common, is_renamed, is_set, is_within }
 
 internal type Catalog<K: Key + Copy + Owned, T: Key + Ordered + Copy + Owned> {
   // An item's position in this map is called its row.
@@ -97,7 +97,30 @@ internal fn Catalog.remove(edit self, key: K) {
 
 // Gives every item that has the old trait the new one in its place.
 internal fn Catalog.rename(edit self, old_name: T, new_name: T) {
-  for row in @rows_with([old_name]) {
+  claim @items.size == old @items.size and are_renamed(old @items, @items, old_name, new_name)
+
+  spec before = @items
+  rows = @rows_with([old_name])
+  for at, row in rows {
+    invariant @items.size == before.size
+      and every key: K { @items.position(key) == before.position(key) }
+    invariant every _, traits in @items { is_set(traits) }
+    invariant are_all_held(@holders)
+    invariant every each: T {
+      every other: Int {
+        lists(@holders, each, other)
+          == (0 <= other < @items.size and @items.value_at(other).has(each))
+      }
+    }
+
+    invariant every other in 0..before.size {
+      if rows[..at].has(other) {
+        is_renamed(before.value_at(other), @items.value_at(other), old_name, new_name)
+      } else {
+        @items.value_at(other) == before.value_at(other)
+      }
+    }
+
     remove_row(edit @holders, row, [old_name])
     add_row(edit @holders, row, [new_name])
     @items.value_at(row) = trait_sets.renamed(@items.value_at(row), old_name, new_name)

@@ -11,20 +11,21 @@
 
 pub module
 
-part search, proofs/by_key, proofs/new_minimum
+part search, proofs/by_key, proofs/new_minimum, proofs/renaming
 
 import ./catalog { Catalog }
 import ./descent { Descent }
 import ./masks { Mask }
 import ./neighbors
 import ./rules {
-  are_neighbors, has_match, implies, is_category, is_group, is_just_above, match_count,
+  are_neighbors, are_renamed, has_match, implies, is_category, is_group, is_just_above, match_count,
 }
 import ./proofs/counting
 import ./proofs/minimum_theory { is_gained }
 import ./proofs/theory { all_have_least, is_added, is_closed, is_overlap }
 import ./trait_sets {
-  common, general_first, has_no_repeats, includes, is_common, is_general_first, is_set, is_within,
+  common, general_first, has_no_repeats, includes, is_common, is_general_first, is_renamed, is_set,
+  is_within,
 }
 
 // K is the type of the items' keys, and T is the type of their traits.
@@ -372,12 +373,47 @@ pub fn Lattice.set_minimum_group_size(edit self, minimum: Size) -> ignorable Cha
 // nothing. It works the groups out afresh, as a change of the minimum does.
 pub fn Lattice.rename_trait(edit self, old_name: T, new_name: T) -> ignorable Changes<T>
     fails MergeTooLarge {
+  claim @group_limit == old @group_limit and @minimum_group_size == old @minimum_group_size
+  claim @item_count() == (old self).item_count()
+  claim if succeeds {
+    @is_with_name(old self, old_name, new_name)
+      and reports(result, old @group_traits, @group_traits)
+  }
+
+  claim if old_name == new_name or (old self).is_unused(old_name) {
+    succeeds
+      and identical(self, old self)
+      and result.appeared.is_empty()
+      and result.vanished.is_empty()
+  }
+
+  claim if fails { identical(self, old self) }
+  claim if fails MergeTooLarge { limit } { limit == @group_limit }
+  claim if (old self).is_unused(new_name) { succeeds }
+
+  // It's only refused if any collection with this minimum and the renamed items has too many
+  // groups.
+  claim if fails {
+    every wanted: Lattice<K, T> {
+      if wanted.is_with_name(self, old_name, new_name) { wanted.group_count() > @group_limit }
+    }
+  }
+
   if old_name == new_name or not @catalog.has_match([old_name]) { return Changes {} }
 
   var catalog = copy @catalog
   catalog.rename(old_name, new_name)
   groups = groups_of(catalog, @minimum_group_size, @group_limit)
-  if groups.size > @group_limit { fail MergeTooLarge { limit: @group_limit } }
+  proof unused_name_adds_none(self, catalog.items, old_name, new_name, groups)
+  if groups.size > @group_limit {
+    prove every wanted: Lattice<K, T> {
+      if wanted.is_with_name(self, old_name, new_name) { wanted.group_count() > @group_limit }
+    } by {
+      renamed_has_as_many(wanted, @catalog.items, catalog, old_name, new_name, groups)
+    }
+
+    fail MergeTooLarge { limit: @group_limit }
+  }
 
   changes = Changes {
     appeared: only_in(groups, @group_traits),
@@ -503,6 +539,17 @@ spec fn Lattice.is_with_item(self, before: Lattice<K, T>, key: K, traits: [T]) -
     and @catalog.items.get(key) is some(own)
     and is_within(own, traits)
     and is_within(traits, own)
+}
+
+// Whether this collection has the minimum and the contents of `before`, except that one trait has a
+// new name.
+spec fn Lattice.is_with_name(self, before: Lattice<K, T>, old_name: T, new_name: T) -> Bool {
+  @minimum_group_size == before.minimum_group_size
+    and are_renamed(before.catalog.items, @catalog.items, old_name, new_name)
+}
+
+spec fn Lattice.is_unused(self, name: T) -> Bool {
+  every _, own in @catalog.items { not own.has(name) }
 }
 
 // Whether these are the keys of just the items that have all these traits.

@@ -29,6 +29,10 @@ fn use_everything<K: Key + Ordered + Copy + Owned, T: Key + Ordered + Copy + Own
   var items = Lattice<K, T>.new(group_limit: 1, minimum_group_size: traits.size)
   _ = insert_then_remove(edit items, key, traits)
   _ = try_another_minimum(edit items, 2)
+  for each in traits {
+    _ = items.rename_trait(each, traits[0]) catch _ { Changes {} }
+  }
+
   _ = (items.item_count(), items.group_count(), items.traits_of(key))
   _ = (items.groups(), items.items_with(traits), items.lookup(traits))
   _ = a_group_has_what_its_items_share(items, traits)

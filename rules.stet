@@ -2,7 +2,7 @@
 // which are never compiled. `items` has each item's traits by its key, and the item with the key
 // `ignored`, if there is one, doesn't count.
 
-import ./trait_sets { is_set, is_within }
+import ./trait_sets { is_renamed, is_set, is_within }
 
 // Whether some item has all these traits.
 internal spec fn has_match<K: Key, T: Ordered>(
@@ -95,4 +95,20 @@ internal spec fn are_neighbors<K: Key + Copy, T: Ordered>(
         between == upper or between == lower
       }
     }
+}
+
+// Whether these have the same keys, and each item has the new trait in place of the old one.
+internal spec fn are_renamed<K: Key, T: Ordered>(
+  before: Map<K, List<T>>,
+  after: Map<K, List<T>>,
+  old_name: T,
+  new_name: T,
+) -> Bool {
+  every key: K {
+    if before.get(key) is some(was) {
+      after.get(key) is some(own) and is_renamed(was, own, old_name, new_name)
+    } else {
+      not after.has(key)
+    }
+  }
 }

@@ -38,6 +38,16 @@ internal spec fn is_common<T: Ordered>(both: [T], a: [T], b: [T]) -> Bool {
   }
 }
 
+// Whether `after` has the traits of `before`, with `new_name` in place of `old_name`.
+internal spec fn is_renamed<T: Equal>(before: [T], after: [T], old_name: T, new_name: T) -> Bool {
+  opaque
+
+  every each: T {
+    after.has(each)
+      == ((each != old_name and before.has(each)) or (each == new_name and before.has(old_name)))
+  }
+}
+
 internal spec fn common_part<T: Ordered + Copy>(a: [T], b: [T]) -> List<T> {
   claim if is_set(a) { is_common(result, a, b) }
 
@@ -161,6 +171,8 @@ internal fn without<T: Key + Ordered + Copy + Owned>(set: [T], others: [T]) -> L
 
 // Returns the set with `new_name` in place of `old_name`. It has that once, even if it had both.
 internal fn renamed<T: Ordered + Copy>(set: [T], old_name: T, new_name: T) -> List<T> {
+  claim is_set(result) and is_renamed(set, result, old_name, new_name)
+
   of(set.map(each => if each == old_name { new_name } else { each }))
 }
 

@@ -120,3 +120,19 @@ pub proof fn same_count<K: Key + Copy, T: Ordered>(
 
   keys_give_count(b, traits, ignored, counted_keys(a, traits, ignored))
 }
+
+// Two searches that match the same keys have the same count.
+pub proof fn same_matches<K: Key + Copy, T: Ordered>(
+  a: Map<K, List<T>>,
+  a_traits: [T],
+  b: Map<K, List<T>>,
+  b_traits: [T],
+) {
+  require every key: K {
+    is_counted(a, a_traits, none, key) == is_counted(b, b_traits, none, key)
+  }
+
+  claim match_count(a, a_traits, none) == match_count(b, b_traits, none)
+
+  keys_give_count(b, b_traits, none, counted_keys(a, a_traits, none))
+}

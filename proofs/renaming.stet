@@ -1,0 +1,170 @@
+// Shows when a rename is refused. Nothing here is compiled.
+
+part of lattice
+
+// There's only one way to rename a trait, so any collection that results has all these groups.
+proof fn renamed_has_as_many<K: Key + Ordered + Copy + Owned, T: Key + Ordered + Copy + Owned>(
+  lattice: Lattice<K, T>,
+  before: Map<K, List<T>>,
+  after: Catalog<K, T>,
+  old_name: T,
+  new_name: T,
+  groups: Set<List<T>>,
+) {
+  spec items = lattice.catalog.items
+  spec minimum = lattice.minimum_group_size
+
+  require are_renamed(before, items, old_name, new_name)
+  require are_renamed(before, after.items, old_name, new_name)
+  require every group in groups { is_category(after.items, minimum, group, none) }
+
+  claim groups.size <= lattice.group_count()
+
+  prove every key: K { items.get(key) == after.items.get(key) } by {
+    if items.get(key) is some(ours) and after.items.get(key) is some(theirs) {
+      trait_sets.same_traits(ours, theirs)
+    }
+  }
+
+  minimum_theory.same_groups(items, minimum, after.items, minimum)
+}
+
+// With a name that no item has, each group is one that was there before, so there are no more.
+proof fn unused_name_adds_none<K: Key + Ordered + Copy + Owned, T: Key + Ordered + Copy + Owned>(
+  lattice: Lattice<K, T>,
+  after: Map<K, List<T>>,
+  old_name: T,
+  new_name: T,
+  groups: Set<List<T>>,
+) {
+  spec before = lattice.catalog.items
+  spec minimum = lattice.minimum_group_size
+
+  require are_renamed(before, after, old_name, new_name)
+  require every group in groups { is_category(after, minimum, group, none) }
+
+  claim if lattice.is_unused(new_name) { groups.size <= lattice.group_count() }
+
+  if not lattice.is_unused(new_name) { return }
+  formers = lattice.group_traits.keys()
+  prove every group in groups {
+    any former in formers { is_renamed(former, group, old_name, new_name) }
+  } by {
+    had_a_name(lattice, after, old_name, new_name, group)
+  }
+
+  renamed_are_no_more(formers, groups.keys(), old_name, new_name)
+}
+
+// Two sets can't both be renamed from the same one.
+proof fn renamed_are_no_more<T: Ordered + Copy>(
+  formers: [List<T>],
+  groups: [List<T>],
+  old_name: T,
+  new_name: T,
+) {
+  require has_no_repeats(groups)
+  require every group in groups {
+    is_set(group) and any former in formers { is_renamed(former, group, old_name, new_name) }
+  }
+
+  claim groups.size <= formers.size
+
+  prove every a in groups {
+    every b in groups {
+      if origin(formers, a, old_name, new_name) == origin(formers, b, old_name, new_name) { a == b }
+    }
+  } by {
+    if origin(formers, a, old_name, new_name) == origin(formers, b, old_name, new_name) {
+      trait_sets.same_traits(a, b)
+    }
+  }
+
+  pigeonhole_in_range(groups, group => origin(formers, group, old_name, new_name), 0, formers.size)
+}
+
+// Returns the position of a set that this one is renamed from, if there is one.
+spec fn origin<T: Ordered>(formers: [List<T>], group: [T], old_name: T, new_name: T) -> Int {
+  opaque
+
+  claim if any former in formers { is_renamed(former, group, old_name, new_name) } {
+    0 <= result < formers.size and is_renamed(formers[result], group, old_name, new_name)
+  }
+
+  formers.find_where(former => is_renamed(former, group, old_name, new_name)) else -1
+}
+
+// Each group was one of the collection's, under its former name.
+proof fn had_a_name<K: Key + Ordered + Copy + Owned, T: Key + Ordered + Copy + Owned>(
+  lattice: Lattice<K, T>,
+  after: Map<K, List<T>>,
+  old_name: T,
+  new_name: T,
+  group: [T],
+) {
+  spec before = lattice.catalog.items
+  spec minimum = lattice.minimum_group_size
+
+  require are_renamed(before, after, old_name, new_name), lattice.is_unused(new_name)
+  require is_category(after, minimum, group, none)
+
+  claim any former in lattice.group_traits { is_renamed(former, group, old_name, new_name) }
+
+  // Any of its items shows what that name was.
+  prove every key, own in after {
+    if is_within(group, own) {
+      any former in lattice.group_traits { is_renamed(former, group, old_name, new_name) }
+    }
+  } by {
+    if before.get(key) is some(was) and is_within(group, own) {
+      former = was.filter(each => group.has(if each == old_name { new_name } else { each }))
+      part_is_renamed(was, own, old_name, new_name, former, group)
+      former_was_a_group(before, after, old_name, new_name, former, group)
+      prove lattice.group_traits.has(former)
+    }
+  }
+}
+
+// A part of an item's traits is renamed from those of its former traits that became one of them.
+proof fn part_is_renamed<T: Ordered + Copy>(
+  was: [T],
+  own: [T],
+  old_name: T,
+  new_name: T,
+  former: [T],
+  group: [T],
+) {
+  require is_set(was), is_renamed(was, own, old_name, new_name), is_within(group, own)
+  require former == was.filter(each => group.has(if each == old_name { new_name } else { each }))
+
+  claim is_set(former) and is_within(former, was) and is_renamed(former, group, old_name, new_name)
+}
+
+// A group's former name matched the same items, and was all that they shared.
+proof fn former_was_a_group<K: Key + Copy, T: Ordered>(
+  before: Map<K, List<T>>,
+  after: Map<K, List<T>>,
+  old_name: T,
+  new_name: T,
+  former: [T],
+  group: [T],
+) {
+  require are_renamed(before, after, old_name, new_name)
+  require every _, own in before { not own.has(new_name) }
+  require is_set(former), not former.has(new_name), is_renamed(former, group, old_name, new_name)
+  require is_group(after, group, none)
+
+  claim is_group(before, former, none)
+  claim match_count(before, former, none) == match_count(after, group, none)
+
+  prove every key, was in before {
+    after.get(key) is some(own) and is_within(former, was) == is_within(group, own)
+  }
+
+  counting.same_matches(before, former, after, group)
+  prove every each: T {
+    if implies(before, former, each, none) { former.has(each) }
+  } by {
+    prove implies(after, group, if each == old_name { new_name } else { each }, none)
+  }
+}
