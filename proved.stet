@@ -29,8 +29,9 @@ fn use_everything<K: Key + Ordered + Copy + Owned, T: Key + Ordered + Copy + Own
   var items = Lattice<K, T>.new(group_limit: 1, minimum_group_size: traits.size)
   _ = insert_then_remove(edit items, key, traits)
   _ = try_another_minimum(edit items, 2)
-  for each in traits {
-    _ = items.rename_trait(each, traits[0]) catch _ { Changes {} }
+  if traits is [first, second, third] {
+    _ = renaming_loses_no_item(edit items, first, second, key, third)
+    _ = rename_and_back(edit items, second, first, key)
   }
 
   _ = (items.item_count(), items.group_count(), items.traits_of(key))
@@ -193,6 +194,46 @@ fn try_another_minimum<K: Key + Ordered + Copy + Owned, T: Key + Ordered + Copy 
   after = items.groups()
   proof trait_sets.same_groups(before, after)
   before == after
+}
+
+// Whatever either name found is found by the new one, and nothing is by the old. Every other trait
+// finds what it did before.
+fn renaming_loses_no_item<K: Key + Ordered + Copy + Owned, T: Key + Ordered + Copy + Owned>(
+  edit items: Lattice<K, T>,
+  old_name: T,
+  new_name: T,
+  key: K,
+  other: T,
+) -> Bool {
+  claim result
+
+  had_either = items.items_with([old_name]).has(key) or items.items_with([new_name]).has(key)
+  had_other = items.items_with([other]).has(key)
+  _ = items.rename_trait(old_name, new_name) catch _ { return true }
+  has_other = items.items_with([other]).has(key)
+  if other == new_name { return has_other == had_either }
+  if other == old_name { return not has_other }
+  has_other == had_other
+}
+
+// Someone who tries out an unused name can always go back, and has the same items and groups as
+// before.
+fn rename_and_back<K: Key + Ordered + Copy + Owned, T: Key + Ordered + Copy + Owned>(
+  edit items: Lattice<K, T>,
+  old_name: T,
+  new_name: T,
+  key: K,
+) -> Bool {
+  claim result
+
+  if items.lookup([new_name]) is not none { return true }
+  before = copy items
+  _ = items.rename_trait(old_name, new_name) catch _ { return false }
+  spec renamed = items
+  proof lattice.old_name_is_freed(before, renamed, old_name, new_name)
+  _ = items.rename_trait(new_name, old_name) catch _ { return false }
+  proof lattice.renaming_is_undone(before, renamed, items, old_name, new_name)
+  items.traits_of(key) == before.traits_of(key) and same_contents_have_same_groups(before, items)
 }
 
 // Trying out a new item leaves no trace in the groups, whether or not it's refused.

@@ -1,4 +1,5 @@
-// Shows when a rename is refused. Nothing here is compiled.
+// Shows when a rename is refused, and that one to an unused name can be undone.
+// Nothing here is compiled.
 
 part of lattice
 
@@ -166,5 +167,37 @@ proof fn former_was_a_group<K: Key + Copy, T: Ordered>(
     if implies(before, former, each, none) { former.has(each) }
   } by {
     prove implies(after, group, if each == old_name { new_name } else { each }, none)
+  }
+}
+
+internal proof fn old_name_is_freed<K: Key + Ordered + Copy + Owned, T: Key + Ordered + Copy + Owned>(
+  before: Lattice<K, T>,
+  after: Lattice<K, T>,
+  old_name: T,
+  new_name: T,
+) {
+  require before.is_unused(new_name), after.is_with_name(before, old_name, new_name)
+  claim after.is_unused(old_name)
+
+  prove every key, own in after.catalog.items {
+    before.catalog.items.get(key) is some(was) and is_renamed(was, own, old_name, new_name)
+  }
+}
+
+internal proof fn renaming_is_undone<K: Key + Ordered + Copy + Owned, T: Key + Ordered + Copy + Owned>(
+  first: Lattice<K, T>,
+  renamed: Lattice<K, T>,
+  last: Lattice<K, T>,
+  old_name: T,
+  new_name: T,
+) {
+  require first.is_unused(new_name)
+  require renamed.is_with_name(first, old_name, new_name)
+  require last.is_with_name(renamed, new_name, old_name)
+
+  claim every key: K { first.traits_of(key) == last.traits_of(key) } by {
+    if first.catalog.items.get(key) is some(was) and last.catalog.items.get(key) is some(own) {
+      trait_sets.same_traits(was, own)
+    }
   }
 }

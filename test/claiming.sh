@@ -37,6 +37,13 @@ fn raise_minimum(edit items: Items, minimum: Size) {
   items.set_minimum_group_size(minimum)
 }
 
+fn rename(edit items: Items, old_name: Trait, new_name: Trait) {
+  claim items.item_count() == (old items).item_count()
+  claim if old_name == new_name { succeeds }
+
+  items.rename_trait(old_name, new_name)
+}
+
 fn categories(items: Items) -> List<List<Trait>> {
   claim result.size <= items.group_limit
 
@@ -56,6 +63,7 @@ fn main() {
     add(edit items, key, traits)
     Console.print("{categories(items)} {have_same_keys(items, traits, key)}")
     raise_minimum(edit items, 2)
+    if traits is [first, second] { rename(edit items, first, second) }
     drop(edit items, key)
   }
 }
