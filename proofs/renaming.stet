@@ -121,7 +121,6 @@ proof fn had_a_name<K: Key + Ordered + Copy + Owned, T: Key + Ordered + Copy + O
       former = was.filter(each => group.has(if each == old_name { new_name } else { each }))
       part_is_renamed(was, own, old_name, new_name, former, group)
       former_was_a_group(before, after, old_name, new_name, former, group)
-      prove lattice.group_traits.has(former)
     }
   }
 }
