@@ -42,6 +42,15 @@ categories, give the collection a **minimum group size**:
     changes = animals.set_minimum_group_size(3)
     Console.print("{changes.vanished}")  // [["feathers", "flies"], ["feathers", "swims"]]
 
+If two spellings split a category, **rename** one to the other:
+
+    var clothes = Lattice<Text, Text>.new(group_limit: 1000, minimum_group_size: 2)
+    clothes.insert("coat", ["gray", "wool"])
+    clothes.insert("scarf", ["grey", "wool"])
+
+    changes = clothes.rename_trait("grey", "gray")
+    Console.print("{changes.appeared} {changes.vanished}")  // [["gray", "wool"]] [["wool"]]
+
 demo/main.stet is a longer program, which also removes an item and meets the limit.
 
 | Call | What it does |
@@ -58,6 +67,9 @@ demo/main.stet is a longer program, which also removes an item and meets the lim
 | `item_count()`, `group_count()`, `group_limit`, `minimum_group_size` | Give the sizes, the limit and the minimum. |
 
 - A group is named by its traits. To see the items of a group in a report or a list, look it up.
+  If a rename changes those traits, the group vanishes under its old name and appears under the new.
+- A rename does nothing if no item has the old trait, or the two names are the same. The old name
+  isn't remembered, so a later item may use it as a trait like any other.
 - The collection's groups are the natural groups with at least the minimum number of items. Only
   they are listed, counted, reported, offered as neighbors and held to the limit. Every item is kept
   and can be found, even if it's in no group.
@@ -70,11 +82,11 @@ demo/main.stet is a longer program, which also removes an item and meets the lim
 
 ## Speed
 Each new item can double the number of groups, so choose a limit that your memory can hold. Each
-group keeps its own copy of its traits. An insertion or a change of the minimum stops searching as
-soon as it knows that it would pass the limit.
+group keeps its own copy of its traits. An insertion, a rename or a change of the minimum stops
+searching as soon as it knows that it would pass the limit.
 
-With a minimum of 1, an edit makes a pass over the items, and then visits only the groups that its
-item adds and some of those above them. If those are a great many, it makes a pass over all the
+With a minimum of 1, an edit of one item makes a pass over the items, and then visits only the groups
+that it adds and some of those above them. If those are a great many, it makes a pass over all the
 groups instead. A lookup works out its group's items and neighbors from an index. bench/main.stet
 measured these mean times, with Text traits:
 
@@ -105,6 +117,11 @@ makes a pass over the groups.
   If several items each have thousands of traits, all but one are read again for each group that
   they share.
 
+**A rename** works the groups out afresh too, from a copy of the items. So at any minimum it takes
+about as long as changing the minimum, however few items have the trait. In a varied shop of 50,000
+products, that's 0.5 s with a minimum of 50 and 3 s with a minimum of 1. With 100,000 products and
+1.6 million groups it's 8 s, and with 8 items of 20,000 traits each it's 4 s.
+
 ## What's proved
 These are proved for keys and traits that are each Text or Int, and for keys and traits that are
 both `(Text, Int)`. proved.stet names those types, and has the laws about several calls. rules.stet
@@ -117,11 +134,16 @@ defines a group.
 - An insertion or a removal changes its own item as asked, and no other, and leaves the minimum
   alone. A change of the minimum changes no item. Each reports exactly the groups that appeared and
   vanished. `item_count` and `group_count` stay exact.
-- There are never more groups than the limit. An insertion or a change of the minimum is refused
-  only if it would pass the limit, and then it changes nothing. Its search returns at most one group
-  more than there's room for.
+- A rename puts the new trait in place of the old in every item that had it. It changes no key, no
+  other trait and not the minimum, and it reports exactly the groups that appeared and vanished. If
+  no item has the old trait, or the names are the same, it changes and reports nothing.
+- There are never more groups than the limit. An insertion, a rename or a change of the minimum is
+  refused only if it would pass the limit, and then it changes nothing. Its search returns at most
+  one group more than there's room for.
 - Removing an item or raising the minimum is never refused, and makes no group appear. After trying
   another minimum, you can always go back, and have the same groups as before.
+- A rename to a name that no item has is never refused. You can always rename it back, and have the
+  same items and groups as before.
 - A lookup answers exactly when some item matches. It gives exactly the matching items, the traits
   that they share, the further ones among those, whether the items are enough for a group, and the
   nearest broader and narrower of the collection's groups. `items_with` gives exactly the matching
@@ -137,16 +159,17 @@ say nothing of time.
 ## What's only tested, or checked at run time
 - **Other types of keys and traits.** They run the same code, but nothing is proved for them. The
   code still checks its indexes at run time, so a bad one would panic.
-- **The texts of `TooManyGroups` and `MinimumTooLow`.**
+- **The texts of `TooManyGroups`, `MinimumTooLow` and `MergeTooLarge`.**
 - **That the small groups aren't gone through.** A test has over a million million of them.
 - **Time.** test/call_times.stet checks that an edit or a lookup takes at most 50 times as long as
   reading the collection, in catalogs of many shapes and up to 60,000 items. Only two of those
-  have a minimum. test/large_shop.stet checks that a varied shop of 50,000 products loads in at most
-  twice the time with a minimum of 50.
+  have a minimum or a rename. test/large_shop.stet checks that a varied shop of 50,000 products loads
+  in at most twice the time with a minimum of 50, and that a rename in it takes at most twice as long
+  as setting the minimum.
 
 The tests compare every call with a plain model, on Int, Text and tuple keys and traits, with items
 of up to 257 traits and collections of some dozens of items. They try minimums from 0 to 8, and
-they check a textbook example and the owner's cases for a minimum.
+they check a textbook example and the owner's cases for a minimum and for a rename.
 test/large_catalog.stet puts 10,000 items through a long run of edits, and test/importing.sh
 releases a program whose keys and traits are records, Chars and lists.
 
