@@ -123,9 +123,8 @@ products, that's 0.5 s with a minimum of 50 and 3 s with a minimum of 1. With 10
 1.6 million groups it's 8 s, and with 8 items of 20,000 traits each it's 4 s.
 
 ## What's proved
-These are proved for keys and traits that are each Text or Int, and for keys and traits that are
-both `(Text, Int)`. proved.stet names those types, and has the laws about several calls. rules.stet
-defines a group.
+These rules are proved when the keys are Text or Int and the traits are Text or Int, or when both
+are `(Text, Int)`. None of them says how long a call takes.
 - No call panics or runs forever, unless it runs out of memory or fills a Map, which holds
   2^32 - 1 entries.
 - After any edits, the groups are exactly the natural groups of the current contents that have at
@@ -138,29 +137,32 @@ defines a group.
   other trait and not the minimum, and it reports exactly the groups that appeared and vanished. If
   no item has the old trait, or the names are the same, it changes and reports nothing.
 - There are never more groups than the limit. An insertion, a rename or a change of the minimum is
-  refused only if it would pass the limit, and then it changes nothing. Its search returns at most
-  one group more than there's room for.
-- Removing an item or raising the minimum is never refused, and makes no group appear. After trying
-  another minimum, you can always go back, and have the same groups as before.
-- A rename to a name that no item has is never refused. You can always rename it back, and have the
-  same items and groups as before.
+  refused only if it would pass the limit, and then it changes nothing.
+- Removing an item or raising the minimum is never refused, and makes no group appear. A rename to a
+  name that no item has is never refused either.
+- You can undo a change of the minimum, or a rename to a name that no item has, and have the same
+  items and groups as before. That's only if you've made no other edit since. After one, going back
+  may pass the limit, or merge the trait with a new use of its old name.
 - A lookup answers exactly when some item matches. It gives exactly the matching items, the traits
   that they share, the further ones among those, whether the items are enough for a group, and the
   nearest broader and narrower of the collection's groups. `items_with` gives exactly the matching
   items too.
-- A step to a narrower group loses some items and gains none, and can always be taken back.
+- Each narrower group that a lookup offers has some of its items, but not all, and no others. If you
+  look that group up, the one that you came from is among its broader groups.
 - Keys and traits come back in ascending order, and every list of groups runs from general to
   specific. No list has anything twice.
-- The index forgets a trait once no item has it.
+- Once no item has a trait, the collection no longer stores it.
 
-The claims read an item through `traits_of`, and take `<`, `==` and std's collections as given. They
-say nothing of time.
+The proofs take Stet's `<`, `==` and standard collections on trust. rules.stet defines a group, and
+proved.stet names the types and has the rules that span several calls.
 
 ## What's only tested, or checked at run time
 - **Other types of keys and traits.** They run the same code, but nothing is proved for them. The
   code still checks its indexes at run time, so a bad one would panic.
 - **The texts of `TooManyGroups`, `MinimumTooLow` and `MergeTooLarge`.**
-- **That the small groups aren't gone through.** A test has over a million million of them.
+- **That the small groups aren't gone through, and that a refused edit stops early.** A test has
+  over a million million small groups, and checks that a minimum low enough to keep them is refused.
+  For a refused edit, all that's proved is that its search returns at most one group too many.
 - **Time.** test/call_times.stet checks that an edit or a lookup takes at most 50 times as long as
   reading the collection, in catalogs of many shapes and up to 60,000 items. Only two of those
   have a minimum or a rename. test/large_shop.stet checks that a varied shop of 50,000 products loads
