@@ -78,3 +78,93 @@ than README.md's figures suggest.
   of 1, a minimum of 2, and coat (gray), tie (grey) and hat (red), renaming grey to gray fails and
   changes nothing. That's safe. But the limit is fixed, so the user then has to raise the minimum,
   remove items or build a new collection to mend the spelling.
+
+## 2027-01-09, a second review, at 0d9a70c
+I found three more bugs, all of time or memory. I saw no wrong answer, lost data or panic. The code
+hasn't changed since the review above, so its bugs and questions stand, and the numbers go on.
+
+**What I tried,** from programs that add the package, and where that review didn't look:
+- The same feed twice, sorted feeds, emptying a shop, high minimums, items with many traits in
+  common, and the time and memory of a refusal. The bugs' times are from releases, with up to three
+  other runs beside them on four cores.
+- A million insertions and removals with ever new keys and traits. Memory stayed at 13 MB.
+- JavaScript and WebAssembly builds, each with 30,000 random edits and lookups against a model of my
+  own. All agreed.
+- A collection as a constant, as a Frozen kept for undo, and shared by eight tasks that follow its
+  reports. I also used `()` for keys and traits, and one collection's groups as another's items. All
+  were right.
+- `stet release` of the package, and of a program that has claims, `must terminate` and
+  `must only panic explicitly` together. Both passed, the second with the `else panic` noted below.
+
+### Bug 3: inserting a shop's products again, unchanged, takes 9 minutes
+**Input.** The varied shop of test/large_shop.stet, with the default minimum. The supplier's feed
+comes a second time, and nothing in it has changed.
+
+    var rng = random.new(1), shop = Lattice<Int, Text>.new(group_limit: 1_000_000)
+    counts = [20, 200, 12, 6, 8, 3, 40, 40, 40]
+    products = List.filled_by(50_000, _ => {
+      List.filled_by(6 + rng.below(4), at => "{at}={rng.below(rng.below(counts[at]) + 1)}")
+    })
+
+    for key, traits in products { shop.insert(key, traits) }  // 681,148 groups, in 12 to 19 s
+    for key, traits in products { shop.insert(key, traits) }
+
+**Right answer.** 50,000 empty reports, in no longer than loading took. README.md's table gives
+0.1 ms to insert and 0.5 ms to remove, among 100,000 products with six traits. Its warning is about
+replacing "an item that's in a great many groups", such as one with every brand, color and size.
+These are the owner's ordinary products, with at most nine traits.
+
+**What it did.** The second loop took **528 s**, or over 10 ms for each product. Its reports were
+empty, and the groups were as before.
+- If the products are sorted by their traits, as an export may be, it takes **864 s**.
+- With a minimum of 50 it takes 77 s, or 213 s if they're sorted. Loading takes 7 to 12 s.
+- With 10,000 products it takes 18 s, and loading takes 0.8 s.
+- Removing all 50,000, in place of the second loop, takes 119 s.
+
+### Bug 4: with a high minimum, loading takes minutes even when there are hardly any groups
+**Input.** 20,000 hotels each have about half of 40 amenities. Only broad categories are wanted.
+
+    var rng = random.new(1)
+    amenities = List.filled_by(40, at => "f{at}")
+    var hotels = Lattice<Int, Text>.new(group_limit: 1000, minimum_group_size: 8000)
+    for key in 0..20_000 { hotels.insert(key, amenities.filter(_ => rng.below(2) == 0)) }
+
+**Right answer.** 41 groups, in seconds. Once the hotels are in, `set_minimum_group_size(8000)`
+works all of those out afresh in 0.5 s. README.md says that with a higher minimum an edit "makes the
+same pass" as with 1, by which 200,000 items load in 20 s, and then visits the groups that its item
+is in. This is none of the slow shapes that the owner accepted: a hotel is in about 21 groups, the
+hotels aren't repeats or nested, and there are far fewer than 100,000.
+
+**What it did.** Loading took **484 s**.
+- It needs no groups at all. With a minimum of 10,001, loading 10,000 hotels takes 37 s.
+- It happens in a shop too. 50,000 products with 20 attributes of 10 equally likely values, and a
+  minimum of 1,000, take **296 s** to load. They form 201 groups, which take 0.8 s to work out
+  afresh. Half as many, with half the minimum, take 73 s. With 12 attributes, 50,000 take 44 s.
+
+### Bug 5: a refused change of the minimum can take gigabytes, however low the limit is
+**Input.** 100 strains of a bacterium share 3,000 genes, and each has a tenth of 20,000 others.
+Someone tries a lower minimum, and trusts the limit to keep that safe.
+
+    var rng = random.new(1)
+    var strains = Lattice<Int, Text>.new(group_limit: 100, minimum_group_size: 100)
+    core = List.filled_by(3000, at => "core {at}")
+    others = List.filled_by(20_000, at => "gene {at}")
+    for key in 0..100 { strains.insert(key, others.filter(_ => rng.below(10) == 0) + core) }
+
+    strains.set_minimum_group_size(2)
+
+**Right answer.** `MinimumTooLow`, in a second or so, and in about the memory that the items and 100
+groups need. SPEC.md says that the limit "guards against runaway growth", and NOTES.md's rule 7 that
+a refused edit stops early. README.md says to "choose a limit that your memory can hold". Loading
+takes 0.7 s. Inserting the same strains with a minimum of 2 is refused at the eighth, after 0.3 s.
+
+**What it did.** It was refused and changed nothing, but only after **32 s and 3.5 GB**.
+- With a limit of 1, it still takes 26 s and 3.4 GB. So README.md's warning that wide items are read
+  again for each group doesn't account for it, and no limit protects a smaller machine.
+- With 4,000 shared genes and 40,000 others, it takes **95 s and 7.4 GB**.
+
+### For the owner to decide
+- **Should a program with `must only panic explicitly` be able to rely on the package's counts?**
+  Its release refuses `items.groups()[items.group_count() - 1]`, even after a test that the count
+  isn't 0, and refuses `items.group_limit - items.groups().size` as a Size. The package proves both
+  facts. Using `last()` and `else panic(…)` gets it released, so I don't count this as a bug.
