@@ -1,10 +1,7 @@
 # Notes
 
 ## Open questions
-- **Should a rename be refused if it would pass the group limit?** The ticket doesn't say, but merging
-  two traits can add groups. With a minimum of 2, coat (gray) and tie (grey) among other items form a
-  group only once their colors are merged. Rule 4 is kept, so such a rename is refused and changes
-  nothing.
+None.
 
 ## Rules that must always hold
 1. A natural group has at least one item. It holds exactly the items that have all its traits, and
@@ -35,6 +32,7 @@
 - Inserting a key again replaces its traits in one edit, judged by the groups there would be after.
 - The limit is fixed when the collection is made. A limit of 0 is allowed, and admits only fewer
   items than the minimum.
+- Merging two traits can add groups, so a rename is held to the limit like any other edit.
 - A refused change of the minimum has a failure type of its own, and so has a refused rename.
   `TooManyGroups` keeps its text and its one field, which existing programs print and match.
 - An item may have no traits. It's then in no group but `[]`.
@@ -46,4 +44,8 @@
   slower shapes that README.md describes may stay.
 - In a shop of 50,000 products, a rename may take about as long as changing the minimum does.
 - The owner accepts README.md's limits on which types are proved, and on what an importing program
-  can promise about panics.
+  can promise about panics. One that allows only explicit panics needn't be able to rely on the
+  collection's counts.
+- Three rare shapes may stay slow, so long as README.md's figures are true of them: loading ranges
+  or deeply nested items with a minimum above 1, a rename or a new minimum among several items with
+  tens of thousands of traits, and removing an item that has every value.

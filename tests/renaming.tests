@@ -103,6 +103,15 @@ test "a merge that would pass the limit is refused, and changes nothing" {
   expect roomy.group_count() == limit + 1
 }
 
+test "a spelling isn't mended if there's no room for its group" {
+  var clothes = Items.new(group_limit: 1, minimum_group_size: 2)
+  clothes.insert("coat", ["gray"])
+  clothes.insert("tie", ["grey"])
+  clothes.insert("hat", ["red"])
+  expect clothes.rename_trait("grey", "gray") fails MergeTooLarge { limit: 1 }
+  expect clothes.groups() == [[]] and clothes.traits_of("tie") == ["grey"]
+}
+
 expect "{MergeTooLarge { limit: 4 }}" == "merging the two traits would pass the group limit of 4"
 
 test "a full collection takes any rename that leaves no more groups" {
