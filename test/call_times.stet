@@ -2,6 +2,7 @@
 // compared with each other, so the machine's speed doesn't matter.
 import lattice { Lattice }
 import random
+import ./stopwatch { time, time_to_read }
 
 type Items = Lattice<Int, Text>
 
@@ -10,22 +11,6 @@ const slack = 50
 
 // The key of an item that has many of the others' traits.
 const hub = -1
-
-fn time<E>(work: fn() fails E) -> Duration {
-  start = Clock.monotonic()
-  work()
-  Clock.monotonic() - start
-}
-
-// Returns how long it takes to index the traits in these lists.
-fn time_to_read(lists: [List<Text>]) -> Duration {
-  var index = Map<Text, List<Int>>()
-  time(() => {
-    for at, traits in lists {
-      for each in traits { index.get_or_insert(each, []).push(at) }
-    }
-  })
-}
 
 fn contents(items: Items) -> List<List<Text>> {
   items.items_with([]).map(key => items.traits_of(key) else panic("a listed key has no item"))

@@ -3,32 +3,18 @@
 // rename in each.
 import lattice { Lattice }
 import random
+import ./shops
+import ./stopwatch { check, time }
 
 type Shop = Lattice<Int, Text>
 
 const product_count = 50_000
 const minimum = 50
 
-// 5,000 such products form about 50,000 natural groups, as the owner's do.
-fn draw_product(edit rng: random.Rng) -> List<Text> {
-  value_counts = [20, 200, 12, 6, 8, 3, 40, 40, 40]
-  List.filled_by(6 + rng.below(4), at => "{at}={rng.below(rng.below(value_counts[at]) + 1)}")
-}
-
-fn time<E>(work: fn() fails E) -> Duration {
-  start = Clock.monotonic()
-  work()
-  Clock.monotonic() - start
-}
-
 fn load(edit shop: Shop, products: [List<Text>]) -> Duration {
   time(() => {
     for traits in products { shop.insert(shop.item_count(), traits) }
   })
-}
-
-fn check(holds: Bool, problem: Str) {
-  if not holds { panic("{problem}") }
 }
 
 // Compares the time of a rename with that of setting the minimum. A busy machine can hold up any
@@ -54,7 +40,7 @@ fn main() {
   // They take turns, so that a busy machine holds up both alike.
   var full_time = 0s, trimmed_time = 0s
   for _ in 0..product_count / 100 {
-    products = List.filled_by(100, _ => draw_product(edit rng))
+    products = List.filled_by(100, _ => shops.draw_product(edit rng, shops.varied))
     full_time += load(edit full, products)
     trimmed_time += load(edit trimmed, products)
   }

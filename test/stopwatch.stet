@@ -1,0 +1,21 @@
+// What the scripts share for timing the package.
+
+pub fn time<E>(work: fn() fails E) -> Duration {
+  start = Clock.monotonic()
+  work()
+  Clock.monotonic() - start
+}
+
+// Returns how long it takes to index the traits in these lists.
+pub fn time_to_read(lists: [List<Text>]) -> Duration {
+  var index = Map<Text, List<Int>>()
+  time(() => {
+    for at, traits in lists {
+      for each in traits { index.get_or_insert(each, []).push(at) }
+    }
+  })
+}
+
+pub fn check(holds: Bool, problem: Str) {
+  if not holds { panic("{problem}") }
+}
