@@ -83,6 +83,14 @@ test "a replacement is judged by the groups that there would be afterward" {
     == Changes { appeared: [["flies", "fur"]], vanished: [["feathers"], ["feathers", "flies"]] }
 }
 
+test "a full collection takes an item again, unchanged or not" {
+  var animals = the_animals(group_limit: 5)
+  expect animals.insert("duck", ["swims", "flies", "feathers", "flies"]) == Changes {}
+  expect animals.insert("penguin", ["feathers", "flies"])
+    == Changes { vanished: [[], ["feathers"], ["feathers", "swims"]] }
+  expect animals.groups() == [["flies"], ["feathers", "flies"]] and animals.item_count() == 4
+}
+
 test "a change of the minimum reports the groups that appeared or vanished" {
   var animals = the_animals()
   expect animals.set_minimum_group_size(1) == Changes { appeared: [["flies", "fur"], like_a_duck] }
