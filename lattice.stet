@@ -275,6 +275,8 @@ pub fn Lattice.insert(edit self, key: K, traits: [T]) -> ignorable Changes<T> fa
 
   spec minimum = @minimum_group_size
   set = trait_sets.of(traits)
+  if @traits_of(key) is some(own) and own == set { return Changes {} }
+
   lost = @groups_that_need(key)
   room = @group_limit - (@group_traits.size - lost.size)
   gained = @groups_added_by(key, set, room)
