@@ -3,6 +3,7 @@
 
 part proofs/tallying
 
+import ./column { Column }
 import ./partition { Partition, are_apart, class_size, is_in }
 import ./proofs/counting
 import ./rules { are_renamed, implies, is_group, match_count }
@@ -12,7 +13,7 @@ internal type Catalog<K: Key + Copy + Owned, T: Key + Ordered + Copy + Owned> {
   // An item's position in this map is called its row.
   internal readonly items: Map<K, List<T>>,
   // The rows of the items that have each trait. A trait that no item has is left out.
-  holders: Map<T, Set<Int>>,
+  holders: Map<T, Column>,
 }
   claim every _, traits in @items { is_set(traits) }
   claim are_all_held(@holders)
@@ -33,13 +34,13 @@ internal spec fn total_with<T: Ordered + Owned>(tallies: [Tally<T>], traits: [T]
 }
 
 // Whether the index says that the item in this row has this trait.
-spec fn lists<T: Key + Owned>(holders: Map<T, Set<Int>>, each: T, row: Int) -> Bool {
-  holders.get(each) is some(rows) and rows.has(row)
+spec fn lists<T: Key + Owned>(holders: Map<T, Column>, each: T, row: Int) -> Bool {
+  holders.get(each) is some(column) and column.rows.has(row)
 }
 
 // Whether the index has only traits that some item has.
-spec fn are_all_held<T: Key + Owned>(holders: Map<T, Set<Int>>) -> Bool {
-  every _, rows in holders { rows.size > 0 }
+spec fn are_all_held<T: Key + Owned>(holders: Map<T, Column>) -> Bool {
+  every _, column in holders { column.rows.size > 0 }
 }
 
 // Whether there's an item in this row, and it has all these traits.
@@ -127,7 +128,7 @@ internal fn Catalog.rename(edit self, old_name: T, new_name: T) {
   }
 }
 
-fn add_row<T: Key + Copy + Owned>(edit holders: Map<T, Set<Int>>, row: Int, traits: [T]) {
+fn add_row<T: Key + Copy + Owned>(edit holders: Map<T, Column>, row: Size, traits: [T]) {
   claim if are_all_held(old holders) { are_all_held(holders) }
   claim every other: T {
     every other_row: Int {
@@ -146,11 +147,11 @@ fn add_row<T: Key + Copy + Owned>(edit holders: Map<T, Set<Int>>, row: Int, trai
       }
     }
 
-    holders.get_or_insert(each, Set()).add(row)
+    holders.get_or_insert(each, Column.new()).add(row)
   }
 }
 
-fn remove_row<T: Key + Ordered + Owned>(edit holders: Map<T, Set<Int>>, row: Int, traits: [T]) {
+fn remove_row<T: Key + Ordered + Owned>(edit holders: Map<T, Column>, row: Size, traits: [T]) {
   proved require is_set(traits) and every each in traits { lists(holders, each, row) }
   claim if are_all_held(old holders) { are_all_held(holders) }
   claim every other: T {
@@ -170,8 +171,8 @@ fn remove_row<T: Key + Ordered + Owned>(edit holders: Map<T, Set<Int>>, row: Int
     }
 
     prove lists(holders, each, row)
-    holders[each].swap_remove(row)
-    if holders[each].is_empty() { holders.swap_remove(each) }
+    holders[each].remove(row)
+    if holders[each].rows.is_empty() { holders.swap_remove(each) }
   }
 }
 
@@ -205,7 +206,8 @@ internal fn Catalog.has_match(self, traits: [T]) -> Bool {
       every row: Int { columns[i].has(row) == lists(@holders, traits[i], row) }
     }
 
-    columns.push(@holders.get(each) else return false)
+    column = @holders.get(each) else return false
+    columns.push(column.rows)
   }
 
   rarest = columns.min_by(rows => rows.size) else return @items.size > 0
@@ -219,11 +221,11 @@ fn Catalog.candidates(self, traits: [T]) -> List<Int> {
     if @matches(row, traits) { result.has(row) }
   }
 
-  rarest = traits.min_by(each => @holders.get(each)?.size else 0)
+  rarest = traits.min_by(each => @holders.get(each)?.rows.size else 0)
     else return List.filled_by(@items.size, row => row)
 
-  rows = @holders.get(rarest) else return []
-  rows.keys()
+  column = @holders.get(rarest) else return []
+  column.rows.keys()
 }
 
 // Returns the traits that the items in these rows all have.
@@ -336,7 +338,7 @@ fn Catalog.classes_by(self, traits: [T]) -> Partition {
     // Rows stay together only while they agree on every trait so far.
     invariant classes.class_of.size == @items.size and @are_alike(classes.class_of, traits[..at])
 
-    if @holders.get(each) is some(rows) { classes.split(rows) }
+    if @holders.get(each) is some(column) { classes.split(column.rows) }
   }
 
   classes
