@@ -7,7 +7,10 @@ import ./column { Column }
 import ./partition { Partition, are_apart, class_size, is_in }
 import ./proofs/counting
 import ./rules { are_renamed, implies, is_group, match_count }
-import ./trait_sets { common, has_no_repeats, includes, is_common, is_renamed, is_set, is_within }
+import ./selection { Selection }
+import ./trait_sets {
+  common, has, has_no_repeats, includes, is_common, is_renamed, is_set, is_within,
+}
 
 internal type Catalog<K: Key + Copy + Owned, T: Key + Ordered + Copy + Owned> {
   // An item's position in this map is called its row.
@@ -22,6 +25,9 @@ internal type Catalog<K: Key + Copy + Owned, T: Key + Ordered + Copy + Owned> {
       lists(@holders, each, row) == (0 <= row < @items.size and @items.value_at(row).has(each))
     }
   }
+
+// It's quicker to try this many traits than to look for an item that has fewer.
+const few_traits = 32
 
 // A set of traits, and a number of items that have them.
 internal data Tally<T: Owned> { traits: List<T>, count: Int }
@@ -58,6 +64,28 @@ internal spec fn Catalog.are_shared_by(self, rows: [Int], traits: [T]) -> Bool {
   is_set(traits) and (every row in rows { @matches(row, traits) }) and every each: T {
     traits.has(each) or any row in rows { not @items.value_at(row).has(each) }
   }
+}
+
+// Whether these are just the rows that have all these traits, other than the ignored item's.
+internal spec fn Catalog.selects(self, rows: Selection, traits: [T], ignored: K?) -> Bool {
+  every row: Int {
+    rows.has(row) == (@matches(row, traits) and @items.key_at(row) != ignored)
+  }
+}
+
+// Whether there's an item in this row, and it has this trait.
+internal spec fn Catalog.row_has(self, row: Int, each: T) -> Bool {
+  0 <= row < @items.size and @items.value_at(row).has(each)
+}
+
+// Whether there are some of these rows, and each has an item.
+internal spec fn Catalog.has_rows(self, rows: Selection) -> Bool {
+  rows.size > 0 and every row: Int { 0 <= row < @items.size or not rows.has(row) }
+}
+
+// Whether the items in these rows all have this trait.
+internal spec fn Catalog.is_shared(self, rows: Selection, each: T) -> Bool {
+  every row: Int { @row_has(row, each) or not rows.has(row) }
 }
 
 internal fn Catalog.new() -> Catalog<K, T> {
@@ -221,8 +249,8 @@ fn Catalog.candidates(self, traits: [T]) -> List<Int> {
     if @matches(row, traits) { result.has(row) }
   }
 
-  rarest = traits.min_by(each => @holders.get(each)?.rows.size else 0)
-    else return List.filled_by(@items.size, row => row)
+  rarest =
+    traits.min_by(each => @holder_count(each)) else return List.filled_by(@items.size, row => row)
 
   column = @holders.get(rarest) else return []
   column.rows.keys()
@@ -244,37 +272,77 @@ internal fn Catalog.shared_by(self, rows: [Int]) -> List<T> {
   traits
 }
 
+// Returns how many items have this trait.
+internal fn Catalog.holder_count(self, each: T) -> Size { @holders.get(each)?.rows.size else 0 }
+
+// Returns the rows of the items that have all these traits. The item with the key `ignored` doesn't
+// count.
+internal fn Catalog.select(self, traits: [T], ignored: K?) -> Selection {
+  claim @selects(result, traits, ignored) and result.size == match_count(@items, traits, ignored)
+
+  skipped = @row_of(ignored)
+  rarest =
+    traits.min_by(each => @holder_count(each)) else return Selection.below(@items.size, skipped)
+
+  var rows = Selection.of(@holders.get(rarest) else return Selection.new(), @items.size, skipped)
+  for at, each in traits {
+    invariant every row: Int {
+      rows.has(row) == (@matches(row, traits[..at]) and @row_has(row, rarest) and row != skipped)
+    }
+
+    if each != rarest {
+      rows = rows.within(@holders.get(each) else return Selection.new())
+    }
+  }
+
+  rows
+}
+
+// Returns true if the items in these rows all have this trait.
+internal fn Catalog.all_have(self, rows: Selection, each: T) -> Bool {
+  proved require @has_rows(rows)
+  claim result == @is_shared(rows, each)
+
+  @holders.get(each) is some(column) and rows.is_within(column)
+}
+
+// Returns a short list in which to look for those of `traits` that these rows share. That's either
+// `traits` or a narrower item's, since one very wide item can be in nearly every group.
+internal fn Catalog.narrowest(self, rows: Selection, traits: [T]) -> [T] {
+  proved require @has_rows(rows) and is_set(traits)
+  claim is_set(result) and every each in traits { result.has(each) or not @is_shared(rows, each) }
+
+  var best = traits
+  if best.size <= few_traits { return best }
+
+  // It looks no longer than it would take to read what it has.
+  for at, row in rows.list(best.size / 4) {
+    invariant is_set(best) and every each in traits { best.has(each) or not @is_shared(rows, each) }
+
+    if at > best.size / 4 { break }
+    if @items.value_at(row).size < best.size { best = @items.value_at(row) }
+  }
+
+  best
+}
+
+// Returns true if the items in these rows share no traits but these.
+internal fn Catalog.share_only(self, rows: Selection, traits: [T]) -> Bool {
+  proved require @has_rows(rows) and is_set(traits)
+  claim result == every each: T { traits.has(each) or not @is_shared(rows, each) }
+
+  first = @items.value_at(rows.list(1)[0])
+  @narrowest(rows, first).all(each => has(traits, each) or not @all_have(rows, each))
+}
+
 // Returns true if some items have all these traits, and those items share no others. The item with
 // the key `ignored` doesn't count.
 internal fn Catalog.forms_group(self, traits: [T], ignored: K) -> Bool {
   proved require is_set(traits)
   claim result == is_group(@items, traits, ignored)
 
-  ignored_row = @items.position(ignored)
-  var so_far: List<T>? = none
-  rows = @candidates(traits)
-  for at, row in rows {
-    invariant if so_far is some(kept) { is_set(kept) and not is_within(kept, traits) }
-    invariant if so_far is some(kept) {
-      every each: T {
-        if implies(@items, traits, each, ignored) { kept.has(each) }
-      }
-    }
-
-    invariant every done in rows[..at] {
-      if done != ignored_row and @matches(done, traits) {
-        so_far is some(kept) and @matches(done, kept)
-      }
-    }
-
-    item = @items.value_at(row)
-    if row == ignored_row or not includes(item, traits) { continue }
-    shared_traits = common(so_far else item, item)
-    if includes(traits, shared_traits) { return true }
-    so_far = shared_traits
-  }
-
-  false
+  rows = @select(traits, ignored)
+  rows.size > 0 and @share_only(rows, traits)
 }
 
 // Returns each distinct part of these traits that an item has, in no particular order. The item

@@ -39,6 +39,8 @@ test "the index finds what a scan of the items does" (steps: List<Step>, wanted:
   found = catalog.rows_with(set_of(wanted)).map(row => catalog.items.key_at(row))
   scanned = plain.filter((_, traits) => wanted.all(each => traits.has(each))).keys()
   expect found.sorted() == scanned.sorted()
+  expect catalog.select(set_of(wanted), none).list(5).map(row => catalog.items.key_at(row)).sorted()
+    == scanned.sorted()
   expect catalog.has_match(set_of(wanted)) == not scanned.is_empty()
 }
 

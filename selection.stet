@@ -56,6 +56,26 @@ internal fn Selection.below(count: Size, skipped: Int?) -> Selection {
   Selection { blocks, size }
 }
 
+// Returns a column's rows, other than `skipped`. They're all below `count`.
+internal fn Selection.of(column: Column, count: Size, skipped: Int?) -> Selection {
+  proved require every row in column.rows { 0 <= row < count }
+  claim every row: Int { result.has(row) == (column.rows.has(row) and row != skipped) }
+
+  // Unless most blocks would be empty, it's quicker to go by blocks than by rows.
+  if column.rows.size >= count / 256 { return Selection.below(count, skipped).within(column) }
+
+  var rows = Selection.new()
+  for row in column.rows {
+    invariant every other: Int {
+      rows.has(other) == (column.rows.has(other) and not _rest.has(other) and other != skipped)
+    }
+
+    if row != skipped { rows.add(row) }
+  }
+
+  rows
+}
+
 fn bits_below(end: Int) -> u64 {
   proved require 0 <= end < 64
   claim every bit in 0..64 { has_bit(result, bit) == (bit < end) }

@@ -25,6 +25,15 @@ test "the rows below a count leave out just the one that's skipped" {
   expect selection.ascending() == expected and selection.size == expected.size
 }
 
+test "a column's rows are selected, whether they're rare or not" (rows: List<Row>, skipped: Row?) {
+  var column = Column.new()
+  for row in rows { column.add(row) }
+  for count in [200, 100_000] {
+    expect Selection.of(column, count, skipped).ascending()
+      == distinct(rows).filter(row => row != skipped)
+  }
+}
+
 test "a column picks out the rows that it has" (rows: List<Row>, others: List<Row>, kept: u8) {
   var column = Column.new()
   for row in others + rows.first_items(kept) { column.add(row) }
