@@ -1,9 +1,17 @@
 // What the scripts share for timing the package.
 
+import unix
+
 pub fn time<E>(work: fn() fails E) -> Duration {
   start = Clock.monotonic()
   work()
   Clock.monotonic() - start
+}
+
+// Returns how long this program has run, not counting its waits for a busy machine.
+pub fn processor_time() -> Duration {
+  :ok(user, system, _) = Process.resource_usage() else panic("the system gives no times")
+  Duration.from_ms((user + system) / 1000)
 }
 
 // Returns how long it takes to index the traits in these lists.
