@@ -169,9 +169,36 @@ fn catalogs_of_every_shape() {
   }
 }
 
+// Returns items that each have each of `width` traits, with a chance of `percent` in 100.
+fn draw_features(edit rng: random.Rng, count: Size, width: Size, percent: Int) -> List<List<Text>> {
+  all = List.filled_by(width, at => "feature {at}")
+  List.filled_by(count, _ => all.filter(_ => rng.below(100) < percent))
+}
+
+// An item that's in few groups may have to be counted with each pair of its traits, but mustn't
+// have to read the other items. So loading takes a few times as long as one call may. The minimums
+// leave no groups, only the most general one, and one for each trait.
+fn loading_with_few_groups() {
+  var rng = random.new(3)
+  for width in [20, 50, 200] {
+    percent = (10 + rng.below(10)) * 100 / (width + 10)
+    lists = draw_features(edit rng, 8000, width, percent)
+    holders = lists.size * percent / 100
+    for minimum in [lists.size + 1, holders * 5 / 4, holders * 3 / 4] {
+      check_time("loading with a minimum of {minimum}", time_to_read(lists) * 5, () => {
+        var items = Items.new(group_limit: 1000, minimum_group_size: minimum)
+        time(() => {
+          for key, traits in lists { items.insert(key, traits) }
+        })
+      })
+    }
+  }
+}
+
 fn main() {
   a_product_with_every_value()
   a_few_wide_items()
   a_hub_before_its_parts()
   catalogs_of_every_shape()
+  loading_with_few_groups()
 }
