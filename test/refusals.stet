@@ -1,0 +1,51 @@
+// Checks that a refused edit takes little time and memory. The system only says how much memory a
+// program has used at most, so each collection here has about 500,000 traits in all, and a limit of
+// at most 100 groups.
+import lattice { Lattice }
+import random
+import unix
+import ./stopwatch { check, processor_time }
+
+type Items = Lattice<Int, Text>
+
+// The owner's "a few seconds" and "a few hundred MB".
+const most_time = 3s
+const most_memory = 300_000_000
+
+// Returns true if the edit is refused, and then checks what that took.
+fn is_refused<E>(work: fn() fails E) -> Bool {
+  start = processor_time()
+  work() catch _ {
+    taken = processor_time() - start
+    :ok(_, _, memory) = Process.resource_usage() else panic("the system gives no memory use")
+    Console.print("  refused after {taken}, with {memory / 1_000_000} MB used so far")
+    check(taken <= most_time, "a refusal is too slow")
+    check(memory <= most_memory, "a refusal takes too much memory")
+    return true
+  }
+
+  false
+}
+
+fn numbered(name: Str, count: Size) -> List<Text> { List.filled_by(count, at => "{name} {at}") }
+
+// Returns items that all have the core traits, and each have the others with a chance of `percent`
+// in 100.
+fn draw_items(count: Size, core: [Text], others: [Text], percent: Int) -> List<List<Text>> {
+  var rng = random.new(1)
+  List.filled_by(count, _ => others.filter(_ => rng.below(100) < percent) + core)
+}
+
+fn the_owners_strains() {
+  core = numbered("core", 3000)
+  genes = draw_items(100, core, numbered("gene", 20_000), percent: 10)
+  for group_limit in [100, 1] {
+    var strains = Items.new(group_limit, minimum_group_size: 100)
+    for key, own in genes { strains.insert(key, own) }
+    check(is_refused(() => { strains.set_minimum_group_size(2) }), "the minimum was lowered")
+    check(strains.minimum_group_size == 100, "a refusal changed the minimum")
+    check(strains.groups() == [core.sorted()], "the shared genes aren't the only group")
+  }
+}
+
+fn main() { the_owners_strains() }
