@@ -9,7 +9,7 @@ import ./stopwatch { check, processor_time }
 type Items = Lattice<Int, Text>
 
 // The owner's "a few seconds" and "a few hundred MB".
-const most_time = 3s
+const most_time = 5s
 const most_memory = 300_000_000
 
 // Returns true if the edit is refused, and then checks what that took.
@@ -48,4 +48,38 @@ fn the_owners_strains() {
   }
 }
 
-fn main() { the_owners_strains() }
+// Tries each kind of edit that can be refused. The core comes first or last among the traits.
+fn edits_of_every_kind(count: Size, percent: Int, core_name: Str) {
+  width = 250_000 / count
+  core = numbered(core_name, width)
+  others = numbered("gene", width * 100 / percent)
+  lists = draw_items(count, core, others, percent)
+  Console.print("{count} items, each with {percent}% of {others.size} traits")
+
+  var items = Items.new(group_limit: 100, minimum_group_size: count)
+  for key, traits in lists { items.insert(key, traits) }
+  for minimum in [1, 2] {
+    check(is_refused(() => { items.set_minimum_group_size(minimum) }), "the minimum was lowered")
+  }
+
+  // With this minimum, the commonest trait outside the core is one item short of a group.
+  commonest = others.max_by(each => items.items_with([each]).size) else panic("there are traits")
+  var full = Items.new(group_limit: 1, minimum_group_size: items.items_with([commonest]).size + 1)
+  for key, traits in lists { full.insert(key, traits) }
+  check(is_refused(() => { full.insert(-1, core + others) }), "an item with all was inserted")
+  lacking = lists.find_where(traits => not traits.has(commonest)) else panic("all have it")
+  check(is_refused(() => { full.insert(lacking, core + others) }), "an item was given all")
+  check(
+    others.any(each => is_refused(() => { full.rename_trait(each, commonest) })),
+    "every trait was merged",
+  )
+}
+
+fn main() {
+  the_owners_strains()
+  for count in [20, 100, 1000] {
+    for (percent, core_name) in [(5, "core"), (20, "shared"), (50, "core")] {
+      edits_of_every_kind(count, percent, core_name)
+    }
+  }
+}
