@@ -1,5 +1,5 @@
 // Runs the owner's jobs that have to take seconds, at their real sizes.
-import lattice { Lattice }
+import lattice { Changes, Lattice }
 import random
 import ./stopwatch { check, processor_time }
 
@@ -51,4 +51,37 @@ fn loading_with_a_high_minimum() {
   check(load(products, minimum: 1000).group_count() == 201, "not just each value is a group")
 }
 
-fn main() { loading_with_a_high_minimum() }
+// Each rental is free on a range of the year's days, and one is grey too.
+fn rentals_with_free_days() {
+  var rng = random.new(1)
+  var lists = List.filled_by(2000, _ => {
+    (a, b) = (1 + rng.below(365), 1 + rng.below(365))
+    numbered("day", min(a, b), max(a, b))
+  })
+
+  lists[0].push("grey")
+  var rentals = load(lists, minimum: 1)
+  check_time("renaming one rental's trait", () => {
+    changes = rentals.rename_trait("grey", "gray")
+    check(changes.appeared.size == 1 and changes.vanished.size == 1, "other groups changed")
+  })
+
+  check_time("raising the rentals' minimum", () => { rentals.set_minimum_group_size(2) })
+}
+
+fn every_range_of_days() {
+  to_the_end = List.filled_by(300, at => numbered("day", at + 1, 300))
+  from_the_start = List.filled_by(299, at => numbered("day", 1, at + 1))
+  var rentals = load(to_the_end + from_the_start, minimum: 1)
+  check(rentals.group_count() == 45_151, "not just each range is a group")
+  check_time("raising the minimum of every range", () => {
+    changes = rentals.set_minimum_group_size(2)
+    check(changes == Changes { vanished: [to_the_end[0].sorted()] }, "other groups changed")
+  })
+}
+
+fn main() {
+  loading_with_a_high_minimum()
+  rentals_with_free_days()
+  every_range_of_days()
+}
