@@ -195,10 +195,43 @@ fn loading_with_few_groups() {
   }
 }
 
+// Returns items that each have some runs of neighboring traits, so that a group has both many items
+// and many traits. The traits' names are in their own order only if `stride` is 1.
+fn draw_runs(edit rng: random.Rng, count: Size, width: Size, runs: Size, stride: Int) -> Items {
+  var items = Items.new(group_limit: 1_000_000)
+  for key in 0..count {
+    var traits = List<Text>()
+    for run in 0..runs {
+      (a, b) = (rng.below(width), rng.below(width))
+      for at in min(a, b)..=max(a, b) { traits.push("{run} {(at * stride % 1009).zero_pad(4)}") }
+    }
+
+    items.insert(key, traits)
+  }
+
+  Console.print("{count} items, {runs} runs of up to {width}, {items.group_count()} groups")
+  items
+}
+
+// Working the groups out afresh mustn't read every item of every group.
+fn groups_with_many_items_and_traits() {
+  var rng = random.new(4)
+  for (count, width, runs) in [(4000, 100, 1), (1000, 200, 1), (4000, 16, 2)] {
+    for stride in [1, 617] {
+      var items = draw_runs(edit rng, count, width, runs, stride)
+      values = all_values(items)
+      check_rename(items, values[0], "unused")
+      check_rename(items, values[0], values[values.size / 2])
+      for minimum in [count / 50, 2] { check_minimum(edit items, minimum) }
+    }
+  }
+}
+
 fn main() {
   a_product_with_every_value()
   a_few_wide_items()
   a_hub_before_its_parts()
   catalogs_of_every_shape()
   loading_with_few_groups()
+  groups_with_many_items_and_traits()
 }
