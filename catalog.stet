@@ -88,6 +88,15 @@ internal spec fn Catalog.is_shared(self, rows: Selection, each: T) -> Bool {
   every row: Int { @row_has(row, each) or not rows.has(row) }
 }
 
+// Whether `part` has just those of these rows that have this trait.
+internal spec fn Catalog.is_narrowed(self, rows: Selection, each: T, part: Selection) -> Bool {
+  every row: Int { part.has(row) == (rows.has(row) and @row_has(row, each)) }
+}
+
+internal spec fn Catalog.count_having(self, rows: Selection, each: T) -> Int {
+  rows.members().count(row => @row_has(row, each))
+}
+
 internal fn Catalog.new() -> Catalog<K, T> {
   claim result.items.size == 0
 
@@ -296,6 +305,19 @@ internal fn Catalog.select(self, traits: [T], ignored: K?) -> Selection {
   }
 
   rows
+}
+
+// Returns those of the rows that have this trait, or none if they're fewer than `minimum`.
+internal fn Catalog.narrowed(self, rows: Selection, each: T, minimum: Int) -> Selection? {
+  proved require minimum >= 1
+  claim if result is some(part) {
+    @is_narrowed(rows, each, part) and part.size >= minimum
+  } else {
+    @count_having(rows, each) < minimum
+  }
+
+  column = try @holders.get(each)
+  if rows.has_enough_in(column, minimum) { rows.within(column) } else { none }
 }
 
 // Returns true if the items in these rows all have this trait.
