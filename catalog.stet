@@ -1,10 +1,8 @@
 // The items and their traits, with an index from each trait to the items that have it. It knows
 // nothing of groups. Every list of traits here is a set, as trait_sets makes them.
 
-part proofs/tallying
-
 import ./column { Column }
-import ./partition { Partition, are_apart, class_size, is_in }
+import ./partition { Partition }
 import ./proofs/counting
 import ./rules { are_renamed, implies, is_group, match_count }
 import ./selection { Selection }
@@ -28,16 +26,6 @@ internal type Catalog<K: Key + Copy + Owned, T: Key + Ordered + Copy + Owned> {
 
 // It's quicker to try this many traits than to look for an item that has fewer.
 const few_traits = 32
-
-// A set of traits, and a number of items that have them.
-internal data Tally<T: Owned> { traits: List<T>, count: Int }
-
-// How many of the items that are tallied have all these traits.
-internal spec fn total_with<T: Ordered + Owned>(tallies: [Tally<T>], traits: [T]) -> Int {
-  opaque
-
-  tallies.sum(tally => if is_within(traits, tally.traits) { tally.count } else { 0 })
-}
 
 // Whether the index says that the item in this row has this trait.
 spec fn lists<T: Key + Owned>(holders: Map<T, Column>, each: T, row: Int) -> Bool {
@@ -383,41 +371,6 @@ internal fn Catalog.overlaps(self, traits: [T], ignored: K? = none) -> List<List
   classes.representatives(@row_of(ignored)).map(row => common(traits, @items.value_at(row)))
 }
 
-// Returns the same overlaps, each with the number of items that have just that one.
-internal fn Catalog.tallies(self, traits: [T], ignored: K? = none) -> List<Tally<T>> {
-  proved require is_set(traits)
-  claim @are_tallied(result, traits, ignored)
-
-  classes = @classes_by(traits)
-  ignored_row = @row_of(ignored)
-  sizes = classes.sizes(ignored_row)
-  rows = classes.representatives(ignored_row)
-  tallies = rows.map(row => {
-    Tally { traits: common(traits, @items.value_at(row)), count: sizes[classes.class_of[row]] }
-  })
-
-  proof classes_are_tallied(self, traits, ignored, classes.class_of, rows, tallies)
-  tallies
-}
-
-// Whether these have each item's overlap with the traits, and nothing else, and count the items.
-internal spec fn Catalog.are_tallied(self, tallies: [Tally<T>], traits: [T], ignored: K?) -> Bool {
-  opaque
-
-  (every tally in tallies {
-    tally.count >= 0
-      and any key, own in @items { key != ignored and is_common(tally.traits, traits, own) }
-  })
-    and (every key, own in @items {
-      key == ignored or any tally in tallies { is_common(tally.traits, traits, own) }
-    })
-    and every part: List<T> {
-      if is_within(part, traits) {
-        total_with(tallies, part) == match_count(@items, part, ignored)
-      }
-    }
-}
-
 // Sorts the rows by which of these traits they have. Many items have the same overlap, and this
 // lets it be worked out only once.
 fn Catalog.classes_by(self, traits: [T]) -> Partition {
@@ -446,7 +399,7 @@ internal spec fn Catalog.are_alike(self, class_of: [Size], traits: [T]) -> Bool 
 }
 
 fn Catalog.row_of(self, key: K?) -> Int? {
-  claim result == skipped_row(@items, key)
+  claim every row in 0..@items.size { (row == result) == (@items.key_at(row) == key) }
 
   @items.position(try key)
 }

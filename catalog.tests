@@ -60,18 +60,6 @@ test "each overlap is found once" (steps: List<Step>, wanted: List<Small>, ignor
   expect catalog.overlaps(traits, ignored).sorted() == expected.keys().sorted()
 }
 
-test "each overlap's items are counted" (steps: List<Step>, wanted: List<Small>, ignored: Small?) {
-  (catalog, plain) = after(steps)
-  traits = set_of(wanted)
-  var expected = Map<List<Int>, Int>()
-  for key, item in plain {
-    if ignored != key { expected.increment(traits.filter(each => item.has(each))) }
-  }
-
-  counted = catalog.tallies(traits, ignored).map(tally => (tally.traits, tally.count))
-  expect counted.sorted() == expected.into_list().sorted()
-}
-
 test "traits form a group when they're all that their items share" {
   (catalog, _) = after([:put(0, [0, 1, 2]), :put(1, [0, 1, 3])])
   expect catalog.forms_group([0, 1], ignored: 4)

@@ -1,13 +1,19 @@
-// An item has the traits whose bits are set, and a row stands for this many such items.
+import ./catalog { Catalog }
+
+// An item has the traits whose bits are set, and there are this many such items.
 type Bits = Int where 0 <= it < 64
 type Copies = Int where 1 <= it <= 3
 type Minimum = Int where 1 <= it <= 8
 
 fn traits_in(bits: Int) -> List<Int> { [0, 1, 2, 3, 4, 5].filter(each => (bits >> each) & 1 == 1) }
 
-fn all_reached(tallies: List<Tally<Int>>, minimum: Int) -> List<(List<Int>, Int)> {
-  var descent = Descent.new(tallies, minimum), reached = List<(List<Int>, Int)>()
-  while descent.next() is some(group) { reached.push((group.traits, group.count)) }
+fn all_reached(items: [List<Int>], minimum: Int) -> List<(List<Int>, Int)> {
+  var catalog = Catalog<Int, Int>.new()
+  for key, traits in items { catalog.put(key, traits) }
+
+  var descent = Descent.new(Scope.new(catalog, catalog.traits(), ignored: none, minimum: minimum))
+  var reached = List<(List<Int>, Int)>()
+  while descent.next() is some(group) { reached.push((group.traits, Int(group.rows.size))) }
   reached.sorted()
 }
 
@@ -27,12 +33,12 @@ test "each group with enough items is reached once" (
     if shared_bits == bits and count >= minimum { expected.push((traits_in(bits), count)) }
   }
 
-  tallies = items.map(((bits, copies)) => Tally { traits: traits_in(bits), count: Int(copies) })
-  expect all_reached(tallies, minimum) == expected.sorted()
+  lists = items.flat_map(((bits, copies)) => List.filled(copies, traits_in(bits)))
+  expect all_reached(lists, minimum) == expected.sorted()
 }
 
 test "the groups that are too small aren't gone through" {
   all = List.filled_by(60, each => each)
-  tallies = all.map(missing => Tally { traits: all.filter(each => each != missing), count: 1 })
-  expect all_reached(tallies, minimum: 59).size == 61
+  lists = all.map(missing => all.filter(each => each != missing))
+  expect all_reached(lists, minimum: 59).size == 61
 }

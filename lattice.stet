@@ -14,12 +14,13 @@ pub module
 part search, proofs/by_key, proofs/new_minimum, proofs/renaming
 
 import ./catalog { Catalog }
-import ./descent { Descent }
+import ./descent { Descent, Group }
 import ./masks { Mask }
 import ./neighbors
 import ./rules {
   are_neighbors, are_renamed, has_match, implies, is_category, is_group, is_just_above, match_count,
 }
+import ./scope { Scope }
 import ./proofs/counting
 import ./proofs/minimum_theory { is_gained }
 import ./proofs/theory { all_have_least, is_added, is_closed, is_overlap }
@@ -441,10 +442,9 @@ fn groups_of<K: Key + Copy + Owned, T: Key + Ordered + Copy + Owned>(
   }
 
   traits = catalog.traits()
-  tallies = catalog.tallies(traits)
-  proof minimum_theory.overlaps_give_groups(catalog, traits, none, tallies, max(minimum, 1))
   proof minimum_theory.all_are_within(catalog.items, minimum, traits)
-  var groups = Descent.new(tallies, max(minimum, 1)), found = Set<List<T>>()
+  var groups = Descent.new(Scope.new(catalog, traits, none, max(minimum, 1)))
+  var found = Set<List<T>>()
   for count in 0..limit + 1 {
     invariant found.size == count
     invariant every each in found { is_category(catalog.items, minimum, each, none) }

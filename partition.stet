@@ -58,7 +58,6 @@ internal fn Partition.split(edit self, rows: Set<Int>) {
 // Returns one row from each class, as if the row `ignored` weren't there.
 internal fn Partition.representatives(self, ignored: Int?) -> List<Int> {
   claim every row in result { 0 <= row < @class_of.size and row != ignored }
-  claim are_apart(@class_of, result)
   claim every row, class in @class_of {
     row == ignored or any chosen in result { @class_of[chosen] == class }
   }
@@ -78,39 +77,4 @@ internal fn Partition.representatives(self, ignored: Int?) -> List<Int> {
   }
 
   rows
-}
-
-// Returns how many rows each class has, as if the row `ignored` weren't there.
-internal fn Partition.sizes(self, ignored: Int?) -> List<Int> {
-  claim every class in @class_of { class < result.size }
-  claim every class, size in result { size == class_size(@class_of, class, ignored) }
-
-  var sizes = List.filled(@offshoots.size, 0)
-  for row, class in @class_of {
-    invariant every each, size in sizes {
-      size <= row
-        and size == range_list(0, row).count(done => is_in(@class_of, each, ignored, done))
-    }
-
-    if row != ignored { sizes[class] += 1 }
-  }
-
-  sizes
-}
-
-// Whether no two of these rows are in the same class.
-internal spec fn are_apart(class_of: [Size], rows: [Int]) -> Bool {
-  (every row in rows { 0 <= row < class_of.size }) and every j in 0..rows.size {
-    every i in 0..j { class_of[rows[i]] != class_of[rows[j]] }
-  }
-}
-
-internal spec fn is_in(class_of: [Size], class: Int, ignored: Int?, row: Int) -> Bool {
-  0 <= row < class_of.size and row != ignored and class_of[row] == class
-}
-
-internal spec fn class_size(class_of: [Size], class: Int, ignored: Int?) -> Int {
-  claim result >= 0
-
-  range_list(0, class_of.size).count(row => is_in(class_of, class, ignored, row))
 }

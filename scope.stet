@@ -13,18 +13,21 @@ import ./trait_sets { has, has_no_repeats, is_set, is_within }
 internal type Scope<K: Key + Copy + Owned, T: Key + Ordered + Copy + Owned> {
   internal readonly catalog: read Catalog<K, T>,
   internal readonly traits: List<T>,
+  // The same traits, to look one up.
+  trait_set: Set<T>,
   // The key of an item that doesn't count.
   internal readonly ignored: K?,
   internal readonly minimum: Int,
 }
   claim is_set(@traits) and @minimum >= 1
+  claim every each: T { @trait_set.has(each) == @traits.has(each) }
 
 // Those of a group's rows that have one more trait.
 internal data Part<T: Owned> { added: T, rows: Selection }
 
 // About how many blocks of rows can be compared with a column in the time that it takes to look a
 // trait up, and to look at an item.
-const trait_cost = 20
+const trait_cost = 8
 const item_cost = 100
 
 internal spec fn Scope.is_wanted(self, group: [T]) -> Bool {
@@ -58,7 +61,15 @@ internal fn Scope.new(
   }
 
   common = traits.filter(each => catalog.holder_count(each) >= minimum)
-  Scope { catalog, traits: common, ignored, minimum }
+  Scope { catalog, trait_set: Set.of(common), traits: common, ignored, minimum }
+}
+
+// Returns true if this is one of the scope's traits, and the items in these rows all have it.
+internal fn Scope.is_shared(self, rows: Selection, each: T) -> Bool {
+  proved require @catalog.has_rows(rows)
+  claim result == (@catalog.is_shared(rows, each) and @traits.has(each))
+
+  @catalog.all_have(rows, each) and @trait_set.has(each)
 }
 
 // Returns the parts of a group that lead to the groups below it, each for a different trait that
@@ -166,13 +177,27 @@ fn Scope.parts_by_items(self, group: [T], rows: Selection, last: T?) -> List<Par
 
   var parts = List<Part<T>>()
   for each, others in take by_trait {
-    if others.size + 1 < @minimum or has(group, each) or not has(@traits, each) { continue }
-    var theirs = others
-    if has(own, each) { theirs.add(widest) }
-    if theirs.size >= @minimum { parts.push(Part { added: each, rows: theirs }) }
+    if others.size + 1 < @minimum { continue }
+    var part = Part { added: each, rows: others }
+    if has(own, each) { part.rows.add(widest) }
+    if @may_lead_down(group, part) { parts.push(part) }
   }
 
   parts
+}
+
+// Returns false if a part can't lead to any group. Most parts of a small group have just one item,
+// and are quickest to rule out while that's at hand.
+fn Scope.may_lead_down(self, group: [T], part: Part<T>) -> Bool {
+  proved require is_set(group)
+    and every row: Int { @catalog.row_has(row, part.added) or not part.rows.has(row) }
+
+  if part.rows.size < @minimum { return false }
+  if part.rows.size > 1 {
+    return not has(group, part.added) and @trait_set.has(part.added)
+  }
+
+  @first_further(group, @catalog.items.value_at(part.rows.list(1)[0])) == part.added
 }
 
 // Returns the first of the scope's traits that this item has and the group lacks.
@@ -187,7 +212,7 @@ fn Scope.first_further(self, group: [T], own: [T]) -> T? {
   }
 
   if own.size < @traits.size {
-    own.first_where(each => not has(group, each) and has(@traits, each))
+    own.first_where(each => not has(group, each) and @trait_set.has(each))
   } else {
     @traits.first_where(each => not has(group, each) and has(own, each))
   }

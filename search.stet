@@ -57,14 +57,14 @@ fn Lattice.search_down(self, key: K, traits: [T], room: Int) -> Set<List<T>> {
   }
 
   // The item would be in each of these groups, so they need one fewer of the others.
-  tallies = @catalog.tallies(traits, ignored: key)
-  proof minimum_theory.overlaps_give_groups(@catalog, traits, key, tallies, minimum - 1)
+  var groups = Descent.new(Scope.new(@catalog, traits, key, minimum - 1)), added = Set<List<T>>()
+  spec scope = groups.scope
   proof minimum_theory.theirs_are_kept(items, minimum, key)
-  var groups = Descent.new(tallies, minimum - 1), added = Set<List<T>>()
   spec var unmet = SpecSet.of(@group_traits.keys())
 
   // Each group that it meets is either added, or one of the collection's that it hadn't met.
   for met in 0..@group_count() + room + 1 {
+    invariant identical(groups.scope, scope)
     invariant added.size <= room and met + unmet.size() <= @group_count() + added.size
     invariant every each in added {
       is_gained(items, minimum, key, traits, each) and not groups.is_left(each)
@@ -77,15 +77,14 @@ fn Lattice.search_down(self, key: K, traits: [T], room: Int) -> Set<List<T>> {
     invariant every each: List<T> {
       if groups.is_left(each) {
         is_closed(items, key, traits, each)
-          and groups.count_of(each) == match_count(items, each, key)
-          and groups.count_of(each) + 1 >= minimum
+          and match_count(items, each, key) + 1 >= minimum
           and (unmet.has(each) or not @group_traits.has(each))
       }
     }
 
     group = groups.next() else break
     spec unmet = unmet.without(group.traits)
-    if group.count < minimum or not @others_form(key, group.traits) { added.add(group.traits) }
+    if not @is_theirs(key, group) { added.add(group.traits) }
     if added.size > room { break }
   }
 
@@ -241,8 +240,26 @@ fn Lattice.others_form(self, key: K, traits: [T]) -> Bool {
   claim result == (@group_traits.has(traits) and is_group(@catalog.items, traits, key))
 
   if not @group_traits.has(traits) { return false }
-  is_member = @traits_of(key) is some(own) and includes(own, traits)
-  not is_member or @catalog.forms_group(traits, ignored: key)
+  not @is_member(key, traits) or @catalog.forms_group(traits, ignored: key)
+}
+
+// Does the job of `others_form` for a group whose rows among the other items are known.
+fn Lattice.is_theirs(self, key: K, group: Group<T>) -> Bool {
+  proved require is_set(group.traits) and group.rows.size > 0
+  proved require @catalog.selects(group.rows, group.traits, key)
+  claim result == is_category(@catalog.items, @minimum_group_size, group.traits, key)
+
+  if group.rows.size < @minimum_group_size { return false }
+  if not @is_member(key, group.traits) { return @group_traits.has(group.traits) }
+  @catalog.share_only(group.rows, group.traits)
+}
+
+// Returns true if there's an item with this key, and it has all these traits.
+fn Lattice.is_member(self, key: K, traits: [T]) -> Bool {
+  proved require is_set(traits)
+  claim result == (@catalog.items.get(key) is some(own) and is_within(traits, own))
+
+  @traits_of(key) is some(own) and includes(own, traits)
 }
 
 // Whether no natural group is too small.

@@ -1,8 +1,6 @@
 // The facts about groups with enough items that the proofs rest on. Nothing here is compiled.
 
-import ../catalog { Catalog, Tally, total_with }
 import ./counting
-import ../descent { are_sound, is_wanted }
 import ../rules {
   are_neighbors, has_match, implies, is_category, is_group, is_just_above, match_count,
 }
@@ -128,53 +126,6 @@ pub proof fn theirs_are_kept<K: Key + Copy, T: Ordered>(
   claim every group: List<T> {
     if is_category(items, minimum, group, key) { is_category(items, minimum, group, none) }
   }
-}
-
-// The groups of the items' overlaps with some traits are those that an item with just those traits
-// would be in.
-pub proof fn overlaps_give_groups<K: Key + Copy + Owned, T: Key + Ordered + Copy + Owned>(
-  catalog: Catalog<K, T>,
-  traits: [T],
-  ignored: K?,
-  tallies: [Tally<T>],
-  minimum: Int,
-) {
-  spec items = catalog.items
-
-  require catalog.are_tallied(tallies, traits, ignored), minimum >= 1
-
-  claim are_sound(tallies)
-  claim every group: List<T> {
-    is_wanted(tallies, minimum, group)
-      == (is_closed(items, ignored, traits, group)
-        and match_count(items, group, ignored) >= minimum)
-  } by {
-    some_tally_matches(tallies, group)
-    if is_within(group, traits) {
-      overlaps_imply_the_same(catalog, traits, ignored, tallies, group)
-    } else {
-      prove every tally in tallies { not is_within(group, tally.traits) }
-    }
-  }
-}
-
-proof fn overlaps_imply_the_same<K: Key + Copy + Owned, T: Key + Ordered + Copy + Owned>(
-  catalog: Catalog<K, T>,
-  traits: [T],
-  ignored: K?,
-  tallies: [Tally<T>],
-  group: [T],
-) {
-  require catalog.are_tallied(tallies, traits, ignored), is_within(group, traits)
-  claim every tally in tallies { is_within(tally.traits, traits) }
-  claim every each in traits {
-    implies(catalog.items, group, each, ignored)
-      == every tally in tallies { not is_within(group, tally.traits) or tally.traits.has(each) }
-  }
-}
-
-proof fn some_tally_matches<T: Ordered + Owned>(tallies: [Tally<T>], group: [T]) {
-  claim total_with(tallies, group) == 0 or any tally in tallies { is_within(group, tally.traits) }
 }
 
 // An item with every trait would be in every group.
