@@ -4,7 +4,7 @@
 import ./column { Column }
 import ./partition { Partition }
 import ./proofs/counting
-import ./rules { are_renamed, implies, is_group, match_count }
+import ./rules { are_renamed, implies, is_category, match_count }
 import ./selection { Selection }
 import ./trait_sets {
   common, has, has_no_repeats, includes, is_common, is_renamed, is_set, is_within,
@@ -345,14 +345,14 @@ internal fn Catalog.share_only(self, rows: Selection, traits: [T]) -> Bool {
   @narrowest(rows, first).all(each => has(traits, each) or not @all_have(rows, each))
 }
 
-// Returns true if some items have all these traits, and those items share no others. The item with
-// the key `ignored` doesn't count.
-internal fn Catalog.forms_group(self, traits: [T], ignored: K) -> Bool {
+// Returns true if at least `minimum` items have all these traits, and those items share no others.
+// The item with the key `ignored` doesn't count.
+internal fn Catalog.forms_group(self, traits: [T], ignored: K, minimum: Size = 1) -> Bool {
   proved require is_set(traits)
-  claim result == is_group(@items, traits, ignored)
+  claim result == is_category(@items, minimum, traits, ignored)
 
   rows = @select(traits, ignored)
-  rows.size > 0 and @share_only(rows, traits)
+  rows.size >= max(minimum, 1) and @share_only(rows, traits)
 }
 
 // Returns each distinct part of these traits that an item has, in no particular order. The item

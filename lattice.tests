@@ -129,3 +129,10 @@ test "the textbook example has the published groups and links" {
   expect found.sum(group => group.broader.size) == 28
   expect found.sum(group => group.narrower.size) == 28
 }
+
+test "an item that no other overlaps is held to the limit among many items" {
+  var items = Lattice<Int, Int>.new(group_limit: each(1, 2))
+  for key in 0..200 { items.insert(key, [0]) }
+  for key in [0, 200] { expect items.insert(key, [1]) fails TooManyGroups { .. } }
+  expect items.groups() == [[0]] and items.traits_of(0) == [0]
+}

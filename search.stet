@@ -33,17 +33,34 @@ fn Lattice.groups_added_by(self, key: K, traits: [T], room: Int) -> Set<List<T>>
     if is_gained(items, @minimum_group_size, key, traits, group) { result.has(group) }
   }
 
-  if @minimum_group_size > 1 { return @search_down(key, traits, room) }
+  if @others_form(key, traits) {
+    proof minimum_theory.nothing_is_gained(items, @minimum_group_size, key, traits)
+    return Set()
+  }
+
+  if @minimum_group_size > 1 or @is_quicker_down(key, traits) {
+    return @search_down(key, traits, room)
+  }
+
   proof minimum_theory.none_is_too_small(items, @minimum_group_size, key, traits)
   @search_up(key, traits, room)
 }
 
-// Does the job of `groups_added_by` from the most general group down. A search from the item's own
-// traits would have to climb through all the groups that are too small.
+// Returns true if visiting every part of these traits should be quicker than the pass over the
+// items that `search_up` makes. That search is slower for an item that's there already, since the
+// stored groups don't tell which of them the others form.
+fn Lattice.is_quicker_down(self, key: K, traits: [T]) -> Bool {
+  items_per_part = if @catalog.items.has(key) { 4 } else { 32 }
+  traits.size < (@item_count() / items_per_part).bit_width()
+}
+
+// Does the job of `groups_added_by` from the most general group down, and visits each group that
+// the item would be in. With a minimum above 1, a search from the item's own traits would have to
+// climb through all the groups that are too small.
 fn Lattice.search_down(self, key: K, traits: [T], room: Int) -> Set<List<T>> {
   spec items = @catalog.items
 
-  proved require is_set(traits) and @minimum_group_size > 1 and 0 <= room <= @group_limit
+  proved require is_set(traits) and 0 <= room <= @group_limit
   claim result.size <= room + 1
   claim every group in result { is_gained(items, @minimum_group_size, key, traits, group) }
   claim result.size > room or every group: List<T> {
@@ -51,13 +68,16 @@ fn Lattice.search_down(self, key: K, traits: [T], room: Int) -> Set<List<T>> {
   }
 
   minimum = @minimum_group_size
-  if not @catalog.items.has(key) and @group_traits.has(traits) {
-    proof minimum_theory.nothing_is_gained(items, minimum, key, traits)
-    return Set()
+  var added = Set<List<T>>()
+
+  // The descent only reaches groups that some other item is in.
+  if minimum <= 1 and @catalog.select(traits, ignored: key).size == 0 {
+    added.add(traits)
+    if added.size > room { return added }
   }
 
   // The item would be in each of these groups, so they need one fewer of the others.
-  var groups = Descent.new(Scope.new(@catalog, traits, key, minimum - 1)), added = Set<List<T>>()
+  var groups = Descent.new(Scope.new(@catalog, traits, key, max(minimum - 1, 1)))
   spec scope = groups.scope
   proof minimum_theory.theirs_are_kept(items, minimum, key)
   spec var unmet = SpecSet.of(@group_traits.keys())
@@ -102,16 +122,11 @@ fn Lattice.search_down(self, key: K, traits: [T], room: Int) -> Set<List<T>> {
 fn Lattice.search_up(self, key: K, traits: [T], room: Int) -> Set<List<T>> {
   spec items = @catalog.items
 
-  proved require is_set(traits) and @keeps_all()
+  proved require is_set(traits) and @keeps_all() and is_added(items, key, traits, traits)
   claim result.size <= max(room, 0) + 1
   claim every group in result { is_added(items, key, traits, group) }
   claim result.size > room or every group: List<T> {
     if is_added(items, key, traits, group) { result.has(group) }
-  }
-
-  if @others_form(key, traits) {
-    proof theory.nothing_added_above(items, key, traits, traits)
-    return Set()
   }
 
   whole = List.filled(traits.size, true)
@@ -233,14 +248,13 @@ fn Lattice.scan_groups(self, key: K, traits: [T], room: Int) -> Set<List<T>> {
   added
 }
 
-// Returns true if the items other than this one form a natural group with these traits, and it's
-// one of the collection's groups.
+// Returns true if these traits would be one of the collection's groups without this item.
 fn Lattice.others_form(self, key: K, traits: [T]) -> Bool {
   proved require is_set(traits)
-  claim result == (@group_traits.has(traits) and is_group(@catalog.items, traits, key))
+  claim result == is_category(@catalog.items, @minimum_group_size, traits, key)
 
   if not @group_traits.has(traits) { return false }
-  not @is_member(key, traits) or @catalog.forms_group(traits, ignored: key)
+  not @is_member(key, traits) or @catalog.forms_group(traits, key, @minimum_group_size)
 }
 
 // Does the job of `others_form` for a group whose rows among the other items are known.

@@ -102,14 +102,14 @@ pub proof fn none_is_too_small<K: Key + Copy, T: Ordered>(
   }
 }
 
-// A new item whose traits are a group already adds none.
+// An item whose traits are a group without it adds none.
 pub proof fn nothing_is_gained<K: Key + Copy, T: Ordered>(
   items: Map<K, List<T>>,
   minimum: Int,
   key: K,
   traits: [T],
 ) {
-  require not items.has(key), is_category(items, minimum, traits, none)
+  require is_category(items, minimum, traits, key)
   claim every group: List<T> { not is_gained(items, minimum, key, traits, group) } by {
     theory.nothing_added_above(items, key, traits, traits)
     counting.count_with_item(items, key, group)

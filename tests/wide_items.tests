@@ -169,3 +169,26 @@ test "a collection of many items agrees with the model as its minimum changes" (
     twins.lookup(traits.first_items(1))
   }
 }
+
+// With this many items, one with few traits has its groups found from the top down at any minimum,
+// and their rows take up several words.
+test "a collection of many narrow items agrees with the model" (seed: u32, minimum: Minimum) {
+  var rng = random.new(seed), twins = Twins<Int, Int>.new(group_limit: 1000, minimum: minimum)
+  fillers = List.filled_by(3, _ => List.filled_by(rng.below(4), _ => rng.below(6)))
+  for key in 0..140 {
+    traits = if rng.below(20) == 0 { [rng.below(6), rng.below(6)] } else { fillers[key % 3] }
+    twins.actual.insert(key, traits)
+    twins.model.items[key] = Set.of(traits)
+  }
+
+  for _ in 0..8 {
+    key = rng.below(280)
+    traits = List.filled_by(rng.below(4), _ => rng.below(8))
+    twins.insert(key, traits)
+    if rng.below(2) == 0 {
+      twins.remove(if rng.below(2) == 0 { key } else { rng.below(140) })
+    }
+
+    twins.lookup(traits)
+  }
+}
