@@ -80,8 +80,35 @@ fn every_range_of_days() {
   })
 }
 
+fn ticking_every_amenity() {
+  var hotels = load(draw_hotels(2000) + [amenities()], minimum: 2002)
+  hotels.set_minimum_group_size(50)
+  check_time("looking up every amenity", () => {
+    found = hotels.lookup(amenities()) else panic("one hotel has them all")
+    check(found.items == [2000] and found.broader.size == 623_430, "the answer is wrong")
+  })
+}
+
+fn looking_up_all_but_one_trait() {
+  all = numbered("trait", 1, 20).sorted()
+  items = load(all.map(missing => all.filter(each => each != missing)), minimum: 10)
+  check(items.group_count() == 616_666, "not just each set of up to ten traits is a group")
+  check_time("looking up 19 traits", () => {
+    found = items.lookup(all[1..]) else panic("one item has those")
+    check(found.items == [0] and not found.is_group, "other items were found")
+    check(found.further_traits.is_empty() and found.narrower.is_empty(), "more was offered")
+    check(Set.of(found.broader).size == 92_378, "there are other broader groups")
+    check(
+      found.broader.all(group => group.size == 10 and not group.has(all[0])),
+      "a broader group isn't ten of the item's traits",
+    )
+  })
+}
+
 fn main() {
   loading_with_a_high_minimum()
   rentals_with_free_days()
   every_range_of_days()
+  ticking_every_amenity()
+  looking_up_all_but_one_trait()
 }
