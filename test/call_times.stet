@@ -227,6 +227,26 @@ fn groups_with_many_items_and_traits() {
   }
 }
 
+// A hub that has every trait is too few for a group, and most of the groups are just above it. With
+// twins, each trait comes with another, so no group has just one trait more than another does.
+fn lookups_with_many_broader_groups() {
+  var rng = random.new(5)
+  for (width, percent, minimum) in [(30, 50, 50), (100, 20, 10), (400, 5, 3)] {
+    for has_twins in [false, true] {
+      var items = Items.new(group_limit: 1_000_000, minimum_group_size: 2002)
+      for key, traits in draw_features(edit rng, 2000, width, percent) {
+        items.insert(key, if has_twins { traits + traits.map(each => "{each}'") } else { traits })
+      }
+
+      values = all_values(items)
+      items.insert(hub, values)
+      items.set_minimum_group_size(minimum)
+      Console.print("{width} traits, {items.group_count()} groups")
+      check_lookup(items, values)
+    }
+  }
+}
+
 fn main() {
   a_product_with_every_value()
   a_few_wide_items()
@@ -234,4 +254,5 @@ fn main() {
   catalogs_of_every_shape()
   loading_with_few_groups()
   groups_with_many_items_and_traits()
+  lookups_with_many_broader_groups()
 }
