@@ -295,6 +295,14 @@ internal fn Catalog.select(self, traits: [T], ignored: K?) -> Selection {
   rows
 }
 
+// Returns true if at least `minimum` of the rows have this trait.
+internal fn Catalog.have_enough(self, rows: Selection, each: T, minimum: Int) -> Bool {
+  proved require minimum >= 1
+  claim result == (@count_having(rows, each) >= minimum)
+
+  @holders.get(each) is some(column) and rows.has_enough_in(column, minimum)
+}
+
 // Returns those of the rows that have this trait, or none if they're fewer than `minimum`.
 internal fn Catalog.narrowed(self, rows: Selection, each: T, minimum: Int) -> Selection? {
   proved require minimum >= 1

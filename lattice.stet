@@ -228,13 +228,13 @@ fn Lattice.broader(self, group: [T], size: Size) -> List<List<T>> {
   }
 
   // Any number of small groups may lie between, so it looks among those that are stored.
-  var above = List<List<T>>()
+  scope = Scope.new(@catalog, group, ignored: none, minimum: @minimum_group_size)
+  var nearest = List<List<T>>()
   for upper in @group_traits {
-    if includes(group, upper) { above.push(upper) }
+    if includes(group, upper) and not scope.has_narrower(upper) { nearest.push(upper) }
   }
 
-  proof minimum_theory.largest_are_neighbors(items, minimum, group, above)
-  neighbors.most_specific(above)
+  general_first(nearest)
 }
 
 fn Lattice.keys_at(self, rows: [Int]) -> List<K> {

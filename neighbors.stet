@@ -27,20 +27,6 @@ internal fn broader<K: Key + Copy + Owned, T: Key + Ordered + Copy + Owned>(
   general_first(largest(overlaps))
 }
 
-// Returns those of these groups that have none of the others below them, from general to specific.
-internal fn most_specific<T: Key + Ordered + Copy + Owned>(
-  take groups: List<List<T>>,
-) -> List<List<T>> {
-  proved require every group in groups { is_set(group) }
-  claim every group: List<T> {
-    result.has(group) == ((old groups).has(group) and is_largest(old groups, group))
-  }
-
-  claim is_general_first(result)
-
-  general_first(largest(general_first(groups)))
-}
-
 // Returns the nearest narrower groups that have at least `minimum` items, from general to specific.
 // `rows` has this group's items.
 //

@@ -72,6 +72,21 @@ internal fn Scope.is_shared(self, rows: Selection, each: T) -> Bool {
   @catalog.all_have(rows, each) and @trait_set.has(each)
 }
 
+// Returns true if another of the scope's groups is below this one.
+internal fn Scope.has_narrower(self, group: [T]) -> Bool {
+  proved require @is_wanted(group)
+  claim result == any lower: List<T> {
+    @is_wanted(lower) and is_within(group, lower) and lower != group
+  }
+
+  rows = @catalog.select(group, @ignored)
+  if @is_quicker_to_read(rows, @traits.size) {
+    return not @parts_by_items(group, rows, last: none).is_empty()
+  }
+
+  @traits.any(each => @catalog.have_enough(rows, each, @minimum) and not has(group, each))
+}
+
 // Returns the parts of a group that lead to the groups below it, each for a different trait that
 // comes after `last`. `rows` has the group's items.
 internal fn Scope.parts(self, group: [T], rows: Selection, last: T?) -> List<Part<T>> {

@@ -4,7 +4,6 @@ import ./counting
 import ../rules {
   are_neighbors, has_match, implies, is_category, is_group, is_just_above, match_count,
 }
-import ./neighbor_theory { fits, is_largest }
 import ./theory { is_added, is_closed }
 import ../trait_sets { is_common, is_set, is_within }
 
@@ -172,27 +171,5 @@ pub proof fn nearest_are_neighbors<K: Key + Copy, T: Ordered>(
     if match_count(items, lower, none) >= minimum {
       neighbors_are_natural(items, minimum, group, lower)
     }
-  }
-}
-
-// The neighbors above a group that's too small are the largest of the groups within it.
-pub proof fn largest_are_neighbors<K: Key + Copy, T: Ordered>(
-  items: Map<K, List<T>>,
-  minimum: Int,
-  group: [T],
-  above: [List<T>],
-) {
-  require is_group(items, group, none), match_count(items, group, none) < minimum
-  require every upper in above {
-    fits(upper) and is_category(items, minimum, upper, none) and is_within(upper, group)
-  }
-
-  require every upper: List<T> {
-    if is_category(items, minimum, upper, none) and is_within(upper, group) { above.has(upper) }
-  }
-
-  claim every upper: List<T> {
-    (above.has(upper) and is_largest(above, upper))
-      == (is_category(items, minimum, upper, none) and are_neighbors(items, minimum, upper, group))
   }
 }

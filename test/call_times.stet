@@ -2,7 +2,7 @@
 // compared with each other, so the machine's speed doesn't matter.
 import lattice { Lattice }
 import random
-import ./stopwatch { time, time_to_read }
+import ./stopwatch { check, time, time_to_read }
 
 type Items = Lattice<Int, Text>
 
@@ -17,14 +17,18 @@ fn contents(items: Items) -> List<List<Text>> {
 }
 
 // Panics if the call is too slow. A busy machine can hold up any run, so it gets three.
-fn check_time<E>(call: Str, reading: Duration, run: fn() -> Duration fails E) {
+fn check_within<E>(call: Str, most: Duration, run: fn() -> Duration fails E) {
   for _ in 0..3 {
     taken = run()
-    Console.print("  {call} took {taken}, and reading took {reading}")
-    if taken <= reading * slack { return }
+    Console.print("  {call} took {taken}, and may take {most}")
+    if taken <= most { return }
   }
 
   panic("{call} is too slow")
+}
+
+fn check_time<E>(call: Str, reading: Duration, run: fn() -> Duration fails E) {
+  check_within(call, reading * slack, run)
 }
 
 // Gives the hub these traits, or removes it. An edit may have to read all the items and groups.
@@ -227,8 +231,9 @@ fn groups_with_many_items_and_traits() {
   }
 }
 
-// A hub that has every trait is too few for a group, and most of the groups are just above it. With
-// twins, each trait comes with another, so no group has just one trait more than another does.
+// A hub that has every trait is too few for a group, and most of the groups are just above it.
+// Finding those may take a few times as long as working out every group does. With twins, each
+// trait comes with another, so no group has just one trait more than another does.
 fn lookups_with_many_broader_groups() {
   var rng = random.new(5)
   for (width, percent, minimum) in [(30, 50, 50), (100, 20, 10), (400, 5, 3)] {
@@ -240,9 +245,11 @@ fn lookups_with_many_broader_groups() {
 
       values = all_values(items)
       items.insert(hub, values)
-      items.set_minimum_group_size(minimum)
+      afresh = time(() => { items.set_minimum_group_size(minimum) })
       Console.print("{width} traits, {items.group_count()} groups")
-      check_lookup(items, values)
+      check_within("looking up every trait", afresh * 5, () => {
+        time(() => check(items.lookup(values) is not none, "the lookup found nothing"))
+      })
     }
   }
 }
