@@ -1,10 +1,12 @@
 // The items and their traits, with an index from each trait to the items that have it. It knows
 // nothing of groups. Every list of traits here is a set, as trait_sets makes them.
 
+part proofs/selected
+
 import ./column { Column }
 import ./partition { Partition }
 import ./proofs/counting
-import ./rules { are_renamed, implies, is_category, match_count }
+import ./rules { are_renamed, has_match, implies, is_category, match_count }
 import ./selection { Selection }
 import ./trait_sets {
   common, has, has_no_repeats, includes, is_common, is_renamed, is_set, is_within,
@@ -73,6 +75,8 @@ internal spec fn Catalog.has_rows(self, rows: Selection) -> Bool {
 
 // Whether the items in these rows all have this trait.
 internal spec fn Catalog.is_shared(self, rows: Selection, each: T) -> Bool {
+  opaque
+
   every row: Int { @row_has(row, each) or not rows.has(row) }
 }
 
@@ -270,12 +274,22 @@ internal fn Catalog.shared_by(self, rows: [Int]) -> List<T> {
 }
 
 // Returns how many items have this trait.
-internal fn Catalog.holder_count(self, each: T) -> Size { @holders.get(each)?.rows.size else 0 }
+internal fn Catalog.holder_count(self, each: T) -> Size {
+  claim result == match_count(@items, [each], none)
+
+  column = @holders.get(each) else {
+    proof counting.rows_give_count(@items, [each], none, [])
+    return 0
+  }
+
+  proof counting.rows_give_count(@items, [each], none, column.rows.keys())
+  column.rows.size
+}
 
 // Returns the rows of the items that have all these traits. The item with the key `ignored` doesn't
 // count.
 internal fn Catalog.select(self, traits: [T], ignored: K?) -> Selection {
-  claim @selects(result, traits, ignored) and result.size == match_count(@items, traits, ignored)
+  claim @selects(result, traits, ignored)
 
   skipped = @row_of(ignored)
   rarest =
@@ -313,7 +327,10 @@ internal fn Catalog.narrowed(self, rows: Selection, each: T, minimum: Int) -> Se
   }
 
   column = try @holders.get(each)
-  if rows.has_enough_in(column, minimum) { rows.within(column) } else { none }
+  if not rows.has_enough_in(column, minimum) { return none }
+  part = rows.within(column)
+  proof narrowed_is_counted(self, rows, each, part)
+  part
 }
 
 // Returns true if the items in these rows all have this trait.
@@ -321,6 +338,7 @@ internal fn Catalog.all_have(self, rows: Selection, each: T) -> Bool {
   proved require @has_rows(rows)
   claim result == @is_shared(rows, each)
 
+  prove rows.has(rows.members()[0])
   @holders.get(each) is some(column) and rows.is_within(column)
 }
 
@@ -360,6 +378,7 @@ internal fn Catalog.forms_group(self, traits: [T], ignored: K, minimum: Size = 1
   claim result == is_category(@items, minimum, traits, ignored)
 
   rows = @select(traits, ignored)
+  proof rows_are_matches(self, rows, traits, ignored)
   rows.size >= max(minimum, 1) and @share_only(rows, traits)
 }
 

@@ -7,11 +7,12 @@
 
 part proofs/descending
 
+import ./catalog
 import ./proofs/counting
-import ./rules { implies, match_count }
-import ./scope { Part, Scope, have_own_traits, is_after, is_first_further }
+import ./rules { implies }
+import ./scope { Part, Scope, implied_is_wanted, is_after, step_between }
 import ./selection { Selection }
-import ./trait_sets { has, is_set, is_within, same_traits }
+import ./trait_sets { has, is_set, is_within }
 
 internal type Descent<K: Key + Copy + Owned, T: Key + Ordered + Copy + Owned> {
   internal readonly scope: Scope<K, T>,
@@ -37,7 +38,7 @@ internal data Group<T: Owned> { traits: List<T>, rows: Selection }
 internal spec fn Descent.is_left(self, group: [T]) -> Bool {
   opaque
 
-  @scope.is_wanted(group) and any branch in @pending { leads_to(branch, group) }
+  @scope.is_wanted(group) and is_led_to(@pending, group)
 }
 
 internal fn Descent.new(take scope: Scope<K, T>) -> Descent<K, T> {
@@ -46,6 +47,13 @@ internal fn Descent.new(take scope: Scope<K, T>) -> Descent<K, T> {
 
   var pending = List<Branch<T>>()
   rows = scope.catalog.select([], scope.ignored)
+  proof catalog.rows_are_matches(scope.catalog, rows, [], scope.ignored)
+  prove every group: List<T> {
+    if scope.is_wanted(group) { rows.size >= scope.minimum }
+  } by {
+    counting.implied_has_no_fewer(scope.catalog.items, group, [], scope.ignored)
+  }
+
   if rows.size >= scope.minimum {
     pending.push(Branch { above: Frozen.of(List<T>()), added: none, rows })
   }
@@ -69,9 +77,21 @@ internal fn Descent.next(edit self) -> Group<T>? {
     every group: List<T> { not (old self).is_left(group) and not @is_left(group) }
   }
 
-  while @pending.pop() is some(branch) {
+  while not @pending.is_empty() {
+    invariant are_apart(@pending) and every branch in @pending { is_sound(@scope, branch) }
+    invariant every group: List<T> {
+      (old self).is_left(group) == (@scope.is_wanted(group) and is_led_to(@pending, group))
+    }
+
+    decreases @pending.size
+
+    spec before = @pending
+    branch = @pending.remove(@pending.size - 1)
+    proof last_is_replaced(before, [], @pending)
     group = group_of(@scope, branch) else continue
-    @pending.append(branches_from(@scope, group, branch))
+    steps = steps_from(@scope, branch, group)
+    proof last_is_replaced(before, steps, @pending + steps)
+    @pending.append(steps)
     return Group { traits: group, rows: branch.rows }
   }
 
@@ -84,40 +104,69 @@ fn group_of<K: Key + Copy + Owned, T: Key + Ordered + Copy + Owned>(
   branch: Branch<T>,
 ) -> List<T>? {
   proved require is_sound(scope, branch)
-
-  candidates = scope.catalog.narrowest(branch.rows, scope.traits)
-  earlier = candidates[..candidates.partition_point(each => not is_after(each, branch.added))]
-
-  // Where traits are ranges, it's the nearest that comes along.
-  for each in reverse earlier {
-    if not is_known(branch, each) and scope.is_shared(branch.rows, each) { return none }
+  claim if result is some(head) {
+    is_head(scope, branch, head)
+  } else {
+    leads_nowhere(scope, branch)
   }
 
-  candidates.filter(each => {
-    is_known(branch, each) or (is_after(each, branch.added) and scope.is_shared(branch.rows, each))
-  })
+  proof shared_is_below(scope, branch)
+  candidates = scope.catalog.narrowest(branch.rows, scope.traits)
+  first_later = candidates.partition_point(each => not is_after(each, branch.added))
+
+  // Where traits are ranges, it's the nearest that comes along.
+  for at in reverse 0..first_later {
+    invariant every i in at..first_later {
+      picked(branch).has(candidates[i]) or not is_in_head(scope, branch, candidates[i])
+    }
+
+    each = candidates[at]
+    if not is_picked(branch, each) and scope.is_shared(branch.rows, each) { return none }
+  }
+
+  var head = List<T>()
+  for at, each in candidates {
+    invariant is_set(head) and every other: T {
+      head.has(other) == (candidates[..at].has(other) and is_in_head(scope, branch, other))
+    }
+
+    if is_picked(branch, each) or (at >= first_later and scope.is_shared(branch.rows, each)) {
+      head.push(each)
+    }
+  }
+
+  proof shared_is_head(scope, branch, head)
+  head
 }
 
-fn is_known<T: Ordered + Owned>(branch: Branch<T>, each: T) -> Bool {
+fn is_picked<T: Ordered + Copy + Owned>(branch: Branch<T>, each: T) -> Bool {
   proved require is_set(branch.above.value)
+  claim result == picked(branch).has(each)
 
   each == branch.added or has(branch.above.value, each)
 }
 
-// Returns the steps down from a branch's group.
-fn branches_from<K: Key + Copy + Owned, T: Key + Ordered + Copy + Owned>(
+// Returns the steps down from a branch's own group.
+fn steps_from<K: Key + Copy + Owned, T: Key + Ordered + Copy + Owned>(
   scope: Scope<K, T>,
-  group: [T],
   branch: Branch<T>,
+  head: [T],
 ) -> List<Branch<T>> {
-  parts = scope.parts(group, branch.rows, branch.added)
-  if parts.is_empty() { return [] }
+  proved require is_sound(scope, branch) and is_head(scope, branch, head)
+  claim take_over(scope, branch, head, result)
 
-  above = Frozen.of(copy group)
-  var branches = List<Branch<T>>()
-  for part in take parts {
-    branches.push(Branch { above, added: part.added, rows: part.rows })
+  parts = scope.parts(head, branch.rows, branch.added)
+  spec all = parts
+  var steps = List<Branch<T>>()
+  if not parts.is_empty() {
+    above = Frozen.of(copy head)
+    for at, part in take parts {
+      invariant steps.size == at and every i in 0..at { is_step(head, all[i], steps[i]) }
+
+      steps.push(Branch { above, added: part.added, rows: part.rows })
+    }
   }
 
-  branches
+  proof steps_take_over(scope, branch, head, all, steps)
+  steps
 }

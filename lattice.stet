@@ -20,10 +20,10 @@ import ./neighbors
 import ./rules {
   are_neighbors, are_renamed, has_match, implies, is_category, is_group, is_just_above, match_count,
 }
-import ./scope { Scope }
 import ./proofs/counting
 import ./proofs/minimum_theory { is_gained }
 import ./proofs/theory { all_have_least, is_added, is_closed, is_overlap }
+import ./scope { Scope }
 import ./trait_sets {
   common, general_first, has_no_repeats, includes, is_common, is_general_first, is_renamed, is_set,
   is_within,
@@ -229,8 +229,15 @@ fn Lattice.broader(self, group: [T], size: Size) -> List<List<T>> {
 
   // Any number of small groups may lie between, so it looks among those that are stored.
   scope = Scope.new(@catalog, group, ignored: none, minimum: @minimum_group_size)
+  proof minimum_theory.lowest_are_neighbors(scope, group)
   var nearest = List<List<T>>()
   for upper in @group_traits {
+    invariant has_no_repeats(nearest)
+    invariant every each: List<T> {
+      nearest.has(each)
+        == (scope.is_wanted(each) and not scope.has_lower(each) and not _rest.has(each))
+    }
+
     if includes(group, upper) and not scope.has_narrower(upper) { nearest.push(upper) }
   }
 

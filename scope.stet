@@ -35,6 +35,35 @@ internal spec fn Scope.is_wanted(self, group: [T]) -> Bool {
     and match_count(@catalog.items, group, @ignored) >= @minimum
 }
 
+internal spec fn Scope.has_lower(self, group: [T]) -> Bool {
+  opaque
+
+  any lower: List<T> {
+    @is_wanted(lower) and is_within(group, lower) and lower != group
+  }
+}
+
+// Whether these are parts of the group for different traits after `last`, and each lower group has
+// one for its first further trait, if that comes after `last`.
+internal spec fn Scope.lead_down(self, group: [T], last: T?, parts: [Part<T>]) -> Bool {
+  have_own_traits(parts)
+    and (every part in parts {
+      @is_further(group, last, part.added)
+        and @catalog.selects(part.rows, group + [part.added], @ignored)
+        and part.rows.size >= @minimum
+    })
+    and every lower: List<T> {
+      every each in lower {
+        if @is_wanted(lower)
+            and is_within(group, lower)
+            and is_first_further(group, lower, each)
+            and is_after(each, last) {
+          any part in parts { part.added == each }
+        }
+      }
+    }
+}
+
 // Whether this is the first of the lower group's traits that the upper one lacks.
 internal spec fn is_first_further<T: Ordered>(upper: [T], lower: [T], each: T) -> Bool {
   lower.has(each)
@@ -61,6 +90,7 @@ internal fn Scope.new(
   }
 
   common = traits.filter(each => catalog.holder_count(each) >= minimum)
+  proof rare_traits_are_idle(catalog.items, traits, common, ignored, minimum)
   Scope { catalog, trait_set: Set.of(common), traits: common, ignored, minimum }
 }
 
@@ -75,15 +105,17 @@ internal fn Scope.is_shared(self, rows: Selection, each: T) -> Bool {
 // Returns true if another of the scope's groups is below this one.
 internal fn Scope.has_narrower(self, group: [T]) -> Bool {
   proved require @is_wanted(group)
-  claim result == any lower: List<T> {
-    @is_wanted(lower) and is_within(group, lower) and lower != group
-  }
+  claim result == @has_lower(group)
 
   rows = @catalog.select(group, @ignored)
+  proof catalog.rows_are_matches(@catalog, rows, group, @ignored)
   if @is_quicker_to_read(rows, @traits.size) {
-    return not @parts_by_items(group, rows, last: none).is_empty()
+    parts = @parts_by_items(group, rows, last: none)
+    proof parts_show_narrower(self, group, rows, parts)
+    return not parts.is_empty()
   }
 
+  proof narrower_has_a_trait(self, group, rows)
   @traits.any(each => @catalog.have_enough(rows, each, @minimum) and not has(group, each))
 }
 
@@ -91,33 +123,25 @@ internal fn Scope.has_narrower(self, group: [T]) -> Bool {
 // comes after `last`. `rows` has the group's items.
 internal fn Scope.parts(self, group: [T], rows: Selection, last: T?) -> List<Part<T>> {
   proved require is_set(group) and @catalog.selects(rows, group, @ignored) and rows.size > 0
-  claim have_own_traits(result)
-  claim every part in result {
-    @is_further(group, last, part.added)
-      and @catalog.selects(part.rows, group + [part.added], @ignored)
-      and part.rows.size >= @minimum
-  }
+  claim @lead_down(group, last, result)
 
-  claim every lower: List<T> {
-    every each in lower {
-      if @is_wanted(lower)
-          and is_within(group, lower)
-          and is_first_further(group, lower, each)
-          and is_after(each, last) {
-        any part in result { part.added == each }
-      }
-    }
-  }
-
+  proof catalog.rows_are_matches(@catalog, rows, group, @ignored)
   later = @traits[@traits.partition_point(each => not is_after(each, last))..]
-  parts = if @is_quicker_to_read(rows, later.size) {
+  var parts = if @is_quicker_to_read(rows, later.size) {
     @parts_by_items(group, rows, last)
   } else {
     @parts_by_columns(group, rows, last, later)
   }
 
   // A few wide items have thousands of traits that pick out the same rows.
-  if parts.size > rows.size * 4 { without_repeats(parts) } else { parts }
+  if parts.size > rows.size * 4 {
+    spec all = parts
+    parts = without_repeats(parts)
+    proof firsts_are_parts(self, group, rows, last, all, parts)
+  }
+
+  proof parts_lead_down(self, group, rows, last, parts)
+  parts
 }
 
 // Returns true if reading these rows' items should be quicker than trying this many columns.
@@ -190,11 +214,33 @@ fn Scope.parts_by_items(self, group: [T], rows: Selection, last: T?) -> List<Par
     by_trait[each] = Selection.new()
   }
 
+  prove every each in @traits {
+    if @can_add(group, rows, last, each) { by_trait.has(each) }
+  } by {
+    if not by_trait.has(each) {
+      prove every row: Int { not lists(by_trait, each, row) }
+      only_first_can_be_added(self, group, rows, last, each, widest)
+    }
+  }
+
   var parts = List<Part<T>>()
-  for each, others in take by_trait {
-    if others.size + 1 < @minimum { continue }
+  spec entries = by_trait.entry_list()
+  for at, (each, others) in take by_trait.into_list() {
+    invariant have_own_traits(parts)
+    invariant every part in parts {
+      @is_part(group, rows, last, part) and any i in 0..at { entries[i].key == part.added }
+    }
+
+    invariant every i in 0..at {
+      if @can_add(group, rows, last, entries[i].key) {
+        any part in parts { part.added == entries[i].key }
+      }
+    }
+
     var part = Part { added: each, rows: others }
     if has(own, each) { part.rows.add(widest) }
+    prove @catalog.is_narrowed(rows, each, part.rows)
+    proof catalog.narrowed_is_counted(@catalog, rows, each, part.rows)
     if @may_lead_down(group, part) { parts.push(part) }
   }
 
@@ -206,6 +252,16 @@ fn Scope.parts_by_items(self, group: [T], rows: Selection, last: T?) -> List<Par
 fn Scope.may_lead_down(self, group: [T], part: Part<T>) -> Bool {
   proved require is_set(group)
     and every row: Int { @catalog.row_has(row, part.added) or not part.rows.has(row) }
+
+  claim if result {
+    part.rows.size >= @minimum and @traits.has(part.added) and not group.has(part.added)
+  }
+
+  claim if part.rows.size >= @minimum and @traits.has(part.added) and not group.has(part.added) {
+    result or any other in @traits {
+      other < part.added and not group.has(other) and @catalog.is_shared(part.rows, other)
+    }
+  }
 
   if part.rows.size < @minimum { return false }
   if part.rows.size > 1 {
@@ -297,10 +353,7 @@ fn without_repeats<T: Key + Ordered + Copy + Owned>(take parts: List<Part<T>>) -
   spec all = old parts
 
   proved require have_own_traits(parts)
-  claim have_own_traits(result) and every part in result { all.has(part) }
-  claim every part in all {
-    any kept in result { kept.rows == part.rows and not part.added < kept.added }
-  }
+  claim are_firsts(all, result)
 
   var firsts = Map<Selection, T>()
   for at, part in take parts {

@@ -71,10 +71,10 @@ fn Lattice.search_down(self, key: K, traits: [T], room: Int) -> Set<List<T>> {
   var added = Set<List<T>>()
 
   // The descent only reaches groups that some other item is in.
-  if minimum <= 1 and @catalog.select(traits, ignored: key).size == 0 {
-    added.add(traits)
-    if added.size > room { return added }
-  }
+  if minimum <= 1 and @catalog.select(traits, ignored: key).size == 0 { added.add(traits) }
+  proof catalog.rows_are_matches(@catalog, @catalog.select(traits, ignored: key), traits, key)
+  proof minimum_theory.only_the_whole_is_alone(items, minimum, key, traits)
+  if added.size > room { return added }
 
   // The item would be in each of these groups, so they need one fewer of the others.
   var groups = Descent.new(Scope.new(@catalog, traits, key, max(minimum - 1, 1)))
@@ -97,12 +97,13 @@ fn Lattice.search_down(self, key: K, traits: [T], room: Int) -> Set<List<T>> {
     invariant every each: List<T> {
       if groups.is_left(each) {
         is_closed(items, key, traits, each)
-          and match_count(items, each, key) + 1 >= minimum
+          and match_count(items, each, key) >= max(minimum - 1, 1)
           and (unmet.has(each) or not @group_traits.has(each))
       }
     }
 
     group = groups.next() else break
+    proof catalog.rows_are_matches(@catalog, group.rows, group.traits, key)
     spec unmet = unmet.without(group.traits)
     if not @is_theirs(key, group) { added.add(group.traits) }
     if added.size > room { break }
@@ -252,7 +253,10 @@ fn Lattice.scan_groups(self, key: K, traits: [T], room: Int) -> Set<List<T>> {
 fn Lattice.others_form(self, key: K, traits: [T]) -> Bool {
   proved require is_set(traits)
   claim result == is_category(@catalog.items, @minimum_group_size, traits, key)
+  claim if @minimum_group_size <= 1 { result == is_group(@catalog.items, traits, key) }
 
+  proof counting.count_with_item(@catalog.items, key, traits)
+  proof counting.count_shows_match(@catalog.items, traits, key)
   if not @group_traits.has(traits) { return false }
   not @is_member(key, traits) or @catalog.forms_group(traits, key, @minimum_group_size)
 }
@@ -263,6 +267,8 @@ fn Lattice.is_theirs(self, key: K, group: Group<T>) -> Bool {
   proved require @catalog.selects(group.rows, group.traits, key)
   claim result == is_category(@catalog.items, @minimum_group_size, group.traits, key)
 
+  proof catalog.rows_are_matches(@catalog, group.rows, group.traits, key)
+  proof counting.count_with_item(@catalog.items, key, group.traits)
   if group.rows.size < @minimum_group_size { return false }
   if not @is_member(key, group.traits) { return @group_traits.has(group.traits) }
   @catalog.share_only(group.rows, group.traits)
@@ -278,7 +284,7 @@ fn Lattice.is_member(self, key: K, traits: [T]) -> Bool {
 
 // Whether no natural group is too small.
 spec fn Lattice.keeps_all(self) -> Bool {
-  every group: List<T> {
+  @minimum_group_size <= 1 and every group: List<T> {
     @group_traits.has(group) == is_group(@catalog.items, group, none)
   }
 }

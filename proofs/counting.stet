@@ -1,6 +1,6 @@
 // The facts about numbers of items that the proofs rest on. Nothing here is compiled.
 
-import ../rules { has_match, match_count }
+import ../rules { has_match, implies, match_count }
 import ../trait_sets { has_no_repeats, is_within }
 
 // A list with no repeats is no longer than one that has all its items.
@@ -96,6 +96,21 @@ pub proof fn narrower_has_fewer<K: Key + Copy, T: Ordered>(
   if is_within(upper, lower) {
     is_no_longer(counted_keys(items, lower, none), counted_keys(items, upper, none))
   }
+}
+
+// Asking for traits that the matching items have anyway loses none of them.
+pub proof fn implied_has_no_fewer<K: Key + Copy, T: Ordered>(
+  items: Map<K, List<T>>,
+  traits: [T],
+  implied: [T],
+  ignored: K?,
+) {
+  require every each in implied { implies(items, traits, each, ignored) }
+  claim match_count(items, traits, ignored) <= match_count(items, implied, ignored)
+  claim match_count(items, traits, ignored) <= match_count(items, implied, none)
+
+  is_no_longer(counted_keys(items, traits, ignored), counted_keys(items, implied, ignored))
+  is_no_longer(counted_keys(items, traits, ignored), counted_keys(items, implied, none))
 }
 
 // One item adds one to the count of the others, if it matches.

@@ -4,6 +4,7 @@ import ./counting
 import ../rules {
   are_neighbors, has_match, implies, is_category, is_group, is_just_above, match_count,
 }
+import ../scope { Scope }
 import ./theory { is_added, is_closed }
 import ../trait_sets { is_common, is_set, is_within }
 
@@ -111,8 +112,26 @@ pub proof fn nothing_is_gained<K: Key + Copy, T: Ordered>(
   require is_category(items, minimum, traits, key)
   claim every group: List<T> { not is_gained(items, minimum, key, traits, group) } by {
     theory.nothing_added_above(items, key, traits, traits)
-    counting.count_with_item(items, key, group)
-    counting.narrower_has_fewer(items, group, traits)
+    if is_within(group, traits) { counting.implied_has_no_fewer(items, traits, group, key) }
+  }
+}
+
+// The only group that an item can be alone in is that of all its traits.
+pub proof fn only_the_whole_is_alone<K: Key + Copy, T: Ordered>(
+  items: Map<K, List<T>>,
+  minimum: Int,
+  key: K,
+  traits: [T],
+) {
+  require is_set(traits)
+  claim every group: List<T> {
+    (is_gained(items, minimum, key, traits, group) and match_count(items, group, key) < 1)
+      == (group == traits and minimum <= 1 and match_count(items, traits, key) == 0)
+  } by {
+    counting.count_shows_match(items, group, key)
+    if is_closed(items, key, traits, group) and not has_match(items, group, key) {
+      trait_sets.same_traits(group, traits)
+    }
   }
 }
 
@@ -171,5 +190,29 @@ pub proof fn nearest_are_neighbors<K: Key + Copy, T: Ordered>(
     if match_count(items, lower, none) >= minimum {
       neighbors_are_natural(items, minimum, group, lower)
     }
+  }
+}
+
+// The neighbors above a group that's too small are those within it that have none below them.
+pub proof fn lowest_are_neighbors<K: Key + Copy + Owned, T: Key + Ordered + Copy + Owned>(
+  scope: Scope<K, T>,
+  group: [T],
+) {
+  spec items = scope.catalog.items
+  spec minimum = scope.minimum
+
+  require is_group(items, group, none), match_count(items, group, none) < minimum
+  require every upper: List<T> {
+    scope.is_wanted(upper)
+      == (is_closed(items, none, group, upper) and match_count(items, upper, none) >= minimum)
+  }
+
+  claim every upper: List<T> {
+    scope.is_wanted(upper) == (is_category(items, minimum, upper, none) and is_within(upper, group))
+  }
+
+  claim every upper: List<T> {
+    (scope.is_wanted(upper) and not scope.has_lower(upper))
+      == (is_category(items, minimum, upper, none) and are_neighbors(items, minimum, upper, group))
   }
 }

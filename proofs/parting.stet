@@ -23,16 +23,19 @@ spec fn Scope.is_part(self, group: [T], rows: Selection, last: T?, part: Part<T>
     and part.rows.size >= @minimum
 }
 
+// Whether those of the rows that have the trait `added` all have `other` too.
+spec fn Scope.brings(self, rows: Selection, added: T, other: T) -> Bool {
+  every row: Int {
+    if rows.has(row) and @catalog.row_has(row, added) { @catalog.row_has(row, other) }
+  }
+}
+
 // Whether enough of the rows have this further trait, and it brings no earlier one along.
 spec fn Scope.can_add(self, group: [T], rows: Selection, last: T?, each: T) -> Bool {
   @is_further(group, last, each)
     and @catalog.count_having(rows, each) >= @minimum
     and every other in @traits {
-      if other < each and not group.has(other) {
-        any row in rows.members() {
-          @catalog.row_has(row, each) and not @catalog.row_has(row, other)
-        }
-      }
+      if other < each and not group.has(other) { not @brings(rows, each, other) }
     }
 }
 
@@ -45,4 +48,228 @@ spec fn Scope.are_parts(self, group: [T], rows: Selection, last: T?, parts: [Par
         any part in parts { part.added == each }
       }
     }
+}
+
+// A trait that too few items have is in no wanted group, and no such group implies it.
+proof fn rare_traits_are_idle<K: Key + Copy, T: Ordered>(
+  items: Map<K, List<T>>,
+  traits: [T],
+  common: [T],
+  ignored: K?,
+  minimum: Int,
+) {
+  require every each: T {
+    common.has(each) == (traits.has(each) and match_count(items, [each], none) >= minimum)
+  }
+
+  claim every group: List<T> {
+    if match_count(items, group, ignored) >= minimum {
+      is_closed(items, ignored, common, group) == is_closed(items, ignored, traits, group)
+    }
+  } by {
+    prove every each in traits {
+      if implies(items, group, each, ignored) { common.has(each) }
+    } by {
+      counting.implied_has_no_fewer(items, group, [each], ignored)
+    }
+
+    prove every each in group { implies(items, group, each, ignored) }
+  }
+}
+
+// All that some traits imply is a group, with the same items.
+internal proof fn implied_is_wanted<K: Key + Copy + Owned, T: Key + Ordered + Copy + Owned>(
+  scope: Scope<K, T>,
+  picked: [T],
+  group: [T],
+) {
+  spec items = scope.catalog.items
+
+  require is_within(picked, scope.traits),
+    match_count(items, picked, scope.ignored) >= scope.minimum
+  require is_set(group),
+    every each: T {
+      group.has(each) == (scope.traits.has(each) and implies(items, picked, each, scope.ignored))
+    }
+
+  claim scope.is_wanted(group) and is_within(picked, group)
+  claim every key, own in items {
+    key == scope.ignored or is_within(group, own) == is_within(picked, own)
+  }
+
+  prove is_within(picked, group)
+  counting.implied_has_no_fewer(items, picked, group, scope.ignored)
+}
+
+// Of two different groups, the lower has a first trait that the upper lacks.
+internal spec fn step_between<T: Ordered + Copy>(upper: [T], lower: [T]) -> T? {
+  opaque
+
+  claim if is_set(upper) and is_set(lower) and is_within(upper, lower) and upper != lower {
+    result is some(each) and is_first_further(upper, lower, each)
+  }
+
+  if lower.find_where(each => not upper.has(each)) is some(at) { return lower[at] }
+  if is_set(upper) and is_set(lower) and is_within(upper, lower) {
+    proof trait_sets.same_traits(upper, lower)
+  }
+
+  none
+}
+
+// The way to a lower group is by that trait.
+proof fn first_can_be_added<K: Key + Copy + Owned, T: Key + Ordered + Copy + Owned>(
+  scope: Scope<K, T>,
+  group: [T],
+  rows: Selection,
+  last: T?,
+  lower: [T],
+  added: T,
+) {
+  spec items = scope.catalog.items
+
+  require scope.catalog.selects(rows, group, scope.ignored), scope.is_wanted(lower)
+  require is_within(group, lower), is_first_further(group, lower, added), is_after(added, last)
+
+  claim scope.can_add(group, rows, last, added)
+
+  catalog.having_is_matching(scope.catalog, rows, group, scope.ignored, added)
+  counting.implied_has_no_fewer(items, lower, group + [added], scope.ignored)
+  prove every other in scope.traits {
+    if other < added and not group.has(other) { not scope.brings(rows, added, other) }
+  } by {
+    prove not implies(items, lower, other, scope.ignored)
+    prove every row in 0..items.size {
+      if scope.catalog.matches(row, lower) and items.key_at(row) != scope.ignored {
+        rows.has(row) and scope.catalog.row_has(row, added)
+      }
+    }
+  }
+}
+
+// A trait that can be added is the first of those that pick out its rows.
+proof fn firsts_are_parts<K: Key + Copy + Owned, T: Key + Ordered + Copy + Owned>(
+  scope: Scope<K, T>,
+  group: [T],
+  rows: Selection,
+  last: T?,
+  all: [Part<T>],
+  firsts: [Part<T>],
+) {
+  require scope.are_parts(group, rows, last, all), are_firsts(all, firsts)
+  claim scope.are_parts(group, rows, last, firsts)
+
+  prove every part in all {
+    every kept in firsts {
+      if kept.rows == part.rows { scope.brings(rows, part.added, kept.added) }
+    }
+  }
+}
+
+spec fn are_firsts<T: Ordered + Owned>(all: [Part<T>], firsts: [Part<T>]) -> Bool {
+  have_own_traits(firsts) and (every kept in firsts { all.has(kept) }) and every part in all {
+    any kept in firsts { kept.rows == part.rows and not part.added < kept.added }
+  }
+}
+
+proof fn parts_lead_down<K: Key + Copy + Owned, T: Key + Ordered + Copy + Owned>(
+  scope: Scope<K, T>,
+  group: [T],
+  rows: Selection,
+  last: T?,
+  parts: [Part<T>],
+) {
+  require scope.catalog.selects(rows, group, scope.ignored)
+  require scope.are_parts(group, rows, last, parts)
+  claim scope.lead_down(group, last, parts)
+
+  prove every part in parts {
+    scope.catalog.selects(part.rows, group + [part.added], scope.ignored)
+  }
+
+  prove every lower: List<T> {
+    every each in lower {
+      if scope.is_wanted(lower)
+          and is_within(group, lower)
+          and is_first_further(group, lower, each)
+          and is_after(each, last) {
+        any part in parts { part.added == each }
+      }
+    }
+  } by {
+    first_can_be_added(scope, group, rows, last, lower, each)
+  }
+}
+
+// There's a group below this one just when a further trait leaves enough of its items, and then
+// some trait can be added.
+proof fn narrower_has_a_trait<K: Key + Copy + Owned, T: Key + Ordered + Copy + Owned>(
+  scope: Scope<K, T>,
+  group: [T],
+  rows: Selection,
+) {
+  spec items = scope.catalog.items
+
+  require scope.is_wanted(group), scope.catalog.selects(rows, group, scope.ignored)
+
+  claim every each in scope.traits {
+    if not group.has(each) and scope.catalog.count_having(rows, each) >= scope.minimum {
+      scope.has_lower(group)
+    }
+  } by {
+    catalog.having_is_matching(scope.catalog, rows, group, scope.ignored, each)
+    lower = scope.traits.filter(other => implies(items, group + [each], other, scope.ignored))
+    implied_is_wanted(scope, group + [each], lower)
+    prove lower.has(each) and is_within(group, lower)
+  }
+
+  claim if scope.has_lower(group) {
+    any each in scope.traits { scope.can_add(group, rows, none, each) }
+  }
+
+  prove every lower: List<T> {
+    if scope.is_wanted(lower) and is_within(group, lower) and lower != group {
+      any each in scope.traits { scope.can_add(group, rows, none, each) }
+    }
+  } by {
+    if step_between(group, lower) is some(each) {
+      first_can_be_added(scope, group, rows, none, lower, each)
+    }
+  }
+}
+
+proof fn parts_show_narrower<K: Key + Copy + Owned, T: Key + Ordered + Copy + Owned>(
+  scope: Scope<K, T>,
+  group: [T],
+  rows: Selection,
+  parts: [Part<T>],
+) {
+  require scope.is_wanted(group), scope.catalog.selects(rows, group, scope.ignored)
+  require scope.are_parts(group, rows, none, parts)
+  claim scope.has_lower(group) == (parts.size > 0)
+
+  narrower_has_a_trait(scope, group, rows)
+  if parts.first() is some(part) {
+    catalog.narrowed_is_counted(scope.catalog, rows, part.added, part.rows)
+  }
+}
+
+// If a trait can be added and just one item has it, then it's that item's first further trait.
+proof fn only_first_can_be_added<K: Key + Copy + Owned, T: Key + Ordered + Copy + Owned>(
+  scope: Scope<K, T>,
+  group: [T],
+  rows: Selection,
+  last: T?,
+  added: T,
+  only: Int,
+) {
+  require scope.can_add(group, rows, last, added)
+  require every row: Int {
+    row == only or not (rows.has(row) and scope.catalog.row_has(row, added))
+  }
+
+  claim scope.catalog.row_has(only, added)
+  claim every other in scope.traits {
+    if scope.catalog.row_has(only, other) and not group.has(other) { not other < added }
+  }
 }
