@@ -26,8 +26,8 @@ internal type Catalog<K: Key + Copy + Owned, T: Key + Ordered + Copy + Owned> {
     }
   }
 
-// It's quicker to try this many traits than to look for an item that has fewer.
-const few_traits = 32
+// This many traits are so quick to try that it doesn't pay to look for a shorter way.
+internal const few_traits = 32
 
 // Whether the index says that the item in this row has this trait.
 spec fn lists<T: Key + Owned>(holders: Map<T, Column>, each: T, row: Int) -> Bool {

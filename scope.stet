@@ -3,7 +3,7 @@
 
 part proofs/parting
 
-import ./catalog { Catalog }
+import ./catalog { Catalog, few_traits }
 import ./proofs/counting
 import ./proofs/theory { is_closed }
 import ./rules { implies, match_count }
@@ -25,10 +25,22 @@ internal type Scope<K: Key + Copy + Owned, T: Key + Ordered + Copy + Owned> {
 // Those of a group's rows that have one more trait.
 internal data Part<T: Owned> { added: T, rows: Selection }
 
+// How to read a group's items. A very wide one can be in nearly every group, so those aren't read
+// through. Of the traits that they alone have, none can be added after the first further one that
+// they share, since it would bring that along.
+data Reading<T: Owned> { narrow: List<Int>, wide: List<Int> = [], first_shared: T? = none }
+
+// An item is very wide if it has this many times the traits of the group's narrowest.
+const wide_factor = 8
+
 // About how many blocks of rows can be compared with a column in the time that it takes to look a
 // trait up, and to look at an item.
 const trait_cost = 8
 const item_cost = 100
+
+// A few wide items can have thousands of traits that pick out the same rows. It's worth looking for
+// those once a group has this many parts.
+const many_parts = 100
 
 internal spec fn Scope.is_wanted(self, group: [T]) -> Bool {
   is_closed(@catalog.items, @ignored, @traits, group)
@@ -109,8 +121,8 @@ internal fn Scope.has_narrower(self, group: [T]) -> Bool {
 
   rows = @catalog.select(group, @ignored)
   proof catalog.rows_are_matches(@catalog, rows, group, @ignored)
-  if @is_quicker_to_read(rows, @traits.size) {
-    parts = @parts_by_items(group, rows, last: none)
+  if @reading(group, rows, @traits.size) is some(reading) {
+    parts = @parts_by_items(group, rows, none, reading)
     proof parts_show_narrower(self, group, rows, parts)
     return not parts.is_empty()
   }
@@ -127,14 +139,13 @@ internal fn Scope.parts(self, group: [T], rows: Selection, last: T?) -> List<Par
 
   proof catalog.rows_are_matches(@catalog, rows, group, @ignored)
   later = @traits[@traits.partition_point(each => not is_after(each, last))..]
-  var parts = if @is_quicker_to_read(rows, later.size) {
-    @parts_by_items(group, rows, last)
+  var parts = if @reading(group, rows, later.size) is some(reading) {
+    @parts_by_items(group, rows, last, reading)
   } else {
     @parts_by_columns(group, rows, last, later)
   }
 
-  // A few wide items have thousands of traits that pick out the same rows.
-  if parts.size > rows.size * 4 {
+  if parts.size > many_parts {
     spec all = parts
     parts = without_repeats(parts)
     proof firsts_are_parts(self, group, rows, last, all, parts)
@@ -144,22 +155,67 @@ internal fn Scope.parts(self, group: [T], rows: Selection, last: T?) -> List<Par
   parts
 }
 
-// Returns true if reading these rows' items should be quicker than trying this many columns.
-fn Scope.is_quicker_to_read(self, rows: Selection, column_count: Size) -> Bool {
-  proved require @catalog.has_rows(rows)
+// Returns how to read a group's items, or none if it should be quicker to try this many columns.
+fn Scope.reading(self, group: [T], rows: Selection, column_count: Size) -> Reading<T>? {
+  proved require is_set(group) and @catalog.has_rows(rows)
+  claim if result is some(reading) { @is_reading(group, rows, reading) }
 
   trying = i128(column_count) * (rows.block_count() + trait_cost)
-  if trying <= i128(rows.size) * item_cost { return false }
+  if trying <= i128(rows.size) * item_cost { return none }
 
-  // `parts_by_items` doesn't read the widest.
-  var total: i128 = 0, widest = 0
-  for row in rows.list(rows.size) {
-    width = @catalog.items.value_at(row).size
-    total += width
-    widest = max(widest, width)
+  listed = rows.list(rows.size)
+  reading = @setting_wide_aside(group, listed) else Reading<T> { narrow: listed }
+  if @total_width(reading.narrow) < trying / trait_cost { reading } else { none }
+}
+
+// Returns a reading that sets the very wide items aside, if there are some and that would help.
+fn Scope.setting_wide_aside(self, group: [T], rows: [Int]) -> Reading<T>? {
+  proved require is_set(group) and has_no_repeats(rows) and @are_rows(rows)
+  claim if result is some(reading) { @is_split(group, rows, reading) }
+
+  narrowest = try rows.min_by(row => @own(row).size)
+  most = (@own(narrowest).size + 1) * wide_factor
+  var narrow = List<Int>(), wide = List<Int>()
+  for at, row in rows {
+    invariant has_no_repeats(narrow) and has_no_repeats(wide)
+    invariant every other in wide { not narrow.has(other) }
+    invariant every other: Int {
+      rows[..at].has(other) == (narrow.has(other) or wide.has(other))
+    }
+
+    if @own(row).size > most { wide.push(row) } else { narrow.push(row) }
   }
 
-  total - widest < trying / trait_cost
+  sample = @own(try wide.first())
+
+  // Each trait that's read is then looked for in every wide item.
+  if @total_width(narrow) > @total_width(wide) / wide.size * trait_cost { return none }
+
+  shorter = if sample.size < @traits.size { sample[..] } else { @traits[..] }
+  first = try shorter.first_where(
+    each => not has(group, each) and @trait_set.has(each) and wide.all(row => has(@own(row), each))
+  )
+
+  Reading { narrow, wide, first_shared: first }
+}
+
+fn Scope.own(self, row: Int) -> [T] {
+  proved require 0 <= row < @catalog.items.size
+
+  @catalog.items.value_at(row)
+}
+
+fn Scope.total_width(self, rows: [Int]) -> i128 {
+  proved require @are_rows(rows)
+
+  var total: i128 = 0
+  for at, row in rows {
+    invariant 0 <= total <= at * (1 << 56)
+
+    total += @own(row).size
+  }
+
+  total
 }
 
 // Does the job of `parts` by trying each of the later traits.
@@ -199,33 +255,23 @@ fn Scope.parts_by_columns(
 }
 
 // Does the job of `parts` by reading the items.
-//
-// One very wide item can be in nearly every group, so the widest isn't read through. Of the traits
-// that it alone has, only the first can lead anywhere, since the others would bring that along.
-fn Scope.parts_by_items(self, group: [T], rows: Selection, last: T?) -> List<Part<T>> {
-  proved require is_set(group) and @catalog.has_rows(rows)
+fn Scope.parts_by_items(
+  self,
+  group: [T],
+  rows: Selection,
+  last: T?,
+  reading: Reading<T>,
+) -> List<Part<T>> {
+  proved require is_set(group) and @is_reading(group, rows, reading)
   claim @are_parts(group, rows, last, result)
 
-  listed = rows.list(rows.size)
-  widest = listed.max_by(row => @catalog.items.value_at(row).size) else panic("there are rows")
-  own = @catalog.items.value_at(widest)
-  var by_trait = @rows_by_trait(listed.filter(row => row != widest), last)
-  if @first_further(group, own) is some(each) and not by_trait.has(each) and is_after(each, last) {
-    by_trait[each] = Selection.new()
-  }
-
-  prove every each in @traits {
-    if @can_add(group, rows, last, each) { by_trait.has(each) }
-  } by {
-    if not by_trait.has(each) {
-      prove every row: Int { not lists(by_trait, each, row) }
-      only_first_can_be_added(self, group, rows, last, each, widest)
-    }
-  }
+  var by_trait = @rows_by_trait(reading.narrow, last)
+  if reading.first_shared is some(first) { @note_early(edit by_trait, reading.wide, first) }
+  proof none_is_missed(self, group, rows, last, reading, by_trait)
 
   var parts = List<Part<T>>()
   spec entries = by_trait.entry_list()
-  for at, (each, others) in take by_trait.into_list() {
+  for at, (added, narrow) in take by_trait.into_list() {
     invariant have_own_traits(parts)
     invariant every part in parts {
       @is_part(group, rows, last, part) and any i in 0..at { entries[i].key == part.added }
@@ -237,18 +283,59 @@ fn Scope.parts_by_items(self, group: [T], rows: Selection, last: T?) -> List<Par
       }
     }
 
-    var part = Part { added: each, rows: others }
-    if has(own, each) { part.rows.add(widest) }
-    prove @catalog.is_narrowed(rows, each, part.rows)
-    proof catalog.narrowed_is_counted(@catalog, rows, each, part.rows)
+    if not is_after(added, last) { continue }
+    part = Part { added, rows: @with_holders(narrow, reading.wide, added) }
+    prove @catalog.is_narrowed(rows, part.added, part.rows)
+    proof catalog.narrowed_is_counted(@catalog, rows, part.added, part.rows)
     if @may_lead_down(group, part) { parts.push(part) }
   }
 
   parts
 }
 
+// Makes an entry for each trait of these items up to `first`, but lists no row.
+fn Scope.note_early(self, edit by_trait: Map<T, Selection>, rows: [Int], first: T) {
+  proved require @are_rows(rows)
+  claim has_same_rows(old by_trait, by_trait)
+  claim every row in rows { @is_noted(by_trait, row, first) }
+
+  for at, row in rows {
+    invariant has_same_rows(old by_trait, by_trait)
+    invariant every done in rows[..at] { @is_noted(by_trait, done, first) }
+
+    spec before = by_trait
+    own = @own(row)
+    for i, each in own {
+      invariant has_same_rows(before, by_trait) and every done in own[..i] { by_trait.has(done) }
+
+      if first < each { break }
+      _ = by_trait.get_or_insert(each, Selection.new())
+    }
+  }
+}
+
+// Adds those of the other rows that have this trait.
+fn Scope.with_holders(self, take rows: Selection, others: [Int], each: T) -> Selection {
+  proved require has_no_repeats(others) and @are_rows(others)
+  proved require every row in others { not rows.has(row) }
+  claim every row: Int {
+    result.has(row) == ((old rows).has(row) or (others.has(row) and @catalog.row_has(row, each)))
+  }
+
+  for at, other in others {
+    invariant every row: Int {
+      rows.has(row)
+        == ((old rows).has(row) or (others[..at].has(row) and @catalog.row_has(row, each)))
+    }
+
+    if has(@own(other), each) { rows.add(other) }
+  }
+
+  rows
+}
+
 // Returns false if a part can't lead to any group. Most parts of a small group have just one item,
-// and are quickest to rule out while that's at hand.
+// and if that's narrow, they're quickest to rule out while it's at hand.
 fn Scope.may_lead_down(self, group: [T], part: Part<T>) -> Bool {
   proved require is_set(group)
     and every row: Int { @catalog.row_has(row, part.added) or not part.rows.has(row) }
@@ -264,34 +351,22 @@ fn Scope.may_lead_down(self, group: [T], part: Part<T>) -> Bool {
   }
 
   if part.rows.size < @minimum { return false }
-  if part.rows.size > 1 {
-    return not has(group, part.added) and @trait_set.has(part.added)
+  if part.rows.size == 1 {
+    only = part.rows.list(1)[0]
+    own = @own(only)
+    prove every row: Int { part.rows.has(row) == (row == only) }
+    prove every each in own { @catalog.is_shared(part.rows, each) }
+    if own.size <= few_traits {
+      return own.first_where(each => not has(group, each) and @trait_set.has(each)) == part.added
+    }
   }
 
-  @first_further(group, @catalog.items.value_at(part.rows.list(1)[0])) == part.added
-}
-
-// Returns the first of the scope's traits that this item has and the group lacks.
-fn Scope.first_further(self, group: [T], own: [T]) -> T? {
-  proved require is_set(group) and is_set(own)
-  claim every each in own {
-    if @traits.has(each) and not group.has(each) { result is some(first) and not each < first }
-  }
-
-  claim if result is some(first) {
-    own.has(first) and @traits.has(first) and not group.has(first)
-  }
-
-  if own.size < @traits.size {
-    own.first_where(each => not has(group, each) and @trait_set.has(each))
-  } else {
-    @traits.first_where(each => not has(group, each) and has(own, each))
-  }
+  not has(group, part.added) and @trait_set.has(part.added)
 }
 
 // Returns which of these rows have each trait that comes after `last`.
 fn Scope.rows_by_trait(self, rows: [Int], last: T?) -> Map<T, Selection> {
-  proved require has_no_repeats(rows) and every row in rows { 0 <= row < @catalog.items.size }
+  proved require has_no_repeats(rows) and @are_rows(rows)
   claim every each, _ in result { is_after(each, last) }
   claim every each: T {
     every row: Int {
@@ -310,7 +385,7 @@ fn Scope.rows_by_trait(self, rows: [Int], last: T?) -> Map<T, Selection> {
       }
     }
 
-    add_row(edit by_trait, row, @catalog.items.value_at(row), last)
+    add_row(edit by_trait, row, @own(row), last)
   }
 
   by_trait

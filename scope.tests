@@ -13,16 +13,17 @@ fn needed(catalog: Catalog<Int, Int>, group: [Int], parts: [Part<Int>]) -> List<
 
 test "trying the columns and reading the items find the same parts" (seed: u32) {
   var rng = random.new(seed), catalog = Catalog<Int, Int>.new()
-  all = List.filled_by(12, each => Int(each))
+  all = List.filled_by(40, each => Int(each))
   for key in 0..1 + rng.below(1 << rng.below(8)) {
-    tenths = 1 + rng.below(9)
-    catalog.put(key, all.filter(_ => rng.below(10) < tenths))
+    // Some items are far wider than others.
+    percent = [3, 10, 50, 90][rng.below(4)]
+    catalog.put(key, all.filter(_ => rng.below(100) < percent))
   }
 
   scope = Scope.new(catalog, all, ignored: none, minimum: 1 + rng.below(3))
   group = catalog.shared_by(catalog.rows_with(catalog.items.value_at(0).first_items(rng.below(3))))
   rows = catalog.select(group, none)
-  last: Int? = if rng.below(2) == 0 { none } else { rng.below(12) }
+  last: Int? = if rng.below(2) == 0 { none } else { rng.below(40) }
   later = all.filter(each => is_after(each, last))
 
   var plain = List<Part<Int>>()
@@ -33,7 +34,11 @@ test "trying the columns and reading the items find the same parts" (seed: u32) 
 
   expected = needed(catalog, group, plain)
   expect needed(catalog, group, scope.parts_by_columns(group, rows, last, later)) == expected
-  expect needed(catalog, group, scope.parts_by_items(group, rows, last)) == expected
+  whole = Reading<Int> { narrow: rows.list(rows.size) }
+  for reading in [whole, scope.setting_wide_aside(group, whole.narrow) else whole] {
+    expect needed(catalog, group, scope.parts_by_items(group, rows, last, reading)) == expected
+  }
+
   expect needed(catalog, group, without_repeats(plain.reversed())) == expected
 }
 

@@ -39,6 +39,45 @@ spec fn Scope.can_add(self, group: [T], rows: Selection, last: T?, each: T) -> B
     }
 }
 
+spec fn Scope.are_rows(self, rows: [Int]) -> Bool {
+  every row in rows { 0 <= row < @catalog.items.size }
+}
+
+// Whether each of these rows is either narrow or wide, and the wide ones share a further trait.
+spec fn Scope.is_split(self, group: [T], rows: [Int], reading: Reading<T>) -> Bool {
+  has_no_repeats(reading.narrow)
+    and has_no_repeats(reading.wide)
+    and (every row in reading.wide { not reading.narrow.has(row) })
+    and (every row: Int {
+      rows.has(row) == (reading.narrow.has(row) or reading.wide.has(row))
+    })
+    and every row in reading.wide {
+      reading.first_shared is some(first)
+        and @is_further(group, none, first)
+        and @catalog.row_has(row, first)
+    }
+}
+
+spec fn Scope.is_reading(self, group: [T], rows: Selection, reading: Reading<T>) -> Bool {
+  @are_rows(reading.narrow)
+    and @are_rows(reading.wide)
+    and @is_split(group, rows.members(), reading)
+}
+
+// Whether there's an entry for each of this row's traits up to `first`.
+spec fn Scope.is_noted(self, by_trait: Map<T, Selection>, row: Int, first: T) -> Bool {
+  every each: T {
+    by_trait.has(each) or first < each or not @catalog.row_has(row, each)
+  }
+}
+
+// Whether every entry is kept, and any new one has no rows.
+spec fn has_same_rows<T: Key + Owned>(before: Map<T, Selection>, after: Map<T, Selection>) -> Bool {
+  (every each, _ in before { after.has(each) }) and every each: T {
+    every row: Int { lists(after, each, row) == lists(before, each, row) }
+  }
+}
+
 // Whether these are parts for different traits, and each trait that can be added has one.
 spec fn Scope.are_parts(self, group: [T], rows: Selection, last: T?, parts: [Part<T>]) -> Bool {
   have_own_traits(parts)
@@ -254,22 +293,31 @@ proof fn parts_show_narrower<K: Key + Copy + Owned, T: Key + Ordered + Copy + Ow
   }
 }
 
-// If a trait can be added and just one item has it, then it's that item's first further trait.
-proof fn only_first_can_be_added<K: Key + Copy + Owned, T: Key + Ordered + Copy + Owned>(
+// A trait that has no entry is only the wide rows', and brings an earlier one along.
+proof fn none_is_missed<K: Key + Copy + Owned, T: Key + Ordered + Copy + Owned>(
   scope: Scope<K, T>,
   group: [T],
   rows: Selection,
   last: T?,
-  added: T,
-  only: Int,
+  reading: Reading<T>,
+  by_trait: Map<T, Selection>,
 ) {
-  require scope.can_add(group, rows, last, added)
-  require every row: Int {
-    row == only or not (rows.has(row) and scope.catalog.row_has(row, added))
+  require scope.is_reading(group, rows, reading)
+  require every each: T {
+    every row in reading.narrow {
+      if scope.catalog.row_has(row, each) and is_after(each, last) { lists(by_trait, each, row) }
+    }
   }
 
-  claim scope.catalog.row_has(only, added)
-  claim every other in scope.traits {
-    if scope.catalog.row_has(only, other) and not group.has(other) { not other < added }
+  require every row in reading.wide {
+    reading.first_shared is some(first) and scope.is_noted(by_trait, row, first)
+  }
+
+  claim every each in scope.traits {
+    if scope.can_add(group, rows, last, each) { by_trait.has(each) }
+  } by {
+    prove any row in rows.members() { scope.catalog.row_has(row, each) }
+    prove by_trait.has(each)
+      or (reading.first_shared is some(first) and first < each and scope.brings(rows, each, first))
   }
 }

@@ -141,6 +141,19 @@ fn a_hub_before_its_parts() {
   check_rename(items, "0", "1")
 }
 
+// Each bundle has all the parts' traits, so every group has several very wide items.
+fn bundles_of_the_same_parts() {
+  values = List.filled_by(10_000, n => "{n}")
+  var items = Items.new(group_limit: 1_000_000, minimum_group_size: 4)
+  for key, value in values { items.insert(key, [value]) }
+  items.insert(-2, values + ["bundle"])
+  items.insert(-3, values + ["set"])
+  check_edit(edit items, values)
+  check_lookup(items, values)
+  check_rename(items, "bundle", "kit")
+  check_edit(edit items, none)
+}
+
 // Returns a catalog with about 60,000 traits in all, or fewer if they'd form too many groups.
 fn draw_catalog(edit rng: random.Rng, width: Size, has_codes: Bool) -> Items {
   most_values = 10.pow(1 + rng.below(5))
@@ -258,6 +271,7 @@ fn main() {
   a_product_with_every_value()
   a_few_wide_items()
   a_hub_before_its_parts()
+  bundles_of_the_same_parts()
   catalogs_of_every_shape()
   loading_with_few_groups()
   groups_with_many_items_and_traits()
