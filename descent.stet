@@ -20,6 +20,9 @@ internal type Descent<K: Key + Copy + Owned, T: Key + Ordered + Copy + Owned> {
 }
   claim every branch in @pending { is_sound(@scope, branch) }
   claim are_apart(@pending)
+  // However deep it goes, no two steps that are waiting add the same trait. So between them they
+  // have no more rows than the catalog's index does.
+  claim are_in_order(@pending)
 
 // A step that's still to be tried, which stands for all the groups that are reached through it.
 //
@@ -78,6 +81,7 @@ internal fn Descent.next(edit self) -> Group<T>? {
   }
 
   while not @pending.is_empty() {
+    invariant are_in_order(@pending)
     invariant are_apart(@pending) and every branch in @pending { is_sound(@scope, branch) }
     invariant every group: List<T> {
       (old self).is_left(group) == (@scope.is_wanted(group) and is_led_to(@pending, group))
@@ -91,6 +95,7 @@ internal fn Descent.next(edit self) -> Group<T>? {
     group = group_of(@scope, branch) else continue
     steps = steps_from(@scope, branch, group)
     proof last_is_replaced(before, steps, @pending + steps)
+    proof order_is_kept(before, steps)
     @pending.append(steps)
     return Group { traits: group, rows: branch.rows }
   }
@@ -153,7 +158,7 @@ fn steps_from<K: Key + Copy + Owned, T: Key + Ordered + Copy + Owned>(
   head: [T],
 ) -> List<Branch<T>> {
   proved require is_sound(scope, branch) and is_head(scope, branch, head)
-  claim take_over(scope, branch, head, result)
+  claim take_over(scope, branch, head, result) and come_after(branch, result)
 
   parts = scope.parts(head, branch.rows, branch.added)
   spec all = parts

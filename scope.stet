@@ -55,10 +55,10 @@ internal spec fn Scope.has_lower(self, group: [T]) -> Bool {
   }
 }
 
-// Whether these are parts of the group for different traits after `last`, and each lower group has
+// Whether these are parts of the group for ascending traits after `last`, and each lower group has
 // one for its first further trait, if that comes after `last`.
 internal spec fn Scope.lead_down(self, group: [T], last: T?, parts: [Part<T>]) -> Bool {
-  have_own_traits(parts)
+  are_ascending(parts)
     and (every part in parts {
       @is_further(group, last, part.added)
         and @catalog.selects(part.rows, group + [part.added], @ignored)
@@ -131,8 +131,8 @@ internal fn Scope.has_narrower(self, group: [T]) -> Bool {
   @traits.any(each => @catalog.have_enough(rows, each, @minimum) and not has(group, each))
 }
 
-// Returns the parts of a group that lead to the groups below it, each for a different trait that
-// comes after `last`. `rows` has the group's items.
+// Returns the parts of a group that lead to the groups below it, for traits that come after `last`
+// and in their order. `rows` has the group's items.
 internal fn Scope.parts(self, group: [T], rows: Selection, last: T?) -> List<Part<T>> {
   proved require is_set(group) and @catalog.selects(rows, group, @ignored) and rows.size > 0
   claim @lead_down(group, last, result)
@@ -151,7 +151,18 @@ internal fn Scope.parts(self, group: [T], rows: Selection, last: T?) -> List<Par
     proof firsts_are_parts(self, group, rows, last, all, parts)
   }
 
-  proof parts_lead_down(self, group, rows, last, parts)
+  spec unsorted = parts
+  parts = in_order(parts)
+  proof parts_lead_down(self, group, rows, last, unsorted, parts)
+  parts
+}
+
+fn in_order<T: Ordered + Owned>(take parts: List<Part<T>>) -> List<Part<T>> {
+  proved require have_own_traits(parts)
+  claim are_ascending(result) and is_within(result, old parts) and is_within(old parts, result)
+
+  prove is_strict_weak_order(parts, (a, b) => a.added < b.added)
+  parts.sort_with((a, b) => a.added < b.added)
   parts
 }
 

@@ -46,6 +46,5 @@ test "traits that pick out the same rows have one part" {
   var catalog = Catalog<Int, Int>.new()
   for key in 0..2 { catalog.put(key, List.filled_by(1000, at => at * 2 + key)) }
   scope = Scope.new(catalog, catalog.traits(), ignored: none, minimum: 1)
-  expect scope.parts([], catalog.select([], none), last: none).map(part => part.added).sorted()
-    == [0, 1]
+  expect scope.parts([], catalog.select([], none), last: none).map(part => part.added) == [0, 1]
 }

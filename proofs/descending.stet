@@ -37,6 +37,20 @@ spec fn are_apart<T: Ordered + Copy + Owned>(branches: [Branch<T>]) -> Bool {
   }
 }
 
+// Whether each of these adds a later trait than those before it do.
+spec fn are_in_order<T: Ordered + Owned>(branches: [Branch<T>]) -> Bool {
+  every j in 0..branches.size {
+    every i in 0..j {
+      branches[j].added is some(added) and is_after(added, branches[i].added)
+    }
+  }
+}
+
+spec fn come_after<T: Ordered + Owned>(branch: Branch<T>, steps: [Branch<T>]) -> Bool {
+  are_in_order(steps)
+    and every step in steps { step.added is some(added) and is_after(added, branch.added) }
+}
+
 spec fn is_led_to<T: Ordered + Copy + Owned>(branches: [Branch<T>], group: [T]) -> Bool {
   any branch in branches { leads_to(branch, group) }
 }
@@ -142,6 +156,7 @@ proof fn steps_take_over<K: Key + Copy + Owned, T: Key + Ordered + Copy + Owned>
   require is_head(scope, branch, head), scope.lead_down(head, branch.added, parts)
   require steps.size == parts.size, every at, part in parts { is_step(head, part, steps[at]) }
   claim take_over(scope, branch, head, steps)
+  claim come_after(branch, steps)
 
   prove every at, step in steps {
     picked(step) == head + [parts[at].added] and is_sound(scope, step)
@@ -201,4 +216,9 @@ proof fn last_is_replaced<T: Ordered + Copy + Owned>(
         is_led_to(before, group)
       }
   }
+}
+
+proof fn order_is_kept<T: Ordered + Owned>(before: [Branch<T>], steps: [Branch<T>]) {
+  require before.size > 0, are_in_order(before), come_after(before[before.size - 1], steps)
+  claim are_in_order(before[..before.size - 1] + steps)
 }

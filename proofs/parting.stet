@@ -6,7 +6,13 @@ spec fn lists<T: Key + Owned>(by_trait: Map<T, Selection>, each: T, row: Int) ->
   by_trait.get(each) is some(rows) and rows.has(row)
 }
 
-internal spec fn have_own_traits<T: Ordered + Owned>(parts: [Part<T>]) -> Bool {
+spec fn are_ascending<T: Ordered + Owned>(parts: [Part<T>]) -> Bool {
+  every j in 0..parts.size {
+    every i in 0..j { parts[i].added < parts[j].added }
+  }
+}
+
+spec fn have_own_traits<T: Ordered + Owned>(parts: [Part<T>]) -> Bool {
   every j in 0..parts.size {
     every i in 0..j { parts[i].added != parts[j].added }
   }
@@ -216,11 +222,15 @@ proof fn parts_lead_down<K: Key + Copy + Owned, T: Key + Ordered + Copy + Owned>
   group: [T],
   rows: Selection,
   last: T?,
+  unsorted: [Part<T>],
   parts: [Part<T>],
 ) {
   require scope.catalog.selects(rows, group, scope.ignored)
-  require scope.are_parts(group, rows, last, parts)
+  require scope.are_parts(group, rows, last, unsorted)
+  require are_ascending(parts), is_within(parts, unsorted), is_within(unsorted, parts)
   claim scope.lead_down(group, last, parts)
+
+  prove scope.are_parts(group, rows, last, parts)
 
   prove every part in parts {
     scope.catalog.selects(part.rows, group + [part.added], scope.ignored)
