@@ -200,7 +200,7 @@ fn Scope.setting_wide_aside(self, group: [T], rows: [Int]) -> Reading<T>? {
   sample = @own(try wide.first())
 
   // Each trait that's read is then looked for in every wide item.
-  if @total_width(narrow) > @total_width(wide) / wide.size * trait_cost { return none }
+  if @total_width(narrow) > sample.size * trait_cost { return none }
 
   shorter = if sample.size < @traits.size { sample[..] } else { @traits[..] }
   first = try shorter.first_where(

@@ -39,21 +39,23 @@ internal fn Selection.new() -> Selection {
 internal fn Selection.below(count: Size, skipped: Int?) -> Selection {
   claim every row: Int { result.has(row) == (0 <= row < count and row != skipped) }
 
-  var blocks = List<Block>(), size: Size = 0
-  for at in 0..count.ceil_div(64) {
-    invariant blocks.size == at and every i, block in blocks { block.at == i }
-    invariant size == size_of(blocks) and size <= at * 64
-    invariant every row: Int {
-      is_in(blocks, row) == (0 <= row < count and row / 64 < at and row != skipped)
-    }
+  blocks = List.filled_by(count.ceil_div(64), at => block_below(count, skipped, at))
+  prove every row in 0..count { blocks[row / 64].has(row) == (row != skipped) }
+  size = blocks.sum(block => block.bits.count_ones())
+  Selection { blocks, size }
+}
 
-    var bits = if at < count / 64 { u64.max_value() } else { bits_below(count % 64) }
-    if skipped is some(row) and 0 <= row < count and row / 64 == at { bits &= ~bit_of(row) }
-    blocks.push(Block { at, bits })
-    size += bits.count_ones()
+// Returns one block of those rows.
+fn block_below(count: Size, skipped: Int?, at: Place) -> Block {
+  proved require at * 64 < count
+  claim result.at == at
+  claim every row: Int {
+    result.has(row) == (0 <= row < count and row / 64 == at and row != skipped)
   }
 
-  Selection { blocks, size }
+  var bits = if at < count / 64 { u64.max_value() } else { bits_before(count) }
+  if skipped is some(row) and 0 <= row < count and row / 64 == at { bits &= ~bit_of(row) }
+  Block { at, bits }
 }
 
 // Returns a column's rows, other than `skipped`. They're all below `count`.
@@ -76,11 +78,11 @@ internal fn Selection.of(column: Column, count: Size, skipped: Int?) -> Selectio
   rows
 }
 
-fn bits_below(end: Int) -> u64 {
-  proved require 0 <= end < 64
-  claim every bit in 0..64 { has_bit(result, bit) == (bit < end) }
+// Returns the bits of the rows that come before this one in its block.
+fn bits_before(row: Size) -> u64 {
+  claim every bit in 0..64 { has_bit(result, bit) == (bit < row % 64) }
 
-  (u64(1) << end) - 1
+  (u64(1) << (row % 64)) - 1
 }
 
 // Adds a row that it doesn't have yet.
@@ -96,7 +98,9 @@ internal fn Selection.add(edit self, row: Size) {
     @blocks.push(Block { at: row / 64, bits: bit_of(row) })
   }
 
-  @size += 1
+  // `+= 1` would count as a counter, whose guard `stet add` doesn't try to prove, and warns of.
+  size = @size + 1
+  @size = size
 }
 
 // The time that it takes to compare these rows with a column goes by this.
