@@ -364,15 +364,29 @@ fn Scope.may_lead_down(self, group: [T], part: Part<T>) -> Bool {
   if part.rows.size < @minimum { return false }
   if part.rows.size == 1 {
     only = part.rows.list(1)[0]
-    own = @own(only)
-    prove every row: Int { part.rows.has(row) == (row == only) }
-    prove every each in own { @catalog.is_shared(part.rows, each) }
-    if own.size <= few_traits {
-      return own.first_where(each => not has(group, each) and @trait_set.has(each)) == part.added
+    if @own(only).size <= few_traits {
+      proof one_row_shares_all(@catalog, part.rows, only)
+      return @first_further(group, only) == part.added
     }
   }
 
   not has(group, part.added) and @trait_set.has(part.added)
+}
+
+// Returns the first of the scope's traits that this row's item has and the group lacks.
+fn Scope.first_further(self, group: [T], row: Int) -> T? {
+  proved require is_set(group) and 0 <= row < @catalog.items.size
+  claim if result is some(first) {
+    @catalog.row_has(row, first) and @is_further(group, none, first)
+  }
+
+  claim every each: T {
+    if @catalog.row_has(row, each) and @is_further(group, none, each) {
+      result is some(first) and not each < first
+    }
+  }
+
+  @own(row).first_where(each => not has(group, each) and @trait_set.has(each))
 }
 
 // Returns which of these rows have each trait that comes after `last`.

@@ -209,6 +209,13 @@ proof fn firsts_are_parts<K: Key + Copy + Owned, T: Key + Ordered + Copy + Owned
       if kept.rows == part.rows { scope.brings(rows, part.added, kept.added) }
     }
   }
+
+  prove every kept in firsts { scope.is_part(group, rows, last, kept) }
+  prove every part in all {
+    if scope.can_add(group, rows, last, part.added) {
+      any kept in firsts { kept.added == part.added }
+    }
+  }
 }
 
 spec fn are_firsts<T: Ordered + Owned>(all: [Part<T>], firsts: [Part<T>]) -> Bool {
@@ -327,7 +334,24 @@ proof fn none_is_missed<K: Key + Copy + Owned, T: Key + Ordered + Copy + Owned>(
     if scope.can_add(group, rows, last, each) { by_trait.has(each) }
   } by {
     prove any row in rows.members() { scope.catalog.row_has(row, each) }
-    prove by_trait.has(each)
-      or (reading.first_shared is some(first) and first < each and scope.brings(rows, each, first))
+    if not by_trait.has(each) {
+      prove every row in reading.narrow { not scope.catalog.row_has(row, each) }
+      prove any row in reading.wide { scope.catalog.row_has(row, each) }
+      if reading.first_shared is some(first) {
+        prove first < each and scope.is_further(group, none, first)
+        prove scope.brings(rows, each, first)
+      }
+    }
   }
+}
+
+proof fn one_row_shares_all<K: Key + Copy + Owned, T: Key + Ordered + Copy + Owned>(
+  catalog: Catalog<K, T>,
+  rows: Selection,
+  only: Int,
+) {
+  require rows.size == 1, rows.has(only)
+  claim every each: T { catalog.is_shared(rows, each) == catalog.row_has(only, each) }
+
+  prove rows.members() == [only]
 }
