@@ -61,14 +61,7 @@ internal fn Column.remove(edit self, row: Size) {
 fn Column.list_up_to(edit self, last: Place) {
   claim identical(@rows, old @rows)
 
-  for at in @first_words.size..last + 1 {
-    invariant @first_words.size == at
-    invariant every other: Int {
-      word_in(@first_words, @later_words, other) == (old self).word(other)
-    }
-
-    @first_words.push(@later_words.swap_remove(at) else 0)
-  }
+  for at in @first_words.size..last + 1 { @first_words.push(@later_words.swap_remove(at) else 0) }
 }
 
 fn put_word(edit first_words: [u64], edit later_words: Map<Int, u64>, at: Place, word: u64) {

@@ -81,8 +81,6 @@ internal fn Descent.next(edit self) -> Group<T>? {
   }
 
   while not @pending.is_empty() {
-    invariant are_in_order(@pending)
-    invariant are_apart(@pending) and every branch in @pending { is_sound(@scope, branch) }
     invariant every group: List<T> {
       (old self).is_left(group) == (@scope.is_wanted(group) and is_led_to(@pending, group))
     }
@@ -121,10 +119,6 @@ fn group_of<K: Key + Copy + Owned, T: Key + Ordered + Copy + Owned>(
 
   // Where traits are ranges, it's the nearest that comes along.
   for at in reverse 0..first_later {
-    invariant every i in at..first_later {
-      picked(branch).has(candidates[i]) or not is_in_head(scope, branch, candidates[i])
-    }
-
     each = candidates[at]
     if not is_picked(branch, each) and scope.is_shared(branch.rows, each) { return none }
   }

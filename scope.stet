@@ -137,7 +137,6 @@ internal fn Scope.parts(self, group: [T], rows: Selection, last: T?) -> List<Par
   proved require is_set(group) and @catalog.selects(rows, group, @ignored) and rows.size > 0
   claim @lead_down(group, last, result)
 
-  proof catalog.rows_are_matches(@catalog, rows, group, @ignored)
   later = @traits[@traits.partition_point(each => not is_after(each, last))..]
   var parts = if @reading(group, rows, later.size) is some(reading) {
     @parts_by_items(group, rows, last, reading)
@@ -161,7 +160,6 @@ fn in_order<T: Ordered + Owned>(take parts: List<Part<T>>) -> List<Part<T>> {
   proved require have_own_traits(parts)
   claim are_ascending(result) and is_within(result, old parts) and is_within(old parts, result)
 
-  prove is_strict_weak_order(parts, (a, b) => a.added < b.added)
   parts.sort_with((a, b) => a.added < b.added)
   parts
 }
@@ -402,7 +400,6 @@ fn Scope.rows_by_trait(self, rows: [Int], last: T?) -> Map<T, Selection> {
 
   var by_trait = Map<T, Selection>()
   for at, row in rows {
-    invariant every each, _ in by_trait { is_after(each, last) }
     invariant every each: T {
       every other: Int {
         lists(by_trait, each, other)

@@ -108,9 +108,6 @@ pub proof fn implied_has_no_fewer<K: Key + Copy, T: Ordered>(
   require every each in implied { implies(items, traits, each, ignored) }
   claim match_count(items, traits, ignored) <= match_count(items, implied, ignored)
   claim match_count(items, traits, ignored) <= match_count(items, implied, none)
-
-  is_no_longer(counted_keys(items, traits, ignored), counted_keys(items, implied, ignored))
-  is_no_longer(counted_keys(items, traits, ignored), counted_keys(items, implied, none))
 }
 
 // One item adds one to the count of the others, if it matches.

@@ -120,7 +120,6 @@ proof fn shared_is_below<K: Key + Copy + Owned, T: Key + Ordered + Copy + Owned>
       }
     }
   } by {
-    catalog.rows_are_matches(scope.catalog, branch.rows, picked(branch), scope.ignored)
     prove implies(scope.catalog.items, group, each, scope.ignored)
   }
 }
@@ -138,7 +137,6 @@ proof fn shared_is_head<K: Key + Copy + Owned, T: Key + Ordered + Copy + Owned>(
   catalog.rows_are_matches(scope.catalog, branch.rows, picked(branch), scope.ignored)
   implied_is_wanted(scope, picked(branch), head)
   shared_is_below(scope, branch)
-  prove scope.catalog.selects(branch.rows, head, scope.ignored)
 }
 
 // Whether `step` goes from this group to one of its parts.

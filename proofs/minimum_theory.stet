@@ -128,7 +128,6 @@ pub proof fn only_the_whole_is_alone<K: Key + Copy, T: Ordered>(
     (is_gained(items, minimum, key, traits, group) and match_count(items, group, key) < 1)
       == (group == traits and minimum <= 1 and match_count(items, traits, key) == 0)
   } by {
-    counting.count_shows_match(items, group, key)
     if is_closed(items, key, traits, group) and not has_match(items, group, key) {
       trait_sets.same_traits(group, traits)
     }

@@ -117,8 +117,6 @@ proof fn rare_traits_are_idle<K: Key + Copy, T: Ordered>(
     } by {
       counting.implied_has_no_fewer(items, group, [each], ignored)
     }
-
-    prove every each in group { implies(items, group, each, ignored) }
   }
 }
 
@@ -142,7 +140,6 @@ internal proof fn implied_is_wanted<K: Key + Copy + Owned, T: Key + Ordered + Co
     key == scope.ignored or is_within(group, own) == is_within(picked, own)
   }
 
-  prove is_within(picked, group)
   counting.implied_has_no_fewer(items, picked, group, scope.ignored)
 }
 
@@ -184,11 +181,6 @@ proof fn first_can_be_added<K: Key + Copy + Owned, T: Key + Ordered + Copy + Own
     if other < added and not group.has(other) { not scope.brings(rows, added, other) }
   } by {
     prove not implies(items, lower, other, scope.ignored)
-    prove every row in 0..items.size {
-      if scope.catalog.matches(row, lower) and items.key_at(row) != scope.ignored {
-        rows.has(row) and scope.catalog.row_has(row, added)
-      }
-    }
   }
 }
 
@@ -236,12 +228,6 @@ proof fn parts_lead_down<K: Key + Copy + Owned, T: Key + Ordered + Copy + Owned>
   require scope.are_parts(group, rows, last, unsorted)
   require are_ascending(parts), is_within(parts, unsorted), is_within(unsorted, parts)
   claim scope.lead_down(group, last, parts)
-
-  prove scope.are_parts(group, rows, last, parts)
-
-  prove every part in parts {
-    scope.catalog.selects(part.rows, group + [part.added], scope.ignored)
-  }
 
   prove every lower: List<T> {
     every each in lower {

@@ -74,9 +74,7 @@ proof fn bits_show_rows(block: Block, column: Column) {
 
   claim (block.bits & ~word == 0) == every row: Int { column.rows.has(row) or not block.has(row) }
 
-  if block.bits & ~word == 0 {
-    prove every bit in 0..64 { has_bit(word, bit) or not has_bit(block.bits, bit) }
-  } else {
+  if block.bits & ~word == 0 {} else {
     row = block.at * 64 + (block.bits & ~word).trailing_zeros()
     prove block.has(row) and not column.rows.has(row)
   }
