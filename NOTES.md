@@ -21,7 +21,8 @@ None.
 6. An edit leaves every other item as it was, and a rename changes nothing but its trait, in all the
    items that had it. Every item is kept, even if it's in no group.
 7. The natural groups that are too small are never stored or gone through, and an edit that's
-   refused stops early.
+   refused stops early, in memory as well as in time. It takes about the memory that the items and
+   the limit's worth of groups need.
 8. Every list that a call returns is in the order that README.md gives, and has nothing twice.
 9. No call panics or runs forever.
 10. A program can be released with the package whatever its types of keys and traits are. For the
@@ -37,11 +38,15 @@ None.
   `TooManyGroups` keeps its text and its one field, which existing programs print and match.
 - An item may have no traits. It's then in no group but `[]`.
 - Traits are compared exactly, so "Red" and "red" are different.
-- About 100,000 items is enough. Loading far more, and removing an item that's in a great many
-  groups, may stay as slow as README.md says.
+- About 100,000 items is enough.
+- Inserting a shop's products again, unchanged, takes no longer than loading them did, in any order
+  and at any minimum. Changing one trait of each, or removing them all, takes at most about five
+  times as long as loading.
+- At the owner's sizes, these take seconds, which means up to about 20: loading with a minimum that
+  leaves few groups, a rename or a new minimum when the traits are ranges, and a lookup that finds
+  too few items for a group.
 - With a minimum of 50, a varied shop of 50,000 products with six to nine traits each loads in at
-  most about twice the time that it takes with a minimum of 1. That's for varied shops only, and the
-  slower shapes that README.md describes may stay.
+  most about twice the time that it takes with a minimum of 1. That's for varied shops only.
 - In a shop of 50,000 products, a rename may take about as long as changing the minimum does.
 - The owner accepts README.md's limits on which types are proved, and on what an importing program
   can promise about panics. One that allows only explicit panics needn't be able to rely on the

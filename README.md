@@ -83,44 +83,67 @@ demo/main.stet is a longer program, which also removes an item and meets the lim
 ## Speed
 Each new item can double the number of groups, so choose a limit that your memory can hold. Each
 group keeps its own copy of its traits. An insertion, a rename or a change of the minimum stops
-searching as soon as it knows that it would pass the limit.
+searching as soon as it knows that it would pass the limit, and needs about the memory of the items
+and that many groups. Among 100 items with 5,000 traits each and a limit of 100, a lower minimum is
+refused in 0.1 s, and the whole program uses 70 MB.
 
-With a minimum of 1, an edit of one item makes a pass over the items, and then visits only the groups
-that it adds and some of those above them. If those are a great many, it makes a pass over all the
-groups instead. A lookup works out its group's items and neighbors from an index. bench/main.stet
-measured these mean times, with Text traits:
+**An edit of one item** usually visits each group that the item is in, and counts the other items 64
+at a time. Groups that are too small are neither stored nor gone through. With a minimum of 1, an
+item with many traits, or one in a small collection, takes a pass over the items instead. It then
+visits only the groups that it adds and some of those above them, or if those are a great many, it
+takes a pass over all the groups. **A lookup** works out its items and neighbors from an index.
+bench/main.stet measured these mean times, with Text traits:
 
-| Items | Traits each | Groups | Insert | Lookup | Remove |
-|-:|-:|-:|-:|-:|-:|
-| 10,000 | 6 | 52,276 | 0.03 ms | 0.15 ms | 0.1 ms |
-| 100,000 | 6 | 391,352 | 0.1 ms | 3 ms | 0.5 ms |
-| 400 | 14 | 196,730 | 2 ms | 0.2 ms | 8 ms |
-| 8 | 20,000 | 255 | 22 ms | 12 ms | 66 ms |
+| Items | Traits each | Minimum | Groups | Insert | Lookup | Remove |
+|-:|-:|-:|-:|-:|-:|-:|
+| 10,000 | 6 | 1 | 52,276 | 0.03 ms | 0.2 ms | 0.03 ms |
+| 100,000 | 6 | 1 | 391,352 | 0.06 ms | 3 ms | 0.07 ms |
+| 100,000 | 6 | 50 | 13,068 | 0.05 ms | 3 ms | 0.05 ms |
+| 400 | 14 | 1 | 196,730 | 2 ms | 0.2 ms | 4 ms |
+| 8 | 20,000 | 1 | 255 | 22 ms | 14 ms | 50 ms |
 
-Two things are slow:
-- **Loading a very large catalog.** If each item has a trait of its own, twice the items take four
-  times as long: 20 s for 200,000, and 80 s for 400,000.
-- **Removing or replacing an item that's in a great many groups,** since each is checked against the
-  other items. Among 100,000 products, one that has every brand, color and size takes 0.5 s to
-  insert and over 10 s to remove. Removing one of 14 items with 20,000 traits each is as slow.
+Inserting an item again with the same traits needs no search. Changing its traits costs about a
+removal and an insertion. **A rename or a change of the minimum** works the groups out afresh,
+however few items it concerns. These times are for whole jobs, in a varied shop of 50,000 products
+with six to nine traits each:
 
-With a higher minimum, the small groups are neither stored nor gone through. An edit makes the same
-pass, and then visits each group that its item is in. A lookup that finds too few items for a group
-makes a pass over the groups.
-- **Loading** 50,000 products with six to nine traits each takes about 1.2 times as long with a
-  minimum of 50 as with 1, if they form a dozen natural groups for each product, as a varied shop
-  does. The gap grows when each item is in many groups. If no attribute has over 10 values it's
-  2.6 times, and if none has over 4 it's 11 times (40 s), since many products then repeat another's
-  traits, which costs next to nothing with a minimum of 1. Deep nesting is slow too: 200 items that
-  each have one trait more than the last take 4 s.
-- **Changing the minimum** works the groups out afresh, in 1 to 5 s for 50,000 to 100,000 products.
-  If several items each have thousands of traits, all but one are read again for each group that
-  they share.
+| Job | Minimum of 1 | Minimum of 50 |
+|-|-:|-:|
+| Loading | 7 s | 2.5 s |
+| Inserting every product again, unchanged | 0.02 s | 0.01 s |
+| Changing one trait of every product | 19 s | 9 s |
+| Removing every product | 7 s | 3 s |
+| One rename, or setting that minimum | 2 to 3 s | 0.4 s |
 
-**A rename** works the groups out afresh too, from a copy of the items. So at any minimum it takes
-about as long as changing the minimum, however few items have the trait. In a varied shop of 50,000
-products, that's 0.5 s with a minimum of 50 and 3 s with a minimum of 1. With 100,000 products and
-1.6 million groups it's 8 s, and with 8 items of 20,000 traits each it's 4 s.
+And these are for other shapes:
+
+| Collection | Job | Time |
+|-|-|-:|
+| 50,000 products whose attributes have at most 4 values | Loading, with a minimum of 1 or 50 | 6 to 8 s |
+| 50,000 products with 20 attributes of 10 values | Loading, with a minimum of 1,000 | 4 s |
+| The same | Loading, with a minimum of 200 | 18 s |
+| 20,000 hotels with about half of 40 amenities | Loading, with a minimum of 8,000 | 0.3 s |
+| 400,000 items with a common trait and one of their own | Loading | 2 s |
+| 100,000 products in 1.4 million groups | A rename or a new minimum | 5 s |
+| 2,000 rentals that each have a range of a year's days | Loading, with a minimum of 1 | 5 s |
+| The same | A rename or a new minimum | 3 s |
+
+A lookup that finds too few items for a group takes a pass over the groups, and checks the items of
+each one above its own. That takes 1.5 s for 750,000 such groups among 2,000 hotels, and 4 s for
+half a million among 50,000 products.
+
+Three rare shapes can be slow:
+- **Loading ranges or deeply nested items with a minimum above 1.** 500 ranges of up to 200 values
+  take 5 s, and those 2,000 rentals take 4 minutes. 400 items that each have one trait more than the
+  last take 3 s, and 1,000 take 90 s. It's much quicker to load them with a minimum of 1, and then
+  raise it.
+- **A rename or a new minimum among several items with tens of thousands of traits,** which may be
+  read again for each group that they share. 8 items with 20,000 traits each take 3 s, and 12 take
+  a minute. Two bundles of 30,000 parts take 40 s if they share only their last 10,000, though
+  bundles of the same parts take no time.
+- **Removing or replacing an item that has every value,** since it's in every group. Among 100,000
+  products, that takes from 0.5 s to over 2 s. Removing one of 14 items with 20,000 traits each
+  takes 3 s.
 
 ## What's proved
 These rules are proved when the keys are Text or Int and the traits are Text or Int, or when both
@@ -162,15 +185,21 @@ proved.stet names the types and has the rules that span several calls.
 - **The texts of `TooManyGroups`, `MinimumTooLow` and `MergeTooLarge`.**
 - **That the small groups aren't gone through, and that a refused edit stops early.** A test has
   over a million million small groups, and checks that a minimum low enough to keep them is refused.
-  For a refused edit, all that's proved is that its search returns at most one group too many.
+  test/refusals.stet checks the time and memory of each kind of refusal, among wide items. What's
+  proved is that a search returns at most one group too many, and that one from the top down has at
+  most one step waiting for each trait.
 - **Time.** test/call_times.stet checks that an edit or a lookup takes at most 50 times as long as
-  reading the collection, in catalogs of many shapes and up to 60,000 items. Only two of those
-  have a minimum or a rename. test/large_shop.stet checks that a varied shop of 50,000 products loads
-  in at most twice the time with a minimum of 50, and that a rename in it takes at most twice as long
-  as setting the minimum.
+  reading the collection, in catalogs of many shapes and up to 60,000 items. Only some of those have
+  a minimum or a rename. It also holds loading with few groups to 250 times as long as reading, and
+  a lookup with a great many broader groups to five times as long as working out the groups.
+  test/large_shop.stet checks that a varied shop of 50,000 products loads in at most twice the time
+  with a minimum of 50, and that a rename in it takes at most twice as long as setting the minimum.
+  test/large_feed.stet and test/drawn_feeds.stet compare repeating, changing and removing a shop's
+  products with loading them, and test/owners_jobs.stet gives the owner's other large jobs 20 s
+  each.
 
 The tests compare every call with a plain model, on Int, Text and tuple keys and traits, with items
-of up to 257 traits and collections of some dozens of items. They try minimums from 0 to 8, and
+of up to 257 traits and collections of up to about 150 items. They try minimums from 0 to 8, and
 they check a textbook example and the owner's cases for a minimum and for a rename.
 test/large_catalog.stet puts 10,000 items through a long run of edits, and test/importing.sh
 releases a program whose keys and traits are records, Chars and lists.
@@ -178,4 +207,5 @@ releases a program whose keys and traits are records, Chars and lists.
 `stet add` takes about a minute, since it proves again, for Ints, that no call panics. Your own
 release only repeats the proofs that a claim of yours rests on. test/claiming.sh releases a program
 with such claims, and slow/claiming_each_type.sh does so for the other proved types. A program that
-calls the package can say `must only panic explicitly`, but not `must not panic`.
+calls the package can say `must only panic explicitly`, but not `must not panic`. It then can't rely
+on the collection's counts for an index or a subtraction, so write `else panic(…)` there.

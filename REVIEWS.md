@@ -1,4 +1,5 @@
 # Reviews
+Bugs 1 to 5 have since been fixed, and NOTES.md has the owner's answers to the questions.
 
 ## 2027-01-09, at 685a994
 I found two bugs, each of which takes minutes where seconds would do. I saw no wrong answer, lost
