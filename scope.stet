@@ -121,14 +121,26 @@ internal fn Scope.has_narrower(self, group: [T]) -> Bool {
 
   rows = @catalog.select(group, @ignored)
   proof catalog.rows_are_matches(@catalog, rows, group, @ignored)
-  if @reading(group, rows, @traits.size) is some(reading) {
-    parts = @parts_by_items(group, rows, none, reading)
-    proof parts_show_narrower(self, group, rows, parts)
-    return not parts.is_empty()
+  proof narrower_has_a_trait(self, group, rows)
+  reading = @reading(group, rows, @traits.size) else return @any_narrows(group, rows, @traits)
+
+  // If there's a trait that does it, the first item often has one.
+  if reading.narrow.first() is some(row) and @any_narrows(group, rows, @own(row)) { return true }
+  parts = @parts_by_items(group, rows, none, reading)
+  proof parts_show_narrower(self, group, rows, parts)
+  not parts.is_empty()
+}
+
+// Returns true if one of these is a further trait that enough of the group's rows have.
+fn Scope.any_narrows(self, group: [T], rows: Selection, traits: [T]) -> Bool {
+  proved require is_set(group)
+  claim result == any each in traits {
+    @is_further(group, none, each) and @catalog.count_having(rows, each) >= @minimum
   }
 
-  proof narrower_has_a_trait(self, group, rows)
-  @traits.any(each => @catalog.have_enough(rows, each, @minimum) and not has(group, each))
+  traits.any(each => {
+    @catalog.have_enough(rows, each, @minimum) and not has(group, each) and @trait_set.has(each)
+  })
 }
 
 // Returns the parts of a group that lead to the groups below it, for traits that come after `last`
