@@ -3,7 +3,7 @@
 import lattice { Changes, Lattice }
 import random
 import ./shops
-import ./stopwatch { check, time }
+import ./stopwatch { check, time_used }
 
 type Shop = Lattice<Int, Text>
 
@@ -35,17 +35,17 @@ fn are_quick(products: [List<Text>], value_counts: [Int], minimum: Size) -> Bool
   // They take turns, so that a busy machine holds up all alike.
   for first in 0..products.size by 100 {
     end = min(first + 100, products.size)
-    loading += time(() => {
+    loading += time_used(() => {
       for key in first..end { loaded.insert(key, products[key]) }
     })
 
-    repeating += time(() => {
+    repeating += time_used(() => {
       for key in first..end {
         check(full.insert(key, products[key]) == Changes {}, "a repeat was reported as a change")
       }
     })
 
-    changing += sample * time(() => {
+    changing += sample * time_used(() => {
       for key in first..end by sample {
         var traits = copy products[key]
         attribute = rng.below(traits.size)
@@ -54,7 +54,7 @@ fn are_quick(products: [List<Text>], value_counts: [Int], minimum: Size) -> Bool
       }
     })
 
-    removing += time(() => {
+    removing += time_used(() => {
       for key in first..end { emptied.remove(key) }
     })
   }

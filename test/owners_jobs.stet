@@ -1,7 +1,7 @@
 // Runs the owner's jobs that have to take seconds, at their real sizes.
 import lattice { Changes, Lattice }
 import random
-import ./stopwatch { check, processor_time }
+import ./stopwatch { check, time_used }
 
 type Items = Lattice<Int, Text>
 
@@ -9,9 +9,7 @@ type Items = Lattice<Int, Text>
 const most_time = 20s
 
 fn check_time<E>(job: Str, work: fn() fails E) {
-  start = processor_time()
-  work()
-  taken = processor_time() - start
+  taken = time_used(work)
   Console.print("{job} took {taken}")
   check(taken <= most_time, "{job} is too slow")
 }

@@ -11,7 +11,14 @@ pub fn time<E>(work: fn() fails E) -> Duration {
 // Returns how long this program has run, not counting its waits for a busy machine.
 pub fn processor_time() -> Duration {
   :ok(user, system, _) = Process.resource_usage() else panic("the system gives no times")
-  Duration.from_ms((user + system) / 1000)
+  1us * (user + system)
+}
+
+// Does the job of `time` by that clock.
+pub fn time_used<E>(work: fn() fails E) -> Duration {
+  start = processor_time()
+  work()
+  processor_time() - start
 }
 
 // Returns how long it takes to index the traits in these lists.
