@@ -102,8 +102,13 @@ internal fn Catalog.put(edit self, key: K, traits: [T]) {
   claim @items.size == old @items.size + Int(not (old @items).has(key))
   claim every other: K { other == key or @items.get(other) == (old @items).get(other) }
 
-  @remove(key)
-  add_row(edit @holders, @items.size, traits)
+  if @items.position(key) is some(row) {
+    remove_row(edit @holders, row, @items.value_at(row))
+    add_row(edit @holders, row, traits)
+  } else {
+    add_row(edit @holders, @items.size, traits)
+  }
+
   @items[key] = traits
 }
 
