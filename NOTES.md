@@ -29,28 +29,18 @@ None.
     types that README.md names, that includes a program with claims of its own about the calls.
 
 ## Other rules
-- There's no group without items, so an empty collection has none, even with a minimum of 0.
 - Inserting a key again replaces its traits in one edit, judged by the groups there would be after.
 - The limit is fixed when the collection is made. A limit of 0 is allowed, and admits only fewer
   items than the minimum.
-- Merging two traits can add groups, so a rename is held to the limit like any other edit.
-- A refused change of the minimum has a failure type of its own, and so has a refused rename.
-  `TooManyGroups` keeps its text and its one field, which existing programs print and match.
 - An item may have no traits. It's then in no group but `[]`.
 - Traits are compared exactly, so "Red" and "red" are different.
-- About 100,000 items is enough.
-- Inserting a shop's products again, unchanged, takes no longer than loading them did, in any order
-  and at any minimum. Changing one trait of each, or removing them all, takes at most about five
-  times as long as loading.
-- At the owner's sizes, these take seconds, which means up to about 20: loading with a minimum that
-  leaves few groups, a rename or a new minimum when the traits are ranges, and a lookup that finds
-  too few items for a group.
-- With a minimum of 50, a varied shop of 50,000 products with six to nine traits each loads in at
-  most about twice the time that it takes with a minimum of 1. That's for varied shops only.
-- In a shop of 50,000 products, a rename may take about as long as changing the minimum does.
-- The owner accepts README.md's limits on which types are proved, and on what an importing program
-  can promise about panics. One that allows only explicit panics needn't be able to rely on the
-  collection's counts.
-- Three rare shapes may stay slow, so long as README.md's figures are true of them: loading ranges
-  or deeply nested items with a minimum above 1, a rename or a new minimum among several items with
-  tens of thousands of traits, and removing an item that has every value.
+- Jobs keep to the times below at the owner's sizes, which go up to about 100,000 items. The three
+  slow shapes that README.md names are let off, so long as its figures are true of them.
+
+  | Job | Takes at most about |
+  |-|-|
+  | Loading with a minimum that leaves few groups, a rename or a new minimum when the traits are ranges, or a lookup that finds too few items for a group | 20 seconds |
+  | Inserting a shop's products again, unchanged, in any order and at any minimum | As long as loading |
+  | Changing one trait of every product, or removing them all | Five times as long as loading |
+  | Loading a varied shop (50,000 products of six to nine traits) with a minimum of 50 | Twice as long as with a minimum of 1 |
+  | A rename among 50,000 products | As long as changing the minimum |
