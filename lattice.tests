@@ -33,6 +33,18 @@ test "the order of an item's traits and any repeats don't matter" {
   expect animals.groups() == birds().groups()
 }
 
+test "texts are ordered by their bytes, so digits and capitals come first" {
+  var items = Lattice<Text, Text>.new(group_limit: 100)
+  items.insert("a", ["red", "9", "Red", "10"])
+  items.insert("b", ["9", "Red"])
+  items.insert("c", ["10", "red"])
+  expect items.traits_of("a") == ["10", "9", "Red", "red"]
+  expect items.groups() == [[], ["10", "red"], ["9", "Red"], ["10", "9", "Red", "red"]]
+
+  found = items.lookup(["Red"]) else panic("two items have it")
+  expect found.items == ["a", "b"] and found.further_traits == ["9"]
+}
+
 test "an edit reports the groups that appeared or vanished" {
   var animals = birds()
   groups: List<List<Text>> = [[], ["flies"], ["flies", "fur"]]
