@@ -6,7 +6,7 @@ part proofs/selected
 import ./column { Column }
 import ./partition { Partition }
 import ./proofs/counting
-import ./rules { are_renamed, has_match, implies, is_category, match_count }
+import ./rules { are_renamed, has_match, implies, is_group, match_count }
 import ./selection { Selection }
 import ./trait_sets {
   common, has, has_no_repeats, includes, is_common, is_renamed, is_set, is_within,
@@ -380,7 +380,7 @@ internal fn Catalog.share_only(self, rows: Selection, traits: [T]) -> Bool {
 // The item with the key `ignored` doesn't count.
 internal fn Catalog.forms_group(self, traits: [T], ignored: K, minimum: Size = 1) -> Bool {
   proved require is_set(traits)
-  claim result == is_category(@items, minimum, traits, ignored)
+  claim result == is_group(@items, minimum, traits, ignored)
 
   rows = @select(traits, ignored)
   proof rows_are_matches(self, rows, traits, ignored)

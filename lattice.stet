@@ -18,11 +18,12 @@ import ./descent { Descent, Group }
 import ./masks { Mask }
 import ./neighbors
 import ./rules {
-  are_neighbors, are_renamed, has_match, implies, is_category, is_group, is_just_above, match_count,
+  are_neighbors, are_renamed, has_match, implies, is_group, is_natural_group, is_just_above,
+  match_count,
 }
 import ./proofs/counting
-import ./proofs/minimum_theory { is_gained }
-import ./proofs/theory { all_have_least, is_added, is_closed, is_overlap }
+import ./proofs/minimum_theory { adds_group }
+import ./proofs/theory { all_have_least, adds_natural_group, is_closed, is_overlap }
 import ./scope { Scope }
 import ./trait_sets {
   common, general_first, has_no_repeats, includes, is_common, is_general_first, is_renamed, is_set,
@@ -40,7 +41,7 @@ pub type Lattice<K: Key + Ordered + Copy + Owned, T: Key + Ordered + Copy + Owne
 }
   // The groups are exactly the natural groups of the current contents that have enough items.
   claim every group: List<T> {
-    @group_traits.has(group) == is_category(@catalog.items, @minimum_group_size, group, none)
+    @group_traits.has(group) == is_group(@catalog.items, @minimum_group_size, group, none)
   }
   claim @group_traits.size <= @group_limit
 
@@ -110,7 +111,7 @@ pub fn Lattice.traits_of(self, key: K) -> read List<T>? {
 // Returns every group, from general to specific.
 pub fn Lattice.groups(self) -> List<List<T>> {
   claim every group: List<T> {
-    result.has(group) == is_category(@catalog.items, @minimum_group_size, group, none)
+    result.has(group) == is_group(@catalog.items, @minimum_group_size, group, none)
   }
 
   claim is_general_first(result) and result.size == @group_count()
@@ -139,7 +140,7 @@ pub fn Lattice.lookup(self, traits: [T]) -> Lookup<K, T>? {
   }
 
   claim if result is some(found) {
-    is_group(items, found.traits, none)
+    is_natural_group(items, found.traits, none)
       and every each: T { found.traits.has(each) == implies(items, traits, each, none) }
   }
 
@@ -151,13 +152,13 @@ pub fn Lattice.lookup(self, traits: [T]) -> Lookup<K, T>? {
 
   claim if result is some(found) {
     found.is_group == (found.items.size >= minimum)
-      and found.is_group == is_category(items, minimum, found.traits, none)
+      and found.is_group == is_group(items, minimum, found.traits, none)
   }
 
   claim if result is some(found) {
     every group: List<T> {
       found.broader.has(group)
-        == (is_category(items, minimum, group, none)
+        == (is_group(items, minimum, group, none)
           and are_neighbors(items, minimum, group, found.traits))
     }
   }
@@ -165,7 +166,7 @@ pub fn Lattice.lookup(self, traits: [T]) -> Lookup<K, T>? {
   claim if result is some(found) {
     every group: List<T> {
       found.narrower.has(group)
-        == (is_category(items, minimum, group, none)
+        == (is_group(items, minimum, group, none)
           and are_neighbors(items, minimum, found.traits, group))
     }
   }
@@ -189,7 +190,7 @@ pub fn Lattice.lookup(self, traits: [T]) -> Lookup<K, T>? {
 
   // Only a user's release needs this step.
   prove has_match(items, group, none) by { prove @catalog.matches(rows[0], group) }
-  prove is_group(items, group, none) and @catalog.are_rows_with(rows, group)
+  prove is_natural_group(items, group, none) and @catalog.are_rows_with(rows, group)
   prove @are_keys_with(@keys_at(rows), traits) and @are_keys_with(@keys_at(rows), group)
   proof counting.rows_give_count(items, group, none, rows)
   Lookup {
@@ -207,10 +208,10 @@ fn Lattice.broader(self, group: [T], size: Size) -> List<List<T>> {
   spec items = @catalog.items
   spec minimum = @minimum_group_size
 
-  proved require is_group(items, group, none) and size == match_count(items, group, none)
+  proved require is_natural_group(items, group, none) and size == match_count(items, group, none)
   claim every upper: List<T> {
     result.has(upper)
-      == (is_category(items, minimum, upper, none) and are_neighbors(items, minimum, upper, group))
+      == (is_group(items, minimum, upper, none) and are_neighbors(items, minimum, upper, group))
   }
 
   claim is_general_first(result)
@@ -218,8 +219,7 @@ fn Lattice.broader(self, group: [T], size: Size) -> List<List<T>> {
   if size >= @minimum_group_size {
     prove every upper: List<T> {
       is_just_above(items, upper, group)
-        == (is_category(items, minimum, upper, none)
-          and are_neighbors(items, minimum, upper, group))
+        == (is_group(items, minimum, upper, none) and are_neighbors(items, minimum, upper, group))
     } by {
       minimum_theory.neighbors_are_natural(items, minimum, upper, group)
     }
@@ -443,9 +443,9 @@ fn groups_of<K: Key + Copy + Owned, T: Key + Ordered + Copy + Owned>(
   limit: Size,
 ) -> Set<List<T>> {
   claim result.size <= limit + 1
-  claim every group in result { is_category(catalog.items, minimum, group, none) }
+  claim every group in result { is_group(catalog.items, minimum, group, none) }
   claim result.size > limit or every group: List<T> {
-    if is_category(catalog.items, minimum, group, none) { result.has(group) }
+    if is_group(catalog.items, minimum, group, none) { result.has(group) }
   }
 
   traits = catalog.traits()
@@ -454,10 +454,9 @@ fn groups_of<K: Key + Copy + Owned, T: Key + Ordered + Copy + Owned>(
   var found = Set<List<T>>()
   for count in 0..limit + 1 {
     invariant found.size == count
-    invariant every each in found { is_category(catalog.items, minimum, each, none) }
+    invariant every each in found { is_group(catalog.items, minimum, each, none) }
     invariant every each: List<T> {
-      groups.is_left(each)
-        == (is_category(catalog.items, minimum, each, none) and not found.has(each))
+      groups.is_left(each) == (is_group(catalog.items, minimum, each, none) and not found.has(each))
     }
 
     group = groups.next() else break

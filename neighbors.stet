@@ -4,7 +4,7 @@
 import ./catalog { Catalog }
 import ./proofs/minimum_theory
 import ./proofs/neighbor_theory { are_parts, having, is_largest }
-import ./rules { are_neighbors, is_category, is_group, is_just_above }
+import ./rules { are_neighbors, is_group, is_natural_group, is_just_above }
 import ./trait_sets { general_first, has_no_repeats, is_general_first, is_set, is_within }
 
 // Returns the nearest broader groups, from general to specific.
@@ -15,7 +15,7 @@ internal fn broader<K: Key + Copy + Owned, T: Key + Ordered + Copy + Owned>(
   catalog: Catalog<K, T>,
   group: [T],
 ) -> List<List<T>> {
-  proved require is_group(catalog.items, group, none)
+  proved require is_natural_group(catalog.items, group, none)
   claim every upper: List<T> {
     result.has(upper) == is_just_above(catalog.items, upper, group)
   }
@@ -38,10 +38,10 @@ internal fn narrower<K: Key + Copy + Owned, T: Key + Ordered + Copy + Owned>(
   rows: [Int],
   minimum: Size,
 ) -> List<List<T>> {
-  proved require is_group(catalog.items, group, none) and catalog.are_rows_with(rows, group)
+  proved require is_natural_group(catalog.items, group, none) and catalog.are_rows_with(rows, group)
   claim every lower: List<T> {
     result.has(lower)
-      == (is_category(catalog.items, minimum, lower, none)
+      == (is_group(catalog.items, minimum, lower, none)
         and are_neighbors(catalog.items, minimum, group, lower))
   }
 

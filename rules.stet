@@ -1,6 +1,9 @@
-// What a natural group is, in the spec's words. The package's claims are written in these terms,
-// which are never compiled. `items` has each item's traits by its key, and the item with the key
-// `ignored`, if there is one, doesn't count.
+// What a group is, in the spec's words. The package's claims are written in these terms, which are
+// never compiled. As in README.md, a natural group may have any number of items, and the
+// collection's groups are the natural groups that have at least the minimum.
+//
+// `items` has each item's traits by its key, and the item with the key `ignored`, if there is one,
+// doesn't count.
 
 import ./trait_sets { is_renamed, is_set, is_within }
 
@@ -26,7 +29,7 @@ internal spec fn implies<K: Key, T: Ordered>(
 }
 
 // Whether these are exactly the traits common to the items that have them all, and there are some.
-internal spec fn is_group<K: Key, T: Ordered>(
+internal spec fn is_natural_group<K: Key, T: Ordered>(
   items: Map<K, List<T>>,
   traits: [T],
   ignored: K?,
@@ -48,27 +51,27 @@ internal spec fn match_count<K: Key + Copy, T: Ordered>(
 }
 
 // Whether this is a natural group with enough items to be one of the collection's groups.
-internal spec fn is_category<K: Key + Copy, T: Ordered>(
+internal spec fn is_group<K: Key + Copy, T: Ordered>(
   items: Map<K, List<T>>,
   minimum: Int,
   traits: [T],
   ignored: K?,
 ) -> Bool {
-  is_group(items, traits, ignored) and match_count(items, traits, ignored) >= minimum
+  is_natural_group(items, traits, ignored) and match_count(items, traits, ignored) >= minimum
 }
 
-// Whether these are two groups, the first is broader, and no other group lies between them.
+// Whether these are two natural groups, the first is broader, and no other lies between them.
 internal spec fn is_just_above<K: Key, T: Ordered>(
   items: Map<K, List<T>>,
   upper: [T],
   lower: [T],
 ) -> Bool {
-  is_group(items, upper, none)
-    and is_group(items, lower, none)
+  is_natural_group(items, upper, none)
+    and is_natural_group(items, lower, none)
     and is_within(upper, lower)
     and upper != lower
     and every between: List<T> {
-      if is_group(items, between, none)
+      if is_natural_group(items, between, none)
           and is_within(upper, between)
           and is_within(between, lower) {
         between == upper or between == lower
@@ -84,12 +87,12 @@ internal spec fn are_neighbors<K: Key + Copy, T: Ordered>(
   upper: [T],
   lower: [T],
 ) -> Bool {
-  is_group(items, upper, none)
-    and is_group(items, lower, none)
+  is_natural_group(items, upper, none)
+    and is_natural_group(items, lower, none)
     and is_within(upper, lower)
     and upper != lower
     and every between: List<T> {
-      if is_category(items, minimum, between, none)
+      if is_group(items, minimum, between, none)
           and is_within(upper, between)
           and is_within(between, lower) {
         between == upper or between == lower

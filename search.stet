@@ -13,7 +13,7 @@ fn Lattice.groups_that_need(self, key: K) -> Set<List<T>> {
   claim every group: List<T> {
     result.has(group)
       == (@group_traits.has(group)
-        and not is_category(@catalog.items, @minimum_group_size, group, key))
+        and not is_group(@catalog.items, @minimum_group_size, group, key))
   }
 
   proof minimum_theory.groups_with_item(@catalog.items, @minimum_group_size, key)
@@ -28,9 +28,9 @@ fn Lattice.groups_added_by(self, key: K, traits: [T], room: Int) -> Set<List<T>>
 
   proved require is_set(traits) and 0 <= room <= @group_limit
   claim result.size <= room + 1
-  claim every group in result { is_gained(items, @minimum_group_size, key, traits, group) }
+  claim every group in result { adds_group(items, @minimum_group_size, key, traits, group) }
   claim result.size > room or every group: List<T> {
-    if is_gained(items, @minimum_group_size, key, traits, group) { result.has(group) }
+    if adds_group(items, @minimum_group_size, key, traits, group) { result.has(group) }
   }
 
   if @others_form(key, traits) {
@@ -62,9 +62,9 @@ fn Lattice.search_down(self, key: K, traits: [T], room: Int) -> Set<List<T>> {
 
   proved require is_set(traits) and 0 <= room <= @group_limit
   claim result.size <= room + 1
-  claim every group in result { is_gained(items, @minimum_group_size, key, traits, group) }
+  claim every group in result { adds_group(items, @minimum_group_size, key, traits, group) }
   claim result.size > room or every group: List<T> {
-    if is_gained(items, @minimum_group_size, key, traits, group) { result.has(group) }
+    if adds_group(items, @minimum_group_size, key, traits, group) { result.has(group) }
   }
 
   minimum = @minimum_group_size
@@ -87,11 +87,11 @@ fn Lattice.search_down(self, key: K, traits: [T], room: Int) -> Set<List<T>> {
     invariant identical(groups.scope, scope)
     invariant added.size <= room and met + unmet.size() <= @group_count() + added.size
     invariant every each in added {
-      is_gained(items, minimum, key, traits, each) and not groups.is_left(each)
+      adds_group(items, minimum, key, traits, each) and not groups.is_left(each)
     }
 
     invariant every each: List<T> {
-      if is_gained(items, minimum, key, traits, each) { added.has(each) or groups.is_left(each) }
+      if adds_group(items, minimum, key, traits, each) { added.has(each) or groups.is_left(each) }
     }
 
     invariant every each: List<T> {
@@ -123,11 +123,11 @@ fn Lattice.search_down(self, key: K, traits: [T], room: Int) -> Set<List<T>> {
 fn Lattice.search_up(self, key: K, traits: [T], room: Int) -> Set<List<T>> {
   spec items = @catalog.items
 
-  proved require is_set(traits) and @keeps_all() and is_added(items, key, traits, traits)
+  proved require is_set(traits) and @keeps_all() and adds_natural_group(items, key, traits, traits)
   claim result.size <= max(room, 0) + 1
-  claim every group in result { is_added(items, key, traits, group) }
+  claim every group in result { adds_natural_group(items, key, traits, group) }
   claim result.size > room or every group: List<T> {
-    if is_added(items, key, traits, group) { result.has(group) }
+    if adds_natural_group(items, key, traits, group) { result.has(group) }
   }
 
   whole = List.filled(traits.size, true)
@@ -210,23 +210,23 @@ fn Lattice.try_overlap(self, edit search: Search<T>, key: K, traits: [T], overla
 fn Lattice.scan_groups(self, key: K, traits: [T], room: Int) -> Set<List<T>> {
   spec items = @catalog.items
 
-  proved require is_set(traits) and @keeps_all() and is_added(items, key, traits, traits)
+  proved require is_set(traits) and @keeps_all() and adds_natural_group(items, key, traits, traits)
   claim result.size <= max(room, 0) + 1
-  claim every group in result { is_added(items, key, traits, group) }
+  claim every group in result { adds_natural_group(items, key, traits, group) }
   claim result.size > room or every group: List<T> {
-    if is_added(items, key, traits, group) { result.has(group) }
+    if adds_natural_group(items, key, traits, group) { result.has(group) }
   }
 
   var added = Set<List<T>>(), tried = Set<List<T>>()
   added.add(traits)
   for group in @group_traits {
     invariant added.has(traits) and added.size <= max(room, 0) + 1
-    invariant every each in added { is_added(items, key, traits, each) }
-    invariant every each in tried { added.has(each) or is_group(items, each, key) }
+    invariant every each in added { adds_natural_group(items, key, traits, each) }
+    invariant every each in tried { added.has(each) or is_natural_group(items, each, key) }
     invariant every done in @group_traits {
-      if not _rest.has(done) and is_group(items, done, key) {
+      if not _rest.has(done) and is_natural_group(items, done, key) {
         every each: List<T> {
-          if is_common(each, done, traits) { added.has(each) or is_group(items, each, key) }
+          if is_common(each, done, traits) { added.has(each) or is_natural_group(items, each, key) }
         }
       }
     }
@@ -242,7 +242,7 @@ fn Lattice.scan_groups(self, key: K, traits: [T], room: Int) -> Set<List<T>> {
 
   proof theory.groups_with_item(items, key)
   prove every theirs: List<T> {
-    if is_group(items, theirs, key) { @group_traits.has(theirs) }
+    if is_natural_group(items, theirs, key) { @group_traits.has(theirs) }
   }
 
   proof theory.all_are_scanned(items, key, traits, added)
@@ -252,8 +252,8 @@ fn Lattice.scan_groups(self, key: K, traits: [T], room: Int) -> Set<List<T>> {
 // Returns true if these traits would be one of the collection's groups without this item.
 fn Lattice.others_form(self, key: K, traits: [T]) -> Bool {
   proved require is_set(traits)
-  claim result == is_category(@catalog.items, @minimum_group_size, traits, key)
-  claim if @minimum_group_size <= 1 { result == is_group(@catalog.items, traits, key) }
+  claim result == is_group(@catalog.items, @minimum_group_size, traits, key)
+  claim if @minimum_group_size <= 1 { result == is_natural_group(@catalog.items, traits, key) }
 
   proof counting.count_with_item(@catalog.items, key, traits)
   proof counting.count_shows_match(@catalog.items, traits, key)
@@ -265,7 +265,7 @@ fn Lattice.others_form(self, key: K, traits: [T]) -> Bool {
 fn Lattice.is_theirs(self, key: K, group: Group<T>) -> Bool {
   proved require is_set(group.traits) and group.rows.size > 0
   proved require @catalog.selects(group.rows, group.traits, key)
-  claim result == is_category(@catalog.items, @minimum_group_size, group.traits, key)
+  claim result == is_group(@catalog.items, @minimum_group_size, group.traits, key)
 
   proof catalog.rows_are_matches(@catalog, group.rows, group.traits, key)
   proof counting.count_with_item(@catalog.items, key, group.traits)
@@ -285,20 +285,20 @@ fn Lattice.is_member(self, key: K, traits: [T]) -> Bool {
 // Whether no natural group is too small.
 spec fn Lattice.keeps_all(self) -> Bool {
   @minimum_group_size <= 1 and every group: List<T> {
-    @group_traits.has(group) == is_group(@catalog.items, group, none)
+    @group_traits.has(group) == is_natural_group(@catalog.items, group, none)
   }
 }
 
 // Whether the search has added this group, or has no need to.
 spec fn Lattice.has_met(self, search: Search<T>, key: K, group: [T]) -> Bool {
-  search.added.has(group) or is_group(@catalog.items, group, key)
+  search.added.has(group) or is_natural_group(@catalog.items, group, key)
 }
 
 // Whether all that the search has added belongs there, and it has dealt with all that it has tried.
 spec fn Lattice.is_sound(self, search: Search<T>, key: K, traits: [T]) -> Bool {
   search.added.has(traits)
     and (every group, mask in search.added {
-      masks.names(mask, group, traits) and is_added(@catalog.items, key, traits, group)
+      masks.names(mask, group, traits) and adds_natural_group(@catalog.items, key, traits, group)
     })
     and every mask in search.tried {
       every group: List<T> {

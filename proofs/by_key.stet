@@ -17,7 +17,7 @@ internal proof fn group_is_shared<K: Key + Ordered + Copy + Owned, T: Key + Orde
 ) {
   spec items = lattice.catalog.items
 
-  require is_group(items, group, none), lattice.are_keys_with(keys, group)
+  require is_natural_group(items, group, none), lattice.are_keys_with(keys, group)
 
   claim not keys.is_empty() and lattice.all_share(keys, group)
 
@@ -38,7 +38,7 @@ internal proof fn shared_is_group<K: Key + Ordered + Copy + Owned, T: Key + Orde
   require not keys.is_empty(), every key in keys { lattice.traits_of(key) is not none }
   require is_set(traits), lattice.all_share(keys, traits)
 
-  claim is_group(items, traits, none)
+  claim is_natural_group(items, traits, none)
 
   prove every key in keys { items.get(key) is some(own) and is_within(traits, own) }
   prove items.get(keys[0]) is some(own) and is_within(traits, own)

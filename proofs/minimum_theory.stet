@@ -2,15 +2,16 @@
 
 import ./counting
 import ../rules {
-  are_neighbors, has_match, implies, is_category, is_group, is_just_above, match_count,
+  are_neighbors, has_match, implies, is_group, is_natural_group, is_just_above, match_count,
 }
 import ../scope { Scope }
-import ./theory { is_added, is_closed }
+import ./theory { adds_natural_group, is_closed }
 import ../trait_sets { is_common, is_set, is_within }
 
 // Whether `group` would be one of the collection's if the item with this key had these traits, and
-// wouldn't be without that item.
-pub spec fn is_gained<K: Key + Copy, T: Ordered>(
+// wouldn't be without that item. Unlike `adds_natural_group`, that includes a natural group that
+// the others form already, but with one item too few.
+pub spec fn adds_group<K: Key + Copy, T: Ordered>(
   items: Map<K, List<T>>,
   minimum: Int,
   key: K,
@@ -19,7 +20,7 @@ pub spec fn is_gained<K: Key + Copy, T: Ordered>(
 ) -> Bool {
   is_closed(items, key, traits, group)
     and match_count(items, group, key) + 1 >= minimum
-    and not is_category(items, minimum, group, key)
+    and not is_group(items, minimum, group, key)
 }
 
 // The collection's groups are those that the other items form, and those that it gains by this one.
@@ -29,9 +30,9 @@ pub proof fn groups_with_item<K: Key + Copy, T: Ordered>(
   key: K,
 ) {
   claim every group: List<T> {
-    is_category(items, minimum, group, none)
-      == (is_category(items, minimum, group, key)
-        or (items.get(key) is some(own) and is_gained(items, minimum, key, own, group)))
+    is_group(items, minimum, group, none)
+      == (is_group(items, minimum, group, key)
+        or (items.get(key) is some(own) and adds_group(items, minimum, key, own, group)))
   } by {
     theory.groups_with_item(items, key)
     counting.count_with_item(items, key, group)
@@ -48,11 +49,12 @@ pub proof fn others_are_unaffected<K: Key + Copy, T: Ordered>(
 ) {
   require every other: K { other == key or after.get(other) == before.get(other) }
   claim every group: List<T> {
-    is_category(before, minimum, group, key) == is_category(after, minimum, group, key)
+    is_group(before, minimum, group, key) == is_group(after, minimum, group, key)
   }
 
   claim every group: List<T> {
-    is_gained(before, minimum, key, traits, group) == is_gained(after, minimum, key, traits, group)
+    adds_group(before, minimum, key, traits, group)
+      == adds_group(after, minimum, key, traits, group)
   }
 
   theory.others_are_unaffected(before, after, key, traits)
@@ -72,13 +74,13 @@ pub proof fn same_groups<K: Key + Copy, T: Ordered>(
 ) {
   require max(a_minimum, 1) == max(b_minimum, 1), every key: K { a.get(key) == b.get(key) }
   claim every group: List<T> {
-    is_category(a, a_minimum, group, none) == is_category(b, b_minimum, group, none)
+    is_group(a, a_minimum, group, none) == is_group(b, b_minimum, group, none)
   }
 
   prove every key, own in a { b.get(key) == own }
   prove every group: List<T> {
     match_count(a, group, none) == match_count(b, group, none)
-      and (not is_group(a, group, none) or match_count(a, group, none) >= 1)
+      and (not is_natural_group(a, group, none) or match_count(a, group, none) >= 1)
   } by {
     counting.same_count(a, b, group, none)
     counting.count_shows_match(a, group, none)
@@ -94,11 +96,11 @@ pub proof fn none_is_too_small<K: Key + Copy, T: Ordered>(
 ) {
   require minimum <= 1
   claim every group: List<T> {
-    is_category(items, minimum, group, none) == is_group(items, group, none)
+    is_group(items, minimum, group, none) == is_natural_group(items, group, none)
   }
 
   claim every group: List<T> {
-    is_gained(items, minimum, key, traits, group) == is_added(items, key, traits, group)
+    adds_group(items, minimum, key, traits, group) == adds_natural_group(items, key, traits, group)
   }
 }
 
@@ -109,8 +111,8 @@ pub proof fn nothing_is_gained<K: Key + Copy, T: Ordered>(
   key: K,
   traits: [T],
 ) {
-  require is_category(items, minimum, traits, key)
-  claim every group: List<T> { not is_gained(items, minimum, key, traits, group) } by {
+  require is_group(items, minimum, traits, key)
+  claim every group: List<T> { not adds_group(items, minimum, key, traits, group) } by {
     theory.nothing_added_above(items, key, traits, traits)
     if is_within(group, traits) { counting.implied_has_no_fewer(items, traits, group, key) }
   }
@@ -125,7 +127,7 @@ pub proof fn only_the_whole_is_alone<K: Key + Copy, T: Ordered>(
 ) {
   require is_set(traits)
   claim every group: List<T> {
-    (is_gained(items, minimum, key, traits, group) and match_count(items, group, key) < 1)
+    (adds_group(items, minimum, key, traits, group) and match_count(items, group, key) < 1)
       == (group == traits and minimum <= 1 and match_count(items, traits, key) == 0)
   } by {
     if is_closed(items, key, traits, group) and not has_match(items, group, key) {
@@ -141,7 +143,7 @@ pub proof fn theirs_are_kept<K: Key + Copy, T: Ordered>(
   key: K,
 ) {
   claim every group: List<T> {
-    if is_category(items, minimum, group, key) { is_category(items, minimum, group, none) }
+    if is_group(items, minimum, group, key) { is_group(items, minimum, group, none) }
   }
 }
 
@@ -153,7 +155,7 @@ pub proof fn all_are_within<K: Key + Copy, T: Ordered>(
 ) {
   require every _, own in items { is_within(own, traits) }
   claim every group: List<T> {
-    is_category(items, minimum, group, none)
+    is_group(items, minimum, group, none)
       == (is_closed(items, none, traits, group)
         and match_count(items, group, none) >= max(minimum, 1))
   }
@@ -168,7 +170,7 @@ pub proof fn neighbors_are_natural<K: Key + Copy, T: Ordered>(
 ) {
   require match_count(items, lower, none) >= minimum
   claim are_neighbors(items, minimum, upper, lower) == is_just_above(items, upper, lower)
-  claim if is_just_above(items, upper, lower) { is_category(items, minimum, upper, none) }
+  claim if is_just_above(items, upper, lower) { is_group(items, minimum, upper, none) }
 
   counting.narrower_has_fewer(items, upper, lower)
   prove every between: List<T> {
@@ -184,7 +186,7 @@ pub proof fn nearest_are_neighbors<K: Key + Copy, T: Ordered>(
 ) {
   claim every lower: List<T> {
     (is_just_above(items, group, lower) and match_count(items, lower, none) >= minimum)
-      == (is_category(items, minimum, lower, none) and are_neighbors(items, minimum, group, lower))
+      == (is_group(items, minimum, lower, none) and are_neighbors(items, minimum, group, lower))
   } by {
     if match_count(items, lower, none) >= minimum {
       neighbors_are_natural(items, minimum, group, lower)
@@ -200,18 +202,18 @@ pub proof fn lowest_are_neighbors<K: Key + Copy + Owned, T: Key + Ordered + Copy
   spec items = scope.catalog.items
   spec minimum = scope.minimum
 
-  require is_group(items, group, none), match_count(items, group, none) < minimum
+  require is_natural_group(items, group, none), match_count(items, group, none) < minimum
   require every upper: List<T> {
     scope.is_wanted(upper)
       == (is_closed(items, none, group, upper) and match_count(items, upper, none) >= minimum)
   }
 
   claim every upper: List<T> {
-    scope.is_wanted(upper) == (is_category(items, minimum, upper, none) and is_within(upper, group))
+    scope.is_wanted(upper) == (is_group(items, minimum, upper, none) and is_within(upper, group))
   }
 
   claim every upper: List<T> {
     (scope.is_wanted(upper) and not scope.has_lower(upper))
-      == (is_category(items, minimum, upper, none) and are_neighbors(items, minimum, upper, group))
+      == (is_group(items, minimum, upper, none) and are_neighbors(items, minimum, upper, group))
   }
 }

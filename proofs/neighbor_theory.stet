@@ -2,7 +2,7 @@
 
 import ../catalog { Catalog }
 import ./counting
-import ../rules { implies, is_group, is_just_above, match_count }
+import ../rules { implies, is_natural_group, is_just_above, match_count }
 import ./theory { is_overlap }
 import ../trait_sets { has_no_repeats, is_common, is_set, is_within, same_traits }
 
@@ -87,7 +87,7 @@ proof fn nothing_between<K: Key, T: Ordered>(
   between: [T],
   lower: [T],
 ) {
-  require is_just_above(items, upper, lower), is_group(items, between, none)
+  require is_just_above(items, upper, lower), is_natural_group(items, between, none)
   require is_within(upper, between), is_within(between, lower), fits(lower)
   claim between == upper or between == lower
 
@@ -100,7 +100,7 @@ pub proof fn largest_are_nearest<K: Key, T: Ordered>(
   group: [T],
   overlaps: [List<T>],
 ) {
-  require is_group(items, group, none), fits(group)
+  require is_natural_group(items, group, none), fits(group)
   require every overlap in overlaps { overlap != group and is_overlap(items, none, group, overlap) }
   require every _, own in items {
     is_within(group, own) or any overlap in overlaps { is_common(overlap, group, own) }
@@ -111,13 +111,13 @@ pub proof fn largest_are_nearest<K: Key, T: Ordered>(
   }
 
   prove every overlap in overlaps {
-    is_group(items, overlap, none) and is_within(overlap, group)
+    is_natural_group(items, overlap, none) and is_within(overlap, group)
   } by {
     overlap_is_group(items, group, overlap)
   }
 
   prove every upper: List<T> {
-    if is_group(items, upper, none) and is_within(upper, group) and upper != group {
+    if is_natural_group(items, upper, none) and is_within(upper, group) and upper != group {
       any overlap in overlaps { is_within(upper, overlap) }
     }
   } by {
@@ -140,7 +140,7 @@ pub proof fn largest_are_nearest<K: Key, T: Ordered>(
     if is_largest(overlaps, upper) { is_just_above(items, upper, group) }
   } by {
     prove every between: List<T> {
-      if is_group(items, between, none)
+      if is_natural_group(items, between, none)
           and is_within(upper, between)
           and is_within(between, group)
           and between != group {
@@ -154,8 +154,8 @@ pub proof fn largest_are_nearest<K: Key, T: Ordered>(
 }
 
 proof fn overlap_is_group<K: Key, T: Ordered>(items: Map<K, List<T>>, group: [T], overlap: [T]) {
-  require is_group(items, group, none), is_overlap(items, none, group, overlap)
-  claim is_group(items, overlap, none)
+  require is_natural_group(items, group, none), is_overlap(items, none, group, overlap)
+  claim is_natural_group(items, overlap, none)
 }
 
 // A part of a group is a narrower group.
@@ -166,7 +166,7 @@ proof fn part_is_group<K: Key, T: Ordered>(
   traits: [T],
 ) {
   require is_part(items, group, picked, traits)
-  claim is_group(items, traits, none) and is_within(group, traits) and traits.has(picked)
+  claim is_natural_group(items, traits, none) and is_within(group, traits) and traits.has(picked)
 }
 
 // A narrower group has all that any of its traits brings.
@@ -176,7 +176,7 @@ proof fn has_all_brought<K: Key, T: Ordered>(
   picked: T,
   lower: [T],
 ) {
-  require is_group(items, lower, none), is_within(group, lower), lower.has(picked)
+  require is_natural_group(items, lower, none), is_within(group, lower), lower.has(picked)
   claim every other: T {
     if brings(items, group, picked, other) { lower.has(other) }
   }
@@ -208,13 +208,13 @@ pub proof fn widest_is_nearest<K: Key, T: Ordered + Copy>(
   picked: T,
   traits: [T],
 ) {
-  require is_group(items, group, none), is_part(items, group, picked, traits), fits(traits)
+  require is_natural_group(items, group, none), is_part(items, group, picked, traits), fits(traits)
   claim is_just_above(items, group, traits) == is_widest(items, group, picked, traits)
 
   part_is_group(items, group, picked, traits)
   if is_widest(items, group, picked, traits) {
     prove every between: List<T> {
-      if is_group(items, between, none)
+      if is_natural_group(items, between, none)
           and is_within(group, between)
           and is_within(between, traits)
           and between != group {
@@ -278,7 +278,7 @@ proof fn part_is_judged<K: Key + Copy + Owned, T: Key + Ordered + Copy + Owned>(
 ) {
   spec items = catalog.items
 
-  require is_group(items, group, none), catalog.are_rows_with(rows, group)
+  require is_natural_group(items, group, none), catalog.are_rows_with(rows, group)
   require are_parts(catalog, group, rows, by_trait), are_listed(by_trait, parts)
   require is_part(items, group, picked, traits), fits(traits)
 
@@ -378,7 +378,7 @@ proof fn widest_gives_nearest<K: Key + Copy + Owned, T: Key + Ordered + Copy + O
 ) {
   spec items = catalog.items
 
-  require is_group(items, group, none), catalog.are_rows_with(rows, group)
+  require is_natural_group(items, group, none), catalog.are_rows_with(rows, group)
   require are_parts(catalog, group, rows, by_trait), are_listed(by_trait, parts)
   require parts.has(part),
     is_largest(parts, part),
@@ -450,7 +450,7 @@ pub proof fn widest_are_nearest<K: Key + Copy + Owned, T: Key + Ordered + Copy +
 ) {
   spec items = catalog.items
 
-  require is_group(items, group, none), catalog.are_rows_with(rows, group)
+  require is_natural_group(items, group, none), catalog.are_rows_with(rows, group)
   require are_parts(catalog, group, rows, by_trait), are_listed(by_trait, parts)
   require has_no_repeats(widest),
     every part: List<Int> {

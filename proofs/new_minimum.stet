@@ -10,7 +10,7 @@ proof fn raising_adds_none<K: Key + Ordered + Copy + Owned, T: Key + Ordered + C
 ) {
   spec items = lattice.catalog.items
 
-  require every group in groups { is_category(items, minimum, group, none) }
+  require every group in groups { is_group(items, minimum, group, none) }
 
   claim if max(minimum, 1) >= lattice.minimum_group_size {
     (every group in groups { lattice.group_traits.has(group) })
@@ -30,7 +30,7 @@ proof fn has_as_many<K: Key + Ordered + Copy + Owned, T: Key + Ordered + Copy + 
   spec minimum = lattice.minimum_group_size
 
   require lattice.has_same_items(other)
-  require every group in groups { is_category(other.catalog.items, minimum, group, none) }
+  require every group in groups { is_group(other.catalog.items, minimum, group, none) }
 
   claim groups.size <= lattice.group_count()
 

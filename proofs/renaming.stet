@@ -17,7 +17,7 @@ proof fn renamed_has_as_many<K: Key + Ordered + Copy + Owned, T: Key + Ordered +
 
   require are_renamed(before, items, old_name, new_name)
   require are_renamed(before, after.items, old_name, new_name)
-  require every group in groups { is_category(after.items, minimum, group, none) }
+  require every group in groups { is_group(after.items, minimum, group, none) }
 
   claim groups.size <= lattice.group_count()
 
@@ -42,7 +42,7 @@ proof fn unused_name_adds_none<K: Key + Ordered + Copy + Owned, T: Key + Ordered
   spec minimum = lattice.minimum_group_size
 
   require are_renamed(before, after, old_name, new_name)
-  require every group in groups { is_category(after, minimum, group, none) }
+  require every group in groups { is_group(after, minimum, group, none) }
 
   claim if lattice.is_unused(new_name) { groups.size <= lattice.group_count() }
 
@@ -107,7 +107,7 @@ proof fn had_a_name<K: Key + Ordered + Copy + Owned, T: Key + Ordered + Copy + O
   spec minimum = lattice.minimum_group_size
 
   require are_renamed(before, after, old_name, new_name), lattice.is_unused(new_name)
-  require is_category(after, minimum, group, none)
+  require is_group(after, minimum, group, none)
 
   claim any former in lattice.group_traits { is_renamed(former, group, old_name, new_name) }
 
@@ -152,9 +152,9 @@ proof fn former_was_a_group<K: Key + Copy, T: Ordered>(
   require are_renamed(before, after, old_name, new_name)
   require every _, own in before { not own.has(new_name) }
   require is_set(former), not former.has(new_name), is_renamed(former, group, old_name, new_name)
-  require is_group(after, group, none)
+  require is_natural_group(after, group, none)
 
-  claim is_group(before, former, none)
+  claim is_natural_group(before, former, none)
   claim match_count(before, former, none) == match_count(after, group, none)
 
   prove every key, was in before {

@@ -1,7 +1,8 @@
-// The facts about groups that the proofs rest on. Nothing here is compiled.
+// The facts about natural groups that the proofs rest on. They take no account of a minimum, so
+// "group" here means any natural group. Nothing here is compiled.
 
 import ../masks { Mask }
-import ../rules { has_match, implies, is_group }
+import ../rules { has_match, implies, is_natural_group }
 import ../trait_sets { is_common, is_set, is_within, same_traits }
 
 // Whether `group` would be a group if the item with this key had these traits, and was in it.
@@ -16,14 +17,15 @@ pub spec fn is_closed<K: Key, T: Ordered>(
   }
 }
 
-// Whether it would be, and the other items don't already form it.
-pub spec fn is_added<K: Key, T: Ordered>(
+// Whether it would be, and the other items don't already form it. `adds_group`, in
+// minimum_theory.stet, asks the same of the collection's groups.
+pub spec fn adds_natural_group<K: Key, T: Ordered>(
   items: Map<K, List<T>>,
   key: K,
   traits: [T],
   group: [T],
 ) -> Bool {
-  is_closed(items, key, traits, group) and not is_group(items, group, key)
+  is_closed(items, key, traits, group) and not is_natural_group(items, group, key)
 }
 
 // Whether `overlap` is what one of the other items has of these traits.
@@ -57,16 +59,16 @@ pub spec fn all_have_least<K: Key, T: Key + Ordered>(
   opaque
 
   every group: List<T> {
-    if is_added(items, key, traits, group) { has_least(found, group) }
+    if adds_natural_group(items, key, traits, group) { has_least(found, group) }
   }
 }
 
 // The groups are those that the other items form, and those that this one adds.
 pub proof fn groups_with_item<K: Key, T: Ordered>(items: Map<K, List<T>>, key: K) {
   claim every group: List<T> {
-    is_group(items, group, none)
-      == (is_group(items, group, key)
-        or (items.get(key) is some(own) and is_added(items, key, own, group)))
+    is_natural_group(items, group, none)
+      == (is_natural_group(items, group, key)
+        or (items.get(key) is some(own) and adds_natural_group(items, key, own, group)))
   }
 }
 
@@ -78,9 +80,12 @@ pub proof fn others_are_unaffected<K: Key, T: Ordered>(
   traits: [T],
 ) {
   require every other: K { other == key or after.get(other) == before.get(other) }
-  claim every group: List<T> { is_group(before, group, key) == is_group(after, group, key) }
   claim every group: List<T> {
-    is_added(before, key, traits, group) == is_added(after, key, traits, group)
+    is_natural_group(before, group, key) == is_natural_group(after, group, key)
+  }
+
+  claim every group: List<T> {
+    adds_natural_group(before, key, traits, group) == adds_natural_group(after, key, traits, group)
   }
 }
 
@@ -91,9 +96,9 @@ pub proof fn nothing_added_above<K: Key, T: Ordered>(
   traits: [T],
   theirs: [T],
 ) {
-  require is_group(items, theirs, key), is_within(theirs, traits)
+  require is_natural_group(items, theirs, key), is_within(theirs, traits)
   claim every group: List<T> {
-    if is_within(group, theirs) { not is_added(items, key, traits, group) }
+    if is_within(group, theirs) { not adds_natural_group(items, key, traits, group) }
   }
 }
 
@@ -120,7 +125,7 @@ pub proof fn part_of_theirs_is_closed<K: Key, T: Ordered>(
   theirs: [T],
   both: [T],
 ) {
-  require is_group(items, theirs, key), is_common(both, theirs, traits)
+  require is_natural_group(items, theirs, key), is_common(both, theirs, traits)
   claim is_closed(items, key, traits, both)
 }
 
@@ -134,14 +139,14 @@ pub proof fn all_are_scanned<K: Key, T: Key + Ordered + Copy>(
   require is_set(traits), found.has(traits), every _, own in items { is_set(own) }
   require every theirs: List<T> {
     every both: List<T> {
-      if is_group(items, theirs, key) and is_common(both, theirs, traits) {
-        found.has(both) or is_group(items, both, key)
+      if is_natural_group(items, theirs, key) and is_common(both, theirs, traits) {
+        found.has(both) or is_natural_group(items, both, key)
       }
     }
   }
 
   claim every group: List<T> {
-    if is_added(items, key, traits, group) { found.has(group) }
+    if adds_natural_group(items, key, traits, group) { found.has(group) }
   } by {
     if not has_match(items, group, key) { same_traits(group, traits) }
     prove every other, own in items {
@@ -149,7 +154,7 @@ pub proof fn all_are_scanned<K: Key, T: Key + Ordered + Copy>(
     } by {
       theirs = own.filter(each => implies(items, group, each, key))
       prove is_set(theirs) and is_within(group, theirs)
-      prove is_group(items, theirs, key) and is_common(group, theirs, traits)
+      prove is_natural_group(items, theirs, key) and is_common(group, theirs, traits)
     }
   }
 }
@@ -185,14 +190,16 @@ pub proof fn least_is_kept<K: Key, T: Key + Ordered + Copy>(
 
   require every earlier, _ in before {
     every group: List<T> {
-      if is_common(group, earlier, overlap) { after.has(group) or is_group(items, group, key) }
+      if is_common(group, earlier, overlap) {
+        after.has(group) or is_natural_group(items, group, key)
+      }
     }
   }
 
   claim all_have_least(items, key, traits, after)
 
   prove every group: List<T> {
-    if is_added(items, key, traits, group) { has_least(after, group) }
+    if adds_natural_group(items, key, traits, group) { has_least(after, group) }
   } by {
     prove every least, _ in before {
       if is_least(before, group, least) { has_least(after, group) }
@@ -200,7 +207,7 @@ pub proof fn least_is_kept<K: Key, T: Key + Ordered + Copy>(
       if is_within(group, overlap) {
         both = trait_sets.common_part(least, overlap)
         prove is_within(group, both)
-        if is_group(items, both, key) { nothing_added_above(items, key, traits, both) }
+        if is_natural_group(items, both, key) { nothing_added_above(items, key, traits, both) }
         prove after.has(both) and is_least(after, group, both)
       } else {
         prove after.has(least) and is_least(after, group, least)
@@ -223,14 +230,14 @@ pub proof fn all_are_found<K: Key, T: Key + Ordered>(
   }
 
   require all_have_least(items, key, traits, found)
-  require every overlap in overlaps { found.has(overlap) or is_group(items, overlap, key) }
+  require every overlap in overlaps { found.has(overlap) or is_natural_group(items, overlap, key) }
   claim every group: List<T> {
-    if is_added(items, key, traits, group) { found.has(group) }
+    if adds_natural_group(items, key, traits, group) { found.has(group) }
   } by {
     prove every overlap in overlaps {
       if is_within(group, overlap) and is_within(overlap, traits) { found.has(overlap) }
     } by {
-      if is_group(items, overlap, key) { nothing_added_above(items, key, traits, overlap) }
+      if is_natural_group(items, overlap, key) { nothing_added_above(items, key, traits, overlap) }
     }
 
     prove every least, _ in found {
