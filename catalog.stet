@@ -268,8 +268,8 @@ internal fn Catalog.shared_by(self, rows: [Int]) -> List<T> {
   proved require every row in rows { 0 <= row < @items.size }
   claim @are_shared_by(rows, result)
 
-  narrowest = rows.min_by(row => @items.value_at(row).size) else panic("there are rows")
-  var traits = copy @items.value_at(narrowest)
+  shortest = rows.min_by(row => @items.value_at(row).size) else panic("there are rows")
+  var traits = copy @items.value_at(shortest)
   for row in rows {
     item = @items.value_at(row)
     if not includes(item, traits) { traits = common(traits, item) }
@@ -348,8 +348,8 @@ internal fn Catalog.all_have(self, rows: Selection, each: T) -> Bool {
 }
 
 // Returns a short list in which to look for those of `traits` that these rows share. That's either
-// `traits` or a narrower item's, since one very wide item can be in nearly every group.
-internal fn Catalog.narrowest(self, rows: Selection, traits: [T]) -> [T] {
+// `traits` or a shorter list of an item's, since one very wide item can be in nearly every group.
+internal fn Catalog.traits_to_try(self, rows: Selection, traits: [T]) -> [T] {
   proved require @has_rows(rows) and is_set(traits)
   claim is_set(result) and every each in traits { result.has(each) or not @is_shared(rows, each) }
 
@@ -373,7 +373,7 @@ internal fn Catalog.share_only(self, rows: Selection, traits: [T]) -> Bool {
   claim result == every each: T { traits.has(each) or not @is_shared(rows, each) }
 
   first = @items.value_at(rows.list(1)[0])
-  @narrowest(rows, first).all(each => has(traits, each) or not @all_have(rows, each))
+  @traits_to_try(rows, first).all(each => has(traits, each) or not @all_have(rows, each))
 }
 
 // Returns true if at least `minimum` items have all these traits, and those items share no others.

@@ -114,7 +114,7 @@ fn group_of<K: Key + Copy + Owned, T: Key + Ordered + Copy + Owned>(
   }
 
   proof shared_is_below(scope, branch)
-  candidates = scope.catalog.narrowest(branch.rows, scope.traits)
+  candidates = scope.catalog.traits_to_try(branch.rows, scope.traits)
   first_later = candidates.partition_point(each => not is_after(each, branch.added))
 
   // Where traits are ranges, it's the nearest that comes along.

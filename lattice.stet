@@ -296,7 +296,7 @@ pub fn Lattice.insert(edit self, key: K, traits: [T]) -> ignorable Changes<T> fa
       if wanted.is_with_item(self, key, traits) { wanted.group_count() > @group_limit }
     } by {
       if wanted.catalog.items.get(key) is some(own) { trait_sets.same_traits(own, set) }
-      minimum_theory.others_are_unaffected(@catalog.items, wanted.catalog.items, minimum, key, set)
+      minimum_theory.groups_of_others_stay(@catalog.items, wanted.catalog.items, minimum, key, set)
       minimum_theory.groups_with_item(wanted.catalog.items, minimum, key)
       theory.least_count(@group_traits, lost, gained, wanted.group_traits)
     }
@@ -305,7 +305,7 @@ pub fn Lattice.insert(edit self, key: K, traits: [T]) -> ignorable Changes<T> fa
   }
 
   @catalog.put(key, set)
-  proof minimum_theory.others_are_unaffected(old @catalog.items, @catalog.items, minimum, key, set)
+  proof minimum_theory.groups_of_others_stay(old @catalog.items, @catalog.items, minimum, key, set)
   proof minimum_theory.groups_with_item(@catalog.items, minimum, key)
   proof minimum_theory.groups_with_item(old @catalog.items, minimum, key)
   regroup(edit @group_traits, lost, gained)
@@ -327,7 +327,7 @@ pub fn Lattice.remove(edit self, key: K) -> ignorable Changes<T>? {
   lost = @groups_that_need(key)
   @catalog.remove(key)
   spec minimum = @minimum_group_size
-  proof minimum_theory.others_are_unaffected(old @catalog.items, @catalog.items, minimum, key, [])
+  proof minimum_theory.groups_of_others_stay(old @catalog.items, @catalog.items, minimum, key, [])
   proof minimum_theory.groups_with_item(@catalog.items, minimum, key)
   regroup(edit @group_traits, lost, Set())
 }
@@ -521,7 +521,7 @@ pub proof fn groups_follow_contents<K: Key + Ordered + Copy + Owned, T: Key + Or
   require max(a.minimum_group_size, 1) == max(b.minimum_group_size, 1)
   claim every group: List<T> { a.group_traits.has(group) == b.group_traits.has(group) }
 
-  minimum_theory.same_groups(
+  minimum_theory.contents_decide_groups(
     a.catalog.items, a.minimum_group_size, b.catalog.items, b.minimum_group_size,
   )
 }

@@ -138,7 +138,7 @@ fn same_contents_have_same_groups<K: Key + Ordered + Copy + Owned, T: Key + Orde
   proof lattice.groups_follow_contents(a, b)
   ours = a.groups()
   theirs = b.groups()
-  proof trait_sets.same_groups(ours, theirs)
+  proof trait_sets.same_group_lists(ours, theirs)
   ours == theirs
 }
 
@@ -192,7 +192,7 @@ fn try_another_minimum<K: Key + Ordered + Copy + Owned, T: Key + Ordered + Copy 
   _ = items.set_minimum_group_size(minimum) catch _ { Changes {} }
   _ = items.set_minimum_group_size(first_minimum) catch _ { return false }
   after = items.groups()
-  proof trait_sets.same_groups(before, after)
+  proof trait_sets.same_group_lists(before, after)
   before == after
 }
 
@@ -251,7 +251,7 @@ fn insert_then_remove<K: Key + Ordered + Copy + Owned, T: Key + Ordered + Copy +
   after = items.groups()
   prove if is_new { before == after } by {
     lattice.groups_follow_contents(old items, items)
-    trait_sets.same_groups(before, after)
+    trait_sets.same_group_lists(before, after)
   }
 
   before == after

@@ -34,7 +34,7 @@ fn Lattice.groups_added_by(self, key: K, traits: [T], room: Int) -> Set<List<T>>
   }
 
   if @others_form(key, traits) {
-    proof minimum_theory.nothing_is_gained(items, @minimum_group_size, key, traits)
+    proof minimum_theory.no_group_is_added(items, @minimum_group_size, key, traits)
     return Set()
   }
 
@@ -240,7 +240,7 @@ fn Lattice.scan_groups(self, key: K, traits: [T], room: Int) -> Set<List<T>> {
     tried.put(both)
   }
 
-  proof theory.groups_with_item(items, key)
+  proof theory.natural_groups_with_item(items, key)
   prove every theirs: List<T> {
     if is_natural_group(items, theirs, key) { @group_traits.has(theirs) }
   }

@@ -71,7 +71,7 @@ internal proof fn one_common_part<T: Ordered>(both: [T], a: [T], b: [T]) {
 }
 
 // Two lists of the same groups are the same list, if both run from general to specific.
-internal proof fn same_groups<T: Ordered>(a: [List<T>], b: [List<T>]) {
+internal proof fn same_group_lists<T: Ordered>(a: [List<T>], b: [List<T>]) {
   require is_general_first(a), is_general_first(b), is_within(a, b), is_within(b, a)
   claim a == b
 

@@ -66,5 +66,5 @@ internal proof fn broader_is_enough<K: Key + Ordered + Copy + Owned, T: Key + Or
     match_count(items, lower, none) <= match_count(items, upper, none)
   }
 
-  counting.narrower_has_fewer(items, upper, lower)
+  if is_within(upper, lower) { counting.implied_has_no_fewer(items, lower, upper, none) }
 }

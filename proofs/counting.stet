@@ -83,22 +83,8 @@ pub proof fn count_shows_match<K: Key + Copy, T: Ordered>(
   claim (match_count(items, traits, ignored) > 0) == has_match(items, traits, ignored)
 }
 
-// Asking for more traits matches no more items.
-pub proof fn narrower_has_fewer<K: Key + Copy, T: Ordered>(
-  items: Map<K, List<T>>,
-  upper: [T],
-  lower: [T],
-) {
-  claim if is_within(upper, lower) {
-    match_count(items, lower, none) <= match_count(items, upper, none)
-  }
-
-  if is_within(upper, lower) {
-    is_no_longer(counted_keys(items, lower, none), counted_keys(items, upper, none))
-  }
-}
-
-// Asking for traits that the matching items have anyway loses none of them.
+// Asking for traits that the matching items have anyway, such as only some of the same ones, loses
+// none of them.
 pub proof fn implied_has_no_fewer<K: Key + Copy, T: Ordered>(
   items: Map<K, List<T>>,
   traits: [T],

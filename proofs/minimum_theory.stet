@@ -34,13 +34,13 @@ pub proof fn groups_with_item<K: Key + Copy, T: Ordered>(
       == (is_group(items, minimum, group, key)
         or (items.get(key) is some(own) and adds_group(items, minimum, key, own, group)))
   } by {
-    theory.groups_with_item(items, key)
+    theory.natural_groups_with_item(items, key)
     counting.count_with_item(items, key, group)
   }
 }
 
 // Changing one item has no effect on what the others form, or on what it could add to that.
-pub proof fn others_are_unaffected<K: Key + Copy, T: Ordered>(
+pub proof fn groups_of_others_stay<K: Key + Copy, T: Ordered>(
   before: Map<K, List<T>>,
   after: Map<K, List<T>>,
   minimum: Int,
@@ -57,7 +57,7 @@ pub proof fn others_are_unaffected<K: Key + Copy, T: Ordered>(
       == adds_group(after, minimum, key, traits, group)
   }
 
-  theory.others_are_unaffected(before, after, key, traits)
+  theory.natural_groups_of_others_stay(before, after, key, traits)
   prove every group: List<T> {
     match_count(before, group, key) == match_count(after, group, key)
   } by {
@@ -66,7 +66,7 @@ pub proof fn others_are_unaffected<K: Key + Copy, T: Ordered>(
 }
 
 // The groups depend only on the contents and the minimum, of which 0 acts as 1.
-pub proof fn same_groups<K: Key + Copy, T: Ordered>(
+pub proof fn contents_decide_groups<K: Key + Copy, T: Ordered>(
   a: Map<K, List<T>>,
   a_minimum: Int,
   b: Map<K, List<T>>,
@@ -105,7 +105,7 @@ pub proof fn none_is_too_small<K: Key + Copy, T: Ordered>(
 }
 
 // An item whose traits are a group without it adds none.
-pub proof fn nothing_is_gained<K: Key + Copy, T: Ordered>(
+pub proof fn no_group_is_added<K: Key + Copy, T: Ordered>(
   items: Map<K, List<T>>,
   minimum: Int,
   key: K,
@@ -172,9 +172,10 @@ pub proof fn neighbors_are_natural<K: Key + Copy, T: Ordered>(
   claim are_neighbors(items, minimum, upper, lower) == is_just_above(items, upper, lower)
   claim if is_just_above(items, upper, lower) { is_group(items, minimum, upper, none) }
 
-  counting.narrower_has_fewer(items, upper, lower)
   prove every between: List<T> {
     if is_within(between, lower) { match_count(items, between, none) >= minimum }
+  } by {
+    counting.implied_has_no_fewer(items, lower, between, none)
   }
 }
 

@@ -34,5 +34,7 @@ proof fn has_as_many<K: Key + Ordered + Copy + Owned, T: Key + Ordered + Copy + 
 
   claim groups.size <= lattice.group_count()
 
-  minimum_theory.same_groups(lattice.catalog.items, minimum, other.catalog.items, minimum)
+  minimum_theory.contents_decide_groups(
+    lattice.catalog.items, minimum, other.catalog.items, minimum,
+  )
 }

@@ -27,7 +27,7 @@ proof fn renamed_has_as_many<K: Key + Ordered + Copy + Owned, T: Key + Ordered +
     }
   }
 
-  minimum_theory.same_groups(items, minimum, after.items, minimum)
+  minimum_theory.contents_decide_groups(items, minimum, after.items, minimum)
 }
 
 // With a name that no item has, each group is one that was there before, so there are no more.

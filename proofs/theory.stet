@@ -64,7 +64,7 @@ pub spec fn all_have_least<K: Key, T: Key + Ordered>(
 }
 
 // The groups are those that the other items form, and those that this one adds.
-pub proof fn groups_with_item<K: Key, T: Ordered>(items: Map<K, List<T>>, key: K) {
+pub proof fn natural_groups_with_item<K: Key, T: Ordered>(items: Map<K, List<T>>, key: K) {
   claim every group: List<T> {
     is_natural_group(items, group, none)
       == (is_natural_group(items, group, key)
@@ -73,7 +73,7 @@ pub proof fn groups_with_item<K: Key, T: Ordered>(items: Map<K, List<T>>, key: K
 }
 
 // Changing one item has no effect on what the others form, or on what it could add to that.
-pub proof fn others_are_unaffected<K: Key, T: Ordered>(
+pub proof fn natural_groups_of_others_stay<K: Key, T: Ordered>(
   before: Map<K, List<T>>,
   after: Map<K, List<T>>,
   key: K,
