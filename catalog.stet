@@ -1,11 +1,11 @@
 // The items and their traits, with an index from each trait to the items that have it. It knows
 // nothing of groups. Every list of traits here is a set, as trait_sets makes them.
 
-part proofs/selected
+part proofs/catalog
 
 import ./column { Column }
 import ./partition { Partition }
-import ./proofs/counting
+import ./proofs/count_theory
 import ./rules { are_renamed, has_match, implies, is_group, match_count }
 import ./selection { Selection }
 import ./trait_sets {
@@ -283,11 +283,11 @@ internal fn Catalog.holder_count(self, each: T) -> Size {
   claim result == match_count(@items, [each], none)
 
   column = @holders.get(each) else {
-    proof counting.rows_give_count(@items, [each], none, [])
+    proof count_theory.rows_give_count(@items, [each], none, [])
     return 0
   }
 
-  proof counting.rows_give_count(@items, [each], none, column.rows.keys())
+  proof count_theory.rows_give_count(@items, [each], none, column.rows.keys())
   column.rows.size
 }
 

@@ -5,10 +5,10 @@
 // than the step before it did, and mustn't bring an earlier one along. This is Kuznetsov's
 // "Close-by-One".
 
-part proofs/descending
+part proofs/descent
 
 import ./catalog
-import ./proofs/counting
+import ./proofs/count_theory
 import ./rules { implies }
 import ./scope { Part, Scope, implied_is_wanted, is_after, step_between }
 import ./selection { Selection }
@@ -54,7 +54,7 @@ internal fn Descent.new(take scope: Scope<K, T>) -> Descent<K, T> {
   prove every group: List<T> {
     if scope.is_wanted(group) { rows.size >= scope.minimum }
   } by {
-    counting.implied_has_no_fewer(scope.catalog.items, group, [], scope.ignored)
+    count_theory.implied_has_no_fewer(scope.catalog.items, group, [], scope.ignored)
   }
 
   if rows.size >= scope.minimum {

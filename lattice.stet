@@ -11,7 +11,7 @@
 
 pub module
 
-part search, proofs/by_key, proofs/new_minimum, proofs/renaming
+part search, proofs/lattice_laws, proofs/lattice_minimum, proofs/lattice_rename
 
 import ./catalog { Catalog }
 import ./descent { Descent, Group }
@@ -21,9 +21,9 @@ import ./rules {
   are_neighbors, are_renamed, has_match, implies, is_group, is_natural_group, is_just_above,
   match_count,
 }
-import ./proofs/counting
+import ./proofs/count_theory
 import ./proofs/minimum_theory { adds_group }
-import ./proofs/theory { all_have_least, adds_natural_group, is_closed, is_overlap }
+import ./proofs/natural_theory { all_have_least, adds_natural_group, is_closed, is_overlap }
 import ./scope { Scope }
 import ./trait_sets {
   common, general_first, has_no_repeats, includes, is_common, is_general_first, is_renamed, is_set,
@@ -192,7 +192,7 @@ pub fn Lattice.lookup(self, traits: [T]) -> Lookup<K, T>? {
   prove has_match(items, group, none) by { prove @catalog.matches(rows[0], group) }
   prove is_natural_group(items, group, none) and @catalog.are_rows_with(rows, group)
   prove @are_keys_with(@keys_at(rows), traits) and @are_keys_with(@keys_at(rows), group)
-  proof counting.rows_give_count(items, group, none, rows)
+  proof count_theory.rows_give_count(items, group, none, rows)
   Lookup {
     items: @keys_at(rows),
     traits: group,
@@ -298,7 +298,7 @@ pub fn Lattice.insert(edit self, key: K, traits: [T]) -> ignorable Changes<T> fa
       if wanted.catalog.items.get(key) is some(own) { trait_sets.same_traits(own, set) }
       minimum_theory.groups_of_others_stay(@catalog.items, wanted.catalog.items, minimum, key, set)
       minimum_theory.groups_with_item(wanted.catalog.items, minimum, key)
-      theory.least_count(@group_traits, lost, gained, wanted.group_traits)
+      natural_theory.least_count(@group_traits, lost, gained, wanted.group_traits)
     }
 
     fail TooManyGroups { limit: @group_limit }

@@ -1,11 +1,11 @@
 // The groups that a search is after, and the ways down from one of them to the next. They're the
 // natural groups with enough items, as they'd be if the items had no traits but the scope's.
 
-part proofs/parting
+part proofs/scope
 
 import ./catalog { Catalog, few_traits }
-import ./proofs/counting
-import ./proofs/theory { is_closed }
+import ./proofs/count_theory
+import ./proofs/natural_theory { is_closed }
 import ./rules { implies, match_count }
 import ./selection { Selection }
 import ./trait_sets { has, has_no_repeats, is_set, is_within }

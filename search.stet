@@ -138,7 +138,7 @@ fn Lattice.search_up(self, key: K, traits: [T], room: Int) -> Set<List<T>> {
 
   // The item's own traits are around every group that it adds.
   prove all_have_least(items, key, traits, search.added) by {
-    theory.whole_is_least(items, key, traits, search.added)
+    natural_theory.whole_is_least(items, key, traits, search.added)
   }
 
   // Trying this many pairs takes about as long as a scan. Wider masks are slower.
@@ -155,7 +155,7 @@ fn Lattice.search_up(self, key: K, traits: [T], room: Int) -> Set<List<T>> {
     if search.added.size > room { return Set.of(search.added.keys()) }
   }
 
-  proof theory.all_are_found(items, key, traits, overlaps, search.added)
+  proof natural_theory.all_are_found(items, key, traits, overlaps, search.added)
   Set.of(search.added.keys())
 }
 
@@ -197,12 +197,12 @@ fn Lattice.try_overlap(self, edit search: Search<T>, key: K, traits: [T], overla
     if not search.tried.add(both) { continue }
     group = masks.pick(traits, both)
     proof masks.names_one_part(both, group, traits)
-    proof theory.common_is_closed(items, key, traits, earlier, overlap, group)
+    proof natural_theory.common_is_closed(items, key, traits, earlier, overlap, group)
     if not @others_form(key, group) { search.added.put(group, both) }
   }
 
   prove is_common(overlap, traits, overlap)
-  proof theory.least_is_kept(items, key, traits, overlap, before, search.added)
+  proof natural_theory.least_is_kept(items, key, traits, overlap, before, search.added)
 }
 
 // Does the job of `search_up` in one pass over all the groups. Other than the item's own
@@ -235,17 +235,17 @@ fn Lattice.scan_groups(self, key: K, traits: [T], room: Int) -> Set<List<T>> {
     both = common(group, traits)
     proof trait_sets.one_common_part(both, group, traits)
     if both == group or tried.has(both) or not @others_form(key, group) { continue }
-    proof theory.part_of_theirs_is_closed(items, key, traits, group, both)
+    proof natural_theory.part_of_theirs_is_closed(items, key, traits, group, both)
     if not @others_form(key, both) { added.add(both) }
     tried.put(both)
   }
 
-  proof theory.natural_groups_with_item(items, key)
+  proof natural_theory.natural_groups_with_item(items, key)
   prove every theirs: List<T> {
     if is_natural_group(items, theirs, key) { @group_traits.has(theirs) }
   }
 
-  proof theory.all_are_scanned(items, key, traits, added)
+  proof natural_theory.all_are_scanned(items, key, traits, added)
   added
 }
 
@@ -255,8 +255,8 @@ fn Lattice.others_form(self, key: K, traits: [T]) -> Bool {
   claim result == is_group(@catalog.items, @minimum_group_size, traits, key)
   claim if @minimum_group_size <= 1 { result == is_natural_group(@catalog.items, traits, key) }
 
-  proof counting.count_with_item(@catalog.items, key, traits)
-  proof counting.count_shows_match(@catalog.items, traits, key)
+  proof count_theory.count_with_item(@catalog.items, key, traits)
+  proof count_theory.count_shows_match(@catalog.items, traits, key)
   if not @group_traits.has(traits) { return false }
   not @is_member(key, traits) or @catalog.forms_group(traits, key, @minimum_group_size)
 }
@@ -268,7 +268,7 @@ fn Lattice.is_theirs(self, key: K, group: Group<T>) -> Bool {
   claim result == is_group(@catalog.items, @minimum_group_size, group.traits, key)
 
   proof catalog.rows_are_matches(@catalog, group.rows, group.traits, key)
-  proof counting.count_with_item(@catalog.items, key, group.traits)
+  proof count_theory.count_with_item(@catalog.items, key, group.traits)
   if group.rows.size < @minimum_group_size { return false }
   if not @is_member(key, group.traits) { return @group_traits.has(group.traits) }
   @catalog.share_only(group.rows, group.traits)

@@ -1,7 +1,7 @@
 // Some of the rows, such as those of a group's items. They're kept in blocks of 64, and a block is
 // narrowed to the rows that have a trait, or counted, in one step.
 
-part proofs/selecting
+part proofs/selection
 
 import ./column { Column, Place, bit_of }
 import ./trait_sets { has_no_repeats }

@@ -1,11 +1,11 @@
 // The facts about groups with enough items that the proofs rest on. Nothing here is compiled.
 
-import ./counting
+import ./count_theory
 import ../rules {
   are_neighbors, has_match, implies, is_group, is_natural_group, is_just_above, match_count,
 }
 import ../scope { Scope }
-import ./theory { adds_natural_group, is_closed }
+import ./natural_theory { adds_natural_group, is_closed }
 import ../trait_sets { is_common, is_set, is_within }
 
 // Whether `group` would be one of the collection's if the item with this key had these traits, and
@@ -34,8 +34,8 @@ pub proof fn groups_with_item<K: Key + Copy, T: Ordered>(
       == (is_group(items, minimum, group, key)
         or (items.get(key) is some(own) and adds_group(items, minimum, key, own, group)))
   } by {
-    theory.natural_groups_with_item(items, key)
-    counting.count_with_item(items, key, group)
+    natural_theory.natural_groups_with_item(items, key)
+    count_theory.count_with_item(items, key, group)
   }
 }
 
@@ -57,11 +57,11 @@ pub proof fn groups_of_others_stay<K: Key + Copy, T: Ordered>(
       == adds_group(after, minimum, key, traits, group)
   }
 
-  theory.natural_groups_of_others_stay(before, after, key, traits)
+  natural_theory.natural_groups_of_others_stay(before, after, key, traits)
   prove every group: List<T> {
     match_count(before, group, key) == match_count(after, group, key)
   } by {
-    counting.same_count(before, after, group, key)
+    count_theory.same_count(before, after, group, key)
   }
 }
 
@@ -82,8 +82,8 @@ pub proof fn contents_decide_groups<K: Key + Copy, T: Ordered>(
     match_count(a, group, none) == match_count(b, group, none)
       and (not is_natural_group(a, group, none) or match_count(a, group, none) >= 1)
   } by {
-    counting.same_count(a, b, group, none)
-    counting.count_shows_match(a, group, none)
+    count_theory.same_count(a, b, group, none)
+    count_theory.count_shows_match(a, group, none)
   }
 }
 
@@ -113,8 +113,8 @@ pub proof fn no_group_is_added<K: Key + Copy, T: Ordered>(
 ) {
   require is_group(items, minimum, traits, key)
   claim every group: List<T> { not adds_group(items, minimum, key, traits, group) } by {
-    theory.nothing_added_above(items, key, traits, traits)
-    if is_within(group, traits) { counting.implied_has_no_fewer(items, traits, group, key) }
+    natural_theory.nothing_added_above(items, key, traits, traits)
+    if is_within(group, traits) { count_theory.implied_has_no_fewer(items, traits, group, key) }
   }
 }
 
@@ -175,7 +175,7 @@ pub proof fn neighbors_are_natural<K: Key + Copy, T: Ordered>(
   prove every between: List<T> {
     if is_within(between, lower) { match_count(items, between, none) >= minimum }
   } by {
-    counting.implied_has_no_fewer(items, lower, between, none)
+    count_theory.implied_has_no_fewer(items, lower, between, none)
   }
 }
 

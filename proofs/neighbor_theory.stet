@@ -1,9 +1,9 @@
 // The facts about neighboring groups that the proofs rest on. Nothing here is compiled.
 
 import ../catalog { Catalog }
-import ./counting
+import ./count_theory
 import ../rules { implies, is_natural_group, is_just_above, match_count }
-import ./theory { is_overlap }
+import ./natural_theory { is_overlap }
 import ../trait_sets { has_no_repeats, is_common, is_set, is_within, same_traits }
 
 // Whether no other one of these sets has all of `set`.
@@ -349,7 +349,7 @@ proof fn part_gives_count<K: Key + Copy + Owned, T: Key + Ordered + Copy + Owned
 
   claim part.size == match_count(items, traits, none)
 
-  counting.rows_give_count(items, traits, none, part)
+  count_theory.rows_give_count(items, traits, none, part)
 }
 
 // A set that's within another is no larger, so leaving out the small ones makes no other largest.
@@ -477,7 +477,7 @@ pub proof fn widest_are_nearest<K: Key + Copy + Owned, T: Key + Ordered + Copy +
 
   prove every at, part in widest { part.size == match_count(items, nearest[at], none) } by {
     prove parts.has(part) and is_set(part)
-    counting.rows_give_count(items, nearest[at], none, part)
+    count_theory.rows_give_count(items, nearest[at], none, part)
   }
 
   prove every lower: List<T> {

@@ -52,7 +52,7 @@ internal proof fn keys_are_counted<K: Key + Ordered + Copy + Owned, T: Key + Ord
   require lattice.are_keys_with(keys, traits), is_set(keys)
   claim keys.size == match_count(lattice.catalog.items, traits, none)
 
-  counting.keys_give_count(lattice.catalog.items, traits, none, keys)
+  count_theory.keys_give_count(lattice.catalog.items, traits, none, keys)
 }
 
 internal proof fn broader_is_enough<K: Key + Ordered + Copy + Owned, T: Key + Ordered + Copy + Owned>(
@@ -66,5 +66,5 @@ internal proof fn broader_is_enough<K: Key + Ordered + Copy + Owned, T: Key + Or
     match_count(items, lower, none) <= match_count(items, upper, none)
   }
 
-  if is_within(upper, lower) { counting.implied_has_no_fewer(items, lower, upper, none) }
+  if is_within(upper, lower) { count_theory.implied_has_no_fewer(items, lower, upper, none) }
 }

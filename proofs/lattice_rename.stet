@@ -161,7 +161,7 @@ proof fn former_was_a_group<K: Key + Copy, T: Ordered>(
     after.get(key) is some(own) and is_within(former, was) == is_within(group, own)
   }
 
-  counting.same_matches(before, former, after, group)
+  count_theory.same_matches(before, former, after, group)
   prove every each: T {
     if implies(before, former, each, none) { former.has(each) }
   } by {

@@ -16,8 +16,8 @@ internal proof fn rows_are_matches<K: Key + Copy + Owned, T: Key + Ordered + Cop
     catalog.is_shared(rows, each) == implies(catalog.items, traits, each, ignored)
   }
 
-  counting.rows_give_count(catalog.items, traits, ignored, rows.members())
-  counting.count_shows_match(catalog.items, traits, ignored)
+  count_theory.rows_give_count(catalog.items, traits, ignored, rows.members())
+  count_theory.count_shows_match(catalog.items, traits, ignored)
 }
 
 internal proof fn narrowed_is_counted<K: Key + Copy + Owned, T: Key + Ordered + Copy + Owned>(
@@ -46,5 +46,5 @@ internal proof fn having_is_matching<K: Key + Copy + Owned, T: Key + Ordered + C
   claim catalog.count_having(rows, each) == match_count(catalog.items, traits + [each], ignored)
 
   having = rows.members().filter(row => catalog.row_has(row, each))
-  counting.rows_give_count(catalog.items, traits + [each], ignored, having)
+  count_theory.rows_give_count(catalog.items, traits + [each], ignored, having)
 }

@@ -115,7 +115,7 @@ proof fn rare_traits_are_idle<K: Key + Copy, T: Ordered>(
     prove every each in traits {
       if implies(items, group, each, ignored) { common.has(each) }
     } by {
-      counting.implied_has_no_fewer(items, group, [each], ignored)
+      count_theory.implied_has_no_fewer(items, group, [each], ignored)
     }
   }
 }
@@ -140,7 +140,7 @@ internal proof fn implied_is_wanted<K: Key + Copy + Owned, T: Key + Ordered + Co
     key == scope.ignored or is_within(group, own) == is_within(picked, own)
   }
 
-  counting.implied_has_no_fewer(items, picked, group, scope.ignored)
+  count_theory.implied_has_no_fewer(items, picked, group, scope.ignored)
 }
 
 // Of two different groups, the lower has a first trait that the upper lacks.
@@ -176,7 +176,7 @@ proof fn first_can_be_added<K: Key + Copy + Owned, T: Key + Ordered + Copy + Own
   claim scope.can_add(group, rows, last, added)
 
   catalog.having_is_matching(scope.catalog, rows, group, scope.ignored, added)
-  counting.implied_has_no_fewer(items, lower, group + [added], scope.ignored)
+  count_theory.implied_has_no_fewer(items, lower, group + [added], scope.ignored)
   prove every other in scope.traits {
     if other < added and not group.has(other) { not scope.brings(rows, added, other) }
   } by {
