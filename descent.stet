@@ -10,9 +10,10 @@ part proofs/descent
 import ./catalog
 import ./proofs/count_theory
 import ./rules { implies }
-import ./scope { Part, Scope, implied_is_wanted, is_after, step_between }
+import ./parts { Part, lead_down }
+import ./scope { Scope, implied_is_wanted, step_between }
 import ./selection { Selection }
-import ./trait_sets { has, is_set, is_within }
+import ./trait_sets { has, is_after, is_set, is_within }
 
 internal type Descent<K: Key + Copy + Owned, T: Key + Ordered + Copy + Owned> {
   internal readonly scope: Scope<K, T>,
@@ -154,12 +155,12 @@ fn steps_from<K: Key + Copy + Owned, T: Key + Ordered + Copy + Owned>(
   proved require is_sound(scope, branch) and is_head(scope, branch, head)
   claim take_over(scope, branch, head, result) and come_after(branch, result)
 
-  parts = scope.parts(head, branch.rows, branch.added)
-  spec all = parts
+  found = parts.of(scope, head, branch.rows, branch.added)
+  spec all = found
   var steps = List<Branch<T>>()
-  if not parts.is_empty() {
+  if not found.is_empty() {
     above = Frozen.of(copy head)
-    for at, part in take parts {
+    for at, part in take found {
       invariant steps.size == at and every i in 0..at { is_step(head, all[i], steps[i]) }
 
       steps.push(Branch { above, added: part.added, rows: part.rows })

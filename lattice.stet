@@ -17,6 +17,7 @@ import ./catalog { Catalog }
 import ./descent { Descent, Group }
 import ./masks { Mask }
 import ./neighbors
+import ./parts
 import ./rules {
   are_neighbors, are_renamed, has_match, implies, is_group, is_natural_group, is_just_above,
   match_count,
@@ -238,7 +239,7 @@ fn Lattice.broader(self, group: [T], size: Size) -> List<List<T>> {
         == (scope.is_wanted(each) and not scope.has_lower(each) and not _rest.has(each))
     }
 
-    if includes(group, upper) and not scope.has_narrower(upper) { nearest.push(upper) }
+    if includes(group, upper) and not parts.has_any(scope, upper) { nearest.push(upper) }
   }
 
   general_first(nearest)

@@ -191,3 +191,8 @@ internal fn general_first<T: Ordered + Owned>(take groups: List<List<T>>) -> Lis
   groups.sort_with((a, b) => a.size < b.size or (a.size == b.size and a < b))
   groups
 }
+
+// Returns true if this trait comes after `last`, as every trait does if that's none.
+internal fn is_after<T: Ordered>(each: T, last: T?) -> Bool {
+  if last is some(other) { other < each } else { true }
+}

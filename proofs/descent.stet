@@ -151,7 +151,7 @@ proof fn steps_take_over<K: Key + Copy + Owned, T: Key + Ordered + Copy + Owned>
   parts: [Part<T>],
   steps: [Branch<T>],
 ) {
-  require is_head(scope, branch, head), scope.lead_down(head, branch.added, parts)
+  require is_head(scope, branch, head), lead_down(scope, head, branch.added, parts)
   require steps.size == parts.size, every at, part in parts { is_step(head, part, steps[at]) }
   claim take_over(scope, branch, head, steps)
   claim come_after(branch, steps)

@@ -26,6 +26,7 @@ test "trying the columns and reading the items find the same parts" (seed: u32) 
   last: Int? = if rng.below(2) == 0 { none } else { rng.below(40) }
   later = all.filter(each => is_after(each, last))
 
+  parent = Parent { scope, group, rows, last }
   var plain = List<Part<Int>>()
   for added in later.filter(each => not group.has(each)) {
     theirs = catalog.select(group + [added], none)
@@ -33,10 +34,10 @@ test "trying the columns and reading the items find the same parts" (seed: u32) 
   }
 
   expected = needed(catalog, group, plain)
-  expect needed(catalog, group, scope.parts_by_columns(group, rows, last, later)) == expected
+  expect needed(catalog, group, parent.parts_by_columns(later)) == expected
   whole = Reading<Int> { narrow: rows.list(rows.size) }
-  for reading in [whole, scope.setting_wide_aside(group, whole.narrow) else whole] {
-    expect needed(catalog, group, scope.parts_by_items(group, rows, last, reading)) == expected
+  for reading in [whole, parent.setting_wide_aside(whole.narrow) else whole] {
+    expect needed(catalog, group, parent.parts_by_items(reading)) == expected
   }
 
   expect needed(catalog, group, without_repeats(plain.reversed())) == expected
@@ -46,5 +47,5 @@ test "traits that pick out the same rows have one part" {
   var catalog = Catalog<Int, Int>.new()
   for key in 0..2 { catalog.put(key, List.filled_by(1000, at => at * 2 + key)) }
   scope = Scope.new(catalog, catalog.traits(), ignored: none, minimum: 1)
-  expect scope.parts([], catalog.select([], none), last: none).map(part => part.added) == [0, 1]
+  expect of(scope, [], catalog.select([], none), last: none).map(part => part.added) == [0, 1]
 }
