@@ -11,7 +11,7 @@ fn needed(catalog: Catalog<Int, Int>, group: [Int], parts: [Part<Int>]) -> List<
     .sorted()
 }
 
-test "trying the columns and reading the items find the same parts" (seed: u32) {
+test "each method finds the same parts" (seed: u32) {
   var rng = random.new(seed), catalog = Catalog<Int, Int>.new()
   all = List.filled_by(40, each => Int(each))
   for key in 0..1 + rng.below(1 << rng.below(8)) {
@@ -35,9 +35,10 @@ test "trying the columns and reading the items find the same parts" (seed: u32) 
 
   expected = needed(catalog, group, plain)
   expect needed(catalog, group, parent.parts_by_columns(later)) == expected
-  whole = Reading<Int> { narrow: rows.list(rows.size) }
-  for reading in [whole, parent.setting_wide_aside(whole.narrow) else whole] {
-    expect needed(catalog, group, parent.parts_by_items(reading)) == expected
+  listed = rows.list(rows.size)
+  expect needed(catalog, group, parent.parts_by_items(listed)) == expected
+  if parent.split_by_width(listed) is some(split) {
+    expect needed(catalog, group, parent.parts_around_wide(split)) == expected
   }
 
   expect needed(catalog, group, without_repeats(plain.reversed())) == expected

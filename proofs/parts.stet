@@ -44,37 +44,65 @@ spec fn Parent.are_rows(self, rows: [Int]) -> Bool {
   every row in rows { 0 <= row < @scope.catalog.items.size }
 }
 
-// Whether each of these rows is either narrow or wide, and the wide ones share a further trait.
-spec fn Parent.is_split(self, rows: [Int], reading: Reading<T>) -> Bool {
-  has_no_repeats(reading.narrow)
-    and has_no_repeats(reading.wide)
-    and (every row in reading.wide { not reading.narrow.has(row) })
+// Whether these are just the group's rows, each once.
+spec fn Parent.are_its_rows(self, listed: [Int]) -> Bool {
+  has_no_repeats(listed) and every row: Int { listed.has(row) == @rows.has(row) }
+}
+
+// Whether each of the group's rows is either narrow or wide, and the wide ones share a further
+// trait.
+spec fn Parent.is_split(self, split: WidthSplit<T>) -> Bool {
+  has_no_repeats(split.narrow)
+    and has_no_repeats(split.wide)
     and (every row: Int {
-      rows.has(row) == (reading.narrow.has(row) or reading.wide.has(row))
+      @rows.has(row) == (split.narrow.has(row) or split.wide.has(row))
     })
-    and every row in reading.wide {
-      reading.first_shared is some(first)
-        and @scope.is_further(@group, none, first)
-        and @scope.catalog.row_has(row, first)
+    and @scope.is_further(@group, none, split.first_shared)
+    and every row in split.wide {
+      not split.narrow.has(row) and @scope.catalog.row_has(row, split.first_shared)
     }
 }
 
-spec fn Parent.is_reading(self, reading: Reading<T>) -> Bool {
-  @are_rows(reading.narrow) and @are_rows(reading.wide) and @is_split(@rows.members(), reading)
-}
-
-// Whether there's an entry for each of this row's traits up to `first`.
-spec fn Parent.is_noted(self, by_trait: Map<T, Selection>, row: Int, first: T) -> Bool {
+// Whether there's an entry for each of this row's traits from after `last` up to `first`.
+spec fn Parent.has_early_traits(self, by_trait: Map<T, Selection>, row: Int, first: T) -> Bool {
   every each: T {
-    by_trait.has(each) or first < each or not @scope.catalog.row_has(row, each)
+    if @scope.catalog.row_has(row, each) and is_after(each, @last) {
+      by_trait.has(each) or first < each
+    }
   }
 }
 
-// Whether every entry is kept, and any new one has no rows.
-spec fn has_same_rows<T: Key + Owned>(before: Map<T, Selection>, after: Map<T, Selection>) -> Bool {
-  (every each, _ in before { after.has(each) }) and every each: T {
-    every row: Int { lists(after, each, row) == lists(before, each, row) }
+// Whether every entry is kept, and any new one is for a trait after `last`, and has no rows.
+spec fn Parent.has_same_rows(self, before: Map<T, Selection>, after: Map<T, Selection>) -> Bool {
+  (every each, _ in before { after.has(each) })
+    and (every each, _ in after { before.has(each) or is_after(each, @last) })
+    and every each: T {
+      every row: Int { lists(after, each, row) == lists(before, each, row) }
+    }
+}
+
+// Whether `after` has the rows of `before`, and those of the others that have this trait.
+spec fn Parent.has_holders(
+  self,
+  before: Selection,
+  after: Selection,
+  others: [Int],
+  each: T,
+) -> Bool {
+  every row: Int {
+    after.has(row) == (before.has(row) or (others.has(row) and @scope.catalog.row_has(row, each)))
   }
+}
+
+// Whether each entry has the group's rows with a trait after `last`, and each trait that can be
+// added has one.
+spec fn Parent.are_candidates(self, by_trait: Map<T, Selection>) -> Bool {
+  (every each, theirs in by_trait {
+    is_after(each, @last) and @scope.catalog.is_narrowed(@rows, each, theirs)
+  })
+    and every each in @scope.traits {
+      if @can_add(each) { by_trait.has(each) }
+    }
 }
 
 // Whether these are parts for different traits, and each trait that can be added has one.
@@ -218,36 +246,57 @@ proof fn parts_show_narrower<K: Key + Copy + Owned, T: Key + Ordered + Copy + Ow
   }
 }
 
+// A trait that can be added is some row's, so reading all the items finds it.
+proof fn all_items_give_candidates<K: Key + Copy + Owned, T: Key + Ordered + Copy + Owned>(
+  parent: Parent<K, T>,
+  listed: [Int],
+  by_trait: Map<T, Selection>,
+) {
+  require parent.are_its_rows(listed), every each, _ in by_trait { is_after(each, parent.last) }
+  require every each: T {
+    every row: Int {
+      lists(by_trait, each, row)
+        == (listed.has(row)
+          and parent.scope.catalog.row_has(row, each)
+          and is_after(each, parent.last))
+    }
+  }
+
+  claim parent.are_candidates(by_trait)
+
+  prove every each in parent.scope.traits {
+    if parent.can_add(each) { by_trait.has(each) }
+  } by {
+    prove any row in parent.rows.members() { parent.scope.catalog.row_has(row, each) }
+  }
+}
+
 // A trait that has no entry is only the wide rows', and brings an earlier one along.
 proof fn none_is_missed<K: Key + Copy + Owned, T: Key + Ordered + Copy + Owned>(
   parent: Parent<K, T>,
-  reading: Reading<T>,
+  split: WidthSplit<T>,
   by_trait: Map<T, Selection>,
 ) {
-  require parent.is_reading(reading)
+  require parent.is_split(split)
   require every each: T {
-    every row in reading.narrow {
+    every row in split.narrow {
       if parent.scope.catalog.row_has(row, each) and is_after(each, parent.last) {
         lists(by_trait, each, row)
       }
     }
   }
 
-  require every row in reading.wide {
-    reading.first_shared is some(first) and parent.is_noted(by_trait, row, first)
-  }
+  require every row in split.wide { parent.has_early_traits(by_trait, row, split.first_shared) }
 
   claim every each in parent.scope.traits {
     if parent.can_add(each) { by_trait.has(each) }
   } by {
     prove any row in parent.rows.members() { parent.scope.catalog.row_has(row, each) }
     if not by_trait.has(each) {
-      prove every row in reading.narrow { not parent.scope.catalog.row_has(row, each) }
-      prove any row in reading.wide { parent.scope.catalog.row_has(row, each) }
-      if reading.first_shared is some(first) {
-        prove first < each and parent.scope.is_further(parent.group, none, first)
-        prove parent.brings(each, first)
-      }
+      prove every row in split.narrow { not parent.scope.catalog.row_has(row, each) }
+      prove any row in split.wide { parent.scope.catalog.row_has(row, each) }
+      prove split.first_shared < each
+      prove parent.brings(each, split.first_shared)
     }
   }
 }
