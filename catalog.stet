@@ -1,5 +1,5 @@
 // The items and their traits, with an index from each trait to the items that have it. It knows
-// nothing of groups. Every list of traits here is a set, as trait_sets makes them.
+// nothing of groups. Each item's traits are a set, as trait_sets makes them.
 
 part proofs/catalog
 
@@ -217,51 +217,6 @@ internal fn Catalog.traits(self) -> List<T> {
   trait_sets.of(@holders.keys())
 }
 
-// Returns the rows of the items that have all these traits, in no particular order.
-internal fn Catalog.rows_with(self, traits: [T]) -> List<Int> {
-  proved require is_set(traits)
-  claim @are_rows_with(result, traits) and has_no_repeats(result)
-
-  candidates = @candidates(traits)
-  rows = candidates.filter(row => includes(@items.value_at(row), traits))
-  prove rows == candidates.filter(row => @matches(row, traits))
-  rows
-}
-
-// Returns true if some item has all these traits. It only reads the index, so wide items are no
-// slower.
-internal fn Catalog.has_match(self, traits: [T]) -> Bool {
-  claim result == any row in 0..@items.size { @matches(row, traits) }
-
-  var columns = List<read Set<Int>>()
-  for at, each in traits {
-    invariant columns.size == at
-    invariant every i in 0..at {
-      every row: Int { columns[i].has(row) == lists(@holders, traits[i], row) }
-    }
-
-    column = @holders.get(each) else return false
-    columns.push(column.rows)
-  }
-
-  rarest = columns.min_by(rows => rows.size) else return @items.size > 0
-  rarest.any(row => columns.all(rows => rows.has(row)))
-}
-
-// Returns the rows that a search for these traits has to try, which are those of the rarest one.
-fn Catalog.candidates(self, traits: [T]) -> List<Int> {
-  claim has_no_repeats(result) and every row in result { 0 <= row < @items.size }
-  claim every row in 0..@items.size {
-    if @matches(row, traits) { result.has(row) }
-  }
-
-  rarest =
-    traits.min_by(each => @holder_count(each)) else return List.filled_by(@items.size, row => row)
-
-  column = @holders.get(rarest) else return []
-  column.rows.keys()
-}
-
 // Returns the traits that the items in these rows all have.
 internal fn Catalog.shared_by(self, rows: [Int]) -> List<T> {
   require not rows.is_empty()
@@ -291,8 +246,8 @@ internal fn Catalog.holder_count(self, each: T) -> Size {
   column.rows.size
 }
 
-// Returns the rows of the items that have all these traits. The item with the key `ignored` doesn't
-// count.
+// Returns the rows of the items that have all these traits, which may be in any order and may
+// repeat. The item with the key `ignored` doesn't count.
 internal fn Catalog.select(self, traits: [T], ignored: K?) -> Selection {
   claim @selects(result, traits, ignored)
 
@@ -312,6 +267,36 @@ internal fn Catalog.select(self, traits: [T], ignored: K?) -> Selection {
   }
 
   rows
+}
+
+// Returns what `select` finds as a list, in no particular order. It's for a caller that will read
+// each of the items, and won't narrow the rows any further.
+internal fn Catalog.rows_with(self, traits: [T]) -> List<Int> {
+  claim @are_rows_with(result, traits) and has_no_repeats(result)
+
+  rows = @select(traits, ignored: none)
+  rows.list(rows.size)
+}
+
+// Returns true if `select` would find any row. Use it when that's all you need, since it stops at
+// the first, and copies no rows. A lookup asks this of each possible neighbor, and among ranges it
+// would take nearly twice as long by `select`.
+internal fn Catalog.has_match(self, traits: [T]) -> Bool {
+  claim result == any row in 0..@items.size { @matches(row, traits) }
+
+  var columns = List<read Set<Int>>()
+  for at, each in traits {
+    invariant columns.size == at
+    invariant every i in 0..at {
+      every row: Int { columns[i].has(row) == lists(@holders, traits[i], row) }
+    }
+
+    column = @holders.get(each) else return false
+    columns.push(column.rows)
+  }
+
+  rarest = columns.min_by(rows => rows.size) else return @items.size > 0
+  rarest.any(row => columns.all(rows => rows.has(row)))
 }
 
 // Returns true if at least `minimum` of the rows have this trait.

@@ -36,7 +36,7 @@ test "the index finds what a scan of the items does" (steps: List<Step>, wanted:
   (catalog, plain) = after(steps)
   expect catalog.items == plain
 
-  found = catalog.rows_with(set_of(wanted)).map(row => catalog.items.key_at(row))
+  found = catalog.rows_with(wanted.map(each => Int(each))).map(row => catalog.items.key_at(row))
   scanned = plain.filter((_, traits) => wanted.all(each => traits.has(each))).keys()
   expect found.sorted() == scanned.sorted()
   expect catalog.select(set_of(wanted), none).list(5).map(row => catalog.items.key_at(row)).sorted()

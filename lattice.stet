@@ -125,7 +125,7 @@ pub fn Lattice.groups(self) -> List<List<T>> {
 pub fn Lattice.items_with(self, traits: [T]) -> List<K> {
   claim @are_keys_with(result, traits) and is_set(result)
 
-  @keys_at(@catalog.rows_with(trait_sets.of(traits)))
+  @keys_at(@catalog.rows_with(traits))
 }
 
 // Returns the natural group of the items that have all these traits, even if it's too small to be
@@ -180,9 +180,7 @@ pub fn Lattice.lookup(self, traits: [T]) -> Lookup<K, T>? {
     is_general_first(found.broader) and is_general_first(found.narrower)
   }
 
-  wanted = trait_sets.of(traits)
-  prove every _, own in items { is_within(wanted, own) == is_within(traits, own) }
-  rows = @catalog.rows_with(wanted)
+  rows = @catalog.rows_with(traits)
   if rows.is_empty() { return none }
   group = @catalog.shared_by(rows)
   prove every each: T { group.has(each) == implies(items, traits, each, none) }
@@ -197,7 +195,7 @@ pub fn Lattice.lookup(self, traits: [T]) -> Lookup<K, T>? {
   Lookup {
     items: @keys_at(rows),
     traits: group,
-    further_traits: trait_sets.without(group, wanted),
+    further_traits: trait_sets.without(group, traits),
     broader: @broader(group, rows.size),
     narrower: neighbors.narrower(@catalog, group, rows, @minimum_group_size),
     is_group: rows.size >= @minimum_group_size,
