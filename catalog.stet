@@ -6,7 +6,7 @@ part proofs/catalog
 import ./column { Column }
 import ./partition { Partition }
 import ./proofs/count_theory
-import ./rules { are_renamed, has_match, implies, is_group, match_count }
+import ./rules { are_renamed, brings, has_match, implies, is_group, match_count }
 import ./selection { Selection }
 import ./trait_sets {
   common, has, has_no_repeats, includes, is_common, is_renamed, is_set, is_within,
@@ -83,6 +83,13 @@ internal spec fn Catalog.is_shared(self, rows: Selection, each: T) -> Bool {
 // Whether `part` has just those of these rows that have this trait.
 internal spec fn Catalog.is_narrowed(self, rows: Selection, each: T, part: Selection) -> Bool {
   every row: Int { part.has(row) == (rows.has(row) and @row_has(row, each)) }
+}
+
+// Those of these rows that have this trait.
+internal spec fn Catalog.having(self, rows: [Int], each: T) -> [Int] {
+  claim if is_set(rows) { is_set(result) }
+
+  rows.filter(row => @row_has(row, each))
 }
 
 internal spec fn Catalog.count_having(self, rows: Selection, each: T) -> Int {

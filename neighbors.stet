@@ -3,7 +3,7 @@
 
 import ./catalog { Catalog }
 import ./proofs/minimum_theory
-import ./proofs/neighbor_theory { are_parts, having, is_largest }
+import ./proofs/neighbor_theory { are_row_lists, is_largest }
 import ./rules { are_neighbors, is_group, is_natural_group, is_just_above }
 import ./trait_sets { general_first, has_no_repeats, is_general_first, is_set, is_within }
 
@@ -31,7 +31,7 @@ internal fn broader<K: Key + Copy + Owned, T: Key + Ordered + Copy + Owned>(
 // `rows` has this group's items.
 //
 // Each of them is the part of this group that has one more trait. Such a part is nearest unless
-// it's within a wider one.
+// it's within a bigger one.
 internal fn narrower<K: Key + Copy + Owned, T: Key + Ordered + Copy + Owned>(
   catalog: Catalog<K, T>,
   group: [T],
@@ -49,20 +49,20 @@ internal fn narrower<K: Key + Copy + Owned, T: Key + Ordered + Copy + Owned>(
 
   // With the rows in order, each part is a set, just as a list of traits is.
   ascending = trait_sets.of(rows)
-  by_trait = rows_by_trait(catalog, group, ascending)
+  by_trait = row_lists_by_trait(catalog, group, ascending)
   spec parts = by_trait.values()
   prove every part in parts {
     any _, its_rows in by_trait { its_rows == part }
   }
 
-  widest = largest_from(by_trait.values(), minimum)
-  prove every part in widest {
+  biggest = largest_from(by_trait.values(), minimum)
+  prove every part in biggest {
     part.size > 0 and every row in part { 0 <= row < catalog.items.size }
   }
 
-  nearest = widest.map(part => catalog.shared_by(part))
-  proof neighbor_theory.widest_are_nearest(
-    catalog, group, ascending, by_trait, parts, minimum, widest, nearest,
+  nearest = biggest.map(part => catalog.shared_by(part))
+  proof neighbor_theory.biggest_are_nearest(
+    catalog, group, ascending, by_trait, parts, minimum, biggest, nearest,
   )
   proof minimum_theory.nearest_are_neighbors(catalog.items, minimum, group)
   general_first(nearest)
@@ -131,19 +131,23 @@ fn largest<T: Key + Ordered + Copy + Owned>(sets: [List<T>]) -> List<List<T>> {
 }
 
 // Returns which of a group's rows have each of their further traits, in the same order.
-fn rows_by_trait<K: Key + Copy + Owned, T: Key + Ordered + Copy + Owned>(
+//
+// `selections_by_trait`, in parts_by_items.stet, finds much the same for a descent, which narrows
+// the rows further. Here they're only compared and read, which takes lists. Making selections and
+// then listing them would add up to a tenth to a broad lookup.
+fn row_lists_by_trait<K: Key + Copy + Owned, T: Key + Ordered + Copy + Owned>(
   catalog: Catalog<K, T>,
   group: [T],
   rows: [Int],
 ) -> Map<T, List<Int>> {
   proved require every row in rows { 0 <= row < catalog.items.size }
-  claim are_parts(catalog, group, rows, result)
+  claim are_row_lists(catalog, group, rows, result)
 
   var parts = Map<T, List<Int>>()
   for at, row in rows {
     invariant every _, part in parts { part.size > 0 }
     invariant every each: T {
-      (parts.get(each) else []) == having(catalog.items, rows[..at], each)
+      (parts.get(each) else []) == catalog.having(rows[..at], each)
     }
 
     traits = catalog.items.value_at(row)
@@ -151,8 +155,7 @@ fn rows_by_trait<K: Key + Copy + Owned, T: Key + Ordered + Copy + Owned>(
       invariant every _, part in parts { part.size > 0 }
       invariant every other: T {
         (parts.get(other) else [])
-          == having(catalog.items, rows[..at], other)
-            + if traits[..i].has(other) { [row] } else { [] }
+          == catalog.having(rows[..at], other) + if traits[..i].has(other) { [row] } else { [] }
       }
 
       parts.get_or_insert(each, []).push(row)

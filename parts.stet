@@ -14,7 +14,7 @@ part parts_by_items, parts_around_wide, proofs/parts
 
 import ./catalog { Catalog, few_traits }
 import ./proofs/count_theory
-import ./rules { implies }
+import ./rules { brings, implies }
 import ./scope { Scope, implied_is_wanted, is_first_further, step_between }
 import ./selection { Selection }
 import ./trait_sets { has, has_no_repeats, is_after, is_set, is_within }

@@ -63,7 +63,7 @@ fn Parent.parts_around_wide(self, split: WidthSplit<T>) -> List<Part<T>> {
   proved require @is_split(split)
   claim @are_parts(result)
 
-  var by_trait = @rows_by_trait(split.narrow)
+  var by_trait = @selections_by_trait(split.narrow)
   @add_early_traits(edit by_trait, split.wide, split.first_shared)
   proof none_is_missed(self, split, by_trait)
   @add_to_each_trait(edit by_trait, split.wide)

@@ -7,7 +7,7 @@ fn Parent.parts_by_items(self, listed: [Int]) -> List<Part<T>> {
   proved require @are_its_rows(listed)
   claim @are_parts(result)
 
-  by_trait = @rows_by_trait(listed)
+  by_trait = @selections_by_trait(listed)
   proof all_items_give_candidates(self, listed, by_trait)
   @parts_among(by_trait)
 }
@@ -100,8 +100,9 @@ fn Parent.first_further(self, row: Int) -> T? {
   @own(row).first_where(each => @scope.can_extend(@group, each))
 }
 
-// Returns which of these rows have each trait that comes after `last`.
-fn Parent.rows_by_trait(self, rows: [Int]) -> Map<T, Selection> {
+// Returns which of these rows have each trait that comes after `last`. They're selections, since a
+// descent narrows them further. A lookup doesn't, and has `row_lists_by_trait` in neighbors.stet.
+fn Parent.selections_by_trait(self, rows: [Int]) -> Map<T, Selection> {
   proved require has_no_repeats(rows) and @are_rows(rows)
   claim every each, _ in result { is_after(each, @last) }
   claim every each: T {

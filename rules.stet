@@ -28,6 +28,19 @@ internal spec fn implies<K: Key, T: Ordered>(
   }
 }
 
+// Whether those of a group's items that have the trait `added` all have `other` too.
+internal spec fn brings<K: Key, T: Ordered>(
+  items: Map<K, List<T>>,
+  group: [T],
+  added: T,
+  other: T,
+  ignored: K?,
+) -> Bool {
+  every key, own in items {
+    if key != ignored and is_within(group, own) and own.has(added) { own.has(other) }
+  }
+}
+
 // Whether these are exactly the traits common to the items that have them all, and there are some.
 internal spec fn is_natural_group<K: Key, T: Ordered>(
   items: Map<K, List<T>>,

@@ -48,3 +48,20 @@ internal proof fn having_is_matching<K: Key + Copy + Owned, T: Key + Ordered + C
   having = rows.members().filter(row => catalog.row_has(row, each))
   count_theory.rows_give_count(catalog.items, traits + [each], ignored, having)
 }
+
+// A group's rows show whether one trait brings another along.
+internal proof fn rows_show_brings<K: Key + Copy + Owned, T: Key + Ordered + Copy + Owned>(
+  catalog: Catalog<K, T>,
+  rows: Selection,
+  group: [T],
+  ignored: K?,
+  added: T,
+  other: T,
+) {
+  require catalog.selects(rows, group, ignored)
+  require every row: Int {
+    if rows.has(row) and catalog.row_has(row, added) { catalog.row_has(row, other) }
+  }
+
+  claim brings(catalog.items, group, added, other, ignored)
+}

@@ -2,7 +2,7 @@
 
 import ../catalog { Catalog }
 import ./count_theory
-import ../rules { implies, is_natural_group, is_just_above, match_count }
+import ../rules { brings, implies, is_natural_group, is_just_above, match_count }
 import ./natural_theory { is_overlap }
 import ../trait_sets { has_no_repeats, is_common, is_set, is_within, same_traits }
 
@@ -13,21 +13,9 @@ pub spec fn is_largest<T: Ordered>(sets: [List<T>], set: [T]) -> Bool {
   }
 }
 
-// Whether every item of the group that has the trait `picked` has `other` too.
-pub spec fn brings<K: Key, T: Ordered>(
-  items: Map<K, List<T>>,
-  group: [T],
-  picked: T,
-  other: T,
-) -> Bool {
-  every _, own in items {
-    if is_within(group, own) and own.has(picked) { own.has(other) }
-  }
-}
-
 // Whether some of the group's items have the further trait `picked`, and `traits` is all they
 // share.
-pub spec fn is_part<K: Key, T: Ordered>(
+pub spec fn picks_out<K: Key, T: Ordered>(
   items: Map<K, List<T>>,
   group: [T],
   picked: T,
@@ -36,39 +24,32 @@ pub spec fn is_part<K: Key, T: Ordered>(
   not group.has(picked)
     and is_set(traits)
     and (any _, own in items { is_within(group, own) and own.has(picked) })
-    and every other: T { traits.has(other) == brings(items, group, picked, other) }
+    and every other: T {
+      traits.has(other) == brings(items, group, picked, other, none)
+    }
 }
 
 // Whether each further trait among these picks out no more of the group than `picked` does.
-pub spec fn is_widest<K: Key, T: Ordered>(
+pub spec fn is_biggest<K: Key, T: Ordered>(
   items: Map<K, List<T>>,
   group: [T],
   picked: T,
   traits: [T],
 ) -> Bool {
-  every other in traits { group.has(other) or brings(items, group, other, picked) }
-}
-
-spec fn row_has<K: Key, T: Ordered>(items: Map<K, List<T>>, row: Int, each: T) -> Bool {
-  0 <= row < items.size and items.value_at(row).has(each)
-}
-
-// Which of these rows have this trait.
-pub spec fn having<K: Key, T: Ordered>(items: Map<K, List<T>>, rows: [Int], each: T) -> [Int] {
-  claim if is_set(rows) { is_set(result) }
-
-  rows.filter(row => row_has(items, row, each))
+  every other in traits {
+    group.has(other) or brings(items, group, other, picked, none)
+  }
 }
 
 // Whether `parts` has, for each further trait of a group's items, the rows of those that have it.
-pub spec fn are_parts<K: Key + Copy + Owned, T: Key + Ordered + Copy + Owned>(
+pub spec fn are_row_lists<K: Key + Copy + Owned, T: Key + Ordered + Copy + Owned>(
   catalog: Catalog<K, T>,
   group: [T],
   rows: [Int],
   parts: Map<T, List<Int>>,
 ) -> Bool {
   (every each, part in parts {
-    not group.has(each) and part.size > 0 and part == having(catalog.items, rows, each)
+    not group.has(each) and part.size > 0 and part == catalog.having(rows, each)
   })
     and every row in rows {
       0 <= row < catalog.items.size
@@ -158,14 +139,14 @@ proof fn overlap_is_group<K: Key, T: Ordered>(items: Map<K, List<T>>, group: [T]
   claim is_natural_group(items, overlap, none)
 }
 
-// A part of a group is a narrower group.
-proof fn part_is_group<K: Key, T: Ordered>(
+// What a further trait picks out is a narrower group.
+proof fn picked_out_is_group<K: Key, T: Ordered>(
   items: Map<K, List<T>>,
   group: [T],
   picked: T,
   traits: [T],
 ) {
-  require is_part(items, group, picked, traits)
+  require picks_out(items, group, picked, traits)
   claim is_natural_group(items, traits, none) and is_within(group, traits) and traits.has(picked)
 }
 
@@ -178,41 +159,43 @@ proof fn has_all_brought<K: Key, T: Ordered>(
 ) {
   require is_natural_group(items, lower, none), is_within(group, lower), lower.has(picked)
   claim every other: T {
-    if brings(items, group, picked, other) { lower.has(other) }
+    if brings(items, group, picked, other, none) { lower.has(other) }
   }
 }
 
 // A nearest narrower group is the part that any of its further traits picks out.
-pub proof fn nearest_is_part<K: Key, T: Ordered + Copy>(
+pub proof fn nearest_is_picked_out<K: Key, T: Ordered + Copy>(
   items: Map<K, List<T>>,
   group: [T],
   picked: T,
   lower: [T],
 ) {
   require is_just_above(items, group, lower), lower.has(picked), not group.has(picked), fits(lower)
-  claim is_part(items, group, picked, lower)
+  claim picks_out(items, group, picked, lower)
 
   has_all_brought(items, group, picked, lower)
-  traits = lower.filter(other => brings(items, group, picked, other))
+  traits = lower.filter(other => brings(items, group, picked, other, none))
   prove is_set(traits) and is_within(traits, lower)
-  part_is_group(items, group, picked, traits)
+  picked_out_is_group(items, group, picked, traits)
 
   // Only a user's release needs this step.
   nothing_between(items, group, traits, lower)
 }
 
-// A part is a nearest narrower group exactly when none of its traits picks out a wider one.
-pub proof fn widest_is_nearest<K: Key, T: Ordered + Copy>(
+// A part is a nearest narrower group exactly when none of its traits picks out a bigger one.
+pub proof fn biggest_is_nearest<K: Key, T: Ordered + Copy>(
   items: Map<K, List<T>>,
   group: [T],
   picked: T,
   traits: [T],
 ) {
-  require is_natural_group(items, group, none), is_part(items, group, picked, traits), fits(traits)
-  claim is_just_above(items, group, traits) == is_widest(items, group, picked, traits)
+  require is_natural_group(items, group, none),
+    picks_out(items, group, picked, traits),
+    fits(traits)
+  claim is_just_above(items, group, traits) == is_biggest(items, group, picked, traits)
 
-  part_is_group(items, group, picked, traits)
-  if is_widest(items, group, picked, traits) {
+  picked_out_is_group(items, group, picked, traits)
+  if is_biggest(items, group, picked, traits) {
     prove every between: List<T> {
       if is_natural_group(items, between, none)
           and is_within(group, between)
@@ -231,9 +214,9 @@ pub proof fn widest_is_nearest<K: Key, T: Ordered + Copy>(
     }
   } else if is_just_above(items, group, traits) {
     prove every other in traits {
-      if not group.has(other) { brings(items, group, other, picked) }
+      if not group.has(other) { brings(items, group, other, picked, none) }
     } by {
-      nearest_is_part(items, group, other, traits)
+      nearest_is_picked_out(items, group, other, traits)
     }
   }
 }
@@ -250,11 +233,12 @@ proof fn rows_within<K: Key + Copy + Owned, T: Key + Ordered + Copy + Owned>(
 
   require catalog.are_rows_with(rows, group)
 
-  claim is_within(having(items, rows, a), having(items, rows, b)) == brings(items, group, a, b)
+  claim is_within(catalog.having(rows, a), catalog.having(rows, b))
+    == brings(items, group, a, b, none)
 
   prove every row in 0..items.size {
-    having(items, rows, a).has(row) == (catalog.matches(row, group) and items.value_at(row).has(a))
-      and having(items, rows, b).has(row)
+    catalog.having(rows, a).has(row) == (catalog.matches(row, group) and items.value_at(row).has(a))
+      and catalog.having(rows, b).has(row)
         == (catalog.matches(row, group) and items.value_at(row).has(b))
   }
 }
@@ -279,17 +263,17 @@ proof fn part_is_judged<K: Key + Copy + Owned, T: Key + Ordered + Copy + Owned>(
   spec items = catalog.items
 
   require is_natural_group(items, group, none), catalog.are_rows_with(rows, group)
-  require are_parts(catalog, group, rows, by_trait), are_listed(by_trait, parts)
-  require is_part(items, group, picked, traits), fits(traits)
+  require are_row_lists(catalog, group, rows, by_trait), are_listed(by_trait, parts)
+  require picks_out(items, group, picked, traits), fits(traits)
 
   claim by_trait.has(picked)
-  claim is_just_above(items, group, traits) == is_largest(parts, having(items, rows, picked))
+  claim is_just_above(items, group, traits) == is_largest(parts, catalog.having(rows, picked))
 
-  part = having(items, rows, picked)
+  part = catalog.having(rows, picked)
   prove by_trait.has(picked) and every other in traits { group.has(other) or by_trait.has(other) }
   prove every other, its_rows in by_trait {
     is_within(part, its_rows) == traits.has(other)
-      and (not traits.has(other) or (its_rows == part) == brings(items, group, other, picked))
+      and (not traits.has(other) or (its_rows == part) == brings(items, group, other, picked, none))
   } by {
     rows_within(catalog, group, rows, picked, other)
     rows_within(catalog, group, rows, other, picked)
@@ -297,22 +281,24 @@ proof fn part_is_judged<K: Key + Copy + Owned, T: Key + Ordered + Copy + Owned>(
   }
 
   prove every other in traits {
-    if is_largest(parts, part) and not group.has(other) { brings(items, group, other, picked) }
+    if is_largest(parts, part) and not group.has(other) {
+      brings(items, group, other, picked, none)
+    }
   } by {
     prove parts.has(by_trait[other]) and is_within(part, by_trait[other])
     prove by_trait[other] == part
   }
 
   prove every _, its_rows in by_trait {
-    if is_widest(items, group, picked, traits) and is_within(part, its_rows) { its_rows == part }
+    if is_biggest(items, group, picked, traits) and is_within(part, its_rows) { its_rows == part }
   }
 
-  prove if is_widest(items, group, picked, traits) { is_largest(parts, part) }
-  widest_is_nearest(items, group, picked, traits)
+  prove if is_biggest(items, group, picked, traits) { is_largest(parts, part) }
+  biggest_is_nearest(items, group, picked, traits)
 }
 
 // What the rows with a further trait share is the part that it picks out.
-proof fn shared_is_part<K: Key + Copy + Owned, T: Key + Ordered + Copy + Owned>(
+proof fn shared_is_picked_out<K: Key + Copy + Owned, T: Key + Ordered + Copy + Owned>(
   catalog: Catalog<K, T>,
   group: [T],
   rows: [Int],
@@ -320,18 +306,20 @@ proof fn shared_is_part<K: Key + Copy + Owned, T: Key + Ordered + Copy + Owned>(
   traits: [T],
 ) {
   spec items = catalog.items
-  spec part = having(items, rows, picked)
+  spec part = catalog.having(rows, picked)
 
   require catalog.are_rows_with(rows, group), not group.has(picked), part.size > 0
   require catalog.are_shared_by(part, traits)
 
-  claim is_part(items, group, picked, traits)
+  claim picks_out(items, group, picked, traits)
 
   prove every row: Int {
     part.has(row) == (catalog.matches(row, group) and items.value_at(row).has(picked))
   }
 
-  prove every other: T { traits.has(other) == brings(items, group, picked, other) }
+  prove every other: T {
+    traits.has(other) == brings(items, group, picked, other, none)
+  }
 }
 
 // The rows with a further trait are all the items of the part that it picks out.
@@ -343,9 +331,9 @@ proof fn part_gives_count<K: Key + Copy + Owned, T: Key + Ordered + Copy + Owned
   traits: [T],
 ) {
   spec items = catalog.items
-  spec part = having(items, rows, picked)
+  spec part = catalog.having(rows, picked)
 
-  require catalog.are_rows_with(rows, group), is_part(items, group, picked, traits), is_set(part)
+  require catalog.are_rows_with(rows, group), picks_out(items, group, picked, traits), is_set(part)
 
   claim part.size == match_count(items, traits, none)
 
@@ -366,8 +354,8 @@ pub proof fn largest_are_big<T: Ordered>(sets: [List<T>], big: [List<T>], minimu
   }
 }
 
-// What one of the widest parts shares is a nearest narrower group, and picks out just that part.
-proof fn widest_gives_nearest<K: Key + Copy + Owned, T: Key + Ordered + Copy + Owned>(
+// What one of the biggest parts shares is a nearest narrower group, and picks out just that part.
+proof fn biggest_gives_nearest<K: Key + Copy + Owned, T: Key + Ordered + Copy + Owned>(
   catalog: Catalog<K, T>,
   group: [T],
   rows: [Int],
@@ -379,7 +367,7 @@ proof fn widest_gives_nearest<K: Key + Copy + Owned, T: Key + Ordered + Copy + O
   spec items = catalog.items
 
   require is_natural_group(items, group, none), catalog.are_rows_with(rows, group)
-  require are_parts(catalog, group, rows, by_trait), are_listed(by_trait, parts)
+  require are_row_lists(catalog, group, rows, by_trait), are_listed(by_trait, parts)
   require parts.has(part),
     is_largest(parts, part),
     catalog.are_shared_by(part, traits),
@@ -389,17 +377,17 @@ proof fn widest_gives_nearest<K: Key + Copy + Owned, T: Key + Ordered + Copy + O
   claim every row: Int { part.has(row) == catalog.matches(row, traits) }
 
   if by_trait.keys().first_where(each => by_trait[each] == part) is some(picked) {
-    prove part == having(items, rows, picked)
-    shared_is_part(catalog, group, rows, picked, traits)
+    prove part == catalog.having(rows, picked)
+    shared_is_picked_out(catalog, group, rows, picked, traits)
     part_is_judged(catalog, group, rows, by_trait, parts, picked, traits)
-    part_is_group(items, group, picked, traits)
+    picked_out_is_group(items, group, picked, traits)
   } else {
     prove false
   }
 }
 
-// Each nearest narrower group is what one of the widest parts shares.
-proof fn nearest_has_widest<K: Key + Copy + Owned, T: Key + Ordered + Copy + Owned>(
+// Each nearest narrower group is what one of the biggest parts shares.
+proof fn nearest_has_biggest<K: Key + Copy + Owned, T: Key + Ordered + Copy + Owned>(
   catalog: Catalog<K, T>,
   group: [T],
   rows: [Int],
@@ -410,7 +398,7 @@ proof fn nearest_has_widest<K: Key + Copy + Owned, T: Key + Ordered + Copy + Own
   spec items = catalog.items
 
   require is_just_above(items, group, lower), catalog.are_rows_with(rows, group), fits(lower)
-  require are_parts(catalog, group, rows, by_trait), are_listed(by_trait, parts)
+  require are_row_lists(catalog, group, rows, by_trait), are_listed(by_trait, parts)
 
   claim any part in parts {
     is_largest(parts, part)
@@ -421,7 +409,7 @@ proof fn nearest_has_widest<K: Key + Copy + Owned, T: Key + Ordered + Copy + Own
   }
 
   if lower.first_where(each => not group.has(each)) is some(picked) {
-    nearest_is_part(items, group, picked, lower)
+    nearest_is_picked_out(items, group, picked, lower)
     part_is_judged(catalog, group, rows, by_trait, parts, picked, lower)
     part = by_trait[picked]
     prove parts.has(part) and is_largest(parts, part)
@@ -429,37 +417,37 @@ proof fn nearest_has_widest<K: Key + Copy + Owned, T: Key + Ordered + Copy + Own
     prove every traits: List<T> {
       if catalog.are_shared_by(part, traits) { traits == lower }
     } by {
-      shared_is_part(catalog, group, rows, picked, traits)
+      shared_is_picked_out(catalog, group, rows, picked, traits)
     }
   } else {
     same_traits(group, lower)
   }
 }
 
-// The nearest narrower groups are what the widest parts share, and no two of those are the same.
+// The nearest narrower groups are what the biggest parts share, and no two of those are the same.
 // Here both are limited to those with at least `minimum` items.
-pub proof fn widest_are_nearest<K: Key + Copy + Owned, T: Key + Ordered + Copy + Owned>(
+pub proof fn biggest_are_nearest<K: Key + Copy + Owned, T: Key + Ordered + Copy + Owned>(
   catalog: Catalog<K, T>,
   group: [T],
   rows: [Int],
   by_trait: Map<T, List<Int>>,
   parts: [List<Int>],
   minimum: Int,
-  widest: [List<Int>],
+  biggest: [List<Int>],
   nearest: [List<T>],
 ) {
   spec items = catalog.items
 
   require is_natural_group(items, group, none), catalog.are_rows_with(rows, group)
-  require are_parts(catalog, group, rows, by_trait), are_listed(by_trait, parts)
-  require has_no_repeats(widest),
+  require are_row_lists(catalog, group, rows, by_trait), are_listed(by_trait, parts)
+  require has_no_repeats(biggest),
     every part: List<Int> {
-      widest.has(part) == (parts.has(part) and is_largest(parts, part) and part.size >= minimum)
+      biggest.has(part) == (parts.has(part) and is_largest(parts, part) and part.size >= minimum)
     }
 
   require every traits in nearest { fits(traits) }
-  require nearest.size == widest.size,
-    every at, part in widest { catalog.are_shared_by(part, nearest[at]) }
+  require nearest.size == biggest.size,
+    every at, part in biggest { catalog.are_shared_by(part, nearest[at]) }
 
   claim every lower: List<T> {
     nearest.has(lower)
@@ -468,14 +456,14 @@ pub proof fn widest_are_nearest<K: Key + Copy + Owned, T: Key + Ordered + Copy +
 
   claim has_no_repeats(nearest)
 
-  prove every at, part in widest {
+  prove every at, part in biggest {
     is_just_above(items, group, nearest[at])
       and every row: Int { part.has(row) == catalog.matches(row, nearest[at]) }
   } by {
-    widest_gives_nearest(catalog, group, rows, by_trait, parts, part, nearest[at])
+    biggest_gives_nearest(catalog, group, rows, by_trait, parts, part, nearest[at])
   }
 
-  prove every at, part in widest { part.size == match_count(items, nearest[at], none) } by {
+  prove every at, part in biggest { part.size == match_count(items, nearest[at], none) } by {
     prove parts.has(part) and is_set(part)
     count_theory.rows_give_count(items, nearest[at], none, part)
   }
@@ -485,14 +473,16 @@ pub proof fn widest_are_nearest<K: Key + Copy + Owned, T: Key + Ordered + Copy +
       nearest.has(lower)
     }
   } by {
-    nearest_has_widest(catalog, group, rows, by_trait, parts, lower)
+    nearest_has_biggest(catalog, group, rows, by_trait, parts, lower)
   }
 
-  prove every j in 0..widest.size {
+  prove every j in 0..biggest.size {
     every i in 0..j {
-      if nearest[i] == nearest[j] { widest[i] == widest[j] }
+      if nearest[i] == nearest[j] { biggest[i] == biggest[j] }
     }
   } by {
-    prove is_within(widest[i], widest[j]) and parts.has(widest[j]) and is_largest(parts, widest[i])
+    prove is_within(biggest[i], biggest[j])
+      and parts.has(biggest[j])
+      and is_largest(parts, biggest[i])
   }
 }

@@ -24,19 +24,14 @@ spec fn Parent.is_part(self, part: Part<T>) -> Bool {
     and part.rows.size >= @scope.minimum
 }
 
-// Whether those of the rows that have the trait `added` all have `other` too.
-spec fn Parent.brings(self, added: T, other: T) -> Bool {
-  every row: Int {
-    if @rows.has(row) and @scope.catalog.row_has(row, added) { @scope.catalog.row_has(row, other) }
-  }
-}
-
 // Whether enough of the rows have this further trait, and it brings no earlier one along.
 spec fn Parent.can_add(self, each: T) -> Bool {
   @scope.is_further(@group, @last, each)
     and @scope.catalog.count_having(@rows, each) >= @scope.minimum
     and every other in @scope.traits {
-      if other < each and not @group.has(other) { not @brings(each, other) }
+      if other < each and not @group.has(other) {
+        not brings(@scope.catalog.items, @group, each, other, @scope.ignored)
+      }
     }
 }
 
@@ -136,7 +131,9 @@ proof fn first_can_be_added<K: Key + Copy + Owned, T: Key + Ordered + Copy + Own
   )
   count_theory.implied_has_no_fewer(items, lower, parent.group + [added], parent.scope.ignored)
   prove every other in parent.scope.traits {
-    if other < added and not parent.group.has(other) { not parent.brings(added, other) }
+    if other < added and not parent.group.has(other) {
+      not brings(items, parent.group, added, other, parent.scope.ignored)
+    }
   } by {
     prove not implies(items, lower, other, parent.scope.ignored)
   }
@@ -148,13 +145,22 @@ proof fn firsts_are_parts<K: Key + Copy + Owned, T: Key + Ordered + Copy + Owned
   all: [Part<T>],
   firsts: [Part<T>],
 ) {
+  spec items = parent.scope.catalog.items
+
   require parent.are_parts(all), are_firsts(all, firsts)
+
   claim parent.are_parts(firsts)
 
   prove every part in all {
     every kept in firsts {
-      if kept.rows == part.rows { parent.brings(part.added, kept.added) }
+      if kept.rows == part.rows {
+        brings(items, parent.group, part.added, kept.added, parent.scope.ignored)
+      }
     }
+  } by {
+    catalog.rows_show_brings(
+      parent.scope.catalog, parent.rows, parent.group, parent.scope.ignored, part.added, kept.added,
+    )
   }
 
   prove every kept in firsts { parent.is_part(kept) }
@@ -296,7 +302,10 @@ proof fn none_is_missed<K: Key + Copy + Owned, T: Key + Ordered + Copy + Owned>(
       prove every row in split.narrow { not parent.scope.catalog.row_has(row, each) }
       prove any row in split.wide { parent.scope.catalog.row_has(row, each) }
       prove split.first_shared < each
-      prove parent.brings(each, split.first_shared)
+      catalog.rows_show_brings(
+        parent.scope.catalog, parent.rows, parent.group, parent.scope.ignored, each,
+        split.first_shared,
+      )
     }
   }
 }
