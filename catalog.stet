@@ -224,6 +224,23 @@ internal fn Catalog.traits(self) -> List<T> {
   trait_sets.of(@holders.keys())
 }
 
+// Returns the keys of the items in these rows, in ascending order.
+internal fn Catalog.keys_at<K: Key + Ordered + Copy + Owned, T: Key + Ordered + Copy + Owned>(
+  self,
+  rows: [Int],
+) -> List<K> {
+  proved require has_no_repeats(rows) and every row in rows { 0 <= row < @items.size }
+  claim every key: K {
+    result.has(key) == (@items.position(key) is some(row) and rows.has(row))
+  }
+
+  claim is_set(result) and result.size == rows.size
+
+  var keys: List<K> = rows.map(row => @items.key_at(row))
+  keys.sort()
+  keys
+}
+
 // Returns the traits that the items in these rows all have.
 internal fn Catalog.shared_by(self, rows: [Int]) -> List<T> {
   require not rows.is_empty()

@@ -11,16 +11,15 @@
 
 pub module
 
-part search, proofs/lattice_laws, proofs/lattice_minimum, proofs/lattice_rename
+part regrouping, search, proofs/lattice_laws, proofs/lattice_minimum, proofs/lattice_rename
 
 import ./catalog { Catalog }
 import ./descent { Descent, Group }
 import ./masks { Mask }
 import ./neighbors
-import ./parts
 import ./rules {
-  are_neighbors, are_renamed, has_match, implies, is_group, is_natural_group, is_just_above,
-  match_count,
+  are_neighbors, are_renamed, form_at_most, has_match, implies, is_group, is_natural_group,
+  is_just_above, match_count,
 }
 import ./proofs/count_theory
 import ./proofs/minimum_theory { adds_group }
@@ -125,7 +124,7 @@ pub fn Lattice.groups(self) -> List<List<T>> {
 pub fn Lattice.items_with(self, traits: [T]) -> List<K> {
   claim @are_keys_with(result, traits) and is_set(result)
 
-  @keys_at(@catalog.rows_with(traits))
+  @catalog.keys_at(@catalog.rows_with(traits))
 }
 
 // Returns the natural group of the items that have all these traits, even if it's too small to be
@@ -190,70 +189,17 @@ pub fn Lattice.lookup(self, traits: [T]) -> Lookup<K, T>? {
   // Only a user's release needs this step.
   prove has_match(items, group, none) by { prove @catalog.matches(rows[0], group) }
   prove is_natural_group(items, group, none) and @catalog.are_rows_with(rows, group)
-  prove @are_keys_with(@keys_at(rows), traits) and @are_keys_with(@keys_at(rows), group)
+  prove @are_keys_with(@catalog.keys_at(rows), traits)
+    and @are_keys_with(@catalog.keys_at(rows), group)
   proof count_theory.rows_give_count(items, group, none, rows)
   Lookup {
-    items: @keys_at(rows),
+    items: @catalog.keys_at(rows),
     traits: group,
     further_traits: trait_sets.without(group, traits),
-    broader: @broader(group, rows.size),
+    broader: neighbors.broader(@catalog, @group_traits, group, rows.size, @minimum_group_size),
     narrower: neighbors.narrower(@catalog, group, rows, @minimum_group_size),
     is_group: rows.size >= @minimum_group_size,
   }
-}
-
-// Returns the nearest of the collection's groups above a natural group that has `size` items.
-fn Lattice.broader(self, group: [T], size: Size) -> List<List<T>> {
-  spec items = @catalog.items
-  spec minimum = @minimum_group_size
-
-  proved require is_natural_group(items, group, none) and size == match_count(items, group, none)
-  claim every upper: List<T> {
-    result.has(upper)
-      == (is_group(items, minimum, upper, none) and are_neighbors(items, minimum, upper, group))
-  }
-
-  claim is_general_first(result)
-
-  if size >= @minimum_group_size {
-    prove every upper: List<T> {
-      is_just_above(items, upper, group)
-        == (is_group(items, minimum, upper, none) and are_neighbors(items, minimum, upper, group))
-    } by {
-      minimum_theory.neighbors_are_natural(items, minimum, upper, group)
-    }
-
-    return neighbors.broader(@catalog, group)
-  }
-
-  // Any number of small groups may lie between, so it looks among those that are stored.
-  scope = Scope.new(@catalog, group, ignored: none, minimum: @minimum_group_size)
-  proof minimum_theory.lowest_are_neighbors(scope, group)
-  var nearest = List<List<T>>()
-  for upper in @group_traits {
-    invariant has_no_repeats(nearest)
-    invariant every each: List<T> {
-      nearest.has(each)
-        == (scope.is_wanted(each) and not scope.has_lower(each) and not _rest.has(each))
-    }
-
-    if includes(group, upper) and not parts.has_any(scope, upper) { nearest.push(upper) }
-  }
-
-  general_first(nearest)
-}
-
-fn Lattice.keys_at(self, rows: [Int]) -> List<K> {
-  proved require has_no_repeats(rows) and every row in rows { 0 <= row < @catalog.items.size }
-  claim every key: K {
-    result.has(key) == (@catalog.items.position(key) is some(row) and rows.has(row))
-  }
-
-  claim is_set(result) and result.size == rows.size
-
-  var keys: List<K> = rows.map(row => @catalog.items.key_at(row))
-  keys.sort()
-  keys
 }
 
 // Adds an item, or replaces the traits of the one that has this key. The traits may be in any
@@ -353,27 +299,12 @@ pub fn Lattice.set_minimum_group_size(edit self, minimum: Size) -> ignorable Cha
     }
   }
 
-  groups = groups_of(@catalog, minimum, @group_limit)
-  proof raising_adds_none(self, minimum, groups)
-  if groups.size > @group_limit {
-    prove every wanted: Lattice<K, T> {
-      if wanted.minimum_group_size == minimum and wanted.has_same_items(self) {
-        wanted.group_count() > @group_limit
-      }
-    } by {
-      has_as_many(wanted, self, groups)
-    }
-
-    fail MinimumTooLow { limit: @group_limit }
-  }
-
-  changes = Changes {
-    appeared: only_in(groups, @group_traits),
-    vanished: only_in(@group_traits, groups),
-  }
+  proof raising_adds_none(self, minimum)
+  proof refusal_is_needed(self, minimum)
+  changes = regroup_afresh(edit @group_traits, @catalog, minimum, @group_limit)
+    else fail MinimumTooLow { limit: @group_limit }
 
   @minimum_group_size = minimum
-  @group_traits = groups
   changes
 }
 
@@ -412,103 +343,13 @@ pub fn Lattice.rename_trait(edit self, old_name: T, new_name: T) -> ignorable Ch
 
   var catalog = copy @catalog
   catalog.rename(old_name, new_name)
-  groups = groups_of(catalog, @minimum_group_size, @group_limit)
-  proof unused_name_adds_none(self, catalog.items, old_name, new_name, groups)
-  if groups.size > @group_limit {
-    prove every wanted: Lattice<K, T> {
-      if wanted.is_with_name(self, old_name, new_name) { wanted.group_count() > @group_limit }
-    } by {
-      renamed_has_as_many(wanted, @catalog.items, catalog, old_name, new_name, groups)
-    }
-
-    fail MergeTooLarge { limit: @group_limit }
-  }
-
-  changes = Changes {
-    appeared: only_in(groups, @group_traits),
-    vanished: only_in(@group_traits, groups),
-  }
+  proof unused_name_adds_none(self, catalog.items, old_name, new_name)
+  proof merge_refusal_is_needed(self, catalog, old_name, new_name)
+  changes = regroup_afresh(edit @group_traits, catalog, @minimum_group_size, @group_limit)
+    else fail MergeTooLarge { limit: @group_limit }
 
   @catalog = catalog
-  @group_traits = groups
   changes
-}
-
-// Works out the groups that these items form at this minimum. It stops early once it has found more
-// than the limit.
-fn groups_of<K: Key + Copy + Owned, T: Key + Ordered + Copy + Owned>(
-  catalog: Catalog<K, T>,
-  minimum: Size,
-  limit: Size,
-) -> Set<List<T>> {
-  claim result.size <= limit + 1
-  claim every group in result { is_group(catalog.items, minimum, group, none) }
-  claim result.size > limit or every group: List<T> {
-    if is_group(catalog.items, minimum, group, none) { result.has(group) }
-  }
-
-  traits = catalog.traits()
-  proof minimum_theory.all_are_within(catalog.items, minimum, traits)
-  var groups = Descent.new(Scope.new(catalog, traits, none, max(minimum, 1)))
-  var found = Set<List<T>>()
-  for count in 0..limit + 1 {
-    invariant found.size == count
-    invariant every each in found { is_group(catalog.items, minimum, each, none) }
-    invariant every each: List<T> {
-      groups.is_left(each) == (is_group(catalog.items, minimum, each, none) and not found.has(each))
-    }
-
-    group = groups.next() else break
-    found.add(group.traits)
-  }
-
-  found
-}
-
-// Replaces the groups that an item used to add with those that it adds now, and reports the
-// difference.
-fn regroup<T: Key + Ordered + Copy + Owned>(
-  edit groups: Set<List<T>>,
-  lost: Set<List<T>>,
-  gained: Set<List<T>>,
-) -> Changes<T> {
-  proved require groups.has_all(lost)
-  proved require every group in gained { lost.has(group) or not groups.has(group) }
-  claim groups.size <= old groups.size - lost.size + gained.size
-  claim reports(result, old groups, groups)
-  claim if gained.is_empty() { result.appeared.is_empty() }
-  claim every group: List<T> {
-    groups.has(group) == (gained.has(group) or ((old groups).has(group) and not lost.has(group)))
-  }
-
-  // `remove_all` would visit every group, and not just the lost ones.
-  for at in 0..lost.size {
-    invariant groups.size == old groups.size - at
-    invariant every group: List<T> {
-      groups.has(group)
-        == ((old groups).has(group) and not (lost.position(group) is some(i) and i < at))
-    }
-
-    groups.swap_remove(lost.key_at(at))
-  }
-
-  groups.add_all(gained)
-  Changes { appeared: only_in(gained, lost), vanished: only_in(lost, gained) }
-}
-
-// Returns the groups that `others` doesn't have, from general to specific.
-fn only_in<T: Key + Ordered + Copy + Owned>(
-  groups: Set<List<T>>,
-  others: Set<List<T>>,
-) -> List<List<T>> {
-  claim every group: List<T> {
-    result.has(group) == (groups.has(group) and not others.has(group))
-  }
-
-  claim is_general_first(result)
-  claim if every group in groups { others.has(group) } { result.is_empty() }
-
-  general_first(groups.difference(others).into_list())
 }
 
 // Two collections with the same contents and minimum have the same groups.

@@ -2,16 +2,50 @@
 // edit can change a great many of them, and a lookup only needs those of one group.
 
 import ./catalog { Catalog }
+import ./parts
 import ./proofs/minimum_theory
 import ./proofs/neighbor_theory { are_row_lists, is_largest }
-import ./rules { are_neighbors, is_group, is_natural_group, is_just_above }
-import ./trait_sets { general_first, has_no_repeats, is_general_first, is_set, is_within }
+import ./rules { are_neighbors, is_group, is_natural_group, is_just_above, match_count }
+import ./scope { Scope }
+import ./trait_sets { general_first, has_no_repeats, includes, is_general_first, is_set, is_within }
 
-// Returns the nearest broader groups, from general to specific.
-//
-// Each of them is what this group has in common with one item outside it, so they're the largest of
-// those overlaps.
+// Returns the nearest of the collection's groups above a natural group that has `size` items, from
+// general to specific. `stored` has all the collection's groups.
 internal fn broader<K: Key + Copy + Owned, T: Key + Ordered + Copy + Owned>(
+  catalog: Catalog<K, T>,
+  stored: Set<List<T>>,
+  group: [T],
+  size: Size,
+  minimum: Size,
+) -> List<List<T>> {
+  spec items = catalog.items
+
+  proved require is_natural_group(items, group, none) and size == match_count(items, group, none)
+  proved require every each: List<T> { stored.has(each) == is_group(items, minimum, each, none) }
+  claim every upper: List<T> {
+    result.has(upper)
+      == (is_group(items, minimum, upper, none) and are_neighbors(items, minimum, upper, group))
+  }
+
+  claim is_general_first(result)
+
+  if size < minimum { return broader_among_stored(catalog, stored, group, minimum) }
+
+  prove every upper: List<T> {
+    is_just_above(items, upper, group)
+      == (is_group(items, minimum, upper, none) and are_neighbors(items, minimum, upper, group))
+  } by {
+    minimum_theory.neighbors_are_natural(items, minimum, upper, group)
+  }
+
+  broader_by_overlaps(catalog, group)
+}
+
+// Does the job of `broader` for a group with enough items, above which none is too small.
+//
+// Each of the nearest is what this group has in common with one item outside it, so they're the
+// largest of those overlaps.
+fn broader_by_overlaps<K: Key + Copy + Owned, T: Key + Ordered + Copy + Owned>(
   catalog: Catalog<K, T>,
   group: [T],
 ) -> List<List<T>> {
@@ -25,6 +59,41 @@ internal fn broader<K: Key + Copy + Owned, T: Key + Ordered + Copy + Owned>(
   overlaps = general_first(catalog.overlaps(group).filter(overlap => overlap != group))
   proof neighbor_theory.largest_are_nearest(catalog.items, group, overlaps)
   general_first(largest(overlaps))
+}
+
+// Does the job of `broader` for a group that's too small. Any number of other small groups may lie
+// above it, so this takes a pass over the stored groups, and keeps the lowest of those above it.
+fn broader_among_stored<K: Key + Copy + Owned, T: Key + Ordered + Copy + Owned>(
+  catalog: Catalog<K, T>,
+  stored: Set<List<T>>,
+  group: [T],
+  minimum: Size,
+) -> List<List<T>> {
+  spec items = catalog.items
+
+  proved require is_natural_group(items, group, none) and match_count(items, group, none) < minimum
+  proved require every each: List<T> { stored.has(each) == is_group(items, minimum, each, none) }
+  claim every upper: List<T> {
+    result.has(upper)
+      == (is_group(items, minimum, upper, none) and are_neighbors(items, minimum, upper, group))
+  }
+
+  claim is_general_first(result)
+
+  scope = Scope.new(catalog, group, ignored: none, minimum: minimum)
+  proof minimum_theory.lowest_are_neighbors(scope, group)
+  var nearest = List<List<T>>()
+  for upper in stored {
+    invariant has_no_repeats(nearest)
+    invariant every each: List<T> {
+      nearest.has(each)
+        == (scope.is_wanted(each) and not scope.has_lower(each) and not _rest.has(each))
+    }
+
+    if includes(group, upper) and not parts.has_any(scope, upper) { nearest.push(upper) }
+  }
+
+  general_first(nearest)
 }
 
 // Returns the nearest narrower groups that have at least `minimum` items, from general to specific.

@@ -73,6 +73,19 @@ internal spec fn is_group<K: Key + Copy, T: Ordered>(
   is_natural_group(items, traits, ignored) and match_count(items, traits, ignored) >= minimum
 }
 
+// Whether these items form no more than `limit` groups at this minimum.
+internal spec fn form_at_most<K: Key + Copy, T: Key + Ordered + Owned>(
+  items: Map<K, List<T>>,
+  minimum: Int,
+  limit: Int,
+) -> Bool {
+  opaque
+
+  every groups: Set<List<T>> {
+    if every group in groups { is_group(items, minimum, group, none) } { groups.size <= limit }
+  }
+}
+
 // Whether these are two natural groups, the first is broader, and no other lies between them.
 internal spec fn is_just_above<K: Key, T: Ordered>(
   items: Map<K, List<T>>,

@@ -3,31 +3,49 @@
 
 part of lattice
 
-// There's only one way to rename a trait, so any collection that results has all these groups.
-proof fn renamed_has_as_many<K: Key + Ordered + Copy + Owned, T: Key + Ordered + Copy + Owned>(
+// If the renamed items form too many groups, any collection that results has too many.
+proof fn merge_refusal_is_needed<K: Key + Ordered + Copy + Owned, T: Key + Ordered + Copy + Owned>(
   lattice: Lattice<K, T>,
-  before: Map<K, List<T>>,
   after: Catalog<K, T>,
   old_name: T,
   new_name: T,
-  groups: Set<List<T>>,
 ) {
-  spec items = lattice.catalog.items
   spec minimum = lattice.minimum_group_size
+  spec limit = lattice.group_limit
 
-  require are_renamed(before, items, old_name, new_name)
-  require are_renamed(before, after.items, old_name, new_name)
-  require every group in groups { is_group(after.items, minimum, group, none) }
+  require are_renamed(lattice.catalog.items, after.items, old_name, new_name)
 
-  claim groups.size <= lattice.group_count()
+  claim form_at_most(after.items, minimum, limit) or every wanted: Lattice<K, T> {
+    if wanted.is_with_name(lattice, old_name, new_name) { wanted.group_count() > limit }
+  }
 
-  prove every key: K { items.get(key) == after.items.get(key) } by {
-    if items.get(key) is some(ours) and after.items.get(key) is some(theirs) {
+  prove every wanted: Lattice<K, T> {
+    if wanted.is_with_name(lattice, old_name, new_name) and wanted.group_count() <= limit {
+      form_at_most(after.items, minimum, limit)
+    }
+  } by {
+    only_one_renaming(lattice.catalog.items, wanted.catalog, after, old_name, new_name)
+    minimum_theory.contents_decide_groups(wanted.catalog.items, minimum, after.items, minimum)
+    has_as_many(wanted, after.items, minimum, limit)
+  }
+}
+
+// There's only one way to rename a trait.
+proof fn only_one_renaming<K: Key + Copy + Owned, T: Key + Ordered + Copy + Owned>(
+  before: Map<K, List<T>>,
+  a: Catalog<K, T>,
+  b: Catalog<K, T>,
+  old_name: T,
+  new_name: T,
+) {
+  require are_renamed(before, a.items, old_name, new_name)
+  require are_renamed(before, b.items, old_name, new_name)
+
+  claim every key: K { a.items.get(key) == b.items.get(key) } by {
+    if a.items.get(key) is some(ours) and b.items.get(key) is some(theirs) {
       trait_sets.same_traits(ours, theirs)
     }
   }
-
-  minimum_theory.contents_decide_groups(items, minimum, after.items, minimum)
 }
 
 // With a name that no item has, each group is one that was there before, so there are no more.
@@ -36,25 +54,28 @@ proof fn unused_name_adds_none<K: Key + Ordered + Copy + Owned, T: Key + Ordered
   after: Map<K, List<T>>,
   old_name: T,
   new_name: T,
-  groups: Set<List<T>>,
 ) {
-  spec before = lattice.catalog.items
   spec minimum = lattice.minimum_group_size
 
-  require are_renamed(before, after, old_name, new_name)
-  require every group in groups { is_group(after, minimum, group, none) }
+  require are_renamed(lattice.catalog.items, after, old_name, new_name)
 
-  claim if lattice.is_unused(new_name) { groups.size <= lattice.group_count() }
+  claim if lattice.is_unused(new_name) { form_at_most(after, minimum, lattice.group_limit) }
 
   if not lattice.is_unused(new_name) { return }
   formers = lattice.group_traits.keys()
-  prove every group in groups {
-    any former in formers { is_renamed(former, group, old_name, new_name) }
+  prove every groups: Set<List<T>> {
+    if every group in groups { is_group(after, minimum, group, none) } {
+      groups.size <= lattice.group_count()
+    }
   } by {
-    had_a_name(lattice, after, old_name, new_name, group)
-  }
+    prove every group in groups {
+      any former in formers { is_renamed(former, group, old_name, new_name) }
+    } by {
+      had_a_name(lattice, after, old_name, new_name, group)
+    }
 
-  renamed_are_no_more(formers, groups.keys(), old_name, new_name)
+    renamed_are_no_more(formers, groups.keys(), old_name, new_name)
+  }
 }
 
 // Two sets can't both be renamed from the same one.
