@@ -387,7 +387,7 @@ internal fn Catalog.share_only(self, rows: Selection, traits: [T]) -> Bool {
 
 // Returns true if at least `minimum` items have all these traits, and those items share no others.
 // The item with the key `ignored` doesn't count.
-internal fn Catalog.forms_group(self, traits: [T], ignored: K, minimum: Size = 1) -> Bool {
+internal fn Catalog.forms_group(self, traits: [T], ignored: K, minimum: Size) -> Bool {
   proved require is_set(traits)
   claim result == is_group(@items, minimum, traits, ignored)
 

@@ -62,12 +62,12 @@ test "each overlap is found once" (steps: List<Step>, wanted: List<Small>, ignor
 
 test "traits form a group when they're all that their items share" {
   (catalog, _) = after([:put(0, [0, 1, 2]), :put(1, [0, 1, 3])])
-  expect catalog.forms_group([0, 1], ignored: 4)
+  expect catalog.forms_group([0, 1], ignored: 4, minimum: 1)
   expect catalog.forms_group([0, 1], ignored: 4, minimum: 2)
   expect not catalog.forms_group([0, 1], ignored: 4, minimum: 3)
-  expect not catalog.forms_group([0], ignored: 4)
-  expect not catalog.forms_group([2, 3], ignored: 4)
-  expect not catalog.forms_group([0, 1], ignored: 1)
-  expect catalog.forms_group([0, 1, 2], ignored: 1)
-  expect not catalog.forms_group([0, 1, 2], ignored: 0)
+  expect not catalog.forms_group([0], ignored: 4, minimum: 1)
+  expect not catalog.forms_group([2, 3], ignored: 4, minimum: 1)
+  expect not catalog.forms_group([0, 1], ignored: 1, minimum: 1)
+  expect catalog.forms_group([0, 1, 2], ignored: 1, minimum: 1)
+  expect not catalog.forms_group([0, 1, 2], ignored: 0, minimum: 1)
 }

@@ -11,7 +11,13 @@
 
 pub module
 
-part regrouping, search, proofs/lattice_laws, proofs/lattice_minimum, proofs/lattice_rename
+part regrouping
+part search
+part search_down
+part search_up
+part proofs/lattice_laws
+part proofs/lattice_minimum
+part proofs/lattice_rename
 
 import ./catalog { Catalog }
 import ./descent { Descent, Group }
