@@ -2,7 +2,10 @@
 // compared with each other, so the machine's speed doesn't matter.
 import lattice { Lattice }
 import random
-import ./stopwatch { check, time, time_to_read }
+import ./helpers/checks { check, check_speed }
+import ./helpers/shops { draw_traits }
+import ./helpers/stopwatch { time, time_to_read }
+import ./helpers/traits { draw_subsets, numbered }
 
 type Items = Lattice<Int, Text>
 
@@ -16,19 +19,13 @@ fn contents(items: Items) -> List<List<Text>> {
   items.items_with([]).map(key => items.traits_of(key) else panic("a listed key has no item"))
 }
 
-// Panics if the call is too slow. A busy machine can hold up any run, so it gets three.
+// Panics if the time that `run` returns is more than `most`.
 fn check_within<E>(call: Str, most: Duration, run: fn() -> Duration fails E) {
-  for _ in 0..3 {
+  check_speed(call, () => {
     taken = run()
     Console.print("  {call} took {taken}, and may take {most}")
-    if taken <= most { return }
-  }
-
-  panic("{call} is too slow")
-}
-
-fn check_time<E>(call: Str, reading: Duration, run: fn() -> Duration fails E) {
-  check_within(call, reading * slack, run)
+    taken <= most
+  })
 }
 
 // Gives the hub these traits, or removes it. An edit may have to read all the items and groups.
@@ -37,7 +34,7 @@ fn check_edit(edit items: Items, traits: List<Text>?) {
   edit_hub(edit items, traits)
   reading = time_to_read(contents(before) + before.groups() + items.groups())
   call = if traits is some(own) { "inserting {own.size} traits" } else { "removing them" }
-  check_time(call, reading, () => {
+  check_within(call, reading * slack, () => {
     var trial = copy before
     time(() => edit_hub(edit trial, traits))
   })
@@ -52,7 +49,7 @@ fn check_minimum(edit items: Items, minimum: Size) {
   before = copy items
   items.set_minimum_group_size(minimum)
   reading = time_to_read(contents(before) + before.groups() + items.groups())
-  check_time("a minimum of {minimum}", reading, () => {
+  check_within("a minimum of {minimum}", reading * slack, () => {
     var trial = copy before
     time(() => { trial.set_minimum_group_size(minimum) })
   })
@@ -63,7 +60,7 @@ fn check_rename(items: Items, old_name: Str, new_name: Str) {
   var after = copy items
   after.rename_trait(old_name, new_name)
   reading = time_to_read(contents(items) + items.groups() + after.groups())
-  check_time("renaming {old_name} to {new_name}", reading, () => {
+  check_within("renaming {old_name} to {new_name}", reading * slack, () => {
     var trial = copy items
     time(() => { trial.rename_trait(old_name, new_name) })
   })
@@ -75,23 +72,18 @@ fn check_lookup(items: Items, traits: [Text]) {
   var found = items.lookup(traits) else panic("the lookup found nothing")
   groups = if found.is_group { found.broader + found.narrower } else { items.groups() }
   reading = time_to_read(contents(items) + groups)
-  check_time("looking up {traits.size} traits", reading, () => {
+  check_within("looking up {traits.size} traits", reading * slack, () => {
     time(() => {
       found = items.lookup(traits) else panic("the lookup found nothing")
     })
   })
 }
 
-// Returns one value of each attribute. Low values are more common.
-fn draw_traits(edit rng: random.Rng, value_counts: [Int]) -> List<Text> {
-  List.filled_by(value_counts.size, at => "{at}={rng.below(rng.below(value_counts[at]) + 1)}")
-}
-
 // Returns products that each have six attributes, and a code of their own.
 fn products(count: Size) -> Items {
   var rng = random.new(1), items = Items.new(group_limit: 1_000_000)
   for key in 0..count {
-    items.insert(key, draw_traits(edit rng, [20, 200, 12, 6, 8, 3]) + ["code {key}"])
+    items.insert(key, draw_traits(edit rng, shops.plain) + ["code {key}"])
   }
 
   items
@@ -186,12 +178,6 @@ fn catalogs_of_every_shape() {
   }
 }
 
-// Returns items that each have each of `width` traits, with a chance of `percent` in 100.
-fn draw_features(edit rng: random.Rng, count: Size, width: Size, percent: Int) -> List<List<Text>> {
-  all = List.filled_by(width, at => "feature {at}")
-  List.filled_by(count, _ => all.filter(_ => rng.below(100) < percent))
-}
-
 // An item that's in few groups may have to be counted with each pair of its traits, but mustn't
 // have to read the other items. So loading takes a few times as long as one call may. The minimums
 // leave no groups, only the most general one, and one for each trait.
@@ -199,10 +185,10 @@ fn loading_with_few_groups() {
   var rng = random.new(3)
   for width in [20, 50, 200] {
     percent = (10 + rng.below(10)) * 100 / (width + 10)
-    lists = draw_features(edit rng, 8000, width, percent)
+    lists = draw_subsets(edit rng, 8000, numbered("feature", 0, width - 1), percent)
     holders = lists.size * percent / 100
     for minimum in [lists.size + 1, holders * 5 / 4, holders * 3 / 4] {
-      check_time("loading with a minimum of {minimum}", time_to_read(lists) * 5, () => {
+      check_within("loading with a minimum of {minimum}", time_to_read(lists) * slack * 5, () => {
         var items = Items.new(group_limit: 1000, minimum_group_size: minimum)
         time(() => {
           for key, traits in lists { items.insert(key, traits) }
@@ -252,7 +238,7 @@ fn lookups_with_many_broader_groups() {
   for (width, percent, minimum) in [(30, 50, 50), (100, 20, 10), (400, 5, 3)] {
     for has_twins in [false, true] {
       var items = Items.new(group_limit: 1_000_000, minimum_group_size: 2002)
-      for key, traits in draw_features(edit rng, 2000, width, percent) {
+      for key, traits in draw_subsets(edit rng, 2000, numbered("feature", 0, width - 1), percent) {
         items.insert(key, if has_twins { traits + traits.map(each => "{each}'") } else { traits })
       }
 

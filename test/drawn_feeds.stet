@@ -1,8 +1,8 @@
 // Checks that editing an item that's already there costs about what adding it did, in shops of
 // many shapes, in any order and at any minimum.
 import random
-import ./feed
-import ./shops
+import ./helpers/feed
+import ./helpers/shops
 
 fn main() {
   var rng = random.new(1)

@@ -1,14 +1,11 @@
 // Edits a catalog that's far too large for the model, and checks it in other ways.
 import lattice { Changes, Lattice }
 import random
+import ./helpers/checks { check }
+import ./helpers/shops
 
 const item_count = 10_000
 const group_limit = 1_000_000
-
-fn random_traits(edit rng: random.Rng) -> List<Text> {
-  value_counts = [20, 200, 12, 6, 8, 3]
-  List.filled_by(value_counts.size, at => "{at}={rng.below(rng.below(value_counts[at]) + 1)}")
-}
 
 // Keeps a copy of the groups up to date from the reports alone.
 fn follow(edit groups: Set<List<Text>>, changes: Changes<Text>) {
@@ -16,19 +13,18 @@ fn follow(edit groups: Set<List<Text>>, changes: Changes<Text>) {
   for group in changes.appeared { check(groups.add(group), "a group appeared twice") }
 }
 
-fn check(holds: Bool, problem: Str) {
-  if not holds { panic("{problem}") }
-}
-
 fn main() {
   var rng = random.new(7)
   var edited = Lattice<Int, Text>.new(group_limit), reported = Set<List<Text>>()
   for key in 0..item_count {
-    follow(edit reported, edited.insert(key, random_traits(edit rng)))
+    follow(edit reported, edited.insert(key, shops.draw_traits(edit rng, shops.plain)))
   }
 
   for _ in 0..item_count / 2 {
-    follow(edit reported, edited.insert(rng.below(item_count), random_traits(edit rng)))
+    follow(
+      edit reported,
+      edited.insert(rng.below(item_count), shops.draw_traits(edit rng, shops.plain)),
+    )
     if edited.remove(rng.below(item_count)) is some(changes) { follow(edit reported, changes) }
   }
 

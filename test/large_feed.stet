@@ -1,7 +1,7 @@
 // Feeds the owner's shop its products again, changes them and removes them.
 import random
-import ./feed
-import ./shops
+import ./helpers/feed
+import ./helpers/shops
 
 fn main() {
   var rng = random.new(1)

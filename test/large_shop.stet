@@ -3,8 +3,9 @@
 // rename in each.
 import lattice { Lattice }
 import random
-import ./shops
-import ./stopwatch { check, time }
+import ./helpers/checks { check, check_speed }
+import ./helpers/shops
+import ./helpers/stopwatch { time }
 
 type Shop = Lattice<Int, Text>
 
@@ -17,19 +18,16 @@ fn load(edit shop: Shop, products: [List<Text>]) -> Duration {
   })
 }
 
-// Compares the time of a rename with that of setting the minimum. A busy machine can hold up any
-// run, so it gets three.
+// Compares the time of a rename with that of setting the minimum.
 fn check_rename(shop: Shop, old_name: Str, new_name: Str) {
-  for _ in 0..3 {
+  check_speed("a rename", () => {
     var trial = copy shop
     setting = time(() => { trial.set_minimum_group_size(shop.minimum_group_size) })
     renaming = time(() => { trial.rename_trait(old_name, new_name) })
     Console.print("renaming {old_name} took {renaming}, and setting the minimum took {setting}")
     check(trial.items_with([old_name]).is_empty(), "a product still has the old trait")
-    if renaming <= setting * 2 { return }
-  }
-
-  panic("renaming is far slower than changing the minimum")
+    renaming <= setting * 2
+  })
 }
 
 fn main() {

@@ -4,7 +4,9 @@
 import lattice { Lattice }
 import random
 import unix
-import ./stopwatch { check, processor_time }
+import ./helpers/checks { check }
+import ./helpers/stopwatch { processor_time }
+import ./helpers/traits { draw_subsets, numbered }
 
 type Items = Lattice<Int, Text>
 
@@ -27,18 +29,16 @@ fn is_refused<E>(work: fn() fails E) -> Bool {
   false
 }
 
-fn numbered(name: Str, count: Size) -> List<Text> { List.filled_by(count, at => "{name} {at}") }
-
 // Returns items that all have the core traits, and each have the others with a chance of `percent`
 // in 100.
 fn draw_items(count: Size, core: [Text], others: [Text], percent: Int) -> List<List<Text>> {
   var rng = random.new(1)
-  List.filled_by(count, _ => others.filter(_ => rng.below(100) < percent) + core)
+  draw_subsets(edit rng, count, others, percent).map(own => own + core)
 }
 
 fn the_owners_strains() {
-  core = numbered("core", 3000)
-  genes = draw_items(100, core, numbered("gene", 20_000), percent: 10)
+  core = numbered("core", 1, 3000)
+  genes = draw_items(100, core, numbered("gene", 1, 20_000), percent: 10)
   for group_limit in [100, 1] {
     var strains = Items.new(group_limit, minimum_group_size: 100)
     for key, own in genes { strains.insert(key, own) }
@@ -51,8 +51,8 @@ fn the_owners_strains() {
 // Tries each kind of edit that can be refused. The core comes first or last among the traits.
 fn edits_of_every_kind(count: Size, percent: Int, core_name: Str) {
   width = 250_000 / count
-  core = numbered(core_name, width)
-  others = numbered("gene", width * 100 / percent)
+  core = numbered(core_name, 1, width)
+  others = numbered("gene", 1, width * 100 / percent)
   lists = draw_items(count, core, others, percent)
   Console.print("{count} items, each with {percent}% of {others.size} traits")
 

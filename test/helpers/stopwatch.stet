@@ -30,7 +30,3 @@ pub fn time_to_read(lists: [List<Text>]) -> Duration {
     }
   })
 }
-
-pub fn check(holds: Bool, problem: Str) {
-  if not holds { panic("{problem}") }
-}

@@ -1,14 +1,17 @@
-// Runs the owner's jobs that have to take seconds, at their real sizes.
+// Checks that these take seconds, at their real sizes: loading with a high minimum, a rename or a
+// new minimum among ranges, and a lookup that finds too few items for a group.
 import lattice { Changes, Lattice }
 import random
-import ./stopwatch { check, time_used }
+import ./helpers/checks { check }
+import ./helpers/stopwatch { time_used }
+import ./helpers/traits { numbered }
 
 type Items = Lattice<Int, Text>
 
 // The owner's "seconds".
 const most_time = 20s
 
-fn check_time<E>(job: Str, work: fn() fails E) {
+fn check_takes_seconds<E>(job: Str, work: fn() fails E) {
   taken = time_used(work)
   Console.print("{job} took {taken}")
   check(taken <= most_time, "{job} is too slow")
@@ -16,15 +19,11 @@ fn check_time<E>(job: Str, work: fn() fails E) {
 
 fn load(lists: [List<Text>], minimum: Size, group_limit: Size = 1_000_000) -> Items {
   var items = Items.new(group_limit, minimum)
-  check_time("loading {lists.size} items with a minimum of {minimum}", () => {
+  check_takes_seconds("loading {lists.size} items with a minimum of {minimum}", () => {
     for key, traits in lists { items.insert(key, traits) }
   })
 
   items
-}
-
-fn numbered(name: Str, first: Int, last: Int) -> List<Text> {
-  List.filled_by(last - first + 1, at => "{name} {first + at}")
 }
 
 fn amenities() -> List<Text> { numbered("amenity", 1, 40).sorted() }
@@ -59,12 +58,12 @@ fn rentals_with_free_days() {
 
   lists[0].push("grey")
   var rentals = load(lists, minimum: 1)
-  check_time("renaming one rental's trait", () => {
+  check_takes_seconds("renaming one rental's trait", () => {
     changes = rentals.rename_trait("grey", "gray")
     check(changes.appeared.size == 1 and changes.vanished.size == 1, "other groups changed")
   })
 
-  check_time("raising the rentals' minimum", () => { rentals.set_minimum_group_size(2) })
+  check_takes_seconds("raising the rentals' minimum", () => { rentals.set_minimum_group_size(2) })
 }
 
 fn every_range_of_days() {
@@ -72,7 +71,7 @@ fn every_range_of_days() {
   from_the_start = List.filled_by(299, at => numbered("day", 1, at + 1))
   var rentals = load(to_the_end + from_the_start, minimum: 1)
   check(rentals.group_count() == 45_151, "not just each range is a group")
-  check_time("raising the minimum of every range", () => {
+  check_takes_seconds("raising the minimum of every range", () => {
     changes = rentals.set_minimum_group_size(2)
     check(changes == Changes { vanished: [to_the_end[0].sorted()] }, "other groups changed")
   })
@@ -81,7 +80,7 @@ fn every_range_of_days() {
 fn ticking_every_amenity() {
   var hotels = load(draw_hotels(2000) + [amenities()], minimum: 2002)
   hotels.set_minimum_group_size(50)
-  check_time("looking up every amenity", () => {
+  check_takes_seconds("looking up every amenity", () => {
     found = hotels.lookup(amenities()) else panic("one hotel has them all")
     check(found.items == [2000] and found.broader.size == 623_430, "the answer is wrong")
   })
@@ -91,7 +90,7 @@ fn looking_up_all_but_one_trait() {
   all = numbered("trait", 1, 20).sorted()
   items = load(all.map(missing => all.filter(each => each != missing)), minimum: 10)
   check(items.group_count() == 616_666, "not just each set of up to ten traits is a group")
-  check_time("looking up 19 traits", () => {
+  check_takes_seconds("looking up 19 traits", () => {
     found = items.lookup(all[1..]) else panic("one item has those")
     check(found.items == [0] and not found.is_group, "other items were found")
     check(found.further_traits.is_empty() and found.narrower.is_empty(), "more was offered")

@@ -2,8 +2,9 @@
 
 import lattice { Changes, Lattice }
 import random
+import ./checks { check, check_speed }
 import ./shops
-import ./stopwatch { check, time_used }
+import ./stopwatch { time_used }
 
 type Shop = Lattice<Int, Text>
 
@@ -13,14 +14,9 @@ const group_limit = 2_000_000
 const sample = 4
 
 // Checks that inserting these products again takes no longer than loading them did, and that
-// changing a trait of each, or removing them all, takes at most five times as long. A busy machine
-// can hold up any run, so it gets three.
+// changing a trait of each, or removing them all, takes at most five times as long.
 pub fn check_feeds(products: [List<Text>], value_counts: [Int], minimum: Size) {
-  for _ in 0..3 {
-    if are_quick(products, value_counts, minimum) { return }
-  }
-
-  panic("a feed is too slow")
+  check_speed("a feed", () => are_quick(products, value_counts, minimum))
 }
 
 fn are_quick(products: [List<Text>], value_counts: [Int], minimum: Size) -> Bool {
