@@ -96,7 +96,7 @@ test "a refused replacement keeps the item's traits" {
   expect items.traits_of("eel") == ["swims"] and items.groups() == [["swims"]]
 }
 
-test "a limit of zero refuses every item" {
+test "with a minimum of 1, a limit of zero refuses every item" {
   var items = Lattice<Text, Text>.new(group_limit: 0)
   expect items.insert("stone", []) fails TooManyGroups { limit: 0 }
   expect items.item_count() == 0

@@ -83,33 +83,25 @@ test "a later item may use the old name, as a trait like any other" {
 }
 
 // The coat and the tie have nothing in common until their colors are merged.
-fn three_apart(minimum: Size, group_limit: Size) -> Items {
+fn three_apart(minimum: Size, group_limit: Size, has_fabrics: Bool) -> Items {
   var clothes = Items.new(group_limit, minimum)
-  clothes.insert("coat", ["gray", "wool"])
-  clothes.insert("tie", ["grey", "silk"])
-  clothes.insert("hat", ["felt"])
+  clothes.insert("coat", if has_fabrics { ["gray", "wool"] } else { ["gray"] })
+  clothes.insert("tie", if has_fabrics { ["grey", "silk"] } else { ["grey"] })
+  clothes.insert("hat", if has_fabrics { ["felt"] } else { ["red"] })
   clothes
 }
 
 test "a merge that would pass the limit is refused, and changes nothing" {
-  (minimum, limit) = each((1, 4), (2, 1))
-  var full = three_apart(minimum, limit)
+  (minimum, limit, has_fabrics) = each((1, 4, true), (2, 1, true), (2, 1, false))
+  var full = three_apart(minimum, limit, has_fabrics)
   expect full.rename_trait("grey", "gray") fails MergeTooLarge { limit: named } and named == limit
-  expect_same(full, three_apart(minimum, limit))
+  expect_same(full, three_apart(minimum, limit, has_fabrics))
   expect full.items_with(["grey"]) == ["tie"] and full.items_with(["gray"]) == ["coat"]
+  if minimum == 2 { expect full.groups() == [[]] }
 
-  var roomy = three_apart(minimum, limit + 1)
+  var roomy = three_apart(minimum, limit + 1, has_fabrics)
   expect roomy.rename_trait("grey", "gray").appeared.has(["gray"])
   expect roomy.group_count() == limit + 1
-}
-
-test "a spelling isn't mended if there's no room for its group" {
-  var clothes = Items.new(group_limit: 1, minimum_group_size: 2)
-  clothes.insert("coat", ["gray"])
-  clothes.insert("tie", ["grey"])
-  clothes.insert("hat", ["red"])
-  expect clothes.rename_trait("grey", "gray") fails MergeTooLarge { limit: 1 }
-  expect clothes.groups() == [[]] and clothes.traits_of("tie") == ["grey"]
 }
 
 expect "{MergeTooLarge { limit: 4 }}" == "merging the two traits would pass the group limit of 4"

@@ -1,6 +1,7 @@
-// Compares the package with the model on wide items and larger collections, and on other types.
+// Compares the package with the model on items that have many traits.
 
 import random
+import ./odd_values { int_for, pair_for, text_for }
 import ./twins { Twins }
 
 // An item is a few runs of neighboring traits. Runs nest and overlap, where wide items that were
@@ -12,6 +13,7 @@ type ItemKey = Int where 0 <= it < 10
 type Step = insert(ItemKey, Runs) | remove(ItemKey) | lookup(Runs) | rename(Position, Position)
 type Steps = List<Step> where it.size <= 24
 type Limit = Int where 0 <= it <= 40
+type Minimum = Int where 0 <= it <= 5
 
 // These are out of order, and repeat where runs overlap.
 fn traits_in(runs: [Run]) -> List<Int> {
@@ -43,36 +45,6 @@ fn compare<K: Key + Ordered + Copy + Owned, T: Key + Ordered + Copy + Owned>(
   }
 }
 
-// Texts that are easy to confuse or to put in the wrong order. The two spellings of é differ.
-const odd_texts: List<Text> = [
-  "",
-  " ",
-  "red",
-  "Red",
-  "red ",
-  "re",
-  "\u{e9}",
-  "e\u{301}",
-  "\u{0}",
-  "🦆",
-]
-
-// The others share a long prefix, and aren't in their numbers' order.
-fn text_for(number: Int) -> Text {
-  if number < odd_texts.size { odd_texts[number] } else { "the trait that's numbered {number}" }
-}
-
-// Both ends of Int's range, and numbers on each side of zero.
-fn int_for(number: Int) -> Int {
-  match number {
-    1 => Int.max_value()
-    2 => Int.min_value()
-    else => number - 50
-  }
-}
-
-fn pair_for(number: Int) -> (Text, Int) { (text_for(number % 12), number / 12 - 3) }
-
 test "wide items agree with the model, as Ints" (steps: Steps, limit: Limit?) {
   compare(steps, limit, int_for, int_for)
 }
@@ -85,30 +57,12 @@ test "wide items agree with the model, as tuples" (steps: Steps, limit: Limit?) 
   compare(steps, limit, pair_for, pair_for)
 }
 
-test "any texts agree with the model" (items: List<(Text, List<Text>)>, wanted: List<Text>) {
-  var twins = Twins<Text, Text>.new(group_limit: 200)
-  for (key, traits) in items { twins.insert(key, traits) }
-  twins.lookup(wanted)
-  for (key, traits) in items {
-    twins.lookup(traits.first_items(1))
-    twins.remove(key)
-  }
-}
-
-// Generated steps seldom make long lists, which std sorts and searches in another way.
-test "a collection of many items agrees with the model" (seed: u32) {
-  var rng = random.new(seed), twins = Twins<Text, Text>.new(group_limit: 100)
-  for _ in 0..120 {
-    key = text_for(rng.below(60))
-    if rng.below(6) == 0 {
-      twins.remove(key)
-    } else {
-      twins.insert(key, List.filled_by(rng.below(6), _ => text_for(rng.below(rng.below(40) + 1))))
-    }
-  }
-
-  twins.lookup([])
-  for number in 0..12 { twins.lookup([text_for(number), text_for(rng.below(3))]) }
+test "wide items agree with the model, at any minimum" (
+  steps: Steps,
+  limit: Limit?,
+  minimum: Minimum,
+) {
+  compare(steps, limit, text_for, text_for, minimum)
 }
 
 // A mask that was packed into words would have its seams at these widths.
@@ -137,58 +91,4 @@ test "an item that overlaps dozens of others agrees with the model" (seed: u32) 
   }
 
   for key in 0..3 { twins.remove(key) }
-}
-
-type Minimum = Int where 0 <= it <= 5
-
-test "wide items agree with the model, at any minimum" (
-  steps: Steps,
-  limit: Limit?,
-  minimum: Minimum,
-) {
-  compare(steps, limit, text_for, text_for, minimum)
-}
-
-// Many items share each overlap here, and one that has most traits is in most groups.
-test "a collection of many items agrees with the model as its minimum changes" (seed: u32) {
-  var rng = random.new(seed)
-  var twins = Twins<Int, Int>.new(group_limit: 20 + rng.below(60), minimum: 4)
-  for _ in 0..60 {
-    key = rng.below(40)
-    match rng.below(12) {
-      0 => twins.set_minimum(rng.below(9))
-      1 => twins.remove(key)
-      2 => twins.insert(key, List.filled_by(20, at => at).filter(_ => rng.below(8) > 0))
-      else => twins.insert(key, List.filled_by(rng.below(5), _ => rng.below(rng.below(20) + 1)))
-    }
-  }
-
-  for key in twins.model.items.keys().first_items(5) {
-    traits = twins.model.items[key].keys()
-    twins.lookup(traits)
-    twins.lookup(traits.first_items(1))
-  }
-}
-
-// With this many items, one with few traits has its groups found from the top down at any minimum,
-// and their rows take up several words.
-test "a collection of many narrow items agrees with the model" (seed: u32, minimum: Minimum) {
-  var rng = random.new(seed), twins = Twins<Int, Int>.new(group_limit: 1000, minimum: minimum)
-  fillers = List.filled_by(3, _ => List.filled_by(rng.below(4), _ => rng.below(6)))
-  for key in 0..140 {
-    traits = if rng.below(20) == 0 { [rng.below(6), rng.below(6)] } else { fillers[key % 3] }
-    twins.actual.insert(key, traits)
-    twins.model.items[key] = Set.of(traits)
-  }
-
-  for _ in 0..8 {
-    key = rng.below(280)
-    traits = List.filled_by(rng.below(4), _ => rng.below(8))
-    twins.insert(key, traits)
-    if rng.below(2) == 0 {
-      twins.remove(if rng.below(2) == 0 { key } else { rng.below(140) })
-    }
-
-    twins.lookup(traits)
-  }
 }
