@@ -25,11 +25,11 @@ import ./masks { Mask }
 import ./neighbors
 import ./rules {
   are_neighbors, are_renamed, form_at_most, has_match, implies, is_group, is_natural_group,
-  is_just_above, match_count,
+  match_count,
 }
 import ./proofs/count_theory
 import ./proofs/minimum_theory { adds_group }
-import ./proofs/natural_theory { all_have_least, adds_natural_group, is_closed, is_overlap }
+import ./proofs/natural_theory { adds_natural_group, all_have_least, is_closed, is_overlap }
 import ./scope { Scope }
 import ./trait_sets {
   common, general_first, has_no_repeats, includes, is_common, is_general_first, is_renamed, is_set,

@@ -5,7 +5,7 @@ import ./catalog { Catalog }
 import ./parts
 import ./proofs/minimum_theory
 import ./proofs/neighbor_theory { are_row_lists, is_largest }
-import ./rules { are_neighbors, is_group, is_natural_group, is_just_above, match_count }
+import ./rules { are_neighbors, is_group, is_just_above, is_natural_group, match_count }
 import ./scope { Scope }
 import ./trait_sets { general_first, has_no_repeats, includes, is_general_first, is_set, is_within }
 

@@ -159,14 +159,14 @@ fn Parent.any_narrows(self, traits: [T]) -> Bool {
   }
 
   traits.any(each => {
-    @scope.catalog.have_enough(@rows, each, @scope.minimum) and @scope.can_extend(@group, each)
+    @scope.catalog.have_enough(@rows, each, @scope.minimum) and @scope.is_missing_from(@group, each)
   })
 }
 
 fn Parent.first_item_narrows(self, rows: [Int]) -> Bool {
   proved require @are_rows(rows)
 
-  rows.first() is some(row) and @any_narrows(@own(row))
+  rows.first() is some(row) and @any_narrows(@traits_at(row))
 }
 
 // Keeps only the first trait of those that pick out the same rows, since the others bring it along.
@@ -199,7 +199,7 @@ fn in_order<T: Ordered + Owned>(take parts: List<Part<T>>) -> List<Part<T>> {
   parts
 }
 
-fn Parent.own(self, row: Int) -> [T] {
+fn Parent.traits_at(self, row: Int) -> [T] {
   proved require 0 <= row < @scope.catalog.items.size
 
   @scope.catalog.items.value_at(row)
@@ -212,7 +212,7 @@ fn Parent.total_width(self, rows: [Int]) -> i128 {
   for at, row in rows {
     invariant 0 <= total <= at * (1 << 56)
 
-    total += @own(row).size
+    total += @traits_at(row).size
   }
 
   total

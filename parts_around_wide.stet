@@ -21,8 +21,8 @@ fn Parent.split_by_width(self, listed: [Int]) -> WidthSplit<T>? {
   proved require @are_its_rows(listed)
   claim if result is some(split) { @is_split(split) }
 
-  shortest = try listed.min_by(row => @own(row).size)
-  most = (@own(shortest).size + 1) * wide_factor
+  shortest = try listed.min_by(row => @traits_at(row).size)
+  most = (@traits_at(shortest).size + 1) * wide_factor
   var narrow = List<Int>(), wide = List<Int>()
   for at, row in listed {
     invariant has_no_repeats(narrow) and has_no_repeats(wide)
@@ -31,10 +31,10 @@ fn Parent.split_by_width(self, listed: [Int]) -> WidthSplit<T>? {
       listed[..at].has(other) == (narrow.has(other) or wide.has(other))
     }
 
-    if @own(row).size > most { wide.push(row) } else { narrow.push(row) }
+    if @traits_at(row).size > most { wide.push(row) } else { narrow.push(row) }
   }
 
-  sample = @own(try wide.first())
+  sample = @traits_at(try wide.first())
   if @total_width(narrow) > sample.size * most_narrow_per_wide { return none }
   first_shared = try @first_shared_by(wide, sample)
   WidthSplit { narrow, wide, first_shared }
@@ -49,14 +49,14 @@ fn Parent.first_shared_by(self, rows: [Int], sample: [T]) -> T? {
   }
 
   shorter = if sample.size < @scope.traits.size { sample } else { @scope.traits[..] }
-  shorter.first_where(each => @scope.can_extend(@group, each) and @all_items_have(rows, each))
+  shorter.first_where(each => @scope.is_missing_from(@group, each) and @all_items_have(rows, each))
 }
 
 fn Parent.all_items_have(self, rows: [Int], each: T) -> Bool {
   proved require @are_rows(rows)
   claim result == every row in rows { @scope.catalog.row_has(row, each) }
 
-  rows.all(row => has(@own(row), each))
+  rows.all(row => has(@traits_at(row), each))
 }
 
 fn Parent.parts_around_wide(self, split: WidthSplit<T>) -> List<Part<T>> {
@@ -81,7 +81,7 @@ fn Parent.add_early_traits(self, edit by_trait: Map<T, Selection>, rows: [Int], 
     invariant every done in rows[..at] { @has_early_traits(by_trait, done, first) }
 
     spec before = by_trait
-    own = @own(row)
+    own = @traits_at(row)
     for i, each in own {
       invariant @has_same_rows(before, by_trait)
       invariant every done in own[..i] { by_trait.has(done) or not is_after(done, @last) }
@@ -114,6 +114,6 @@ fn Parent.add_holders(self, edit rows: Selection, others: [Int], each: T) {
   for at, other in others {
     invariant @has_holders(old rows, rows, others[..at], each)
 
-    if has(@own(other), each) { rows.add(other) }
+    if has(@traits_at(other), each) { rows.add(other) }
   }
 }

@@ -62,7 +62,7 @@ fn Parent.may_lead_down(self, part: Part<T>) -> Bool {
 
   if part.rows.size < @scope.minimum { return false }
   if @lone_narrow_row(part.rows) is some(row) { return @first_further(row) == part.added }
-  @scope.can_extend(@group, part.added)
+  @scope.is_missing_from(@group, part.added)
 }
 
 // Returns the only one of these rows, if there's just one and its item has few traits.
@@ -81,7 +81,7 @@ fn Parent.lone_narrow_row(self, rows: Selection) -> Int? {
   if rows.size != 1 { return none }
   only = rows.list(1)[0]
   proof one_row_shares_all(@scope.catalog, rows, only)
-  if @own(only).size <= few_traits { only } else { none }
+  if @traits_at(only).size <= few_traits { only } else { none }
 }
 
 // Returns the first of the scope's traits that this row's item has and the group lacks.
@@ -97,7 +97,7 @@ fn Parent.first_further(self, row: Int) -> T? {
     }
   }
 
-  @own(row).first_where(each => @scope.can_extend(@group, each))
+  @traits_at(row).first_where(each => @scope.is_missing_from(@group, each))
 }
 
 // Returns which of these rows have each trait that comes after `last`. They're selections, since a
@@ -123,7 +123,7 @@ fn Parent.selections_by_trait(self, rows: [Int]) -> Map<T, Selection> {
       }
     }
 
-    add_row(edit by_trait, row, @own(row), @last)
+    add_row(edit by_trait, row, @traits_at(row), @last)
   }
 
   by_trait

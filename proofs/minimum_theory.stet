@@ -1,12 +1,10 @@
 // The facts about groups with enough items that the proofs rest on. Nothing here is compiled.
 
 import ./count_theory
-import ../rules {
-  are_neighbors, has_match, implies, is_group, is_natural_group, is_just_above, match_count,
-}
+import ../rules { are_neighbors, has_match, is_group, is_just_above, is_natural_group, match_count }
 import ../scope { Scope }
 import ./natural_theory { adds_natural_group, is_closed }
-import ../trait_sets { is_common, is_set, is_within }
+import ../trait_sets { is_set, is_within }
 
 // Whether `group` would be one of the collection's if the item with this key had these traits, and
 // wouldn't be without that item. Unlike `adds_natural_group`, that includes a natural group that

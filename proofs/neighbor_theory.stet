@@ -2,7 +2,7 @@
 
 import ../catalog { Catalog }
 import ./count_theory
-import ../rules { brings, implies, is_natural_group, is_just_above, match_count }
+import ../rules { brings, implies, is_just_above, is_natural_group, match_count }
 import ./natural_theory { is_overlap }
 import ../trait_sets { has_no_repeats, is_common, is_set, is_within, same_traits }
 
