@@ -1,58 +1,57 @@
 # lattice
-A collection of keyed items and their traits that maintains every natural group: a set of items
-together with exactly the traits that they all share. Those groups form the data's *concept
-lattice*, and give a catalog categories that nobody had to design.
+This package finds a catalog's categories in the data itself, so that nobody has to design them.
+You give it items, each with a key and some traits, and it keeps track of every **natural group**.
+That's a set of items together with exactly the traits that they all share, such as "the birds that
+have feathers and swim". Ordered from general to specific, the groups form the data's *concept
+lattice*.
 
-Add the package with `stet add DIR local/lattice`, where DIR is this folder, and then:
+You can look up some traits to find the items that have them, what else those items have in common,
+and the nearest broader and narrower groups. Each edit tells you which groups appeared or vanished.
 
-    import local/lattice { Lattice }
+## Using it
+Add the package to your program with `stet add DIR local/lattice`, where DIR is this folder. Then
+put this in src/main.stet:
 
-    fn main() {
-      var birds = Lattice<Text, Text>.new(group_limit: 1000)
-      birds.insert("duck", ["feathers", "flies", "swims"])
-      birds.insert("penguin", ["feathers", "swims"])
+```stet
+import local/lattice { Lattice }
 
-      changes = birds.insert("swift", ["feathers", "flies"])
-      Console.print("{changes.appeared}")  // [["feathers"], ["feathers", "flies"]]
+fn main() {
+  // The keys and the traits are both Texts here.
+  var birds = Lattice<Text, Text>.new(group_limit: 1000)
+  birds.insert("duck", ["feathers", "flies", "swims"])
+  birds.insert("penguin", ["feathers", "swims"])
 
-      if birds.lookup(["swims"]) is some(found) {
-        Console.print("{found.items}")  // ["duck", "penguin"]
-        Console.print("{found.further_traits}")  // ["feathers"]
-        Console.print("{found.broader}")  // [["feathers"]]
-        Console.print("{found.narrower}")  // [["feathers", "flies", "swims"]]
-      }
-    }
+  // A group is named by its traits.
+  changes = birds.insert("swift", ["feathers", "flies"])
+  Console.print("new groups: {changes.appeared}")
 
-Most natural groups hold only a handful of items. To keep just those that are big enough to be
-categories, give the collection a **minimum group size**:
+  if birds.lookup(["swims"]) is some(found) {
+    Console.print("swimmers: {found.items}")
+    Console.print("they also have: {found.further_traits}")
+    Console.print("broader: {found.broader}")
+    Console.print("narrower: {found.narrower}")
+  }
 
-    var animals = Lattice<Text, Text>.new(group_limit: 1000, minimum_group_size: 2)
-    animals.insert("duck", ["feathers", "flies", "swims"])
-    animals.insert("penguin", ["feathers", "swims"])
-    animals.insert("swift", ["feathers", "flies"])
-    Console.print("{animals.group_count()}")  // 3, since the duck's own group is too small
+  // Keep only the groups that have at least two items.
+  birds.set_minimum_group_size(2)
+  Console.print("categories: {birds.groups()}")
+}
+```
 
-    // A search that's too specific still finds its items, and the categories that hold them.
-    if animals.lookup(["flies", "swims"]) is some(found) {
-      Console.print("{found.items} {found.is_group}")  // ["duck"] false
-      Console.print("{found.broader}")  // [["feathers", "flies"], ["feathers", "swims"]]
-    }
+`stet run` prints:
 
-    // You can try another minimum at any time.
-    changes = animals.set_minimum_group_size(3)
-    Console.print("{changes.vanished}")  // [["feathers", "flies"], ["feathers", "swims"]]
+```text
+new groups: [["feathers"], ["feathers", "flies"]]
+swimmers: ["duck", "penguin"]
+they also have: ["feathers"]
+broader: [["feathers"]]
+narrower: [["feathers", "flies", "swims"]]
+categories: [["feathers"], ["feathers", "flies"], ["feathers", "swims"]]
+```
 
-If two spellings split a category, **rename** one to the other:
+demo/main.stet is a longer program, which also removes an item and handles a refused insertion.
 
-    var clothes = Lattice<Text, Text>.new(group_limit: 1000, minimum_group_size: 2)
-    clothes.insert("coat", ["gray", "wool"])
-    clothes.insert("scarf", ["grey", "wool"])
-
-    changes = clothes.rename_trait("grey", "gray")
-    Console.print("{changes.appeared} {changes.vanished}")  // [["gray", "wool"]] [["wool"]]
-
-demo/main.stet is a longer program, which also removes an item and meets the limit.
-
+## The calls
 | Call | What it does |
 |-|-|
 | `Lattice<K, T>.new(group_limit, minimum_group_size = 1)` | Makes an empty collection with keys of type K and traits of type T. |
@@ -66,84 +65,60 @@ demo/main.stet is a longer program, which also removes an item and meets the lim
 | `traits_of(key)` | Returns an item's traits, or none. |
 | `item_count()`, `group_count()`, `group_limit`, `minimum_group_size` | Give the sizes, the limit and the minimum. |
 
-- A group is named by its traits. To see the items of a group in a report or a list, look it up.
-  If a rename changes those traits, the group vanishes under its old name and appears under the new.
+The collection's **groups** are the natural groups that have at least the minimum number of items.
+Only they are listed, counted, reported, offered as neighbors and held to the limit. Every item is
+kept and can be found, even if it's in no group, so a lookup that's too specific still gives its
+items and the groups above them.
+
+- Every group has at least one item, so an empty collection has none, and a minimum of 0 acts as 1.
+  If the items share nothing, the most general group is `[]`.
+- To see the items of a group in a report or a list, look up its traits. If a rename changes those
+  traits, the group vanishes under its old name and appears under the new.
 - A rename does nothing if no item has the old trait, or the two names are the same. The old name
   isn't remembered, so a later item may use it as a trait like any other.
-- The collection's groups are the natural groups with at least the minimum number of items. Only
-  they are listed, counted, reported, offered as neighbors and held to the limit. Every item is kept
-  and can be found, even if it's in no group.
-- Every group has at least one item, so a minimum of 0 acts as 1. If the items share nothing, the
-  most general group is `[]`.
 - You can give traits in any order, and repeat them. Traits and keys come back in ascending order.
-  Groups come from general to specific: fewer traits first, and ties in ascending order.
+  Groups come from general to specific, which means fewer traits first, and ties in ascending order.
 - Keys and traits can be of any type that has `<` and can be a Map's key, such as Text, Int or a
   tuple. For a variant's case, use its `name`.
 
-## Speed
-Each new item can double the number of groups, so choose a limit that your memory can hold. Each
-group keeps its own copy of its traits. An insertion, a rename or a change of the minimum stops
-searching as soon as it knows that it would pass the limit, and needs about the memory of the items
-and that many groups. Among 100 items with 5,000 traits each and a limit of 100, a lower minimum is
-refused in 0.1 s, and the whole program uses 70 MB.
+## Choosing a limit and a minimum
+**The limit protects your memory.** Each new item can double the number of groups, and each group
+keeps its own copy of its traits, so choose a limit that your memory can hold. An edit stops
+searching as soon as it knows that it would pass the limit. It then changes nothing, and has needed
+about the memory of the items and that many groups.
 
-**An edit of one item** usually visits each group that the item is in, and counts the other items 64
-at a time. Groups that are too small are neither stored nor gone through. With a minimum of 1, an
-item with many traits, or one in a small collection, takes a pass over the items instead. It then
-visits only the groups that it adds and some of those above them, or if those are a great many, it
-takes a pass over all the groups. **A lookup** works out its items and neighbors from an index.
-bench/main.stet measured these mean times, with Text traits:
+**The minimum keeps just the groups that are big enough to be categories.** Most natural groups hold
+only a handful of items, and those that are too small are neither stored nor gone through. You can
+try another minimum at any time. That works all the groups out afresh, and so does a rename, so both
+take far longer than an edit of one item.
 
-| Items | Traits each | Minimum | Groups | Insert | Lookup | Remove |
-|-:|-:|-:|-:|-:|-:|-:|
-| 10,000 | 6 | 1 | 52,276 | 0.03 ms | 0.2 ms | 0.03 ms |
-| 100,000 | 6 | 1 | 391,352 | 0.06 ms | 3 ms | 0.07 ms |
-| 100,000 | 6 | 50 | 13,068 | 0.05 ms | 3 ms | 0.05 ms |
-| 400 | 14 | 1 | 196,730 | 2 ms | 0.2 ms | 4 ms |
-| 8 | 20,000 | 1 | 255 | 22 ms | 14 ms | 50 ms |
+As a guide, take a varied shop of 50,000 products with six to nine traits each:
 
-Inserting an item again with the same traits needs no search. Changing its traits costs about a
-removal and an insertion. **A rename or a change of the minimum** works the groups out afresh,
-however few items it concerns. These times are for whole jobs, in a varied shop of 50,000 products
-with six to nine traits each:
-
-| Job | Minimum of 1 | Minimum of 50 |
+| | Minimum of 1 | Minimum of 50 |
 |-|-:|-:|
-| Loading | 7 s | 2.5 s |
-| Inserting every product again, unchanged | 0.02 s | 0.01 s |
-| Changing one trait of every product | 19 s | 9 s |
-| Removing every product | 7 s | 3 s |
-| One rename, or setting that minimum | 2 to 3 s | 0.4 s |
+| Groups | 680,000 | 12,000 |
+| Memory once it's loaded | 210 MB | 60 MB |
+| Loading it, or removing every product | 7 to 10 s | 3 to 4 s |
+| A rename, or setting that minimum | 2 to 4 s | 0.5 s |
 
-And these are for other shapes:
-
-| Collection | Job | Time |
-|-|-|-:|
-| 50,000 products whose attributes have at most 4 values | Loading, with a minimum of 1 or 50 | 6 to 8 s |
-| 50,000 products with 20 attributes of 10 values | Loading, with a minimum of 1,000 | 4 s |
-| The same | Loading, with a minimum of 200 | 18 s |
-| 20,000 hotels with about half of 40 amenities | Loading, with a minimum of 8,000 | 0.3 s |
-| 400,000 items with a common trait and one of their own | Loading | 2 s |
-| 100,000 products in 1.4 million groups | A rename or a new minimum | 5 s |
-| 2,000 rentals that each have a range of a year's days | Loading, with a minimum of 1 | 5 s |
-| The same | A rename or a new minimum | 3 s |
-
-A lookup that finds too few items for a group takes a pass over the groups, and checks the items of
-each one above its own. That takes 1.5 s for 750,000 such groups among 2,000 hotels, and 4 s for
-half a million among 50,000 products.
+Inserting or removing one product there takes well under a millisecond on average, and a typical
+lookup takes a few milliseconds. A lookup that finds too few items for a group has to take a pass
+over the groups, which can take seconds if hundreds of thousands lie above it. bench/main.stet times
+some other catalogs.
 
 Three rare shapes can be slow:
 - **Loading ranges or deeply nested items with a minimum above 1.** 500 ranges of up to 200 values
-  take 5 s, and those 2,000 rentals take 4 minutes. 400 items that each have one trait more than the
-  last take 3 s, and 1,000 take 90 s. It's much quicker to load them with a minimum of 1, and then
-  raise it.
-- **A rename or a new minimum among several items with tens of thousands of traits,** which may be
-  read again for each group that they share. 8 items with 20,000 traits each take 3 s, and 12 take
-  a minute. Two bundles of 30,000 parts take 40 s if they share only their last 10,000, though
-  bundles of the same parts take no time.
-- **Removing or replacing an item that has every value,** since it's in every group. Among 100,000
-  products, that takes from 0.5 s to over 2 s. Removing one of 14 items with 20,000 traits each
-  takes 3 s.
+  take about 5 s, and 2,000 rentals that each have a range of a year's days take 4 to 5 minutes. 400
+  items that each have one trait more than the last take 3 to 6 s, and 1,000 take up to about 2
+  minutes. It's much quicker to load them with a minimum of 1 and then raise it, which takes 8 s for
+  those rentals.
+- **A rename or a new minimum among several items with tens of thousands of traits.** Those may be
+  read again for each group that they share. 8 items with 20,000 traits each take about 3 s, and 12
+  take up to a minute. Two bundles of 30,000 parts take 40 s to a minute if they share only their
+  last 10,000, though bundles of the same parts take no time.
+- **Removing or replacing an item that has every value.** Such an item is in every group. Among
+  100,000 products, removing it takes from 0.5 s to over 2 s. Removing one of 14 items with 20,000
+  traits each takes 3 to 4 s.
 
 ## What's proved
 These rules are proved when the keys are Text or Int and the traits are Text or Int, or when both
@@ -179,33 +154,22 @@ are `(Text, Int)`. None of them says how long a call takes.
 The proofs take Stet's `<`, `==` and standard collections on trust. rules.stet defines a group, and
 proved.stet names the types and has the rules that span several calls.
 
-## What's only tested, or checked at run time
-- **Other types of keys and traits.** They run the same code, but nothing is proved for them. The
-  code still checks its indexes at run time, so a bad one would panic.
-- **The texts of `TooManyGroups`, `MinimumTooLow` and `MergeTooLarge`.**
-- **That the small groups aren't gone through, and that a refused edit stops early.** A test has
-  over a million million small groups, and checks that a minimum low enough to keep them is refused.
-  test/refusals.stet checks the time and memory of each kind of refusal, among wide items. What's
-  proved is that a search returns at most one group too many, and that one from the top down has at
-  most one step waiting for each trait.
-- **Time.** test/call_times.stet checks that an edit or a lookup takes at most 50 times as long as
-  reading the collection, in catalogs of many shapes and up to 60,000 items. Only some of those have
-  a minimum or a rename. It also holds loading with few groups to 250 times as long as reading, and
-  a lookup with a great many broader groups to five times as long as working out the groups.
-  test/large_shop.stet checks that a varied shop of 50,000 products loads in at most twice the time
-  with a minimum of 50, and that a rename in it takes at most twice as long as setting the minimum.
-  test/large_feed.stet and test/drawn_feeds.stet compare repeating, changing and removing a shop's
-  products with loading them, and test/owners_jobs.stet gives the owner's other large jobs 20 s
-  each.
+## What's only tested
+- **Other types of keys and traits** run the same code, but nothing is proved for them. The code
+  still checks its indexes at run time, so a bad one would panic. A script releases a program whose
+  keys and traits are records, Chars and lists.
+- **The texts of the three failures** are only tested.
+- **Time and memory** are only tested, by the scripts in test/, on large catalogs of many shapes.
+  That includes the promises that small groups aren't gone through, and that a refused edit stops
+  early. What's proved is just that a search returns at most one group too many, and that one from
+  the top down has at most one step waiting for each trait.
 
-The tests compare every call with a plain model, on Int, Text and tuple keys and traits, with items
-of up to 257 traits and collections of up to about 150 items. They try minimums from 0 to 8, and
-they check a textbook example and the owner's cases for a minimum and for a rename.
-test/large_catalog.stet puts 10,000 items through a long run of edits, and test/importing.sh
-releases a program whose keys and traits are records, Chars and lists.
+The tests also compare every call with a slow, plain model. They use Int, Text and tuple keys and
+traits, items of up to 257 traits, collections of up to about 150 items, and minimums from 0 to 8.
 
+## Releasing a program that uses it
 `stet add` takes about a minute, since it proves again, for Ints, that no call panics. Your own
-release only repeats the proofs that a claim of yours rests on. test/claiming.sh releases a program
-with such claims, and slow/claiming_each_type.sh does so for the other proved types. A program that
-calls the package can say `must only panic explicitly`, but not `must not panic`. It then can't rely
-on the collection's counts for an index or a subtraction, so write `else panic(…)` there.
+release only repeats the proofs that a claim of yours rests on, and you can make such claims for any
+of the proved types. A program that calls the package can say `must only panic explicitly`, but not
+`must not panic`. It then can't rely on the collection's counts for an index or a subtraction, so
+write `else panic(…)` there.

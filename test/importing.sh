@@ -1,5 +1,7 @@
 #!/bin/sh
-# Adds the package to a new program, and releases that with types that proved.stet doesn't name.
+# Adds the package to a new program and runs README.md's example there. Then it releases a program
+# with types that proved.stet doesn't name.
+#
 # A release has to prove any `proved require` on a package's `pub` function for the program's own
 # types, which would take in most of the package's proofs, and those can fail for such types.
 set -eu
@@ -13,6 +15,12 @@ stet add "$package" local/lattice > added.txt 2>&1 || { cat added.txt; exit 1; }
 
 # The program isn't warned of any guard, panic or endless loop.
 if grep -E 'guard|panic|terminate' added.txt; then exit 1; fi
+
+# README.md's example runs as it's shown there.
+block() { sed -n "/^\`\`\`$1\$/,/^\`\`\`\$/p" "$package/README.md" | sed '1d;$d'; }
+block stet > src/main.stet
+stet run > printed.txt
+block text | diff - printed.txt
 
 cat > src/main.stet <<'STET'
 import local/lattice { Lattice }
