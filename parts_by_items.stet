@@ -70,7 +70,7 @@ fn Parent.may_lead_down(self, part: Part<T>) -> Bool {
 // It's for a shortcut at a minimum of 1, where most parts of a small group are like that. Only the
 // item's first further trait can lead down, since the others bring it along. A descent would find
 // that out, but it's quicker to tell while the item is at hand.
-fn Parent.lone_narrow_row(self, rows: Selection) -> Int? {
+inline fn Parent.lone_narrow_row(self, rows: Selection) -> Int? {
   proved require @scope.catalog.has_rows(rows)
   claim if result is some(row) {
     0 <= row < @scope.catalog.items.size and every each: T {

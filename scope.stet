@@ -79,7 +79,7 @@ internal fn Scope.is_shared(self, rows: Selection, each: T) -> Bool {
 }
 
 // Returns true if this is one of the scope's traits, and the group lacks it.
-internal fn Scope.is_missing_from(self, group: [T], each: T) -> Bool {
+internal inline fn Scope.is_missing_from(self, group: [T], each: T) -> Bool {
   proved require is_set(group)
   claim result == @is_further(group, none, each)
 

@@ -108,8 +108,9 @@ internal fn has<T: Ordered>(set: [T], each: T) -> Bool {
 // Returns true if it's quicker to search `b` for each trait of `a` than to walk through both.
 fn is_much_smaller<T>(a: [T], b: [T]) -> Bool { a.size * 16 < b.size }
 
-// Returns true if `set` has every trait of `part`.
-internal fn includes<T: Ordered>(set: [T], part: [T]) -> Bool {
+// Returns true if `set` has every trait of `part`. It's inline, since a lookup may ask this of
+// every group.
+internal inline fn includes<T: Ordered>(set: [T], part: [T]) -> Bool {
   proved require is_set(set) and is_set(part)
   claim result == is_within(part, set)
 
