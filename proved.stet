@@ -209,8 +209,14 @@ fn renaming_loses_no_item<K: Key + Ordered + Copy + Owned, T: Key + Ordered + Co
 
   had_either = items.items_with([old_name]).has(key) or items.items_with([new_name]).has(key)
   had_other = items.items_with([other]).has(key)
+  spec was = items.traits_of(key) else []
+  prove had_either == (was.has(old_name) or was.has(new_name)) and had_other == was.has(other)
   _ = items.rename_trait(old_name, new_name) catch _ { return true }
   has_other = items.items_with([other]).has(key)
+
+  // Without these steps, the proof takes a far longer search.
+  spec own = items.traits_of(key) else []
+  prove has_other == own.has(other) and trait_sets.is_renamed(was, own, old_name, new_name)
   if other == new_name { return has_other == had_either }
   if other == old_name { return not has_other }
   has_other == had_other
