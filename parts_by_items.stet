@@ -80,7 +80,6 @@ inline fn Parent.lone_narrow_row(self, rows: Selection) -> Int? {
 
   if rows.size != 1 { return none }
   only = rows.list(1)[0]
-  proof one_row_shares_all(@scope.catalog, rows, only)
   if @traits_at(only).size <= few_traits { only } else { none }
 }
 

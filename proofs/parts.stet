@@ -134,8 +134,6 @@ proof fn first_can_be_added<K: Key + Copy + Owned, T: Key + Ordered + Copy + Own
     if other < added and not parent.group.has(other) {
       not brings(items, parent.group, added, other, parent.scope.ignored)
     }
-  } by {
-    prove not implies(items, lower, other, parent.scope.ignored)
   }
 }
 
@@ -157,10 +155,6 @@ proof fn firsts_are_parts<K: Key + Copy + Owned, T: Key + Ordered + Copy + Owned
         brings(items, parent.group, part.added, kept.added, parent.scope.ignored)
       }
     }
-  } by {
-    catalog.rows_show_brings(
-      parent.scope.catalog, parent.rows, parent.group, parent.scope.ignored, part.added, kept.added,
-    )
   }
 
   prove every kept in firsts { parent.is_part(kept) }
@@ -308,15 +302,4 @@ proof fn none_is_missed<K: Key + Copy + Owned, T: Key + Ordered + Copy + Owned>(
       )
     }
   }
-}
-
-proof fn one_row_shares_all<K: Key + Copy + Owned, T: Key + Ordered + Copy + Owned>(
-  catalog: Catalog<K, T>,
-  rows: Selection,
-  only: Int,
-) {
-  require rows.size == 1, rows.has(only)
-  claim every each: T { catalog.is_shared(rows, each) == catalog.row_has(only, each) }
-
-  prove rows.members() == [only]
 }
