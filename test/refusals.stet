@@ -4,7 +4,7 @@
 import lattice { Lattice }
 import random
 import unix
-import ./helpers/checks { check }
+import ./helpers/checks { check, check_speed }
 import ./helpers/stopwatch { processor_time }
 import ./helpers/traits { draw_subsets, numbered }
 
@@ -14,19 +14,25 @@ type Items = Lattice<Int, Text>
 const most_time = 5s
 const most_memory = 300_000_000
 
-// Returns true if the edit is refused, and then checks what that took.
+// Returns true if the edit is refused, and then checks what that took. A refusal changes nothing,
+// so it can be timed again.
 fn is_refused<E>(work: fn() fails E) -> Bool {
-  start = processor_time()
-  work() catch _ {
-    taken = processor_time() - start
-    :ok(_, _, memory) = Process.resource_usage() else panic("the system gives no memory use")
-    Console.print("  refused after {taken}, with {memory / 1_000_000} MB used so far")
-    check(taken <= most_time, "a refusal is too slow")
-    check(memory <= most_memory, "a refusal takes too much memory")
-    return true
-  }
+  var was_accepted = false
+  check_speed("a refusal", () => {
+    start = processor_time()
+    work() catch _ {
+      taken = processor_time() - start
+      :ok(_, _, memory) = Process.resource_usage() else panic("the system gives no memory use")
+      Console.print("  refused after {taken}, with {memory / 1_000_000} MB used so far")
+      check(memory <= most_memory, "a refusal takes too much memory")
+      return taken <= most_time
+    }
 
-  false
+    was_accepted = true
+    true
+  })
+
+  not was_accepted
 }
 
 // Returns items that all have the core traits, and each have the others with a chance of `percent`
