@@ -2,7 +2,7 @@
 // new minimum among ranges, and a lookup that finds too few items for a group.
 import lattice { Changes, Lattice }
 import random
-import ./helpers/checks { check }
+import ./helpers/checks { check, check_speed }
 import ./helpers/stopwatch { time_used }
 import ./helpers/traits { numbered }
 
@@ -11,16 +11,22 @@ type Items = Lattice<Int, Text>
 // The owner's "seconds".
 const most_time = 20s
 
-fn check_takes_seconds<E>(job: Str, work: fn() fails E) {
-  taken = time_used(work)
-  Console.print("{job} took {taken}")
-  check(taken <= most_time, "{job} is too slow")
+// Does a job on a collection. If it has to be timed again, it starts from the same contents.
+fn check_takes_seconds<E>(job: Str, edit items: Items, work: fn(edit Items) fails E) {
+  before = copy items
+  check_speed(job, () => {
+    items = copy before
+    taken = time_used(() => work(edit items))
+    Console.print("{job} took {taken}")
+    taken <= most_time
+  })
 }
 
 fn load(lists: [List<Text>], minimum: Size, group_limit: Size = 1_000_000) -> Items {
   var items = Items.new(group_limit, minimum)
-  check_takes_seconds("loading {lists.size} items with a minimum of {minimum}", () => {
-    for key, traits in lists { items.insert(key, traits) }
+  job = "loading {lists.size} items with a minimum of {minimum}"
+  check_takes_seconds(job, edit items, trial => {
+    for key, traits in lists { trial.insert(key, traits) }
   })
 
   items
@@ -58,12 +64,14 @@ fn rentals_with_free_days() {
 
   lists[0].push("grey")
   var rentals = load(lists, minimum: 1)
-  check_takes_seconds("renaming one rental's trait", () => {
-    changes = rentals.rename_trait("grey", "gray")
+  check_takes_seconds("renaming one rental's trait", edit rentals, trial => {
+    changes = trial.rename_trait("grey", "gray")
     check(changes.appeared.size == 1 and changes.vanished.size == 1, "other groups changed")
   })
 
-  check_takes_seconds("raising the rentals' minimum", () => { rentals.set_minimum_group_size(2) })
+  check_takes_seconds("raising the rentals' minimum", edit rentals, trial => {
+    trial.set_minimum_group_size(2)
+  })
 }
 
 fn every_range_of_days() {
@@ -71,8 +79,8 @@ fn every_range_of_days() {
   from_the_start = List.filled_by(299, at => numbered("day", 1, at + 1))
   var rentals = load(to_the_end + from_the_start, minimum: 1)
   check(rentals.group_count() == 45_151, "not just each range is a group")
-  check_takes_seconds("raising the minimum of every range", () => {
-    changes = rentals.set_minimum_group_size(2)
+  check_takes_seconds("raising the minimum of every range", edit rentals, trial => {
+    changes = trial.set_minimum_group_size(2)
     check(changes == Changes { vanished: [to_the_end[0].sorted()] }, "other groups changed")
   })
 }
@@ -80,18 +88,18 @@ fn every_range_of_days() {
 fn ticking_every_amenity() {
   var hotels = load(draw_hotels(2000) + [amenities()], minimum: 2002)
   hotels.set_minimum_group_size(50)
-  check_takes_seconds("looking up every amenity", () => {
-    found = hotels.lookup(amenities()) else panic("one hotel has them all")
+  check_takes_seconds("looking up every amenity", edit hotels, trial => {
+    found = trial.lookup(amenities()) else panic("one hotel has them all")
     check(found.items == [2000] and found.broader.size == 623_430, "the answer is wrong")
   })
 }
 
 fn looking_up_all_but_one_trait() {
   all = numbered("trait", 1, 20).sorted()
-  items = load(all.map(missing => all.filter(each => each != missing)), minimum: 10)
+  var items = load(all.map(missing => all.filter(each => each != missing)), minimum: 10)
   check(items.group_count() == 616_666, "not just each set of up to ten traits is a group")
-  check_takes_seconds("looking up 19 traits", () => {
-    found = items.lookup(all[1..]) else panic("one item has those")
+  check_takes_seconds("looking up 19 traits", edit items, trial => {
+    found = trial.lookup(all[1..]) else panic("one item has those")
     check(found.items == [0] and not found.is_group, "other items were found")
     check(found.further_traits.is_empty() and found.narrower.is_empty(), "more was offered")
     check(Set.of(found.broader).size == 92_378, "there are other broader groups")
